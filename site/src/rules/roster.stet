@@ -1,0 +1,172 @@
+// Who every ant is and what she's on duty for. An ant's id is her place in the list. Other modules
+// can change a Roster only through these methods, so its rules hold however the ants move.
+import ./colony { Colony }
+import ./stores { Stores }
+import ./tally { Tally }
+
+// An ant who is `called` belongs to the border until she's released, even while she runs an errand.
+pub type Duty = foraging | called | displaying(rival: Int)
+
+pub data Ant { colony: Colony, duty: Duty = :foraging, has_food: Bool = false, tally: Tally }
+
+pub type Roster { pub readonly ants: List<Ant>, pub readonly stores: Stores }
+  // A display is exactly two ants, from different colonies, and each has no other rival.
+  claim every id, ant in @ants {
+    if ant.duty is :displaying(rival) {
+      0 <= rival < @ants.size
+        and @ants[rival].duty == :displaying(id)
+        and @ants[rival].colony != ant.colony
+    }
+  }
+  // Each drop that's being carried is on some ant.
+  claim @stores.carried == @ants.count(ant => ant.has_food)
+
+// Everybody is still there, and nobody but these two has changed.
+spec fn only_changed(before: [Ant], after: [Ant], a: Int, b: Int) -> Bool {
+  after.size == before.size
+    and every id in 0..before.size { id == a or id == b or after[id] == before[id] }
+}
+
+pub fn Roster.new(colonies: [Colony], honey_each: u16) -> Roster {
+  claim result.ants.size == colonies.size
+
+  Roster {
+    ants: colonies.map(colony => Ant { colony, tally: Tally() }),
+    stores: Stores(honey_each),
+  }
+}
+
+// ## The border
+// Each method that returns a Bool returns false if the ant's duty doesn't allow it.
+
+// She goes with an empty tally, whatever the ant who called her believes.
+pub fn Roster.call(edit self, id: Int) -> Bool {
+  require 0 <= id < @ants.size
+  spec was = old @ants[id]
+  claim result == (was.duty == :foraging)
+  claim @ants[id] == if result { Ant { ..was, duty: :called, tally: Tally() } } else { was }
+  claim only_changed(old @ants, @ants, id, id) and identical(@stores, old @stores)
+
+  if @ants[id].duty != :foraging { return false }
+  @ants[id].duty = :called
+  @ants[id].tally = Tally()
+  true
+}
+
+// She can't be released in the middle of a display.
+pub fn Roster.release(edit self, id: Int) -> Bool {
+  require 0 <= id < @ants.size
+  spec was = old @ants[id]
+  claim result == (was.duty == :called)
+  claim @ants[id] == if result { Ant { ..was, duty: :foraging } } else { was }
+  claim only_changed(old @ants, @ants, id, id) and identical(@stores, old @stores)
+
+  if @ants[id].duty != :called { return false }
+  @ants[id].duty = :foraging
+  true
+}
+
+// She has spent one more tick looking for an opponent.
+pub fn Roster.keep_waiting(edit self, id: Int) {
+  require 0 <= id < @ants.size
+  spec was = old @ants[id]
+  claim @ants[id]
+    == if was.duty == :called { Ant { ..was, tally: was.tally.after_waiting() } } else { was }
+  claim only_changed(old @ants, @ants, id, id) and identical(@stores, old @stores)
+
+  if @ants[id].duty == :called { @ants[id].tally = @ants[id].tally.after_waiting() }
+}
+
+// Starts a display. Each ant adds the encounter to her own tally, and learns nothing of the
+// other's.
+pub fn Roster.pair(edit self, a: Int, b: Int) -> Bool {
+  require 0 <= a < @ants.size and 0 <= b < @ants.size
+  spec first = old @ants[a]
+  spec second = old @ants[b]
+  claim result
+    == (first.duty == :called and second.duty == :called and first.colony != second.colony)
+  claim if result {
+    @ants[a] == Ant { ..first, duty: :displaying(b), tally: first.tally.after_encounter() }
+      and @ants[b] == Ant { ..second, duty: :displaying(a), tally: second.tally.after_encounter() }
+  } else {
+    identical(self, old self)
+  }
+
+  claim only_changed(old @ants, @ants, a, b) and identical(@stores, old @stores)
+
+  if @ants[a].duty != :called or @ants[b].duty != :called { return false }
+  if @ants[a].colony == @ants[b].colony { return false }
+  @ants[a] = Ant { ..@ants[a], duty: :displaying(b), tally: @ants[a].tally.after_encounter() }
+  @ants[b] = Ant { ..@ants[b], duty: :displaying(a), tally: @ants[b].tally.after_encounter() }
+  true
+}
+
+// Ends the display that this ant is in, if any. Both walk away just as they were.
+pub fn Roster.part(edit self, id: Int) {
+  require 0 <= id < @ants.size
+  spec was = old @ants[id]
+  claim if was.duty is :displaying(rival) {
+    @ants[id] == Ant { ..was, duty: :called }
+      and @ants[rival] == Ant { ..(old @ants)[rival], duty: :called }
+      and only_changed(old @ants, @ants, id, rival)
+  } else {
+    identical(self, old self)
+  }
+
+  claim identical(@stores, old @stores)
+
+  :displaying(rival) = @ants[id].duty else return
+  @ants[id].duty = :called
+  @ants[rival].duty = :called
+}
+
+// ## Food
+
+// Returns the id of the new pile.
+pub fn Roster.drop_food(edit self, drops: u16) -> Int {
+  claim @ants == old @ants and @stores.left_in(result) == drops
+
+  @stores.add_pile(drops)
+}
+
+// An ant who has been called can't pick up food.
+pub fn Roster.gather(edit self, id: Int, pile: Int) -> Bool {
+  require 0 <= id < @ants.size
+  spec was = old @ants[id]
+  claim result == (was.duty == :foraging and not was.has_food and old @stores.left_in(pile) > 0)
+  claim if result { @ants[id] == Ant { ..was, has_food: true } } else { identical(self, old self) }
+  claim only_changed(old @ants, @ants, id, id) and @stores.supplied == old @stores.supplied
+
+  if @ants[id].duty != :foraging or @ants[id].has_food { return false }
+  if not @stores.pick_up(pile) { return false }
+  @ants[id].has_food = true
+  true
+}
+
+// Nor can she deliver any. If she was called with a drop, she keeps it until she's released.
+pub fn Roster.deliver(edit self, id: Int) -> Bool {
+  require 0 <= id < @ants.size
+  spec was = old @ants[id]
+  claim result == (was.duty == :foraging and was.has_food)
+  claim if result {
+    @ants[id] == Ant { ..was, has_food: false }
+      and @stores.honey(was.colony) == old @stores.honey(was.colony) + 1
+  } else {
+    identical(self, old self)
+  }
+
+  claim only_changed(old @ants, @ants, id, id) and @stores.supplied == old @stores.supplied
+
+  if @ants[id].duty != :foraging or not @ants[id].has_food { return false }
+  @stores.put_away(@ants[id].colony)
+  @ants[id].has_food = false
+  true
+}
+
+// The colony eats one drop of honey. Returns false if it has none, and nobody starves.
+pub fn Roster.feed(edit self, colony: Colony) -> Bool {
+  claim result == (old @stores.honey(colony) > 0)
+  claim @ants == old @ants and @stores.supplied == old @stores.supplied
+
+  @stores.eat(colony)
+}

@@ -1,0 +1,35 @@
+// Ants 0 and 1 are Coral's, and ants 2 and 3 are Teal's.
+fn two_a_side() -> Roster { Roster([:coral, :coral, :teal, :teal], 0) }
+
+test "a display needs two free ants who were called, from different colonies" {
+  var roster = two_a_side()
+  expect not roster.pair(0, 2)
+  for id in 0..4 { expect roster.call(id) }
+  expect not roster.pair(0, 0) and not roster.pair(0, 1)
+  expect roster.pair(0, 2)
+  expect not roster.pair(1, 2) and not roster.release(0)
+
+  roster.part(2)
+  expect roster.ants.all(ant => ant.duty == :called)
+  expect roster.pair(1, 2)
+}
+
+test "a called ant gathers nothing until she's released" {
+  var roster = two_a_side()
+  pile = roster.drop_food(3)
+  expect roster.gather(1, pile)
+  expect roster.call(0) and roster.call(1)
+  expect not roster.gather(0, pile) and not roster.deliver(1)
+
+  expect roster.release(0) and roster.release(1)
+  expect roster.gather(0, pile) and roster.deliver(1)
+  expect roster.stores.honey(:coral) == 1 and roster.stores.left_in(pile) == 1
+}
+
+test "the two ants in a display can come away with opposite opinions" {
+  var roster = two_a_side()
+  expect roster.call(0) and roster.call(2)
+  for _ in 0..200 { roster.keep_waiting(0) }
+  expect roster.pair(0, 2)
+  expect roster.ants[0].tally.odds() < 100 < roster.ants[2].tally.odds()
+}
