@@ -1,0 +1,25 @@
+import ./stones { wall_at }
+
+test "on open sand, a walk is nearly as short as a straight line" (column: u8, row: u8) {
+  cell = Int(row) % rows * columns + Int(column) % columns
+  straight = field.distance(field.center_of(cell), vec2(60, 40))
+  expect Route(vec2(60, 40), Stones([])).length_at(cell).is_near(straight, 2)
+}
+
+test "following a route leads through the gap in a wall" {
+  stones = Stones(wall_at(90, 3))
+  route = Route(vec2(120, 10), stones)
+  var place = vec2(60, 10)
+  expect route.is_open_from(place) and route.length_from(place).is_near(102, 4)
+
+  for _ in 0..400 {
+    place = stones.walk(place, place + route.direction_from(place) * 0.3)
+  }
+
+  expect field.distance(place, route.goal) < 1
+}
+
+test "a wall with no gap closes the route" {
+  route = Route(vec2(120, 10), Stones(wall_at(90, -1)))
+  expect not route.is_open_from(vec2(60, 10)) and route.is_open_from(vec2(100, 90))
+}
