@@ -1,0 +1,45 @@
+// These tests look at the picture. A seed always plays out the same way, so they learn where things
+// should be from a world of their own.
+import shading { Vec2 }
+import test_tabs { BrowserTab, TestColor, css, open_blank_tab, open_tab, wait }
+import ./rules/colony { Colony }
+
+with test_tabs
+
+// At this size, a unit of the field is five pixels.
+fn open_desert() -> BrowserTab {
+  tab = open_blank_tab()
+  tab.add_gpu()
+  tab.resize(900, 500)
+  tab.visit("/")
+  wait(50ms)
+  tab
+}
+
+fn color_of(tab: BrowserTab, place: Vec2) -> TestColor {
+  tab.color_at(css("canvas"), F64(place.x) * 5, F64(place.y) * 5)
+}
+
+fn brightness(color: TestColor) -> Int { (color.r + color.g + color.b) / 3 }
+
+// Which colony's paint a color is nearest to.
+fn hue_of(color: TestColor) -> Colony {
+  if color.g > color.r { return :teal }
+  if color.b > color.g { return :indigo }
+  if color.r - color.g > color.g - color.b { :coral } else { :saffron }
+}
+
+test "the sand has its holder's color, and stones stand on it" {
+  set_time_limit(2m)
+  (tab, world) = (open_desert(), World(1))
+  for colony in Colony.all {
+    expect hue_of(color_of(tab, world.territory.nest(colony) + vec2(0, 9))) == colony
+  }
+
+  for stone in world.stones.all { expect brightness(color_of(tab, stone.at)) < 160 }
+}
+
+test "a browser that has no GPU is told so" {
+  tab = open_tab("/")
+  expect tab.is_visible("This page needs a browser that has WebGPU.")
+}

@@ -1,0 +1,44 @@
+// The low desert sun, and the colors that it falls on.
+import shading { Rgb, Vec2, Vec3, rgb, saturate, smoothstep, srgb, vec2, vec3 }
+import ../rules/colony { Colony }
+
+// Where the shadow falls of something that's one unit above the sand. The sun is low, so that an
+// ant on stilts casts a shadow that shows it.
+pub const shadow_slant: Vec2 = vec2(0.95, 0.7)
+const to_sun: Vec3 = Vec3.of(shadow_slant * -1, 1).normalize_or_zero()
+
+const sunlight = rgb(0.86, 0.76, 0.62)
+const skylight = rgb(0.44, 0.47, 0.58)
+
+// What a shader needs to know of the moment. `pixel` is the width of one pixel, in the field's
+// units.
+pub data Shot { seconds: F32, pixel: F32 }
+
+// How much of a pixel a shape covers, given the distance to its outline, which is negative inside.
+pub fn Shot.coverage(self, outside: F32) -> F32 { smoothstep(@pixel * 0.7, @pixel * -0.7, outside) }
+
+// The light that falls on a surface, of which `shadow` is hidden from the sun.
+pub fn light_on(normal: Vec3, shadow: F32 = 0) -> Rgb {
+  skylight * (0.55 + 0.45 * normal.z) + sunlight * (saturate(normal.dot(to_sun)) * (1 - shadow))
+}
+
+// The sun's reflection in something shiny, from 0 to 1.
+pub fn glint(normal: Vec3) -> F32 {
+  saturate(normal.dot((to_sun + vec3(0, 0, 1)).normalize_or_zero())).powi(28)
+}
+
+// The normal of a ball of radius 1, at a point that's `offset` from its middle.
+pub fn ball_normal(offset: Vec2) -> Vec3 {
+  Vec3.of(offset, max(1 - offset.length_squared(), 0).sqrt()).normalize_or_zero()
+}
+
+// A colony's ants are `deep`, its marks are `bright`, and its bands of sand run from there to
+// `pale`.
+pub data Paint { deep: Rgb, bright: Rgb, pale: Rgb }
+
+pub table paint_of(colony: Colony) -> Paint {
+  :coral   => Paint { deep: srgb(0x9c1f12), bright: srgb(0xe8603f), pale: srgb(0xfbc3a4) }
+  :indigo  => Paint { deep: srgb(0x2c2380), bright: srgb(0x7468cf), pale: srgb(0xbfbcfa) }
+  :saffron => Paint { deep: srgb(0x6e4400), bright: srgb(0xe9a511), pale: srgb(0xfbe68f) }
+  :teal    => Paint { deep: srgb(0x04565a), bright: srgb(0x1fa89e), pale: srgb(0xb4e8d2) }
+}

@@ -1,0 +1,47 @@
+// The ground: rippled sand, washed with the color of whoever holds it.
+import shading {
+  Rgb, Vec2, Vec3, cos, direction, exp, floor, noise, random, sin, smoothstep, srgb, vec2,
+}
+import ../ground/field
+import ./light { Shot, light_on, paint_of }
+import ./survey { Survey, crooked }
+
+const pale_sand = srgb(0xf4e2c2)
+const dark_sand = srgb(0xe2c498)
+const wind: Vec2 = direction(0.5)
+
+pub fn color_at(place: Vec2, shadow: F32, survey: Survey, shot: Shot) -> Rgb {
+  bare = pale_sand.mix(dark_sand, noise(place * 0.035) * 0.7 + noise(place * 0.21) * 0.3)
+  held = wash(bare, place, survey, shot)
+  bare.mix(held, inside_field(place)) * light_on(slope_at(place), shadow) * grain(place, shot)
+}
+
+// The colors thin out into the open desert.
+fn inside_field(place: Vec2) -> F32 {
+  beyond = field.distance(place, field.keep_inside(place, 9))
+  smoothstep(12, 5, beyond + noise(place * 0.13) * 5 - 2.5)
+}
+
+// Each side of a border is edged in its holder's color.
+fn wash(sand: Rgb, place: Vec2, survey: Survey, shot: Shot) -> Rgb {
+  holding = survey.holding_at(crooked(place))
+  paint = paint_of(holding.holder)
+  from_border = holding.margin / 2
+  sand
+    .mix(paint.pale, 0.42)
+    .mix(paint.bright, 0.45 * exp(-from_border * 0.9))
+    .mix(paint.bright.mix(paint.deep, 0.5), 0.8 * shot.coverage(from_border - 0.16))
+}
+
+// The wind leaves ripples with one steep side, in patches.
+fn slope_at(place: Vec2) -> Vec3 {
+  phase = place.dot(wind) * 2.1 + noise(place * 0.09) * 13 + noise(place * 0.31) * 2.5
+  depth = 0.03 + 0.13 * smoothstep(0.25, 0.8, noise(place * 0.05 + vec2(9, 4)))
+  Vec3.of(wind * (cos(phase + 0.6 * cos(phase)) * depth), 1).normalize_or_zero()
+}
+
+// Single grains show only when they're larger than a pixel.
+fn grain(place: Vec2, shot: Shot) -> F32 {
+  fine = (noise(place * 19) - 0.5) * smoothstep(0.08, 0.02, shot.pixel)
+  1 + (noise(place.rotate(wind) * 6.5) - 0.5) * 0.12 + fine * 0.16
+}

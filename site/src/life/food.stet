@@ -1,0 +1,53 @@
+// Piles of nectar on the sand, and the honey that the colonies live on.
+import shading { Vec2 }
+import ../ground/chance { anywhere }
+import ../ground/layout { nest_yard }
+import ../ground/field
+import ../ground/route { Route }
+import ../rules/colony { Colony, colony_count }
+import ../world { World }
+
+pub const most_piles = 24
+const most_wild_piles = 9
+const seconds_between_windfalls = 7.0
+
+// A colony eats this share of its honey each second, so a full larder doesn't grow for ever.
+const appetite = 0.004
+
+// A pile's drops are counted in the stores, under the same id. A colony knows of a pile once one of
+// its ants has brought some home.
+pub data Pile {
+  route: Route,
+  known_to: [Bool; colony_count] = [false; colony_count],
+  dropped_at: Size,
+}
+
+pub fn Pile.place(self) -> Vec2 { @route.goal }
+
+// Returns false if there are too many piles already. Food that's dropped on a stone rolls off.
+pub fn drop(edit world: World, place: Vec2, drops: u16) -> Bool {
+  if world.piles.size >= most_piles { return false }
+  route = Route(world.stones.open_sand_near(field.keep_inside(place, 3)), world.stones)
+  world.piles[world.roster.drop_food(drops)] = Pile { route, dropped_at: world.tick }
+  true
+}
+
+// Nectar falls from the desert's own plants too.
+pub fn drop_windfall(edit world: World) {
+  place = anywhere(edit world.rng, 10)
+  is_in_a_yard =
+    Colony.all.any(colony => field.distance(world.territory.nest(colony), place) < 2 * nest_yard)
+  if not is_in_a_yard { _ = drop(edit world, place, u16(world.rng.between(40, 70))) }
+}
+
+pub fn pass_a_second(edit world: World) {
+  world.piles.retain((id, _) => world.roster.stores.left_in(id) > 0)
+  if world.piles.size < most_wild_piles and world.rng.chance(1.0 / seconds_between_windfalls) {
+    drop_windfall(edit world)
+  }
+
+  for colony in Colony.all {
+    meals = F64(world.roster.stores.honey(colony)) * appetite + world.rng.float()
+    for _ in 0..meals.to_int_clamped() { _ = world.roster.feed(colony) }
+  }
+}

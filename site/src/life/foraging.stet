@@ -1,0 +1,99 @@
+// What an ant does until she's called: roam her colony's sand, find nectar and carry it home.
+import shading { Vec2, direction }
+import ../ground/chance { between }
+import ../ground/field
+import ../rules/colony { Colony }
+import ../world { World }
+import ./body { march, stroll }
+import ./food { Pile }
+
+// She smells a pile from this far away, and tells it to those this near the nest.
+const scent: F32 = 13
+pub const doorstep: F32 = 3
+
+// She strays a little over a border when roaming, and further for food.
+const stray: F32 = 3
+const poach: F32 = 11
+
+pub fn step(edit world: World, id: Int) {
+  match world.bodies[id].errand {
+    :fetch(pile) => fetch(edit world, id, pile)
+    :carry_home(pile) => carry_home(edit world, id, pile)
+    :roam => roam(edit world, id)
+  }
+}
+
+fn roam(edit world: World, id: Int) {
+  (colony, body) = (world.roster.ants[id].colony, world.bodies[id])
+  var way = body.heading.rotate(direction(between(edit world.rng, -0.17, 0.17)))
+  if world.territory.trespass(colony, body.at) > stray {
+    way += world.territory.home(colony).direction_from(body.at) * 0.2
+  }
+
+  // She veers off from the edge of the field, and from any stone that's just ahead.
+  way += (field.keep_inside(body.at, 7) - body.at) * 0.03
+  if world.stones.covers(field.cell_at(body.at + body.heading * 2)) {
+    way += body.heading.perpendicular() * (if id % 2 == 0 { 0.3 } else { -0.3 })
+  }
+
+  world.bodies[id].walk(way, stroll, world.stones)
+  if world.is_turn_of(id) and pile_to_fetch(edit world, id) is some(pile) {
+    world.bodies[id].errand = :fetch(pile)
+  }
+}
+
+// A pile that she can smell, or now and then one that her colony has laid a trail to.
+fn pile_to_fetch(edit world: World, id: Int) -> Int? {
+  (colony, at) = (world.roster.ants[id].colony, world.bodies[id].at)
+  finds_trail = world.rng.chance(if is_home(world, id, 3 * doorstep) { 0.5 } else { 0.015 })
+  var nearest: Int? = none, least = F32.max_value()
+  for pile_id, pile in world.piles {
+    length = pile.route.length_from(at)
+    is_noticed = length < scent or (finds_trail and pile.known_to[Int(colony)])
+    if is_noticed and length < least and is_worth_fetching(world, colony, pile, at) {
+      (nearest, least) = (pile_id, length)
+    }
+  }
+
+  nearest
+}
+
+fn is_worth_fetching(world: World, colony: Colony, pile: Pile, from: Vec2) -> Bool {
+  pile.route.is_open_from(from) and world.territory.trespass(colony, pile.place()) < poach
+}
+
+fn fetch(edit world: World, id: Int, pile_id: Int) {
+  (colony, at) = (world.roster.ants[id].colony, world.bodies[id].at)
+  pile = world.piles.get(pile_id) else return give_up(edit world, id)
+  if not is_worth_fetching(world, colony, pile, at) { return give_up(edit world, id) }
+
+  if field.distance(at, pile.place()) > 2.2 {
+    world.follow(id, pile.route.direction_from(at), march)
+  } else if world.roster.gather(id, pile_id) {
+    world.bodies[id].errand = :carry_home(pile_id)
+  } else {
+    give_up(edit world, id)
+  }
+}
+
+fn give_up(edit world: World, id: Int) { world.bodies[id].errand = :roam }
+
+fn carry_home(edit world: World, id: Int, pile_id: Int?) {
+  if not is_home(world, id, doorstep) { return head_home(edit world, id, stroll * 1.3) }
+
+  _ = world.roster.deliver(id)
+  world.bodies[id].errand = :roam
+  if pile_id is some(source) and edit world.piles.get(source) is some(pile) {
+    pile.known_to[Int(world.roster.ants[id].colony)] = true
+    world.bodies[id].errand = :fetch(source)
+  }
+}
+
+pub fn is_home(world: World, id: Int, within: F32) -> Bool {
+  field.distance(world.bodies[id].at, world.territory.nest(world.roster.ants[id].colony)) < within
+}
+
+pub fn head_home(edit world: World, id: Int, speed: F32) {
+  way = world.territory.home(world.roster.ants[id].colony).direction_from(world.bodies[id].at)
+  world.follow(id, way, speed)
+}
