@@ -5,10 +5,12 @@ import graphics
 import shading { vec2 }
 import ./draw/painter { Painter }
 import ./page/lens { Lens }
+import ./rules/tally { ticks_per_second }
 import ./world { World }
 
 var screen: HTMLCanvasElement? = none
 var has_gpu: Bool? = none
+var is_paused = Window.matches_media("(prefers-reduced-motion: reduce)")
 
 // A browser may take its GPU away, as after a long sleep, and then have none for a while.
 task find_gpu {
@@ -27,12 +29,24 @@ task play {
   run while @has_gpu == true and @screen is some(canvas)
 
   var world = World(1), painter = Painter(), lens = Lens()
+  var last_frame = await Window.next_frame(), ticks_due = 0.0
   loop {
-    _ = await Window.next_frame()
+    now = await Window.next_frame()
+
+    // A hidden tab gets no frames, so the gap is limited.
+    if not @is_paused {
+      ticks_due += min(now - last_frame, 250.0) / 1000.0 * ticks_per_second
+    }
+
+    last_frame = now
+    while ticks_due >= 1.0 {
+      world.step()
+      ticks_due -= 1.0
+    }
+
     graphics.resize_to_display(canvas)
     lens.resize(vec2(F32(canvas.client_width), F32(canvas.client_height)))
-    world.step()
-    painter.draw(canvas, world, lens.camera())
+    painter.draw(canvas, world, F32(ticks_due), lens.camera())
   }
 }
 

@@ -6,7 +6,13 @@ import graphics { Frame, RenderPass }
 import shading { Camera2d, black, gray, transparent }
 import ../rules/tally { ticks_per_second }
 import ../world { World }
+import ../ground/stones { Stone }
+import ../life/body { tick_seconds }
+import ./ants { Figure, limbs_each }
 import ./boulders
+import ./cast
+import ./limbs { Limb }
+import ./nests { Nest }
 import ./light { Shot }
 import ./sand
 import ./survey { Survey }
@@ -15,16 +21,17 @@ pub type Painter { survey: Survey }
 
 pub fn Painter.new() -> Painter { Painter { survey: Survey() } }
 
-pub fn Painter.draw(edit self, canvas: HTMLCanvasElement, world: World, camera: Camera2d) {
+pub fn Painter.draw(
+  edit self,
+  canvas: HTMLCanvasElement,
+  world: World,
+  blend: F32,
+  camera: Camera2d,
+) {
   @survey.load(world.territory.survey())
 
   var frame = Frame.new(canvas)
-  shot = Shot {
-    seconds: F32(world.tick) / ticks_per_second,
-    pixel: camera.size.y / F32(frame.height),
-  }
-
-  stones = gpu.Buffer.of(world.stones.all)
+  scene = Scene(world, blend, camera.size.y / F32(frame.height))
 
   // Shadows are gathered first, so that two which overlap are no darker than one.
   shadows = frame.render_to_texture(
@@ -34,25 +41,78 @@ pub fn Painter.draw(edit self, canvas: HTMLCanvasElement, world: World, camera: 
     format: :r8,
     (edit pass) => {
       pass.camera = camera
-      pass.draw_quads(
-        stones,
-        :max,
-        boulders.shadow_quad,
-        (pixel, stone) => gray(boulders.shadow_at(stone, pixel.position_2d())).opaque(),
-      )
+      scene.draw_shadows(edit pass)
     },
   )
 
   frame.render_to_screen(black, (edit pass) => {
     pass.camera = camera
+    shot = scene.shot
     pass.fill(
       pixel => sand.color_at(pixel.position_2d(), pixel.sample(shadows, pixel.uv).r, @survey, shot)
     )
     pass.draw_quads(
-      stones,
+      scene.nests,
       :alpha,
-      boulders.quad,
-      (pixel, stone) => boulders.color_at(stone, pixel.position_2d(), shot),
+      nest => nest.quad(),
+      (pixel, nest) => nest.color_at(
+        pixel.position_2d(),
+        shadows.load(pixel.column(), pixel.row()).r,
+        shot,
+      ),
     )
+    scene.draw_things(edit pass)
   })
+}
+
+// Everything that stands on the sand, for one frame.
+data Scene {
+  shot: Shot,
+  nests: gpu.Buffer<Nest>,
+  drops: gpu.Buffer<Limb>,
+  figures: gpu.Buffer<Figure>,
+  stones: gpu.Buffer<Stone>,
+}
+
+fn Scene.new(world: World, blend: F32, pixel: F32) -> Scene {
+  // The clock starts over each hour, so that an F32 can hold it.
+  seconds = (F32(world.tick % (3600 * ticks_per_second)) + blend) * tick_seconds
+  Scene {
+    shot: Shot { seconds, pixel },
+    nests: gpu.Buffer.of(cast.nests_of(world)),
+    drops: gpu.Buffer.of(cast.drops_of(world, blend)),
+    figures: gpu.Buffer.of(cast.figures_of(world, blend)),
+    stones: gpu.Buffer.of(world.stones.all),
+  }
+}
+
+fn Scene.draw_shadows(self, edit pass: RenderPass) {
+  limbs.draw_shadows(edit pass, @drops.size, @shot, k => @drops.items().get(k))
+  limbs.draw_shadows(
+    edit pass,
+    @figures.size * limbs_each,
+    @shot,
+    k => limb_of(@figures.items(), k, @shot),
+  )
+  pass.draw_quads(
+    @stones,
+    :max,
+    boulders.shadow_quad,
+    (pixel, stone) => gray(boulders.shadow_at(stone, pixel.position_2d())).opaque(),
+  )
+}
+
+fn Scene.draw_things(self, edit pass: RenderPass) {
+  limbs.draw(edit pass, @drops.size, @shot, k => @drops.items().get(k))
+  limbs.draw(edit pass, @figures.size * limbs_each, @shot, k => limb_of(@figures.items(), k, @shot))
+  pass.draw_quads(
+    @stones,
+    :alpha,
+    boulders.quad,
+    (pixel, stone) => boulders.color_at(stone, pixel.position_2d(), @shot),
+  )
+}
+
+fn limb_of(figures: [Figure], k: Size, shot: Shot) -> Limb? {
+  (try figures.get(k / limbs_each)).limb(k % limbs_each, shot)
 }

@@ -8,12 +8,15 @@ import ./body { march, stroll }
 import ./food { Pile }
 
 // She smells a pile from this far away, and tells it to those this near the nest.
-const scent: F32 = 13
+const scent: F32 = 10
 pub const doorstep: F32 = 3
 
 // She strays a little over a border when roaming, and further for food.
 const stray: F32 = 3
 const poach: F32 = 11
+
+// The chance in each tick that an ant at a pile has finished sipping up a drop.
+const sip_chance = 0.02
 
 pub fn step(edit world: World, id: Int) {
   match world.bodies[id].errand {
@@ -45,7 +48,7 @@ fn roam(edit world: World, id: Int) {
 // A pile that she can smell, or now and then one that her colony has laid a trail to.
 fn pile_to_fetch(edit world: World, id: Int) -> Int? {
   (colony, at) = (world.roster.ants[id].colony, world.bodies[id].at)
-  finds_trail = world.rng.chance(if is_home(world, id, 3 * doorstep) { 0.5 } else { 0.015 })
+  finds_trail = world.rng.chance(if is_home(world, id, 3 * doorstep) { 0.08 } else { 0.004 })
   var nearest: Int? = none, least = F32.max_value()
   for pile_id, pile in world.piles {
     length = pile.route.length_from(at)
@@ -67,12 +70,14 @@ fn fetch(edit world: World, id: Int, pile_id: Int) {
   pile = world.piles.get(pile_id) else return give_up(edit world, id)
   if not is_worth_fetching(world, colony, pile, at) { return give_up(edit world, id) }
 
-  if field.distance(at, pile.place()) > 2.2 {
+  if field.distance(at, pile.place()) > 2.8 {
     world.follow(id, pile.route.direction_from(at), march)
-  } else if world.roster.gather(id, pile_id) {
-    world.bodies[id].errand = :carry_home(pile_id)
-  } else {
-    give_up(edit world, id)
+  } else if world.rng.chance(sip_chance) {
+    world.bodies[id].errand = if world.roster.gather(id, pile_id) {
+      :carry_home(pile_id)
+    } else {
+      :roam
+    }
   }
 }
 

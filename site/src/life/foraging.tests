@@ -6,7 +6,7 @@ import ./food
 test "foragers find a pile and carry it home" {
   var world = duel(60, 0, [])
   expect food.drop(edit world, vec2(25, 30), 80)
-  run_for(edit world, 40)
+  run_for(edit world, 80)
   expect not world.piles.has(0)
   expect world.roster.stores.honey(:coral) > world.roster.stores.honey(:teal) + 60
 }
@@ -23,6 +23,6 @@ test "they reach a pile through a gap, but not through a wall" {
   var world = duel(60, 0, wall_at(20, F32(gap)))
   for edit body in world.bodies { body.at = vec2(30, 50) }
   expect food.drop(edit world, vec2(12, 52), 30)
-  run_for(edit world, 30)
+  run_for(edit world, 60)
   expect world.roster.stores.left_in(0) == if gap > 0 { 0 } else { 30 }
 }
