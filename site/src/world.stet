@@ -2,20 +2,27 @@
 // same way.
 import math { tau }
 import random { Rng }
-import shading { Vec2, direction, sin }
+import shading { Vec2, direction, mix, sin }
 import ./ground/chance { anywhere, between }
 import ./ground/layout { Layout }
 import ./ground/stones { Stones }
 import ./ground/territory { Territory }
 import ./life/body { Body }
+import ./life/contest
 import ./life/crowd
+import ./life/display
+import ./life/quarrels
+import ./life/tournament { Tournament }
 import ./life/food { Pile }
 import ./life/foraging
 import ./rules/colony { Colony }
-import ./rules/roster { Roster }
+import ./rules/roster { Duty, Roster }
 import ./rules/tally { ticks_per_second }
 
 const starting_honey = 120
+
+// Tournaments and borders move at every third tick.
+pub const ticks_per_advance = 3
 
 // An ant's body has the same place in `bodies` as she has on the roster.
 pub data World {
@@ -24,6 +31,8 @@ pub data World {
   stones: Stones,
   territory: Territory,
   piles: Map<Int, Pile> = Map(),
+  tournaments: Map<Int, Tournament> = Map(),
+  tournaments_held: Size = 0,
   rng: Rng,
   tick: Size = 0,
 }
@@ -58,12 +67,41 @@ pub fn World.settle(layout: Layout, colonies: [Colony], take rng: Rng) -> World 
 pub fn World.step(edit self) {
   @tick += 1
   for edit body in @bodies { body.before = body.at }
-  for id in 0..@bodies.size { foraging.step(edit self, id) }
+  for id in 0..@bodies.size { @move_ant(id) }
   for (a, b) in crowd.pairs_in_touch(@bodies) { @jostle(a, b) }
-  if @tick % ticks_per_second == 0 { food.pass_a_second(edit self) }
+  if @tick % ticks_per_advance == 0 { tournament.advance_all(edit self, ticks_per_advance) }
+  if @tick % ticks_per_second == 0 {
+    food.pass_a_second(edit self)
+    @territory.forget(1)
+  }
+}
+
+fn World.move_ant(edit self, id: Int) {
+  duty = @roster.ants[id].duty
+  match @bodies[id].errand {
+    :roam => foraging.roam(edit self, id)
+    :fetch(pile) => foraging.fetch(edit self, id, pile)
+    :carry_home(pile) => foraging.carry_home(edit self, id, pile)
+    :contend(post) => if duty is :displaying(rival) {
+      display.step(edit self, id, rival, post)
+    } else {
+      contest.step(edit self, id, post)
+    }
+  }
+
+  if duty == :foraging and @is_turn_of(id) { quarrels.join_if_near(edit self, id) }
+  @bodies[id].stilts = mix(@bodies[id].stilts, posture(duty), 0.15)
+}
+
+table posture(duty: Duty) -> F32 {
+  :foraging      => 0
+  :called        => 0.3
+  :displaying(_) => 1
 }
 
 fn World.jostle(edit self, a: Int, b: Int) {
+  if @roster.ants[a].duty == :displaying(b) { return }
+  quarrels.bump(edit self, a, b)
   nudge = crowd.nudge(@bodies[a].at, @bodies[b].at)
   @bodies[a].shift(nudge, @stones)
   @bodies[b].shift(nudge * -1, @stones)

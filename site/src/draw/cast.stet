@@ -27,6 +27,7 @@ pub fn figures_of(world: World, blend: F32) -> List<Figure> {
       paint: paint_of(ant.colony),
       quirk: F32(id),
       stride: body.stride,
+      stilts: body.stilts,
       has_food: ant.has_food,
     })
   }

@@ -33,7 +33,7 @@ pub fn Stones.any_within(self, place: Vec2, margin: F32) -> Bool {
 
 // Whether a stone stands between two places.
 pub fn Stones.hide(self, from: Vec2, to: Vec2) -> Bool {
-  @all.any(stone => stone.is_within(field.nearest_on_line(stone.at, from, to), 0))
+  @all.any(stone => stone.is_within(field.nearest_on_line(stone.at, from, to), 0.3))
 }
 
 // Where a step ends. It slides along a stone that's in the way, and isn't taken if that would wedge

@@ -8,16 +8,36 @@ import ../rules/tally { ticks_per_second }
 pub const tick_seconds: F32 = 1.0 / F32(ticks_per_second)
 
 // Speeds are in units a second.
+pub const amble: F32 = 2.5
 pub const stroll: F32 = 4
 pub const march: F32 = 6.5
+pub const dash: F32 = 10
 
 const turn_per_tick: F32 = 0.26
 
-pub type Errand = roam | fetch(pile: Int) | carry_home(pile: Int?)
+// A contestant's place at a tournament. `spot` is where she's milling to, as (toward home,
+// sideways) from its middle, in units of the crowd's radius. She `is_ready` once she has reached
+// her ranks.
+pub data Post { tournament: Int, spot: Vec2, is_ready: Bool = false, display_ends_at: Int = 0 }
+
+pub type Errand = roam | fetch(pile: Int) | carry_home(pile: Int?) | contend(Post)
 
 // `before` is where she was a tick ago. `heading` is a unit vector, and `stride` is how far she has
-// walked, which sets the swing of her legs.
-pub data Body { at: Vec2, before: Vec2, heading: Vec2, stride: F32 = 0, errand: Errand = :roam }
+// walked, which sets the swing of her legs. `stilts` is how tall she stands, from 0 to 1. She
+// `is_hidden` while a stone stands between her and the middle of her tournament.
+pub data Body {
+  at: Vec2,
+  before: Vec2,
+  heading: Vec2,
+  stride: F32 = 0,
+  stilts: F32 = 0,
+  errand: Errand = :roam,
+  is_hidden: Bool = false,
+}
+
+pub fn Body.tournament(self) -> Int? {
+  if @errand is :contend(post) { post.tournament } else { none }
+}
 
 pub fn Body.new(at: Vec2, heading: Vec2) -> Body { Body { at, before: at, heading } }
 

@@ -18,15 +18,7 @@ const poach: F32 = 11
 // The chance in each tick that an ant at a pile has finished sipping up a drop.
 const sip_chance = 0.02
 
-pub fn step(edit world: World, id: Int) {
-  match world.bodies[id].errand {
-    :fetch(pile) => fetch(edit world, id, pile)
-    :carry_home(pile) => carry_home(edit world, id, pile)
-    :roam => roam(edit world, id)
-  }
-}
-
-fn roam(edit world: World, id: Int) {
+pub fn roam(edit world: World, id: Int) {
   (colony, body) = (world.roster.ants[id].colony, world.bodies[id])
   var way = body.heading.rotate(direction(between(edit world.rng, -0.17, 0.17)))
   if world.territory.trespass(colony, body.at) > stray {
@@ -65,7 +57,7 @@ fn is_worth_fetching(world: World, colony: Colony, pile: Pile, from: Vec2) -> Bo
   pile.route.is_open_from(from) and world.territory.trespass(colony, pile.place()) < poach
 }
 
-fn fetch(edit world: World, id: Int, pile_id: Int) {
+pub fn fetch(edit world: World, id: Int, pile_id: Int) {
   (colony, at) = (world.roster.ants[id].colony, world.bodies[id].at)
   pile = world.piles.get(pile_id) else return give_up(edit world, id)
   if not is_worth_fetching(world, colony, pile, at) { return give_up(edit world, id) }
@@ -83,7 +75,7 @@ fn fetch(edit world: World, id: Int, pile_id: Int) {
 
 fn give_up(edit world: World, id: Int) { world.bodies[id].errand = :roam }
 
-fn carry_home(edit world: World, id: Int, pile_id: Int?) {
+pub fn carry_home(edit world: World, id: Int, pile_id: Int?) {
   if not is_home(world, id, doorstep) { return head_home(edit world, id, stroll * 1.3) }
 
   _ = world.roster.deliver(id)

@@ -1,0 +1,100 @@
+// What an ant does once she's called: go to the tournament, mill about on her own side of it, and
+// take on the first free opponent that she sees.
+import shading { Vec2, direction, sqrt, vec2 }
+import ../ground/chance { between }
+import ../ground/field
+import ../world { World }
+import ./body { Post, amble, dash, march }
+import ./display
+import ./tournament { Tournament }
+
+// The chance in each tick that she looks at someone else in the crowd.
+const glance_chance = 0.11
+
+// The chance in each tick that she moves to another spot.
+const restlessness = 0.004
+
+// Returns false if she's been called already.
+pub fn call(edit world: World, id: Int, tournament_id: Int) -> Bool {
+  if not world.roster.call(id) { return false }
+  world.bodies[id].errand = :contend(Post { tournament: tournament_id, spot: any_spot(edit world) })
+  true
+}
+
+pub fn release(edit world: World, id: Int) {
+  if not world.roster.release(id) { return }
+  world.bodies[id].errand = if world.roster.ants[id].has_food { :carry_home(none) } else { :roam }
+  world.bodies[id].is_hidden = false
+}
+
+// A spot on her own side of the crowd.
+pub fn any_spot(edit world: World) -> Vec2 {
+  vec2(between(edit world.rng, 0.45, 0.95), between(edit world.rng, -0.8, 0.8))
+}
+
+pub fn step(edit world: World, id: Int, post: Post) {
+  tournament = world.tournaments.get(post.tournament) else return release(edit world, id)
+  at = world.bodies[id].at
+  if not tournament.route.is_open_from(at) { return release(edit world, id) }
+  if not tournament.is_attended_from(at) {
+    world.bodies[id].is_hidden = false
+    return world.follow(id, tournament.route.direction_from(at), dash)
+  }
+
+  // An ant who's behind a stone is out of the count. Nobody finds her, and she isn't yet waiting.
+  world.bodies[id].is_hidden = world.stones.hide(at, tournament.at)
+  mill_about(edit world, id, post)
+  if not is_free(world, id) { return }
+
+  world.roster.keep_waiting(id)
+  if world.rng.chance(glance_chance)
+      and glance(edit world, id, post) is some(other)
+      and is_free(world, other) {
+    display.begin(edit world, id, other)
+  }
+}
+
+// She has taken her place in the ranks, in plain view, and has no opponent.
+pub fn is_free(world: World, id: Int) -> Bool {
+  :contend(post) = world.bodies[id].errand else return false
+  post.is_ready and not world.bodies[id].is_hidden and world.roster.ants[id].duty == :called
+}
+
+// Her eye falls on one of the ants around her, who may be friend or foe, and busy or free. So the
+// more free opponents there are in the crowd, the sooner she finds one.
+fn glance(edit world: World, id: Int, post: Post) -> Int? {
+  tournament = try world.tournaments.get(post.tournament)
+  var in_view = List<Int>()
+  for other, body in world.bodies {
+    is_near = field.distance(body.at, world.bodies[id].at) < tournament.radius() * 1.4
+    if is_near and not body.is_hidden and body.tournament() == post.tournament {
+      in_view.push(other)
+    }
+  }
+
+  world.rng.choice(in_view)
+}
+
+// She walks to her spot and stands there, facing the front, until she gets restless.
+fn mill_about(edit world: World, id: Int, post: Post) {
+  tournament = world.tournaments.get(post.tournament) else return
+  (at, home) = (world.bodies[id].at, world.territory.home(world.roster.ants[id].colony))
+  spot = tournament.at + post.spot.rotate(home.direction_from(tournament.at)) * tournament.radius()
+  has_arrived = field.distance(at, spot) < 1.5
+  is_past_gap = home.length_from(at) > home.length_from(tournament.at) - tournament.radius() * 0.6
+
+  if has_arrived {
+    world.bodies[id].turn_toward(tournament.at - at)
+  } else if is_past_gap and world.stones.hide(at, spot) {
+    world.follow(id, home.direction_from(at), march)
+  } else {
+    world.follow(id, spot - at, if post.is_ready { amble } else { march })
+  }
+
+  is_restless = world.rng.chance(restlessness)
+  world.bodies[id].errand = :contend(Post {
+    ..post,
+    spot: if is_restless { any_spot(edit world) } else { post.spot },
+    is_ready: post.is_ready or has_arrived or is_restless,
+  })
+}

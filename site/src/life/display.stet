@@ -1,0 +1,51 @@
+// The display itself. Two ants stand tall, side by side and head to tail, and circle each other.
+import shading { Vec2, direction }
+import ../ground/field
+import ../rules/tally { ticks_per_second }
+import ../world { World }
+import ./contest
+import ./body { Body, Post, march, tick_seconds }
+import ../ground/stones { Stones }
+
+const shortest = 4 * ticks_per_second
+const longest = 6 * ticks_per_second
+
+// Each ant is this far from the middle of their circle.
+const radius: F32 = 0.85
+const radians_a_second: F32 = 1.5
+
+// Nothing happens unless the roster allows the pair. Afterward, each goes back to her own ranks.
+pub fn begin(edit world: World, a: Int, b: Int) {
+  if not world.roster.pair(a, b) { return }
+  ends_at = world.tick + world.rng.between(shortest, longest)
+  for id in [a, b] {
+    spot = contest.any_spot(edit world)
+    if edit world.bodies[id].errand is :contend(post) {
+      post = Post { tournament: post.tournament, spot, display_ends_at: ends_at }
+    }
+  }
+}
+
+pub fn step(edit world: World, id: Int, rival: Int, post: Post) {
+  if world.tick >= post.display_ends_at { return world.roster.part(id) }
+
+  (at, other) = (world.bodies[id].at, world.bodies[rival].before)
+  if world.stones.hide(at, other) {
+    // They could both see the middle of the tournament, so they can meet there.
+    tournament = world.tournaments.get(post.tournament) else return
+    world.follow(id, tournament.route.direction_from(at), march)
+  } else if field.distance(at, other) > 4 * radius {
+    world.follow(id, other - at, march)
+  } else {
+    circle(edit world.bodies[id], other, if (id + rival) % 2 == 0 { 1 } else { -1 }, world.stones)
+  }
+}
+
+// `spin` is 1 for clockwise, and -1 for the other way.
+fn circle(edit body: Body, other: Vec2, spin: F32, stones: Stones) {
+  outward = field.toward(other, body.at)
+  turned = outward.rotate(direction(spin * radians_a_second * tick_seconds * 4))
+  wanted = body.at.mix(other, 0.5) + turned * radius
+  body.turn_toward(outward.perpendicular() * spin)
+  body.shift((wanted - body.at) / 4, stones)
+}

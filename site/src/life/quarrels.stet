@@ -1,0 +1,34 @@
+// How tournaments start: two foragers from different colonies bump into each other at a border.
+import ../world { World }
+import ./contest
+import ./tournament
+
+// The chance in each tick that two rivals who are touching make an issue of it.
+const temper = 0.02
+
+// Until a side has this many, foragers who are passing join in without being fetched.
+const quorum = 10
+
+pub fn bump(edit world: World, a: Int, b: Int) {
+  (first, second) = (world.roster.ants[a], world.roster.ants[b])
+  if first.colony == second.colony or first.duty != :foraging or second.duty != :foraging { return }
+  if not world.rng.chance(temper) { return }
+
+  id = tournament.open(edit world, first.colony, second.colony, world.bodies[a].at) else return
+  _ = contest.call(edit world, a, id)
+  _ = contest.call(edit world, b, id)
+}
+
+// A forager hears the commotion of a young tournament from some way off.
+pub fn join_if_near(edit world: World, id: Int) {
+  (colony, at) = (world.roster.ants[id].colony, world.bodies[id].at)
+  var heard: Int? = none
+  for tournament_id, nearby in world.tournaments {
+    is_short = nearby.sides.any(side => side.colony == colony and side.present < quorum)
+    if is_short and nearby.route.length_from(at) < 24 { heard = tournament_id }
+  }
+
+  if heard is some(tournament_id) and world.rng.chance(0.15) {
+    _ = contest.call(edit world, id, tournament_id)
+  }
+}

@@ -1,0 +1,127 @@
+// A tournament is a spot on a border where two colonies have gathered. It moves toward the nest of
+// whichever side feels the more outnumbered, and the border goes with it.
+import shading { Vec2, clamp, ln, sqrt }
+import ../ground/field
+import ../ground/route { Route }
+import ../ground/territory { sanctuary }
+import ../rules/colony { Colony }
+import ../rules/tally { ticks_per_second }
+import ../world { World }
+import ./body { tick_seconds }
+
+const most_tournaments = 4
+const fastest_advance: F32 = 0.55
+
+// A tournament breaks up when one side has been gone for this many seconds.
+const walkover: F32 = 14
+
+// `present` is the truth, and counts those who are `hidden` by stones too. `odds` is the average
+// estimate of those who aren't. No ant knows any of these numbers.
+pub data Side { colony: Colony, present: Size = 0, hidden: Size = 0, odds: Int = 100 }
+
+// `route` leads to where the tournament was a moment ago, since it's costly to keep up to date.
+pub data Tournament {
+  at: Vec2,
+  sides: [Side; 2],
+  route: Route,
+  seconds_left: F32,
+  seconds_unopposed: F32 = 0,
+}
+
+pub fn Tournament.includes(self, colony: Colony) -> Bool {
+  @sides.any(side => side.colony == colony)
+}
+
+// The crowd spreads as it grows, so that it's always about as dense.
+pub fn Tournament.radius(self) -> F32 {
+  4 + 1.25 * sqrt(F32(@sides[0].present + @sides[1].present))
+}
+
+pub fn Tournament.is_attended_from(self, place: Vec2) -> Bool {
+  @route.length_from(place) < @radius() * 1.4 + 4
+}
+
+// Opens a tournament and returns its id, unless this isn't a border between the two, or there's
+// one going on too near.
+pub fn open(edit world: World, a: Colony, b: Colony, at: Vec2) -> Int? {
+  is_busy = world.tournaments.size >= most_tournaments or world.tournaments.any((_, other) => {
+    field.distance(other.at, at) < if other.includes(a) and other.includes(b) { 55 } else { 28 }
+  })
+
+  if a == b or is_busy or not can_be_held(world, a, b, at, 3) { return none }
+
+  id = world.tournaments_held
+  world.tournaments_held += 1
+  world.tournaments[id] = Tournament {
+    at,
+    sides: [Side { colony: a }, Side { colony: b }],
+    route: Route(at, world.stones),
+    seconds_left: F32(world.rng.between(70, 130)),
+  }
+
+  id
+}
+
+// Both sides have to be able to get there, and it has to be on their border and clear of the nests.
+fn can_be_held(world: World, a: Colony, b: Colony, at: Vec2, slack: F32) -> Bool {
+  [a, b].all(colony => {
+    home = world.territory.home(colony)
+    home.is_open_from(at)
+      and home.length_from(at) > sanctuary + 14 - slack
+      and world.territory.trespass(colony, at) < slack
+  })
+}
+
+// Moves each tournament on by some ticks, and closes those that are over.
+pub fn advance_all(edit world: World, ticks: Size) {
+  for id in world.tournaments.keys() {
+    var tournament = world.tournaments.swap_remove(id) else continue
+    tournament.advance(edit world, id, F32(ticks) * tick_seconds)
+    if not tournament.is_over(world) { world.tournaments[id] = tournament }
+  }
+}
+
+fn Tournament.is_over(self, world: World) -> Bool {
+  @seconds_left <= 0
+    or @seconds_unopposed > walkover
+    or not can_be_held(world, @sides[0].colony, @sides[1].colony, @at, 7)
+}
+
+fn Tournament.advance(edit self, edit world: World, id: Int, seconds: F32) {
+  @sides = [@head_count(world, id, @sides[0].colony), @head_count(world, id, @sides[1].colony)]
+  @seconds_left -= seconds
+  @seconds_unopposed = if @sides.all(side => side.present > 0) {
+    0
+  } else {
+    @seconds_unopposed + seconds
+  }
+
+  speed = pressure(@sides[0].odds, @sides[1].odds)
+  yielding = @sides[if speed > 0 { 1 } else { 0 }].colony
+  way = world.territory.home(yielding).direction_from(@at)
+  @at = world.stones.walk(@at, @at + way * (speed.abs() * seconds))
+
+  if field.distance(@at, @route.goal) > 0.6 { @route = Route(@at, world.stones) }
+  world.territory.bend_border(@sides[0].colony, @sides[1].colony, @route)
+}
+
+// How fast the first side gains ground. Only what the two sides believe comes into it.
+fn pressure(first_odds: Int, second_odds: Int) -> F32 {
+  clamp(ln(F32(second_odds) / F32(first_odds)) * 0.5, -fastest_advance, fastest_advance)
+}
+
+fn Tournament.head_count(self, world: World, id: Int, colony: Colony) -> Side {
+  var side = Side { colony }, total_odds = 0
+  for ant_id, body in world.bodies {
+    ant = world.roster.ants[ant_id]
+    if ant.colony != colony or body.tournament() != id or not @is_attended_from(body.at) {
+      continue
+    }
+
+    side.present += 1
+    if body.is_hidden { side.hidden += 1 } else { total_odds += ant.tally.odds() }
+  }
+
+  if side.present > side.hidden { side.odds = total_odds / (side.present - side.hidden) }
+  side
+}
