@@ -11,11 +11,12 @@ import ./life/body { Body }
 import ./life/contest
 import ./life/crowd
 import ./life/display
+import ./life/muster
 import ./life/quarrels
 import ./life/tournament { Tournament }
 import ./life/food { Pile }
 import ./life/foraging
-import ./rules/colony { Colony }
+import ./rules/colony { Colony, colony_count }
 import ./rules/roster { Duty, Roster }
 import ./rules/tally { ticks_per_second }
 
@@ -24,7 +25,8 @@ const starting_honey = 120
 // Tournaments and borders move at every third tick.
 pub const ticks_per_advance = 3
 
-// An ant's body has the same place in `bodies` as she has on the roster.
+// An ant's body has the same place in `bodies` as she has on the roster. `last_alarms` has the tick
+// at which a runner last reached each nest.
 pub data World {
   roster: Roster,
   bodies: List<Body>,
@@ -33,6 +35,7 @@ pub data World {
   piles: Map<Int, Pile> = Map(),
   tournaments: Map<Int, Tournament> = Map(),
   tournaments_held: Size = 0,
+  last_alarms: [Int?; colony_count] = [none; colony_count],
   rng: Rng,
   tick: Size = 0,
 }
@@ -72,6 +75,7 @@ pub fn World.step(edit self) {
   if @tick % ticks_per_advance == 0 { tournament.advance_all(edit self, ticks_per_advance) }
   if @tick % ticks_per_second == 0 {
     food.pass_a_second(edit self)
+    muster.pass_a_second(edit self)
     @territory.forget(1)
   }
 }
@@ -82,6 +86,9 @@ fn World.move_ant(edit self, id: Int) {
     :roam => foraging.roam(edit self, id)
     :fetch(pile) => foraging.fetch(edit self, id, pile)
     :carry_home(pile) => foraging.carry_home(edit self, id, pile)
+    :scout(rival) => foraging.scout(edit self, id, rival)
+    :run_for_help(post) => muster.run_for_help(edit self, id, post)
+    :retreat(_) => muster.retreat(edit self, id)
     :contend(post) => if duty is :displaying(rival) {
       display.step(edit self, id, rival, post)
     } else {
@@ -90,6 +97,7 @@ fn World.move_ant(edit self, id: Int) {
   }
 
   if duty == :foraging and @is_turn_of(id) { quarrels.join_if_near(edit self, id) }
+  @bodies[id].is_hidden = contest.is_hidden(self, id)
   @bodies[id].stilts = mix(@bodies[id].stilts, posture(duty), 0.15)
 }
 

@@ -10,7 +10,7 @@ import ./stones { Stones }
 pub const sanctuary: F32 = 9
 
 // How far along the border a tournament's result is felt.
-const reach: F32 = 19
+const reach: F32 = 23
 const most_sway: F32 = 70
 
 // A survey doesn't say how far behind a colony is, once it's this far.

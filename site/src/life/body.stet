@@ -3,6 +3,7 @@
 import shading { Vec2, clamp, direction }
 import ../ground/field
 import ../ground/stones { Stones }
+import ../rules/colony { Colony }
 import ../rules/tally { ticks_per_second }
 
 pub const tick_seconds: F32 = 1.0 / F32(ticks_per_second)
@@ -18,9 +19,22 @@ const turn_per_tick: F32 = 0.26
 // A contestant's place at a tournament. `spot` is where she's milling to, as (toward home,
 // sideways) from its middle, in units of the crowd's radius. She `is_ready` once she has reached
 // her ranks.
-pub data Post { tournament: Int, spot: Vec2, is_ready: Bool = false, display_ends_at: Int = 0 }
+pub data Post {
+  tournament: Int,
+  spot: Vec2,
+  is_ready: Bool = false,
+  display_ends_at: Int = 0,
+  has_run_for_help: Bool = false,
+}
 
-pub type Errand = roam | fetch(pile: Int) | carry_home(pile: Int?) | contend(Post)
+pub type Errand =
+  | roam
+  | fetch(pile: Int)
+  | carry_home(pile: Int?)
+  | scout(rival: Colony)
+  | contend(Post)
+  | run_for_help(Post)
+  | retreat(Post)
 
 // `before` is where she was a tick ago. `heading` is a unit vector, and `stride` is how far she has
 // walked, which sets the swing of her legs. `stilts` is how tall she stands, from 0 to 1. She

@@ -1,31 +1,20 @@
-// What an ant does once she's called: go to the tournament, mill about on her own side of it, and
-// take on the first free opponent that she sees.
+// What an ant does once she's called: go to the tournament, stand in her own side's ranks, take on
+// the first free opponent that she sees, and act on what she makes of it.
 import shading { Vec2, direction, sqrt, vec2 }
 import ../ground/chance { between }
 import ../ground/field
+import ../rules/tally { Verdict }
 import ../world { World }
-import ./body { Post, amble, dash, march }
+import ./body { Errand, Post, amble, dash, march }
 import ./display
+import ./muster
 import ./tournament { Tournament }
 
 // The chance in each tick that she looks at someone else in the crowd.
-const glance_chance = 0.11
+const glance_chance = 0.2
 
 // The chance in each tick that she moves to another spot.
 const restlessness = 0.004
-
-// Returns false if she's been called already.
-pub fn call(edit world: World, id: Int, tournament_id: Int) -> Bool {
-  if not world.roster.call(id) { return false }
-  world.bodies[id].errand = :contend(Post { tournament: tournament_id, spot: any_spot(edit world) })
-  true
-}
-
-pub fn release(edit world: World, id: Int) {
-  if not world.roster.release(id) { return }
-  world.bodies[id].errand = if world.roster.ants[id].has_food { :carry_home(none) } else { :roam }
-  world.bodies[id].is_hidden = false
-}
 
 // A spot on her own side of the crowd.
 pub fn any_spot(edit world: World) -> Vec2 {
@@ -33,16 +22,18 @@ pub fn any_spot(edit world: World) -> Vec2 {
 }
 
 pub fn step(edit world: World, id: Int, post: Post) {
-  tournament = world.tournaments.get(post.tournament) else return release(edit world, id)
+  tournament = world.tournaments.get(post.tournament) else return muster.release(edit world, id)
   at = world.bodies[id].at
-  if not tournament.route.is_open_from(at) { return release(edit world, id) }
+  if not tournament.route.is_open_from(at) { return muster.release(edit world, id) }
   if not tournament.is_attended_from(at) {
-    world.bodies[id].is_hidden = false
     return world.follow(id, tournament.route.direction_from(at), dash)
   }
 
-  // An ant who's behind a stone is out of the count. Nobody finds her, and she isn't yet waiting.
-  world.bodies[id].is_hidden = world.stones.hide(at, tournament.at)
+  if errand_for(world.roster.ants[id].tally.verdict(), post) is some(errand) {
+    world.bodies[id].errand = errand
+    return
+  }
+
   mill_about(edit world, id, post)
   if not is_free(world, id) { return }
 
@@ -52,6 +43,23 @@ pub fn step(edit world: World, id: Int, post: Post) {
       and is_free(world, other) {
     display.begin(edit world, id, other)
   }
+}
+
+// What she leaves the tournament to do, if anything. She runs for help only once.
+fn errand_for(verdict: Verdict, post: Post) -> Errand? {
+  match verdict {
+    :stay => none
+    :fetch_help => if post.has_run_for_help { none } else { Errand.run_for_help(post) }
+    :retreat => Errand.retreat(post)
+  }
+}
+
+// An ant who's behind a stone is out of the count. Nobody finds her, and she isn't yet waiting.
+pub fn is_hidden(world: World, id: Int) -> Bool {
+  :contend(post) = world.bodies[id].errand else return false
+  tournament = world.tournaments.get(post.tournament) else return false
+  at = world.bodies[id].at
+  tournament.is_attended_from(at) and world.stones.hide(at, tournament.at)
 }
 
 // She has taken her place in the ranks, in plain view, and has no opponent.

@@ -21,7 +21,7 @@ pub fn begin(edit world: World, a: Int, b: Int) {
   for id in [a, b] {
     spot = contest.any_spot(edit world)
     if edit world.bodies[id].errand is :contend(post) {
-      post = Post { tournament: post.tournament, spot, display_ends_at: ends_at }
+      post = Post { ..post, spot, is_ready: false, display_ends_at: ends_at }
     }
   }
 }

@@ -9,7 +9,7 @@ import ../world { World }
 
 pub const most_piles = 24
 const most_wild_piles = 9
-const seconds_between_windfalls = 7.0
+const seconds_between_windfalls = 5.5
 
 // A colony eats this share of its honey each second, so a full larder doesn't grow for ever.
 const appetite = 0.004
@@ -37,7 +37,7 @@ pub fn drop_windfall(edit world: World) {
   place = anywhere(edit world.rng, 10)
   is_in_a_yard =
     Colony.all.any(colony => field.distance(world.territory.nest(colony), place) < 2 * nest_yard)
-  if not is_in_a_yard { _ = drop(edit world, place, u16(world.rng.between(40, 70))) }
+  if not is_in_a_yard { _ = drop(edit world, place, u16(world.rng.between(50, 90))) }
 }
 
 pub fn pass_a_second(edit world: World) {

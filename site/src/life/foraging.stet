@@ -18,6 +18,9 @@ const poach: F32 = 11
 // The chance in each tick that an ant at a pile has finished sipping up a drop.
 const sip_chance = 0.02
 
+// The chance, each time a roaming ant looks around, that she sets off to scout.
+const curiosity = 0.006
+
 pub fn roam(edit world: World, id: Int) {
   (colony, body) = (world.roster.ants[id].colony, world.bodies[id])
   var way = body.heading.rotate(direction(between(edit world.rng, -0.17, 0.17)))
@@ -32,9 +35,24 @@ pub fn roam(edit world: World, id: Int) {
   }
 
   world.bodies[id].walk(way, stroll, world.stones)
-  if world.is_turn_of(id) and pile_to_fetch(edit world, id) is some(pile) {
+  if not world.is_turn_of(id) { return }
+  if pile_to_fetch(edit world, id) is some(pile) {
     world.bodies[id].errand = :fetch(pile)
+  } else if world.rng.chance(curiosity) and world.rng.choice(Colony.all) is some(rival) {
+    world.bodies[id].errand = :scout(rival)
   }
+}
+
+// A scout takes the shortest way toward a rival's nest, until she's over her own border. Shortest
+// ways all pass through the gaps in walls, so that's where scouts tend to meet.
+pub fn scout(edit world: World, id: Int, rival: Colony) {
+  (colony, at) = (world.roster.ants[id].colony, world.bodies[id].at)
+  route = world.territory.home(rival)
+  if rival == colony or not route.is_open_from(at) or world.territory.trespass(colony, at) > 1 {
+    return give_up(edit world, id)
+  }
+
+  world.follow(id, route.direction_from(at), stroll)
 }
 
 // A pile that she can smell, or now and then one that her colony has laid a trail to.

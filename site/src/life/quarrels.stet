@@ -1,6 +1,6 @@
 // How tournaments start: two foragers from different colonies bump into each other at a border.
 import ../world { World }
-import ./contest
+import ./muster
 import ./tournament
 
 // The chance in each tick that two rivals who are touching make an issue of it.
@@ -13,10 +13,14 @@ pub fn bump(edit world: World, a: Int, b: Int) {
   (first, second) = (world.roster.ants[a], world.roster.ants[b])
   if first.colony == second.colony or first.duty != :foraging or second.duty != :foraging { return }
   if not world.rng.chance(temper) { return }
+  if not muster.can_spare_one(world, first.colony)
+      or not muster.can_spare_one(world, second.colony) {
+    return
+  }
 
   id = tournament.open(edit world, first.colony, second.colony, world.bodies[a].at) else return
-  _ = contest.call(edit world, a, id)
-  _ = contest.call(edit world, b, id)
+  _ = muster.call(edit world, a, id)
+  _ = muster.call(edit world, b, id)
 }
 
 // A forager hears the commotion of a young tournament from some way off.
@@ -29,6 +33,6 @@ pub fn join_if_near(edit world: World, id: Int) {
   }
 
   if heard is some(tournament_id) and world.rng.chance(0.15) {
-    _ = contest.call(edit world, id, tournament_id)
+    _ = muster.call(edit world, id, tournament_id)
   }
 }

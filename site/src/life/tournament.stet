@@ -9,14 +9,14 @@ import ../rules/tally { ticks_per_second }
 import ../world { World }
 import ./body { tick_seconds }
 
-const most_tournaments = 4
-const fastest_advance: F32 = 0.55
+const most_tournaments = 3
+const fastest_advance: F32 = 0.6
 
 // A tournament breaks up when one side has been gone for this many seconds.
 const walkover: F32 = 14
 
 // `present` is the truth, and counts those who are `hidden` by stones too. `odds` is the average
-// estimate of those who aren't. No ant knows any of these numbers.
+// estimate of the rest. No ant knows any of these numbers.
 pub data Side { colony: Colony, present: Size = 0, hidden: Size = 0, odds: Int = 100 }
 
 // `route` leads to where the tournament was a moment ago, since it's costly to keep up to date.
@@ -107,21 +107,27 @@ fn Tournament.advance(edit self, edit world: World, id: Int, seconds: F32) {
 
 // How fast the first side gains ground. Only what the two sides believe comes into it.
 fn pressure(first_odds: Int, second_odds: Int) -> F32 {
-  clamp(ln(F32(second_odds) / F32(first_odds)) * 0.5, -fastest_advance, fastest_advance)
+  clamp(ln(F32(second_odds) / F32(first_odds)) * 0.55, -fastest_advance, fastest_advance)
 }
 
+// Those who are running for help or retreating still have their say. Otherwise only the bold would
+// be asked, and a side would seem surer of itself the more of it had fled.
 fn Tournament.head_count(self, world: World, id: Int, colony: Colony) -> Side {
-  var side = Side { colony }, total_odds = 0
+  var side = Side { colony }, opinions = 0, total_odds = 0
   for ant_id, body in world.bodies {
     ant = world.roster.ants[ant_id]
-    if ant.colony != colony or body.tournament() != id or not @is_attended_from(body.at) {
-      continue
+    if ant.colony != colony { continue }
+    is_present = body.tournament() == id and @is_attended_from(body.at)
+    has_left = body.errand is :run_for_help(post) | :retreat(post) and post.tournament == id
+    if is_present { side.present += 1 }
+    if is_present and body.is_hidden {
+      side.hidden += 1
+    } else if is_present or has_left {
+      opinions += 1
+      total_odds += ant.tally.odds()
     }
-
-    side.present += 1
-    if body.is_hidden { side.hidden += 1 } else { total_odds += ant.tally.odds() }
   }
 
-  if side.present > side.hidden { side.odds = total_odds / (side.present - side.hidden) }
+  if opinions > 0 { side.odds = total_odds / opinions }
   side
 }

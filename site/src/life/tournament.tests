@@ -1,29 +1,48 @@
 import shading { vec2 }
 import ../ground/stones { Stone, wall_at }
 import ../world { duel, run_for }
+import ./body { Post }
 import ./contest
 
 // Every ant of both colonies is called to one tournament, halfway between their nests.
 pub fn showdown(corals: Size, teals: Size, stones: [Stone], seed: Int) -> World {
   var world = duel(corals, teals, stones, seed)
   id = open(edit world, :coral, :teal, vec2(90, 50)) else panic("that's their border")
-  for ant in 0..world.bodies.size { _ = contest.call(edit world, ant, id) }
+  for ant in 0..world.bodies.size {
+    _ = world.roster.call(ant)
+    world.bodies[ant].errand = :contend(Post { tournament: id, spot: contest.any_spot(edit world) })
+  }
+
   world
 }
 
 pub fn held_in(world: World) -> read Tournament { world.tournaments.get(0) else panic("it's over") }
 
+// Ants come and go, so the sides are seldom just as they began. This averages each side's estimate
+// over twenty seconds, once the crowd has had ten to gather.
+pub fn usual_odds(edit world: World) -> [Int; 2] {
+  run_for(edit world, 10)
+  var totals = [0, 0]
+  for _ in 0..20 {
+    run_for(edit world, 1)
+    for k in 0..2 { totals[k] += held_in(world).sides[k].odds }
+  }
+
+  [totals[0] / 20, totals[1] / 20]
+}
+
 test "even sides know it, and the border hardly moves" {
   var world = showdown(30, 30, [], each(1..4))
-  run_for(edit world, 30)
-  expect held_in(world).sides.all(side => 75 < side.odds < 130)
+  odds = usual_odds(edit world)
+  expect 75 < odds[0] < 130 and 75 < odds[1] < 130
   expect held_in(world).at.x.is_near(90, 4)
 }
 
 test "on open sand, the larger side waits longer and takes ground" {
   var world = showdown(50, 25, [], each(1..4))
-  run_for(edit world, 40)
-  expect held_in(world).sides[0].odds < 70 and held_in(world).sides[1].odds > 130
+  odds = usual_odds(edit world)
+  expect odds[0] < 70 and odds[1] > 130
+  run_for(edit world, 10)
   expect world.territory.holder_at(vec2(99, 50)) == :coral
 }
 

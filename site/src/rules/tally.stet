@@ -13,15 +13,15 @@ pub const even_wait = 2 * ticks_per_second
 // Beyond this, one wait feels like another.
 pub const longest_wait = 15 * ticks_per_second
 
-// Even in a throng, it takes about this long to walk up to someone.
-const approach = 20
+// Even in a throng, it takes about this long to catch someone's eye.
+const shortest_wait = 12
 
 // She makes no decision on fewer encounters than this.
 pub const encounters_to_decide = 2
 
 // At these odds she runs for help, and at these she gives up.
-pub const worrying_odds = 115
-pub const hopeless_odds = 260
+pub const worrying_odds = 125
+pub const hopeless_odds = 320
 
 pub type Wait = Int where 0 <= it <= longest_wait
 pub type Verdict = stay | fetch_help | retreat
@@ -60,10 +60,10 @@ pub fn Tally.after_encounter(self) -> Tally {
 // Her estimate, as the number of enemies for each hundred of her own side. A wait that has already
 // run longer than usual counts before it's over.
 pub fn Tally.odds(self) -> Int {
-  claim 17 <= result <= 400
+  claim 15 <= result <= 600
 
   felt_wait = max(@usual_wait, (@usual_wait + @waiting) / 2)
-  100 * (even_wait + approach) / (felt_wait + approach)
+  100 * (even_wait + shortest_wait) / (felt_wait + shortest_wait)
 }
 
 pub fn Tally.verdict(self) -> Verdict {

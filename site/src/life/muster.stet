@@ -1,0 +1,96 @@
+// Calling ants to the border, and letting them go.
+import ../rules/colony { Colony }
+import ../world { World }
+import ./body { Post, dash }
+import ./contest
+import ./foraging { doorstep }
+
+// A colony always keeps some ants foraging.
+const most_called_percent = 60
+
+// A runner who reaches the nest calls this many of the foragers who are within earshot.
+const recruits_per_runner = 3
+const earshot: F32 = 40
+
+// The chances in each second that a called ant needs a drop of honey, and that she tires.
+const hunger = 0.04
+const fatigue = 0.012
+
+// Returns false if she's been called already, or her colony can't spare her or feed her.
+pub fn call(edit world: World, id: Int, tournament: Int) -> Bool {
+  if not can_spare_one(world, world.roster.ants[id].colony) or not world.roster.call(id) {
+    return false
+  }
+
+  world.bodies[id].errand = :contend(Post { tournament, spot: contest.any_spot(edit world) })
+  true
+}
+
+pub fn can_spare_one(world: World, colony: Colony) -> Bool {
+  workers = world.roster.ants.count(ant => ant.colony == colony)
+  world.roster.stores.honey(colony) > 0
+    and (called_in(world, colony) + 1) * 100 <= workers * most_called_percent
+}
+
+pub fn called_in(world: World, colony: Colony) -> Size {
+  world.roster.ants.count(ant => ant.colony == colony and ant.duty != :foraging)
+}
+
+pub fn release(edit world: World, id: Int) {
+  if not world.roster.release(id) { return }
+  world.bodies[id].errand = if world.roster.ants[id].has_food { :carry_home(none) } else { :roam }
+}
+
+// She runs to the nest, raises the alarm, and goes back with whoever answers.
+pub fn run_for_help(edit world: World, id: Int, post: Post) {
+  if not world.tournaments.has(post.tournament) or is_cut_off(world, id) {
+    return release(edit world, id)
+  }
+
+  if not foraging.is_home(world, id, doorstep) { return foraging.head_home(edit world, id, dash) }
+
+  colony = world.roster.ants[id].colony
+  world.last_alarms[Int(colony)] = world.tick
+  for _ in 0..recruits_per_runner {
+    if nearest_forager(world, colony) is some(recruit) {
+      _ = call(edit world, recruit, post.tournament)
+    }
+  }
+
+  world.bodies[id].errand = :contend(Post { ..post, has_run_for_help: true })
+}
+
+fn nearest_forager(world: World, colony: Colony) -> Int? {
+  home = world.territory.home(colony)
+  var nearest: Int? = none, least = earshot
+  for id, ant in world.roster.ants {
+    if ant.colony != colony or ant.duty != :foraging { continue }
+    length = home.length_from(world.bodies[id].at)
+    if length < least { (nearest, least) = (id, length) }
+  }
+
+  nearest
+}
+
+// She isn't released until she's home.
+pub fn retreat(edit world: World, id: Int) {
+  if foraging.is_home(world, id, 2 * doorstep) or is_cut_off(world, id) {
+    return release(edit world, id)
+  }
+
+  foraging.head_home(edit world, id, dash)
+}
+
+fn is_cut_off(world: World, id: Int) -> Bool {
+  not world.territory.home(world.roster.ants[id].colony).is_open_from(world.bodies[id].at)
+}
+
+// Posturing costs honey. An ant who finds none is released to forage, and so is one who tires.
+pub fn pass_a_second(edit world: World) {
+  for id in 0..world.bodies.size {
+    ant = world.roster.ants[id]
+    if ant.duty == :foraging { continue }
+    goes_hungry = world.rng.chance(hunger) and not world.roster.feed(ant.colony)
+    if goes_hungry or world.rng.chance(fatigue) { release(edit world, id) }
+  }
+}
