@@ -2,6 +2,7 @@
 // should be from a world of their own.
 import shading { Vec2 }
 import test_tabs { BrowserTab, TestColor, css, open_blank_tab, open_tab, wait }
+import ./ground/field
 import ./rules/colony { Colony }
 
 with test_tabs
@@ -40,7 +41,8 @@ test "the sand has its holder's color, and stones stand on it" {
     expect hue_of(color_of(tab, world.territory.nest(colony) + vec2(0, 9))) == colony
   }
 
-  for stone in world.stones.all { expect brightness(color_of(tab, stone.at)) < 160 }
+  in_view = world.stones.all.filter(stone => field.keep_inside(stone.at, 1) == stone.at)
+  for stone in in_view { expect brightness(color_of(tab, stone.at)) < 160 }
 }
 
 test "ants, nests and nectar are drawn where they are" {

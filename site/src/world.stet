@@ -12,6 +12,7 @@ import ./life/contest
 import ./life/crowd
 import ./life/display
 import ./life/muster
+import ./life/opening
 import ./life/quarrels
 import ./life/tournament { Tournament }
 import ./life/food { Pile }
@@ -20,7 +21,7 @@ import ./rules/colony { Colony, colony_count }
 import ./rules/roster { Duty, Roster }
 import ./rules/tally { ticks_per_second }
 
-const starting_honey = 120
+const starting_honey = 200
 
 // Tournaments and borders move at every third tick.
 pub const ticks_per_advance = 3
@@ -46,6 +47,7 @@ pub fn World.new(seed: u32) -> World {
   var world =
     World.settle(layout, Colony.all.flat_map(colony => List.filled(colony.workers, colony)), rng)
   for _ in 0..6 { food.drop_windfall(edit world) }
+  opening.set_the_scene(edit world)
   world
 }
 

@@ -33,12 +33,15 @@ pub fn Layout.new(edit rng: Rng) -> Layout {
   Layout { nests, stones }
 }
 
+// One arm of the wall is short. The other runs to the nearer edge of the field.
 fn wall_between(a: Vec2, b: Vec2, edit rng: Rng) -> List<Stone> {
   (gap, forward) = (a.mix(b, 0.5), field.toward(a, b))
   var wall = List<Stone>()
   for side in [forward.perpendicular(), forward.perpendicular() * -1] {
     var edge: F32 = 1.9
-    for k in 0..5 {
+    is_long = side.y * (gap.y - field.size.y / 2) > 0
+    for k in 0..if is_long { 16 } else { 4 } {
+      if field.distance(gap + side * edge, field.keep_inside(gap + side * edge, 0)) > 3 { break }
       radius = if k == 0 { 3.8 } else { between(edit rng, 2.3, 3.4) }
       stagger = if k == 0 { 0 } else { between(edit rng, -0.9, 0.9) }
       wall.push(Stone { at: gap + side * (edge + radius) + forward * stagger, radius })

@@ -15,6 +15,8 @@ const fastest_advance: F32 = 0.6
 // A tournament breaks up when one side has been gone for this many seconds.
 const walkover: F32 = 14
 
+pub type SideNumber = Int where 0 <= it <= 1
+
 // `present` is the truth, and counts those who are `hidden` by stones too. `odds` is the average
 // estimate of the rest. No ant knows any of these numbers.
 pub data Side { colony: Colony, present: Size = 0, hidden: Size = 0, odds: Int = 100 }
@@ -30,6 +32,17 @@ pub data Tournament {
 
 pub fn Tournament.includes(self, colony: Colony) -> Bool {
   @sides.any(side => side.colony == colony)
+}
+
+// How many the other side takes this one for.
+pub fn Tournament.passes_for(self, side: SideNumber) -> Int {
+  @sides[1 - side].present * @sides[1 - side].odds / 100
+}
+
+// A side is bluffing if it's well outnumbered, but passes for half as many again as it has.
+pub fn Tournament.is_bluffing(self, side: SideNumber) -> Bool {
+  (few, many) = (@sides[side].present, @sides[1 - side].present)
+  few >= 5 and many * 2 >= few * 3 and @passes_for(side) * 2 >= few * 3
 }
 
 // The crowd spreads as it grows, so that it's always about as dense.

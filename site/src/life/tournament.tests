@@ -46,6 +46,34 @@ test "on open sand, the larger side waits longer and takes ground" {
   expect world.territory.holder_at(vec2(99, 50)) == :coral
 }
 
+test "at a narrow gap, the same small side bluffs the larger one and keeps its ground" {
+  var world = showdown(50, 25, wall_at(90, 3), each(1..4))
+  var seconds_bluffing = 0
+  for _ in 0..40 {
+    run_for(edit world, 1)
+    if held_in(world).is_bluffing(1) { seconds_bluffing += 1 }
+    expect not held_in(world).is_bluffing(0)
+  }
+
+  expect seconds_bluffing >= 15
+  expect held_in(world).sides[0].hidden > held_in(world).sides[1].hidden + 10
+  expect world.territory.holder_at(vec2(99, 50)) == :teal
+}
+
+test "an ant who's hidden by a stone doesn't wait, and isn't challenged" {
+  var world = showdown(50, 25, wall_at(90, 3), 1)
+  run_for(edit world, 20)
+  for _ in 0..150 {
+    (bodies, ants) = (copy world.bodies, copy world.roster.ants)
+    world.step()
+    for id, body in world.bodies {
+      if body.is_hidden and bodies[id].is_hidden {
+        expect world.roster.ants[id].tally == ants[id].tally
+      }
+    }
+  }
+}
+
 test "the border follows what the ants believe, and not how many they are" {
   var world = showdown(50, 25, [], 1)
   for id, edit body in world.bodies {

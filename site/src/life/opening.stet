@@ -1,0 +1,43 @@
+// Each desert opens with its quarrels already under way. Coral has the most ants, but has taken on
+// all three rivals at once.
+import shading { Vec2 }
+import ../rules/colony { Colony }
+import ../world { World }
+import ./muster
+import ./tournament
+
+pub fn set_the_scene(edit world: World) {
+  challenge(edit world, :teal, corals: 56, rivals: 26)
+  challenge(edit world, :saffron, corals: 16, rivals: 48)
+  challenge(edit world, :indigo, corals: 16, rivals: 48)
+}
+
+fn challenge(edit world: World, rival: Colony, corals: Size = 0, rivals: Size = 0) {
+  at = meeting_place(world, rival)
+  id = tournament.open(edit world, :coral, rival, at) else return
+  call_nearest(edit world, id, at, :coral, corals)
+  call_nearest(edit world, id, at, rival, rivals)
+}
+
+// Where the shortest way from Coral's nest to a rival's leaves Coral's sand.
+fn meeting_place(world: World, rival: Colony) -> Vec2 {
+  var place = world.territory.nest(:coral)
+  for _ in 0..400 {
+    if world.territory.holder_at(place) != :coral { break }
+    place =
+      world.stones.walk(place, place + world.territory.home(rival).direction_from(place) * 0.5)
+  }
+
+  place
+}
+
+fn call_nearest(edit world: World, id: Int, at: Vec2, colony: Colony, count: Size) {
+  var foragers = List<Int>()
+  for ant_id, ant in world.roster.ants {
+    if ant.colony == colony and ant.duty == :foraging { foragers.push(ant_id) }
+  }
+
+  foragers.sort_by(ant_id => (world.bodies[ant_id].at - at).length())
+  foragers.truncate(count)
+  for ant_id in foragers { _ = muster.call(edit world, ant_id, id) }
+}
