@@ -28,7 +28,7 @@ task find_gpu {
 task play {
   run while @has_gpu == true and @screen is some(canvas)
 
-  var world = World(1), painter = Painter(), lens = Lens()
+  var world = World.under_way(1), painter = Painter(), lens = Lens()
   var last_frame = await Window.next_frame(), ticks_due = 0.0
   loop {
     now = await Window.next_frame()

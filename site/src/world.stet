@@ -4,6 +4,7 @@ import math { tau }
 import random { Rng }
 import shading { Vec2, direction, mix, sin }
 import ./ground/chance { anywhere, between }
+import ./ground/history { History, seconds_between_surveys }
 import ./ground/layout { Layout }
 import ./ground/stones { Stones }
 import ./ground/territory { Territory }
@@ -22,6 +23,7 @@ import ./rules/roster { Duty, Roster }
 import ./rules/tally { ticks_per_second }
 
 const starting_honey = 200
+const head_start_seconds = 30
 
 // Tournaments and borders move at every third tick.
 pub const ticks_per_advance = 3
@@ -33,6 +35,7 @@ pub data World {
   bodies: List<Body>,
   stones: Stones,
   territory: Territory,
+  history: History,
   piles: Map<Int, Pile> = Map(),
   tournaments: Map<Int, Tournament> = Map(),
   tournaments_held: Size = 0,
@@ -51,6 +54,13 @@ pub fn World.new(seed: u32) -> World {
   world
 }
 
+// A world that has run for long enough to have crowds at its borders and bands on its sand.
+pub fn World.under_way(seed: u32) -> World {
+  var world = World(seed)
+  for _ in 0..head_start_seconds * ticks_per_second { world.step() }
+  world
+}
+
 // A world with an ant for each item of `colonies`, somewhere on her own sand.
 pub fn World.settle(layout: Layout, colonies: [Colony], take rng: Rng) -> World {
   stones = Stones(layout.stones)
@@ -65,7 +75,14 @@ pub fn World.settle(layout: Layout, colonies: [Colony], take rng: Rng) -> World 
     bodies.push(Body(place, direction(between(edit rng, 0, tau))))
   }
 
-  World { roster: Roster(colonies, starting_honey), bodies, stones, territory, rng }
+  World {
+    roster: Roster(colonies, starting_honey),
+    bodies,
+    stones,
+    history: History(territory),
+    territory,
+    rng,
+  }
 }
 
 // Moves the world on by one tick.
@@ -80,6 +97,8 @@ pub fn World.step(edit self) {
     muster.pass_a_second(edit self)
     @territory.forget(1)
   }
+
+  if @tick % (seconds_between_surveys * ticks_per_second) == 0 { @history.record(@territory) }
 }
 
 fn World.move_ant(edit self, id: Int) {

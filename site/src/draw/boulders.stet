@@ -31,7 +31,7 @@ pub fn color_at(stone: Stone, place: Vec2, shot: Shot) -> Rgba? {
   dome = ball_normal(offset / radius * smoothstep(-0.3, 1, offset.length() / radius) * 0.97)
   normal = (dome + Vec3.of(slope * 13, 0)).normalize_or_zero()
   rock =
-    srgb(0x8d8279).mix(srgb(0xb39a84), fract(stone.at.x * 7.3) * 0.6 + noise(on_stone * 0.5) * 0.4)
+    srgb(0x7b726f).mix(srgb(0xa08570), fract(stone.at.x * 7.3) * 0.6 + noise(on_stone * 0.5) * 0.4)
   speckle = 0.88 + 0.24 * noise(on_stone * 7)
   (rock * light_on(normal) * speckle).with_alpha(coverage)
 }

@@ -32,13 +32,22 @@ pub fn ball_normal(offset: Vec2) -> Vec3 {
   Vec3.of(offset, max(1 - offset.length_squared(), 0).sqrt()).normalize_or_zero()
 }
 
-// A colony's ants are `deep`, its marks are `bright`, and its bands of sand run from there to
-// `pale`.
-pub data Paint { deep: Rgb, bright: Rgb, pale: Rgb }
+// A colony's ants are `deep`, its marks are `bright` and its sand is `pale`. Some of its bands lean
+// to a `second` color.
+pub data Paint { deep: Rgb, bright: Rgb, pale: Rgb, second: Rgb }
+
+const coral = paint(0x9c1f12, 0xe8603f, 0xfdc3a8, 0xe0587a)
+const indigo = paint(0x2c2380, 0x7468cf, 0xb9c2ff, 0x4f8fdc)
+const saffron = paint(0x6e4400, 0xe9a511, 0xfde68f, 0xb9b52e)
+const teal = paint(0x04565a, 0x1fa89e, 0x9aeadc, 0x5cb86a)
 
 pub table paint_of(colony: Colony) -> Paint {
-  :coral   => Paint { deep: srgb(0x9c1f12), bright: srgb(0xe8603f), pale: srgb(0xfbc3a4) }
-  :indigo  => Paint { deep: srgb(0x2c2380), bright: srgb(0x7468cf), pale: srgb(0xbfbcfa) }
-  :saffron => Paint { deep: srgb(0x6e4400), bright: srgb(0xe9a511), pale: srgb(0xfbe68f) }
-  :teal    => Paint { deep: srgb(0x04565a), bright: srgb(0x1fa89e), pale: srgb(0xb4e8d2) }
+  :coral   => coral
+  :indigo  => indigo
+  :saffron => saffron
+  :teal    => teal
+}
+
+fn paint(deep: u32, bright: u32, pale: u32, second: u32) -> Paint {
+  Paint { deep: srgb(deep), bright: srgb(bright), pale: srgb(pale), second: srgb(second) }
 }

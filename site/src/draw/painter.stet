@@ -9,6 +9,7 @@ import ../world { World }
 import ../ground/stones { Stone }
 import ../life/body { tick_seconds }
 import ./ants { Figure, limbs_each }
+import ./bands { Bands }
 import ./boulders
 import ./cast
 import ./limbs { Limb }
@@ -17,9 +18,9 @@ import ./light { Shot }
 import ./sand
 import ./survey { Survey }
 
-pub type Painter { survey: Survey }
+pub type Painter { survey: Survey, bands: Bands, surveyed_at: Int? = none }
 
-pub fn Painter.new() -> Painter { Painter { survey: Survey() } }
+pub fn Painter.new() -> Painter { Painter { survey: Survey(), bands: Bands() } }
 
 pub fn Painter.draw(
   edit self,
@@ -28,7 +29,12 @@ pub fn Painter.draw(
   blend: F32,
   camera: Camera2d,
 ) {
-  @survey.load(world.territory.survey())
+  if @surveyed_at != world.territory.changes {
+    @survey.load(world.territory.survey())
+    @surveyed_at = world.territory.changes
+  }
+
+  @bands.catch_up(world.history)
 
   var frame = Frame.new(canvas)
   scene = Scene(world, blend, camera.size.y / F32(frame.height))
@@ -47,9 +53,15 @@ pub fn Painter.draw(
 
   frame.render_to_screen(black, (edit pass) => {
     pass.camera = camera
-    shot = scene.shot
+    (shot, layers) = (scene.shot, @bands.layers())
     pass.fill(
-      pixel => sand.color_at(pixel.position_2d(), pixel.sample(shadows, pixel.uv).r, @survey, shot)
+      pixel => sand.color_at(
+        pixel.position_2d(),
+        pixel.sample(shadows, pixel.uv).r,
+        @survey,
+        layers,
+        shot,
+      )
     )
     pass.draw_quads(
       scene.nests,

@@ -30,8 +30,16 @@ pub fn crooked(place: Vec2) -> Vec2 {
   place + broad * 3 + fine * 0.6
 }
 
-pub fn Survey.holding_at(self, place: Vec2) -> Holding {
-  pulls = @smooth_sample(place)
+pub fn Survey.holding_at(self, place: Vec2) -> Holding { holding_of(@smooth_sample(place)) }
+
+// Most places are far from any border, and one sample of each survey is enough to show it.
+pub fn Survey.differs_from(self, other: Survey, place: Vec2) -> Bool {
+  rough =
+    holding_of((@texture.sample(place / field.size) + other.texture.sample(place / field.size)) / 2)
+  rough.margin < 8 and @holding_at(place).holder != other.holding_at(place).holder
+}
+
+fn holding_of(pulls: Rgba) -> Holding {
   (first_pair, second_pair) = (max(pulls.r, pulls.g), max(pulls.b, pulls.a))
   runner_up = max(min(first_pair, second_pair), max(min(pulls.r, pulls.g), min(pulls.b, pulls.a)))
   holder: Colony = if first_pair >= second_pair {

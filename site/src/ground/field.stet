@@ -37,3 +37,14 @@ pub fn nearest_on_line(place: Vec2, start: Vec2, end: Vec2) -> Vec2 {
   span = end - start
   start + span * clamp((place - start).dot(span) / max(span.length_squared(), 1e-6), 0, 1)
 }
+
+// The cells to the left, to the right, above and below. At an edge, the cell stands in for one.
+pub fn neighbors(cell: Cell) -> [Cell; 4] {
+  column = cell % columns
+  [
+    if column > 0 { cell - 1 } else { cell },
+    if column < columns - 1 { cell + 1 } else { cell },
+    if cell >= columns { cell - columns } else { cell },
+    if cell < cell_count - columns { cell + columns } else { cell },
+  ]
+}

@@ -14,10 +14,10 @@ pub data Layout { nests: [Vec2; colony_count], stones: List<Stone> }
 // The largest colony lives in the middle, and the smallest behind a wall with one narrow gap. Each
 // desert moves them about a little, and may be mirrored.
 pub fn Layout.new(edit rng: Rng) -> Layout {
-  var nests = [vec2(76, 46), vec2(130, 78), vec2(22, 60), vec2(142, 26)]
+  var nests = [vec2(76, 46), vec2(126, 83), vec2(22, 60), vec2(144, 26)]
   (flips_across, flips_down) = (rng.chance(0.5), rng.chance(0.5))
   for edit nest in nests {
-    nest += scatter(edit rng, 7)
+    nest += scatter(edit rng, 5)
     if flips_across { nest.x = field.size.x - nest.x }
     if flips_down { nest.y = field.size.y - nest.y }
   }

@@ -1,6 +1,6 @@
 // The way to one place from everywhere else, around the stones.
 import shading { Vec2, sqrt, vec2 }
-import ./field { Cell, cell_size, columns, rows }
+import ./field { Cell, cell_size, columns, neighbors, rows }
 import ./stones { Stones }
 
 // Crossing a stone costs so much that any way around is shorter. It isn't infinite, so that a place
@@ -33,17 +33,6 @@ pub fn Route.new(goal: Vec2, stones: Stones) -> Route {
   }
 
   route
-}
-
-// The cells to the left, to the right, above and below. At an edge, the cell stands in for one.
-fn neighbors(cell: Cell) -> [Cell; 4] {
-  column = cell % columns
-  [
-    if column > 0 { cell - 1 } else { cell },
-    if column < columns - 1 { cell + 1 } else { cell },
-    if cell >= columns { cell - columns } else { cell },
-    if cell < field.cell_count - columns { cell + columns } else { cell },
-  ]
 }
 
 // Passes over the field from one corner. Returns whether any walk got noticeably shorter.

@@ -9,23 +9,37 @@ const clearance: F32 = 0.5
 
 pub data Stone { at: Vec2, radius: F32 }
 
-// `covered` says which cells are too near a stone to walk on.
-pub type Stones { pub readonly all: List<Stone>, covered: List<Bool> }
-  where covered.size == field.cell_count
+// `open` has, for each cell, the nearest one that's far enough from every stone to walk on.
+pub type Stones { pub readonly all: List<Stone>, open: List<Cell> }
+  where open.size == field.cell_count
 
 pub fn Stones.new(take all: List<Stone>) -> Stones {
-  covered = List.filled_by(
-    field.cell_count,
-    cell => all.any(stone => stone.is_within(field.center_of(cell), clearance + 0.1)),
-  )
-  Stones { all, covered }
+  var open: List<Cell?> = [], reached = Deque<Cell>()
+  for cell in 0..field.cell_count {
+    is_covered = all.any(stone => stone.is_within(field.center_of(cell), clearance + 0.1))
+    open.push(if is_covered { none } else { cell })
+    if not is_covered { reached.push_back(cell) }
+  }
+
+  // Open cells spread in under the stones, one ring at a time.
+  while reached.pop_front() is some(cell) {
+    for neighbor in field.neighbors(cell) {
+      if open[neighbor] is not none { continue }
+      open[neighbor] = open[cell]
+      reached.push_back(neighbor)
+    }
+  }
+
+  Stones { all, open: open.map(cell => cell else panic("stones never cover the whole field")) }
 }
 
 pub fn Stone.is_within(self, place: Vec2, margin: F32) -> Bool {
   (place - @at).length_squared() < (@radius + margin) * (@radius + margin)
 }
 
-pub fn Stones.covers(self, cell: Cell) -> Bool { @covered[cell] }
+pub fn Stones.covers(self, cell: Cell) -> Bool { @open[cell] != cell }
+
+pub fn Stones.nearest_open(self, cell: Cell) -> Cell { @open[cell] }
 
 pub fn Stones.any_within(self, place: Vec2, margin: F32) -> Bool {
   @all.any(stone => stone.is_within(place, margin))
@@ -56,13 +70,5 @@ pub fn Stones.walk(self, from: Vec2, to: Vec2) -> Vec2 {
 pub fn Stones.open_sand_near(self, place: Vec2) -> Vec2 {
   if not @any_within(place, clearance) { return place }
 
-  var nearest = place, least = F32.max_value()
-  for cell in 0..field.cell_count {
-    center = field.keep_inside(field.center_of(cell), 1)
-    if not @covered[cell] and distance(center, place) < least {
-      (nearest, least) = (center, distance(center, place))
-    }
-  }
-
-  nearest
+  field.center_of(@open[field.cell_at(place)])
 }

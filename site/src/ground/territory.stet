@@ -10,19 +10,24 @@ import ./stones { Stones }
 pub const sanctuary: F32 = 9
 
 // How far along the border a tournament's result is felt.
-const reach: F32 = 23
+const reach: F32 = 48
 const most_sway: F32 = 70
 
 // A survey doesn't say how far behind a colony is, once it's this far.
 const out_of_contention: F32 = 12
 
 // `homes` has the route to each colony's nest, and `sway` has a number for each colony in each
-// cell.
-pub type Territory { homes: List<Route>, sway: List<F32> }
-  where homes.size == colony_count and sway.size == colony_count * field.cell_count
+// cell. `changes` goes up whenever a border may have moved.
+pub type Territory {
+  stones: Stones,
+  homes: List<Route>,
+  sway: List<F32>,
+  pub readonly changes: Size = 0,
+} where homes.size == colony_count and sway.size == colony_count * field.cell_count
 
 pub fn Territory.new(nests: [Vec2; colony_count], stones: Stones) -> Territory {
   Territory {
+    stones,
     homes: nests.map(nest => Route(nest, stones)),
     sway: List.filled(colony_count * field.cell_count, F32(0)),
   }
@@ -33,11 +38,15 @@ pub fn Territory.home(self, colony: Colony) -> read Route { @homes[Int(colony)] 
 pub fn Territory.nest(self, colony: Colony) -> Vec2 { @homes[Int(colony)].goal }
 
 pub fn Territory.reroute(edit self, stones: Stones) {
+  @stones = stones
   @homes = @homes.map(home => Route(home.goal, stones))
+  @changes += 1
 }
 
-// Every colony's pull on a cell, in the colonies' order.
-fn Territory.pulls(self, cell: Cell) -> Vec4 {
+// Every colony's pull on a cell, in the colonies' order. The sand under a stone goes with the sand
+// beside it.
+fn Territory.pulls(self, anywhere: Cell) -> Vec4 {
+  cell = @stones.nearest_open(anywhere)
   walks = vec4(
     @homes[0].length_at(cell),
     @homes[1].length_at(cell),
@@ -76,11 +85,13 @@ pub fn Territory.bend_border(edit self, a: Colony, b: Colony, through: Route) {
   shift = clamp((pulls.component(Int(b)) - pulls.component(Int(a))) * 0.2, -0.5, 0.5)
   for cell in 0..field.cell_count {
     away = through.length_at(cell) / reach
-    if away > 2.5 { continue }
-    felt = shift * exp(-away * away)
+    if away >= 1 { continue }
+    felt = shift * (1 - away * away).powi(4)
     @add_sway(cell, a, felt)
     @add_sway(cell, b, -felt)
   }
+
+  @changes += 1
 }
 
 fn Territory.add_sway(edit self, cell: Cell, colony: Colony, amount: F32) {
@@ -92,6 +103,7 @@ fn Territory.add_sway(edit self, cell: Cell, colony: Colony, amount: F32) {
 pub fn Territory.forget(edit self, seconds: F32) {
   kept = exp(-seconds / 400)
   for edit sway in @sway { sway *= kept }
+  @changes += 1
 }
 
 // How many cells each colony holds.
