@@ -27,6 +27,8 @@ fn brightness(color: TestColor) -> Int { (color.r + color.g + color.b) / 3 }
 
 fn is_nectar(color: TestColor) -> Bool { color.r > color.b > color.g + 25 }
 
+fn is_white(color: TestColor) -> Bool { min(min(color.r, color.g), color.b) > 222 }
+
 // Which colony's paint a color is nearest to.
 fn hue_of(color: TestColor) -> Colony {
   if color.g > color.r { return :teal }
@@ -50,9 +52,11 @@ fn is_bare(world: World, place: Vec2) -> Bool {
     and not world.stones.any_within(place, 4)
 }
 
-test "the sand has its holder's color, and stones stand on it" {
-  set_time_limit(2m)
-  (tab, world) = (open_desert(), World.under_way(1))
+fn is_uncovered(world: World, place: Vec2) -> Bool {
+  world.bodies.all(body => field.distance(body.at, place) > 1.6)
+}
+
+fn check_sand_and_stones(tab: BrowserTab, world: World) {
   for colony in Colony.all {
     around = List.filled_by(24, k => world.territory.nest(colony) + direction(F32(k)) * 9)
     bare = around.filter(place => is_bare(world, place))
@@ -63,45 +67,80 @@ test "the sand has its holder's color, and stones stand on it" {
   for stone in in_view { expect brightness(color_of(tab, stone.at)) < 160 }
 }
 
-test "ants, nests and nectar are drawn where they are" {
-  set_time_limit(2m)
-  (tab, world) = (open_desert(), World.under_way(1))
+fn check_ants(tab: BrowserTab, world: World) {
   for colony in Colony.all {
     id = loner_of(world, colony)
     gaster = color_of(tab, world.bodies[id].at - world.bodies[id].heading * 0.6)
     expect brightness(gaster) < 130 and hue_of(gaster) == colony
-    expect brightness(color_of(tab, world.territory.nest(colony))) < 50
   }
-
-  places = world.piles.values().map(pile => pile.place())
-  uncovered = places.filter(place => world.bodies.all(body => field.distance(body.at, place) > 1.5))
-  expect not uncovered.is_empty() and uncovered.all(place => is_nectar(color_of(tab, place)))
 }
 
-test "sand that has changed hands is banded in its new holder's colors, and other sand is plain" {
-  set_time_limit(2m)
-  (tab, world, at_first) = (open_desert(), World.under_way(1), World(1).territory)
-  var won = List<Int>(), kept = List<Int>()
-  for cell in 0..field.cell_count by 3 {
-    place = field.center_of(cell)
-    is_inland =
-      field.keep_inside(place, 12) == place and world.territory.trespass(:coral, place) > 2.5
-    if not is_inland or world.territory.holder_at(place) != :saffron or not is_bare(world, place) {
-      continue
-    }
+fn check_nests_and_nectar(tab: BrowserTab, world: World) {
+  entrances = Colony.all
+    .map(colony => world.territory.nest(colony))
+    .filter(place => is_uncovered(world, place))
+  expect not entrances.is_empty() and entrances.all(place => brightness(color_of(tab, place)) < 50)
 
-    if field.distance(place, world.territory.nest(:saffron)) < 9 { continue }
-    if at_first.holder_at(place) == :coral {
-      won.push(color_of(tab, place).b)
-    } else if at_first.trespass(:coral, place) > 4 and kept.size < 60 {
-      kept.push(color_of(tab, place).b)
+  piles = world.piles.values().map(pile => pile.place()).filter(place => is_uncovered(world, place))
+  expect not piles.is_empty() and piles.all(place => is_nectar(color_of(tab, place)))
+}
+
+// Sand that Indigo has won should be striped, and sand that it has always held should be plain.
+fn check_bands(tab: BrowserTab, world: World) {
+  var won = List<Int>(), kept = List<Int>()
+  for cell in 0..field.cell_count {
+    place = field.center_of(cell)
+    if field.keep_inside(place, 12) != place or not is_bare(world, place) { continue }
+    if field.distance(place, world.territory.nest(:indigo)) < 9 { continue }
+
+    rivals_pulls = world.history.entries.map(entry => {
+      pulls = entry.survey[cell]
+      max(pulls.x, max(pulls.z, pulls.w))
+    })
+
+    if cell % 5 == 0 and rivals_pulls.all(pull => pull < -8) {
+      kept.push(color_of(tab, place).r)
+    } else if rivals_pulls.has(0) and rivals_pulls[rivals_pulls.size - 1] < -5 {
+      won.push(color_of(tab, place).r)
     }
   }
 
-  expect spread(won) > 60 and spread(kept) < 40
+  expect kept.size > 10 and spread(kept) < 40 and spread(won) > 60
 }
 
 fn spread(values: [Int]) -> Int { (values.max() else 0) - (values.min() else 0) }
+
+// Even a pair that has room covers much of its ring, so this looks all around it.
+fn check_display_rings(tab: BrowserTab, world: World) {
+  var checked = 0
+  for id, ant in world.roster.ants {
+    :displaying(rival) = ant.duty else continue
+    middle = world.bodies[id].at.mix(world.bodies[rival].at, 0.5)
+    is_roomy = world.bodies.count(body => field.distance(body.at, middle) < 2.3) == 2
+    if not is_roomy or not is_near(world, id, middle) or world.stones.any_within(middle, 4) {
+      continue
+    }
+
+    expect List.filled_by(24, k => color_of(tab, middle + direction(F32(k)) * 1.5)).any(is_white)
+    checked += 1
+  }
+
+  expect checked >= 4
+}
+
+fn is_near(world: World, id: Int, place: Vec2) -> Bool {
+  field.distance(world.bodies[id].at, place) < 1.1
+}
+
+test "the first picture has each kind of thing in its place" {
+  set_time_limit(3m)
+  (tab, world) = (open_desert(), World.under_way(1))
+  check_sand_and_stones(tab, world)
+  check_ants(tab, world)
+  check_nests_and_nectar(tab, world)
+  check_bands(tab, world)
+  check_display_rings(tab, world)
+}
 
 test "a browser that has no GPU is told so" {
   tab = open_tab("/")

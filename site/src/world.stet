@@ -19,7 +19,7 @@ import ./life/tournament { Tournament }
 import ./life/food { Pile }
 import ./life/foraging
 import ./rules/colony { Colony, colony_count }
-import ./rules/roster { Duty, Roster }
+import ./rules/roster { Roster }
 import ./rules/tally { ticks_per_second }
 
 const starting_honey = 200
@@ -119,19 +119,26 @@ fn World.move_ant(edit self, id: Int) {
 
   if duty == :foraging and @is_turn_of(id) { quarrels.join_if_near(edit self, id) }
   @bodies[id].is_hidden = contest.is_hidden(self, id)
-  @bodies[id].stilts = mix(@bodies[id].stilts, posture(duty), 0.15)
+  @bodies[id].stilts = mix(@bodies[id].stilts, @posture(id), 0.15)
 }
 
-table posture(duty: Duty) -> F32 {
-  :foraging      => 0
-  :called        => 0.3
-  :displaying(_) => 1
+// A contestant carries herself a little higher than a forager, and rises fully to display.
+fn World.posture(self, id: Int) -> F32 {
+  match @roster.ants[id].duty {
+    :foraging => 0
+    :displaying(rival) if display.have_met(self, id, rival) => 1
+    else => 0.25
+  }
 }
 
 fn World.jostle(edit self, a: Int, b: Int) {
   if @roster.ants[a].duty == :displaying(b) { return }
   quarrels.bump(edit self, a, b)
-  nudge = crowd.nudge(@bodies[a].at, @bodies[b].at)
+
+  // Ants on stilts need more room.
+  room = 1.6 + (@bodies[a].stilts + @bodies[b].stilts) * 0.9
+  nudge = crowd.nudge(@bodies[a].at, @bodies[b].at, room)
+  if nudge == Vec2.zero() { return }
   @bodies[a].shift(nudge, @stones)
   @bodies[b].shift(nudge * -1, @stones)
 }

@@ -1,6 +1,11 @@
 // Turns a world into lists of things to draw. `blend` is how far the moment is from the last tick
 // to the next, which keeps the motion smooth on any screen.
+import shading { smoothstep, vec2, white }
+import ../ground/field
 import ../life/body { tick_seconds }
+import ../life/contest
+import ../rules/tally { even_wait }
+import ./marks { Mark }
 import ../rules/colony { Colony }
 import ../world { World }
 import ./ants { Figure }
@@ -22,9 +27,9 @@ pub fn figures_of(world: World, blend: F32) -> List<Figure> {
   for id, body in world.bodies {
     ant = world.roster.ants[id]
     figures.push(Figure {
-      at: body.before.mix(body.at, blend),
+      at: body.place_at(blend),
       heading: body.heading,
-      paint: paint_of(ant.colony),
+      paint: if body.is_hidden { paint_of(ant.colony).faded() } else { paint_of(ant.colony) },
       quirk: F32(id),
       stride: body.stride,
       stilts: body.stilts,
@@ -43,4 +48,76 @@ pub fn drops_of(world: World, blend: F32) -> List<Limb> {
   }
 
   drops
+}
+
+// The dial of a waiting ant is full after this long.
+const full_dial = 5 * even_wait
+const alarm_seconds: F32 = 1.2
+
+pub fn marks_of(world: World, blend: F32) -> List<Mark> {
+  var marks = Colony.all.filter_map(colony => alarm_of(world, colony, blend))
+  for id in 0..world.bodies.size {
+    if mark_of(world, id, blend) is some(mark) { marks.push(mark) }
+  }
+
+  marks
+}
+
+fn alarm_of(world: World, colony: Colony, blend: F32) -> Mark? {
+  amount =
+    (F32(world.tick - try world.last_alarms[Int(colony)]) + blend) * tick_seconds / alarm_seconds
+  if amount >= 1 { return none }
+  Mark {
+    kind: :alarm,
+    at: world.territory.nest(colony),
+    facing: vec2(1, 0),
+    amount,
+    color: paint_of(colony).bright,
+  }
+}
+
+fn mark_of(world: World, id: Int, blend: F32) -> Mark? {
+  (ant, body) = (world.roster.ants[id], world.bodies[id])
+  if ant.duty is :displaying(rival) {
+    return if id < rival { ring_of(world, id, rival, blend) } else { none }
+  }
+
+  paint = paint_of(ant.colony)
+  mark = Mark {
+    kind: :streak,
+    at: body.place_at(blend),
+    facing: body.heading,
+    amount: 1,
+    color: paint.bright,
+  }
+
+  match body.errand {
+    :run_for_help(_) => mark
+    :retreat(_) => Mark { ..mark, color: white }
+    else => if contest.is_free(world, id) {
+      Mark {
+        ..mark,
+        kind: :waiting,
+        amount: F32(ant.tally.waiting) / F32(full_dial),
+        color: paint.bright.mix(paint.deep, 0.4),
+      }
+    } else {
+      none
+    }
+  }
+}
+
+// The ring appears as the two close in on each other.
+fn ring_of(world: World, a: Int, b: Int, blend: F32) -> Mark? {
+  (first, second) = (world.bodies[a].place_at(blend), world.bodies[b].place_at(blend))
+  amount = smoothstep(4, 2.4, field.distance(first, second))
+  if amount == 0 { return none }
+  Mark {
+    kind: :display,
+    at: first.mix(second, 0.5),
+    facing: field.toward(second, first),
+    amount,
+    color: paint_of(world.roster.ants[a].colony).bright,
+    other_color: paint_of(world.roster.ants[b].colony).bright,
+  }
 }

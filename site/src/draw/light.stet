@@ -1,5 +1,5 @@
 // The low desert sun, and the colors that it falls on.
-import shading { Rgb, Vec2, Vec3, rgb, saturate, smoothstep, srgb, vec2, vec3 }
+import shading { Rgb, Rgba, white, Vec2, Vec3, rgb, saturate, smoothstep, srgb, vec2, vec3 }
 import ../rules/colony { Colony }
 
 // Where the shadow falls of something that's one unit above the sand. The sun is low, so that an
@@ -21,6 +21,9 @@ pub fn Shot.coverage(self, outside: F32) -> F32 { smoothstep(@pixel * 0.7, @pixe
 pub fn light_on(normal: Vec3, shadow: F32 = 0) -> Rgb {
   skylight * (0.55 + 0.45 * normal.z) + sunlight * (saturate(normal.dot(to_sun)) * (1 - shadow))
 }
+
+// What a shadow does to a flat color.
+pub fn dimming(shadow: F32) -> Rgba { white.mix(rgb(0.42, 0.47, 0.58), shadow).opaque() }
 
 // The sun's reflection in something shiny, from 0 to 1.
 pub fn glint(normal: Vec3) -> F32 {
@@ -51,3 +54,6 @@ pub table paint_of(colony: Colony) -> Paint {
 fn paint(deep: u32, bright: u32, pale: u32, second: u32) -> Paint {
   Paint { deep: srgb(deep), bright: srgb(bright), pale: srgb(pale), second: srgb(second) }
 }
+
+// For an ant who's hidden, and so isn't being counted.
+pub fn Paint.faded(self) -> Paint { Paint { ..self, deep: @deep.mix(@pale, 0.4), bright: @pale } }

@@ -2,7 +2,7 @@
 import shading { Vec2, Vec3, direction, random, saturate, sqrt, srgb }
 import ./limbs { Limb }
 
-const prickly_pear = srgb(0xd81b7c)
+const prickly_pear = srgb(0xc2186c)
 
 // Turning by this much each time packs points evenly around a center.
 const golden_angle: F32 = 2.39996

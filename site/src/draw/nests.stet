@@ -31,6 +31,7 @@ pub fn Nest.add_honeypots(self, edit figures: List<Figure>, honey: Size) {
   for k in 0..honeypots {
     outward = direction(F32(k) * tau / honeypots + @at.y)
     belly = saturate(F32(honey) / drops_per_honeypot - F32(k)).sqrt()
+    if belly == 0 { break }
     figures.push(Figure {
       at: @at + outward * 2.4,
       heading: outward * -1,

@@ -13,8 +13,9 @@ import ./bands { Bands }
 import ./boulders
 import ./cast
 import ./limbs { Limb }
+import ./marks { Mark }
 import ./nests { Nest }
-import ./light { Shot }
+import ./light { Shot, dimming }
 import ./sand
 import ./survey { Survey }
 
@@ -73,6 +74,15 @@ pub fn Painter.draw(
         shot,
       ),
     )
+    pass.draw_quads(
+      scene.marks,
+      :alpha,
+      mark => mark.quad(),
+      (pixel, mark) => {
+        mark.color_at(pixel.position_2d(), shot)
+          * dimming(shadows.load(pixel.column(), pixel.row()).r)
+      },
+    )
     scene.draw_things(edit pass)
   })
 }
@@ -81,6 +91,7 @@ pub fn Painter.draw(
 data Scene {
   shot: Shot,
   nests: gpu.Buffer<Nest>,
+  marks: gpu.Buffer<Mark>,
   drops: gpu.Buffer<Limb>,
   figures: gpu.Buffer<Figure>,
   stones: gpu.Buffer<Stone>,
@@ -92,6 +103,7 @@ fn Scene.new(world: World, blend: F32, pixel: F32) -> Scene {
   Scene {
     shot: Shot { seconds, pixel },
     nests: gpu.Buffer.of(cast.nests_of(world)),
+    marks: gpu.Buffer.of(cast.marks_of(world, blend)),
     drops: gpu.Buffer.of(cast.drops_of(world, blend)),
     figures: gpu.Buffer.of(cast.figures_of(world, blend)),
     stones: gpu.Buffer.of(world.stones.all),

@@ -14,7 +14,7 @@ pub data Layout { nests: [Vec2; colony_count], stones: List<Stone> }
 // The largest colony lives in the middle, and the smallest behind a wall with one narrow gap. Each
 // desert moves them about a little, and may be mirrored.
 pub fn Layout.new(edit rng: Rng) -> Layout {
-  var nests = [vec2(76, 46), vec2(126, 83), vec2(22, 60), vec2(144, 26)]
+  var nests = [vec2(78, 38), vec2(130, 84), vec2(18, 66), vec2(150, 28)]
   (flips_across, flips_down) = (rng.chance(0.5), rng.chance(0.5))
   for edit nest in nests {
     nest += scatter(edit rng, 5)

@@ -23,7 +23,7 @@ pub data Post {
   tournament: Int,
   spot: Vec2,
   is_ready: Bool = false,
-  display_ends_at: Int = 0,
+  display_left: F32 = 0,
   has_run_for_help: Bool = false,
 }
 
@@ -54,6 +54,8 @@ pub fn Body.tournament(self) -> Int? {
 }
 
 pub fn Body.new(at: Vec2, heading: Vec2) -> Body { Body { at, before: at, heading } }
+
+pub fn Body.place_at(self, blend: F32) -> Vec2 { @before.mix(@at, blend) }
 
 // She turns toward the way that she wants to go, and slows down for a sharp turn.
 pub fn Body.walk(edit self, way: Vec2, speed: F32, stones: Stones) {

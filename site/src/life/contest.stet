@@ -11,14 +11,14 @@ import ./muster
 import ./tournament { Tournament }
 
 // The chance in each tick that she looks at someone else in the crowd.
-const glance_chance = 0.2
+const glance_chance = 0.07
 
 // The chance in each tick that she moves to another spot.
 const restlessness = 0.004
 
 // A spot on her own side of the crowd.
 pub fn any_spot(edit world: World) -> Vec2 {
-  vec2(between(edit world.rng, 0.45, 0.95), between(edit world.rng, -0.8, 0.8))
+  vec2(between(edit world.rng, 0.45, 0.95), between(edit world.rng, -1.15, 1.15))
 }
 
 pub fn step(edit world: World, id: Int, post: Post) {
@@ -68,16 +68,16 @@ pub fn is_free(world: World, id: Int) -> Bool {
   post.is_ready and not world.bodies[id].is_hidden and world.roster.ants[id].duty == :called
 }
 
-// Her eye falls on one of the ants around her, who may be friend or foe, and busy or free. So the
-// more free opponents there are in the crowd, the sooner she finds one.
+// Her eye falls on one of the ants in her stretch of the line, who may be friend or foe, and busy
+// or free. So the more free opponents there are in the crowd, the sooner she finds one.
 fn glance(edit world: World, id: Int, post: Post) -> Int? {
   tournament = try world.tournaments.get(post.tournament)
+  homeward = world.territory.home(world.roster.ants[id].colony).direction_from(tournament.at)
+  (at, stretch) = (world.bodies[id].at, tournament.radius() * 0.9)
   var in_view = List<Int>()
   for other, body in world.bodies {
-    is_near = field.distance(body.at, world.bodies[id].at) < tournament.radius() * 1.4
-    if is_near and not body.is_hidden and body.tournament() == post.tournament {
-      in_view.push(other)
-    }
+    if body.tournament() != post.tournament or body.is_hidden { continue }
+    if homeward.cross(body.at - at).abs() < stretch { in_view.push(other) }
   }
 
   world.rng.choice(in_view)

@@ -3,8 +3,8 @@ import shading { Vec2 }
 import ../ground/field
 import ./body { Body }
 
-// Ants are in touch when their middles are this close.
-pub const touch: F32 = 1.7
+// Ants can reach each other with their antennae from this far apart.
+pub const touch: F32 = 3.4
 
 const columns = (field.size.x / touch).to_int_clamped() + 1
 const rows = (field.size.y / touch).to_int_clamped() + 1
@@ -31,7 +31,7 @@ pub fn pairs_in_touch(bodies: [Body]) -> List<(Int, Int)> {
   pairs
 }
 
-// How far an ant at `place` gives way in one tick to another that she's touching.
-pub fn nudge(place: Vec2, other: Vec2) -> Vec2 {
-  field.toward(other, place) * ((touch - field.distance(place, other)) * 0.09)
+// How far an ant at `place` gives way in one tick to another, if they'd like `room` between them.
+pub fn nudge(place: Vec2, other: Vec2, room: F32) -> Vec2 {
+  field.toward(other, place) * (max(room - field.distance(place, other), 0) * 0.16)
 }

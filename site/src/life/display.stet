@@ -1,14 +1,14 @@
 // The display itself. Two ants stand tall, side by side and head to tail, and circle each other.
 import shading { Vec2, direction }
 import ../ground/field
-import ../rules/tally { ticks_per_second }
+import ../ground/chance { between }
 import ../world { World }
 import ./contest
 import ./body { Body, Post, march, tick_seconds }
 import ../ground/stones { Stones }
 
-const shortest = 4 * ticks_per_second
-const longest = 6 * ticks_per_second
+const shortest_seconds: F32 = 3.5
+const longest_seconds: F32 = 5.5
 
 // Each ant is this far from the middle of their circle.
 const radius: F32 = 0.85
@@ -17,28 +17,37 @@ const radians_a_second: F32 = 1.5
 // Nothing happens unless the roster allows the pair. Afterward, each goes back to her own ranks.
 pub fn begin(edit world: World, a: Int, b: Int) {
   if not world.roster.pair(a, b) { return }
-  ends_at = world.tick + world.rng.between(shortest, longest)
+  seconds = between(edit world.rng, shortest_seconds, longest_seconds)
   for id in [a, b] {
     spot = contest.any_spot(edit world)
     if edit world.bodies[id].errand is :contend(post) {
-      post = Post { ..post, spot, is_ready: false, display_ends_at: ends_at }
+      post = Post { ..post, spot, is_ready: false, display_left: seconds }
     }
   }
 }
 
 pub fn step(edit world: World, id: Int, rival: Int, post: Post) {
-  if world.tick >= post.display_ends_at { return world.roster.part(id) }
+  if post.display_left <= 0 { return world.roster.part(id) }
 
+  // Time runs slowly until they meet, but it does run, in case they never manage to.
   (at, other) = (world.bodies[id].at, world.bodies[rival].before)
+  is_close = have_met(world, id, rival)
+  spent = tick_seconds * if is_close { 1 } else { 0.4 }
+  world.bodies[id].errand = :contend(Post { ..post, display_left: post.display_left - spent })
+
   if world.stones.hide(at, other) {
     // They could both see the middle of the tournament, so they can meet there.
     tournament = world.tournaments.get(post.tournament) else return
     world.follow(id, tournament.route.direction_from(at), march)
-  } else if field.distance(at, other) > 4 * radius {
+  } else if not is_close {
     world.follow(id, other - at, march)
   } else {
     circle(edit world.bodies[id], other, if (id + rival) % 2 == 0 { 1 } else { -1 }, world.stones)
   }
+}
+
+pub fn have_met(world: World, a: Int, b: Int) -> Bool {
+  field.distance(world.bodies[a].before, world.bodies[b].before) < 4 * radius
 }
 
 // `spin` is 1 for clockwise, and -1 for the other way.

@@ -8,8 +8,8 @@ import ./tournament
 
 pub fn set_the_scene(edit world: World) {
   challenge(edit world, :teal, corals: 56, rivals: 26)
-  challenge(edit world, :saffron, corals: 16, rivals: 48)
-  challenge(edit world, :indigo, corals: 16, rivals: 48)
+  challenge(edit world, :saffron, corals: 16, rivals: 40)
+  challenge(edit world, :indigo, corals: 20, rivals: 36)
 }
 
 fn challenge(edit world: World, rival: Colony, corals: Size = 0, rivals: Size = 0) {

@@ -4,7 +4,7 @@ import ./muster
 import ./tournament
 
 // The chance in each tick that two rivals who are touching make an issue of it.
-const temper = 0.02
+const temper = 0.01
 
 // Until a side has this many, foragers who are passing join in without being fetched.
 const quorum = 10

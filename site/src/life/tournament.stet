@@ -47,7 +47,7 @@ pub fn Tournament.is_bluffing(self, side: SideNumber) -> Bool {
 
 // The crowd spreads as it grows, so that it's always about as dense.
 pub fn Tournament.radius(self) -> F32 {
-  4 + 1.25 * sqrt(F32(@sides[0].present + @sides[1].present))
+  4 + 1.45 * sqrt(F32(@sides[0].present + @sides[1].present))
 }
 
 pub fn Tournament.is_attended_from(self, place: Vec2) -> Bool {
