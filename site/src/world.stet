@@ -3,6 +3,7 @@
 import math { tau }
 import random { Rng }
 import shading { Vec2, direction, mix, sin }
+import ./ground/campaigns
 import ./ground/chance { anywhere, between }
 import ./ground/history { History, seconds_between_surveys }
 import ./ground/layout { Layout }
@@ -23,7 +24,7 @@ import ./rules/roster { Roster }
 import ./rules/tally { ticks_per_second }
 
 const starting_honey = 200
-const head_start_seconds = 30
+const head_start_seconds = 24
 
 // Tournaments and borders move at every third tick.
 pub const ticks_per_advance = 3
@@ -47,8 +48,9 @@ pub data World {
 pub fn World.new(seed: u32) -> World {
   var rng = random.new(seed)
   layout = Layout(edit rng)
-  var world =
-    World.settle(layout, Colony.all.flat_map(colony => List.filled(colony.workers, colony)), rng)
+  var world = World.empty(layout, rng)
+  world.history = campaigns.invent(edit world.territory, world.stones, edit world.rng)
+  world.populate(Colony.all.flat_map(colony => List.filled(colony.workers, colony)))
   for _ in 0..6 { food.drop_windfall(edit world) }
   opening.set_the_scene(edit world)
   world
@@ -61,27 +63,22 @@ pub fn World.under_way(seed: u32) -> World {
   world
 }
 
-// A world with an ant for each item of `colonies`, somewhere on her own sand.
-pub fn World.settle(layout: Layout, colonies: [Colony], take rng: Rng) -> World {
+pub fn World.empty(layout: Layout, take rng: Rng) -> World {
   stones = Stones(layout.stones)
   territory = Territory(layout.nests, stones)
-  var bodies = List<Body>()
+  World { roster: Roster([], 0), bodies: [], stones, history: History(territory), territory, rng }
+}
+
+// Gives an empty world an ant for each item of `colonies`, somewhere on her own sand.
+pub fn World.populate(edit self, colonies: [Colony]) {
+  @roster = Roster(colonies, starting_honey)
   for colony in colonies {
-    var place = anywhere(edit rng, 4)
-    while territory.holder_at(place) != colony or stones.any_within(place, 1) {
-      place = anywhere(edit rng, 4)
+    var place = anywhere(edit @rng, 4)
+    while @territory.holder_at(place) != colony or @stones.any_within(place, 1) {
+      place = anywhere(edit @rng, 4)
     }
 
-    bodies.push(Body(place, direction(between(edit rng, 0, tau))))
-  }
-
-  World {
-    roster: Roster(colonies, starting_honey),
-    bodies,
-    stones,
-    history: History(territory),
-    territory,
-    rng,
+    @bodies.push(Body(place, direction(between(edit @rng, 0, tau))))
   }
 }
 

@@ -10,8 +10,9 @@ pub fn run_for(edit world: World, seconds: Int) {
 pub fn duel(corals: Size, teals: Size, stones: [Stone], seed: Int = 1) -> World {
   nests = [vec2(45, 50), vec2(1, 1), vec2(179, 99), vec2(135, 50)]
   plugs = [Stone { at: nests[1], radius: 4 }, Stone { at: nests[2], radius: 4 }]
-  colonies = List.filled(corals, Colony.coral) + List.filled(teals, Colony.teal)
-  World.settle(Layout { nests, stones: stones + plugs }, colonies, random.new(seed))
+  var world = World.empty(Layout { nests, stones: stones + plugs }, random.new(seed))
+  world.populate(List.filled(corals, Colony.coral) + List.filled(teals, Colony.teal))
+  world
 }
 
 test "a seed always plays out the same way" {

@@ -47,7 +47,7 @@ fn lay(shades: Texture, before: Survey, after: Survey, shade: Rgba) {
 // Red is how deep the color is, and green is how far it leans to the colony's second color. Deep
 // and pale bands take turns, so that neighbors always stand apart.
 fn shade_of(number: Int) -> Rgba {
-  depth = F32(number % 2) * 0.55 + random(number) * 0.45
+  depth = F32(number % 2) * 0.62 + random(number) * 0.38
   rgba(depth, random(number + 7919).powi(2), 0, 1)
 }
 

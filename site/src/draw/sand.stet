@@ -36,14 +36,14 @@ fn wash(sand: Rgb, place: Vec2, survey: Survey, layers: Layers, shot: Shot) -> R
   shade = layers.shade_at(on_map + stray * 0.22, holding.holder)
   sand
     .mix(paint.pale, 0.42)
-    .mix(band_color(paint, shade), shade.a * 0.9)
+    .mix(band_color(paint, shade), shade.a * 0.96)
     .mix(paint.bright, 0.5 * exp(-from_border * 1.6))
     .mix(paint.bright.mix(paint.deep, 0.7), 0.85 * shot.coverage(from_border - 0.17))
 }
 
 fn band_color(paint: Paint, shade: Rgba) -> Rgb {
   deepest = paint.bright.mix(paint.second, shade.g)
-  paint.pale.mix(chalk, 0.55).mix(deepest, shade.r * 0.85)
+  paint.pale.mix(chalk, 0.65).mix(deepest, shade.r * 0.97)
 }
 
 // The wind leaves ripples with one steep side, in patches.

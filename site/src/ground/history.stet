@@ -5,7 +5,7 @@ import ./territory { Territory }
 pub const seconds_between_surveys = 3
 
 // The picture keeps older bands itself. These are enough to draw it again if the GPU is lost.
-const most_entries = 40
+const most_entries = 32
 
 pub data Entry { number: Int, survey: List<Vec4> }
 
