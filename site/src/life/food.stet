@@ -20,6 +20,7 @@ pub data Pile {
   route: Route,
   known_to: [Bool; colony_count] = [false; colony_count],
   dropped_at: Size,
+  is_route_stale: Bool = false,
 }
 
 pub fn Pile.place(self) -> Vec2 { @route.goal }
@@ -38,6 +39,16 @@ pub fn drop_windfall(edit world: World) {
   is_in_a_yard =
     Colony.all.any(colony => field.distance(world.territory.nest(colony), place) < 2 * nest_yard)
   if not is_in_a_yard { _ = drop(edit world, place, u16(world.rng.between(50, 90))) }
+}
+
+// When stones are moved, the piles get new routes one at a time, so that the page doesn't stutter.
+pub fn refresh_a_route(edit world: World) {
+  for _, edit pile in world.piles {
+    if not pile.is_route_stale { continue }
+    pile.route = Route(world.stones.open_sand_near(pile.place()), world.stones)
+    pile.is_route_stale = false
+    return
+  }
 }
 
 pub fn pass_a_second(edit world: World) {

@@ -1,0 +1,74 @@
+// What the viewer can do to a world.
+import shading { Vec2 }
+import ./ground/chance { between }
+import ./ground/field
+import ./ground/layout { nest_yard }
+import ./ground/route { Route }
+import ./ground/stones { Stone, Stones, most_stones }
+import ./life/food
+import ./rules/colony { Colony }
+import ./world { World }
+
+const drops_in_a_handful = 70
+
+pub type Touch = drop_food(Vec2) | place_stone(Vec2) | lift_stone(Vec2)
+
+pub table Refusal | message: Str {
+  too_much_food   | "There's enough nectar out already."
+  too_many_stones | "You're out of stones. Lift some first."
+  too_near_nest   | "A stone can't go that close to a nest."
+  outside         | "That's beyond the ants' range."
+}
+
+// Returns why not, if it can't be done.
+pub fn apply(edit world: World, touch: Touch) -> Refusal? {
+  match touch {
+    :drop_food(place) | :place_stone(place) if field.keep_inside(place, -2) != place =>
+      Refusal.outside
+    :drop_food(place) => if food.drop(edit world, place, drops_in_a_handful) {
+      none
+    } else {
+      Refusal.too_much_food
+    }
+    :place_stone(place) => place_stone(edit world, place)
+    :lift_stone(place) => {
+      if world.stones.any_within(place, 0.5) {
+        rearrange(edit world, world.stones.all.filter(stone => not stone.is_within(place, 0.5)))
+      }
+
+      none
+    }
+  }
+}
+
+// Nothing is put on top of another stone, so a drag lays a wall of stones that just overlap.
+fn place_stone(edit world: World, place: Vec2) -> Refusal? {
+  if world.stones.any_within(place, 1) { return none }
+  if world.stones.all.size >= most_stones { return Refusal.too_many_stones }
+
+  stone = Stone { at: place, radius: between(edit world.rng, 2.6, 3.5) }
+  if Colony.all.any(colony => stone.is_within(world.territory.nest(colony), nest_yard)) {
+    return Refusal.too_near_nest
+  }
+
+  rearrange(edit world, world.stones.all + [stone])
+  none
+}
+
+// Whatever a stone lands on is moved aside, unharmed.
+fn rearrange(edit world: World, take stones: List<Stone>) {
+  world.stones = Stones(stones)
+  world.territory.reroute(world.stones)
+  for edit body in world.bodies {
+    if not world.stones.any_within(body.at, 0.1) { continue }
+    body.at = world.stones.open_sand_near(body.at)
+    body.before = body.at
+  }
+
+  for _, edit tournament in world.tournaments {
+    tournament.at = world.stones.open_sand_near(tournament.at)
+    tournament.route = Route(tournament.at, world.stones)
+  }
+
+  for _, edit pile in world.piles { pile.is_route_stale = true }
+}

@@ -1,0 +1,51 @@
+import shading { vec2 }
+import ./world { duel, run_for }
+
+test "food lands where it's dropped, until there's too much" {
+  var world = duel(1, 1, [])
+  for k in 0..food.most_piles {
+    expect apply(edit world, :drop_food(vec2(10 + F32(k) * 6, 20))) is none
+  }
+
+  expect world.piles.get(1)?.place() == vec2(16, 20) and world.roster.stores.left_in(1) == 70
+  expect apply(edit world, :drop_food(vec2(90, 80))) == Refusal.too_much_food
+}
+
+test "a stone pushes aside the ants and the food that it lands on" {
+  var world = duel(20, 0, [])
+  for edit body in world.bodies { body.at = vec2(70, 30) }
+  _ = apply(edit world, :drop_food(vec2(70, 30)))
+  expect apply(edit world, :place_stone(vec2(70, 30))) is none
+  expect world.bodies.all(body => not world.stones.any_within(body.at, 0))
+
+  world.step()
+  expect world.piles.all((_, pile) => not world.stones.any_within(pile.place(), 0))
+}
+
+test "a stone can't be put by a nest, or outside the field" {
+  var world = duel(1, 1, [])
+  before = copy world.stones.all
+  expect apply(edit world, :place_stone(vec2(50, 50))) == Refusal.too_near_nest
+  expect apply(edit world, :place_stone(vec2(-20, 50))) == Refusal.outside
+  expect world.stones.all == before
+}
+
+test "a drag lays a wall that shuts the colonies apart, and lifting a stone opens it" {
+  var world = duel(40, 40, [])
+  for y in 0..=100 {
+    expect apply(edit world, :place_stone(vec2(90, F32(y)))) is none
+  }
+
+  expect not world.territory.home(:coral).is_open_from(world.territory.nest(:teal))
+  run_for(edit world, 30)
+  expect world.tournaments_held == 0
+
+  for y in 47..53 { _ = apply(edit world, :lift_stone(vec2(90, F32(y)))) }
+  expect world.territory.home(:coral).is_open_from(world.territory.nest(:teal))
+}
+
+test "the stones run out" {
+  var world = duel(1, 1, List.filled(most_stones - 3, Stone { at: vec2(90, 10), radius: 2 }))
+  expect apply(edit world, :place_stone(vec2(90, 50))) is none
+  expect apply(edit world, :place_stone(vec2(90, 70))) == Refusal.too_many_stones
+}
