@@ -1,22 +1,50 @@
 // These tests look at the picture. A seed always plays out the same way, so they learn where things
 // should be from a world of their own.
-import shading { Vec2, direction }
+import shading { Vec2, direction, vec2 }
 import test_tabs { BrowserTab, TestColor, css, open_blank_tab, open_tab, wait }
 import ./ground/field
 import ./rules/colony { Colony }
+import ./world { World }
 
 with test_tabs
+
+const bar_height = 52
 
 // At this size, a unit of the field is five pixels. Asking for less motion starts the page paused.
 fn open_desert() -> BrowserTab {
   tab = open_blank_tab()
   tab.add_gpu()
-  tab.resize(900, 500)
+  tab.resize(900, 500 + 2 * bar_height)
   tab.set_frame_rate(10)
   tab.set_reduced_motion(true)
   tab.visit("/")
-  wait(200ms)
+  let_pass(tab, 200ms)
   tab
+}
+
+// The test's GPU is slow, so only the last frames are drawn.
+fn let_pass(tab: BrowserTab, time: Duration) {
+  tab.set_gpu_drawing(false)
+  wait(time)
+  tab.set_gpu_drawing(true)
+  wait(200ms)
+}
+
+fn point_at(tab: BrowserTab, place: Vec2) {
+  tab.point_at(css("canvas"), F64(place.x) * 5, F64(place.y) * 5)
+}
+
+fn tap(tab: BrowserTab, place: Vec2) {
+  point_at(tab, place)
+  tab.pointer_down()
+  tab.pointer_up()
+}
+
+fn drag(tab: BrowserTab, from: Vec2, to: Vec2) {
+  point_at(tab, from)
+  tab.pointer_down()
+  point_at(tab, to)
+  tab.pointer_up()
 }
 
 fn color_of(tab: BrowserTab, place: Vec2) -> TestColor {
@@ -134,12 +162,59 @@ fn is_near(world: World, id: Int, place: Vec2) -> Bool {
 
 test "the first picture has each kind of thing in its place" {
   set_time_limit(3m)
-  (tab, world) = (open_desert(), World.under_way(1))
+  (tab, world) = (open_desert(), World.under_way(stage.first_seed))
   check_sand_and_stones(tab, world)
   check_ants(tab, world)
   check_nests_and_nectar(tab, world)
   check_bands(tab, world)
   check_display_rings(tab, world)
+}
+
+// The left end of a strip of bare sand that's twenty units long, and far from the nests.
+fn bare_strip(world: World) -> Vec2 {
+  starts = List.filled_by(field.cell_count, cell => field.keep_inside(field.center_of(cell), 10))
+  found = starts.first_where(start => {
+    start.x < 150
+      and [0, 5, 10, 15, 20].all(x => is_bare(world, start + vec2(F32(x), 0)))
+      and Colony.all.all(colony => field.distance(world.territory.nest(colony), start) > 35)
+  })
+
+  found else panic("the desert is full")
+}
+
+test "the tools drop nectar, lay a wall and lift a stone, where the pointer is" {
+  set_time_limit(3m)
+  (tab, world) = (open_desert(), World.under_way(stage.first_seed))
+  start = bare_strip(world)
+  tap(tab, start)
+  tab.click("Stone")
+  drag(tab, start + vec2(8, 0), start + vec2(20, 0))
+  let_pass(tab, 100ms)
+  expect is_nectar(color_of(tab, start))
+  for x in 8..=18 {
+    expect brightness(color_of(tab, start + vec2(F32(x), 0))) < 160
+  }
+
+  tab.click("Lift")
+  tap(tab, start + vec2(7, 0))
+  tab.click("Stone")
+  tap(tab, world.territory.nest(:teal))
+  let_pass(tab, 100ms)
+  expect brightness(color_of(tab, start + vec2(7, 0))) > 160
+  expect brightness(color_of(tab, start + vec2(17, 0))) < 160
+  expect tab.is_visible("A stone can't go that close to a nest.")
+}
+
+test "the same world is drawn again after the GPU is lost" {
+  set_time_limit(3m)
+  (tab, world) = (open_desert(), World.under_way(stage.first_seed))
+  start = bare_strip(world)
+  tap(tab, start)
+  wait(100ms)
+  tab.lose_gpu(missing_for: 1s)
+  let_pass(tab, 5s)
+  expect is_nectar(color_of(tab, start))
+  check_bands(tab, world)
 }
 
 test "a browser that has no GPU is told so" {

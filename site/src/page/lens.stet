@@ -18,3 +18,5 @@ pub fn Lens.camera(self) -> Camera2d {
 }
 
 pub fn Lens.to_window(self, place: Vec2) -> Vec2 { (place - @center) * @scale() + @window / 2 }
+
+pub fn Lens.to_field(self, point: Vec2) -> Vec2 { (point - @window / 2) / @scale() + @center }

@@ -1,0 +1,108 @@
+// The running show: it owns the world, steps it, passes the viewer's touches to it and draws it.
+import browser
+import gpu
+import graphics
+import shading { vec2 }
+import widgets/toasts
+import ../draw/painter { Painter }
+import ../hand { Refusal, Touch }
+import ../rules/tally { ticks_per_second }
+import ../world { World }
+import ./lens { Lens }
+
+pub const first_seed = 1
+const fast_forward = 4.0
+
+// A slow machine falls behind, in place of taking ever longer over each frame.
+const most_ticks_a_frame = 8.0
+
+pub var has_gpu: Bool? = none
+pub var is_ready = false
+pub var is_paused = Window.matches_media("(prefers-reduced-motion: reduce)")
+pub var is_fast = false
+pub var lens = Lens()
+
+var screen: HTMLCanvasElement? = none
+var seed: u32 = first_seed
+var gpus_found = 0
+var touches: List<Touch> = []
+
+pub fn show_on(canvas: HTMLCanvasElement) { @screen = canvas }
+
+pub fn toggle_pause() { @is_paused = not @is_paused }
+
+pub fn toggle_speed() { @is_fast = not @is_fast }
+
+pub fn start_new_desert() { @seed = u32(Random.below(1 << 32)) }
+
+pub fn touch(touch: Touch) {
+  if @is_ready { @touches.push(touch) }
+}
+
+// A browser may take its GPU away, as after a long sleep, and then have none for a while.
+task find_gpu {
+  loop {
+    @has_gpu = await gpu.start()
+    if @has_gpu == true {
+      @gpus_found += 1
+      await gpu.lost()
+      @has_gpu = none
+    }
+
+    await sleep(2s)
+  }
+}
+
+// The world outlasts any one GPU, and stands still while there's none.
+task play {
+  run while @gpus_found > 0 and @screen is some(canvas)
+  restart on @seed
+
+  // A world takes a moment to make, so the page first gets a frame in which to say so.
+  @is_ready = false
+  await sleep(30ms)
+  var world = World.under_way(@seed)
+  @is_ready = true
+
+  loop {
+    if @has_gpu == true { await play_on_this_gpu(edit world, canvas) }
+    await sleep(100ms)
+  }
+}
+
+fn play_on_this_gpu(edit world: World, canvas: HTMLCanvasElement) {
+  this_gpu = @gpus_found
+  var painter = Painter(), last_frame: F64? = none, ticks_due = 0.0
+  loop {
+    now = await Window.next_frame()
+    if @has_gpu != true or @gpus_found != this_gpu { return }
+
+    seconds = (now - (last_frame else now)) / 1000.0
+    last_frame = now
+    ticks_due = min(ticks_due + seconds * speed() * ticks_per_second, most_ticks_a_frame)
+    for touch in replace(edit @touches, []) {
+      if hand.apply(edit world, touch) is some(refusal) { explain(refusal) }
+    }
+
+    while ticks_due >= 1.0 {
+      world.step()
+      ticks_due -= 1.0
+    }
+
+    graphics.resize_to_display(canvas)
+    @lens.resize(vec2(F32(canvas.client_width), F32(canvas.client_height)))
+    painter.draw(canvas, world, F32(ticks_due), @lens.camera())
+  }
+}
+
+fn speed() -> F64 {
+  if @is_paused { 0.0 } else if @is_fast { fast_forward } else { 1.0 }
+}
+
+// A drag can be refused many times over, and one notice is enough.
+action explain(refusal: Refusal) {
+  skip if running
+
+  toasts.show(refusal.message, duration: 3s)
+  await sleep(3s)
+}

@@ -1,0 +1,57 @@
+// The viewer's tools, and the canvas that they're used on.
+import browser
+import icons
+import shading { Vec2, vec2 }
+import extra/gestures
+import ../hand { Touch }
+import ./stage
+
+pub table Tool | label: Str | hint: Str {
+  food         | "Food"     | "Tap to drop nectar. Honey keeps a crowd at the border."
+  stone        | "Stone"    | "Tap or drag to lay stones. Ants behind them go uncounted."
+  lift         | "Lift"     | "Tap or drag over stones to take them away."
+}
+
+pub table icon_of(tool: Tool) -> icons.Drawing {
+  :food  => icons.droplets
+  :stone => icons.mountain
+  :lift  => icons.hand
+}
+
+pub var tool = Tool.food
+
+var pointers = gestures.Pointers.new()
+
+pub fn choose(chosen: Tool) { @tool = chosen }
+
+fn place_under(x: F64, y: F64) -> Vec2 { stage.lens.to_field(vec2(F32(x), F32(y))) }
+
+fn touch_at(place: Vec2) -> Touch {
+  match @tool {
+    :food => :drop_food(place)
+    :stone => :place_stone(place)
+    :lift => :lift_stone(place)
+  }
+}
+
+// A quick drag covers a lot of ground between events, so the tool is used all along it.
+fn drag(motion: gestures.Motion) {
+  if @tool == :food { return }
+  from = place_under(motion.x - motion.dx, motion.y - motion.dy)
+  to = place_under(motion.x, motion.y)
+  steps = (to - from).length().to_int_clamped(0, 200) + 1
+  for k in 0..=steps { stage.touch(touch_at(from.mix(to, F32(k) / F32(steps)))) }
+}
+
+pub view Sand() {
+  <canvas
+    class="tool-{@tool.name}"
+    role="img"
+    aria-label="A desert where four colonies of ants posture at their borders"
+    on.mount={stage.show_on(element)}
+    on.pointerdown={if event.button == 0 { @pointers.press(event) }}
+    on.pointermove={if @pointers.move(event) is some(motion) { drag(motion) }}
+    on.pointerup={if @pointers.lift(event) { stage.touch(touch_at(place_under(event.x, event.y))) }}
+    on.pointercancel={@pointers.cancel(event)}
+  ></canvas>
+}
