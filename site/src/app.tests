@@ -22,12 +22,13 @@ fn open_desert() -> BrowserTab {
   tab
 }
 
-// The test's GPU is slow, so only the last frames are drawn.
+// The test's GPU is slow, so only the last frames of a wait are drawn.
 fn let_pass(tab: BrowserTab, time: Duration) {
   tab.set_gpu_drawing(false)
   wait(time)
   tab.set_gpu_drawing(true)
   wait(200ms)
+  tab.set_gpu_drawing(false)
 }
 
 fn point_at(tab: BrowserTab, place: Vec2) {
@@ -203,6 +204,19 @@ test "the tools drop nectar, lay a wall and lift a stone, where the pointer is" 
   expect brightness(color_of(tab, start + vec2(7, 0))) > 160
   expect brightness(color_of(tab, start + vec2(17, 0))) < 160
   expect tab.is_visible("A stone can't go that close to a nest.")
+}
+
+test "zooming in doubles everything about the middle" {
+  set_time_limit(3m)
+  (tab, world) = (open_desert(), World.under_way(stage.first_seed))
+  middle = field.size / 2
+  tab.click("Zoom in")
+  let_pass(tab, 100ms)
+  near = world.stones.all.filter(stone => field.distance(stone.at, middle) < 24)
+  expect not near.is_empty()
+  for stone in near {
+    expect brightness(color_of(tab, middle + (stone.at - middle) * 2)) < 160
+  }
 }
 
 test "the same world is drawn again after the GPU is lost" {

@@ -1,16 +1,28 @@
 // Which part of the field the window shows.
-import shading { Camera2d, Vec2, vec2 }
+import shading { Camera2d, Vec2, clamp, exp, mix, vec2 }
 import ../ground/field
 
-// `window` is in CSS pixels.
-pub type Lens { window: Vec2 = vec2(1280, 720), center: Vec2 = field.size / 2 }
+// The closest view has this many pixels to a unit of the field.
+const closest_scale: F32 = 56
 
-pub fn Lens.new() -> Lens { Lens {} }
+// Ants are specks at less than this, so a small window begins with only part of the field.
+const legible_scale: F32 = 5
 
-pub fn Lens.resize(edit self, window: Vec2) { @window = window.max(vec2(1, 1)) }
+// `window` is in CSS pixels. `chosen_scale` is none until the viewer zooms.
+pub type Lens { pub readonly window: Vec2, center: Vec2, chosen_scale: F32? = none }
 
-// Pixels to a unit of the field.
-fn Lens.scale(self) -> F32 { min(@window.x / field.size.x, @window.y / field.size.y) }
+pub fn Lens.new() -> Lens { Lens { window: vec2(1280, 720), center: field.size / 2 } }
+
+pub fn Lens.resize(edit self, window: Vec2) {
+  @window = window.max(vec2(1, 1))
+  @look_at(@center)
+}
+
+// Pixels to a unit of the field. The farthest view has just the whole field.
+pub fn Lens.scale(self) -> F32 {
+  fits = @window / field.size
+  max(@chosen_scale else min(legible_scale, max(fits.x, fits.y)), min(fits.x, fits.y))
+}
 
 pub fn Lens.camera(self) -> Camera2d {
   size = @window / @scale()
@@ -20,3 +32,16 @@ pub fn Lens.camera(self) -> Camera2d {
 pub fn Lens.to_window(self, place: Vec2) -> Vec2 { (place - @center) * @scale() + @window / 2 }
 
 pub fn Lens.to_field(self, point: Vec2) -> Vec2 { (point - @window / 2) / @scale() + @center }
+
+// What was under `from` in the window ends up under `to`, and `growth` times the size.
+pub fn Lens.drag(edit self, from: Vec2, to: Vec2, growth: F32) {
+  held = @to_field(from)
+  @chosen_scale = min(@scale() * growth, closest_scale)
+  @look_at(@center + held - @to_field(to))
+}
+
+// The view stops at the field's edges, or is centered if the whole of it fits.
+fn Lens.look_at(edit self, place: Vec2) {
+  half = (@window / @scale()).min(field.size) / 2
+  @center = place.max(half).min(field.size - half)
+}

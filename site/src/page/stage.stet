@@ -3,6 +3,7 @@ import browser
 import gpu
 import graphics
 import shading { vec2 }
+import extra/gestures
 import widgets/toasts
 import ../draw/painter { Painter }
 import ../hand { Refusal, Touch }
@@ -34,6 +35,14 @@ pub fn toggle_pause() { @is_paused = not @is_paused }
 pub fn toggle_speed() { @is_fast = not @is_fast }
 
 pub fn start_new_desert() { @seed = u32(Random.below(1 << 32)) }
+
+pub fn move_view(motion: gestures.Motion) {
+  to = vec2(F32(motion.x), F32(motion.y))
+  @lens.drag(to - vec2(F32(motion.dx), F32(motion.dy)), to, F32(motion.scale))
+}
+
+// Zooms about the middle of the window.
+pub fn zoom(growth: F32) { @lens.drag(@lens.window / 2, @lens.window / 2, growth) }
 
 pub fn touch(touch: Touch) {
   if @is_ready { @touches.push(touch) }

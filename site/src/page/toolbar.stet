@@ -15,6 +15,13 @@ pub view Toolbar() {
     <p class="hint">{tools.tool.hint}</p>
     <div class="playback">
       <IconButton
+        class="wide-only"
+        label="Zoom out"
+        icon={icons.zoom_out}
+        on.click={stage.zoom(0.5)}
+      />
+      <IconButton class="wide-only" label="Zoom in" icon={icons.zoom_in} on.click={stage.zoom(2)}/>
+      <IconButton
         label={if stage.is_paused { "Play" } else { "Pause" }}
         icon={if stage.is_paused { icons.play } else { icons.pause }}
         on.click={stage.toggle_pause()}

@@ -34,9 +34,10 @@ fn touch_at(place: Vec2) -> Touch {
   }
 }
 
-// A quick drag covers a lot of ground between events, so the tool is used all along it.
+// Two fingers always move the view, and so does one unless it's laying or lifting stones. A quick
+// drag covers a lot of ground between events, so the tool is used all along it.
 fn drag(motion: gestures.Motion) {
-  if @tool == :food { return }
+  if motion.pointer_count > 1 or @tool is not :stone | :lift { return stage.move_view(motion) }
   from = place_under(motion.x - motion.dx, motion.y - motion.dy)
   to = place_under(motion.x, motion.y)
   steps = (to - from).length().to_int_clamped(0, 200) + 1
@@ -52,6 +53,7 @@ pub view Sand() {
     on.pointerdown={if event.button == 0 { @pointers.press(event) }}
     on.pointermove={if @pointers.move(event) is some(motion) { drag(motion) }}
     on.pointerup={if @pointers.lift(event) { stage.touch(touch_at(place_under(event.x, event.y))) }}
+    on.wheel.prevent={stage.move_view(gestures.wheel(event, always_zooms: true))}
     on.pointercancel={@pointers.cancel(event)}
   ></canvas>
 }
