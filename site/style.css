@@ -20,3 +20,39 @@ canvas { display: block; width: 100%; height: 100%; touch-action: none; cursor: 
 .hint { flex: 1; margin: 0; overflow: hidden; white-space: nowrap; text-overflow: ellipsis; color: var(--muted-foreground); }
 .playback { display: flex; margin-inline-start: auto; }
 .toasts { --toasts-inset: auto 1rem 4.25rem auto; }
+
+.colony-coral { --paint: #f4805f; }
+.colony-indigo { --paint: #a39af5; }
+.colony-saffron { --paint: #f2bb35; }
+.colony-teal { --paint: #45ccc0; }
+
+.masthead { position: relative; }
+.standings { display: flex; gap: 1rem; margin: 0 0 0 auto; padding: 0; list-style: none; line-height: 1.25; font-variant-numeric: tabular-nums; }
+.standings li { display: grid; width: 10.5rem; margin: 0; white-space: nowrap; }
+.standings strong, .scoreboard strong { color: var(--paint); }
+.standings small { font-size: 0.75rem; color: var(--muted-foreground); }
+.shares { position: absolute; inset: auto 0 0; display: flex; height: 3px; }
+.shares div { background: var(--paint); transition: flex-grow 1s; }
+
+.scoreboard { position: absolute; translate: -50% -50%; padding: 0.3rem 0.6rem; border-radius: 0.5rem; font-size: 0.8rem; line-height: 1.4; font-variant-numeric: tabular-nums; white-space: nowrap; color: var(--sand); background: rgb(38 27 23 / 0.86); pointer-events: none; }
+.scoreboard p { margin: 0; }
+.scoreboard mark { font: italic 600 1em var(--font-heading); color: white; background: none; }
+
+@media (max-width: 60rem) {
+  .masthead h1 { font-size: 1rem; }
+  .standings { gap: 0.5rem; }
+  .standings li { width: 10rem; }
+}
+
+@media (max-width: 54rem) {
+  .masthead { flex-direction: column; justify-content: center; gap: 0; }
+  .standings { margin: 0; gap: 1rem; font-size: 0.8rem; }
+  .standings li { width: auto; }
+  .standings small { display: none; }
+}
+
+@media (max-width: 44rem) {
+  .toolbar { gap: 0.25rem; padding: 0 0.5rem; }
+  .toolbar .segmented svg { display: none; }
+  .hint { position: absolute; inset: auto 0 3.25rem; padding: 0.25rem 0.5rem; font-size: 0.75rem; text-align: center; white-space: normal; background: var(--night); }
+}

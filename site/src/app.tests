@@ -161,6 +161,25 @@ fn is_near(world: World, id: Int, place: Vec2) -> Bool {
   field.distance(world.bodies[id].at, place) < 1.1
 }
 
+fn check_figures(tab: BrowserTab, world: World) {
+  held = world.territory.cells_held()
+  for colony in Colony.all {
+    percent = (F64(held[Int(colony)]) * 100.0 / F64(field.cell_count)).to_fixed(0)
+    called = world.roster.ants.count(ant => ant.colony == colony and ant.duty != :foraging)
+    honey = world.roster.stores.honey(colony)
+    expect tab.texts(css(".standings .colony-{colony.name} > *"))
+      == ["{colony.title} {percent}%", "{called} of {colony.workers} called, {honey} honey"]
+  }
+
+  // The first desert opens with Teal bluffing Coral at the gap.
+  gap = world.tournaments.get(0) else panic("there's no tournament at the gap")
+  (corals, teals) = (gap.sides[0], gap.sides[1])
+  expect tab.texts(css(".scoreboard p"))[..2] == [
+    "{corals.present} Coral pass for {teals.present * teals.odds / 100}",
+    "{teals.present} Teal pass for {corals.present * corals.odds / 100} Bluff!",
+  ]
+}
+
 test "the first picture has each kind of thing in its place" {
   set_time_limit(3m)
   (tab, world) = (open_desert(), World.under_way(stage.first_seed))
@@ -169,6 +188,7 @@ test "the first picture has each kind of thing in its place" {
   check_nests_and_nectar(tab, world)
   check_bands(tab, world)
   check_display_rings(tab, world)
+  check_figures(tab, world)
 }
 
 // The left end of a strip of bare sand that's twenty units long, and far from the nests.

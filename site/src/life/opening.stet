@@ -7,7 +7,7 @@ import ./muster
 import ./tournament
 
 pub fn set_the_scene(edit world: World) {
-  challenge(edit world, :teal, corals: 56, rivals: 26)
+  challenge(edit world, :teal, corals: 62, rivals: 18)
   challenge(edit world, :saffron, corals: 16, rivals: 40)
   challenge(edit world, :indigo, corals: 20, rivals: 36)
 }

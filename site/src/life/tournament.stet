@@ -24,6 +24,7 @@ pub data Side { colony: Colony, present: Size = 0, hidden: Size = 0, odds: Int =
 // `route` leads to where the tournament was a moment ago, since it's costly to keep up to date.
 pub data Tournament {
   at: Vec2,
+  began_at: Vec2,
   sides: [Side; 2],
   route: Route,
   seconds_left: F32,
@@ -67,6 +68,7 @@ pub fn open(edit world: World, a: Colony, b: Colony, at: Vec2) -> Int? {
   world.tournaments_held += 1
   world.tournaments[id] = Tournament {
     at,
+    began_at: at,
     sides: [Side { colony: a }, Side { colony: b }],
     route: Route(at, world.stones),
     seconds_left: F32(world.rng.between(70, 130)),

@@ -7,12 +7,16 @@ import extra/gestures
 import widgets/toasts
 import ../draw/painter { Painter }
 import ../hand { Refusal, Touch }
+import ../report { Report }
 import ../rules/tally { ticks_per_second }
 import ../world { World }
 import ./lens { Lens }
 
-pub const first_seed = 1
+pub const first_seed = 8
 const fast_forward = 4.0
+
+// Figures that changed on every frame couldn't be read. This is in milliseconds.
+const report_interval = 300.0
 
 // A slow machine falls behind, in place of taking ever longer over each frame.
 const most_ticks_a_frame = 8.0
@@ -22,6 +26,7 @@ pub var is_ready = false
 pub var is_paused = Window.matches_media("(prefers-reduced-motion: reduce)")
 pub var is_fast = false
 pub var lens = Lens()
+pub var report = Report {}
 
 var screen: HTMLCanvasElement? = none
 var seed: u32 = first_seed
@@ -68,7 +73,7 @@ task play {
   restart on @seed
 
   // A world takes a moment to make, so the page first gets a frame in which to say so.
-  @is_ready = false
+  (@is_ready, @report) = (false, Report {})
   await sleep(30ms)
   var world = World.under_way(@seed)
   @is_ready = true
@@ -81,7 +86,7 @@ task play {
 
 fn play_on_this_gpu(edit world: World, canvas: HTMLCanvasElement) {
   this_gpu = @gpus_found
-  var painter = Painter(), last_frame: F64? = none, ticks_due = 0.0
+  var painter = Painter(), last_frame: F64? = none, ticks_due = 0.0, report_due = 0.0
   loop {
     now = await Window.next_frame()
     if @has_gpu != true or @gpus_found != this_gpu { return }
@@ -96,6 +101,11 @@ fn play_on_this_gpu(edit world: World, canvas: HTMLCanvasElement) {
     while ticks_due >= 1.0 {
       world.step()
       ticks_due -= 1.0
+    }
+
+    if now >= report_due {
+      @report = Report.of(world)
+      report_due = now + report_interval
     }
 
     graphics.resize_to_display(canvas)

@@ -1,0 +1,50 @@
+// The standings in the top bar, and the scoreboard beside each tournament.
+import shading { Vec2, vec2 }
+import ../report { Scoreboard, Standing }
+import ./stage
+
+// Half of a scoreboard's size, in CSS pixels.
+const half_board: Vec2 = vec2(84, 27)
+
+pub view Standings() {
+  <ul class="standings" aria-label="Colonies">
+    for standing in stage.report.standings { <ColonyStanding standing={standing}/> }
+  </ul>
+  <div class="shares" aria-hidden="true">
+    for standing in stage.report.standings {
+      <div class="colony-{standing.colony.name}" style.flex-grow="{standing.percent_of_sand}"></div>
+    }
+  </div>
+}
+
+view ColonyStanding(standing: Standing) {
+  <li class="colony-{standing.colony.name}">
+    <strong>"{standing.colony.title} {standing.percent_of_sand}%"</strong>
+    <small>
+      "{standing.called} of {standing.colony.workers} called, "
+      <span class.danger={standing.honey == 0}>"{standing.honey} honey"</span>
+    </small>
+  </li>
+}
+
+pub view Scoreboards() {
+  for board in stage.report.scoreboards {
+    point = point_for(board) else continue
+    <div class="scoreboard" style.left="{point.x}px" style.top="{point.y}px">
+      for score in board.scores {
+        <p class="colony-{score.colony.name}">
+          <strong>"{score.present} {score.colony.title}"</strong>
+          " pass for {score.passes_for}"
+          if score.is_bluffing { <mark>" Bluff!"</mark> }
+        </p>
+      }
+    </div>
+  }
+}
+
+// Where the middle of a board goes. It's kept inside the window, unless its place is far outside.
+fn point_for(board: Scoreboard) -> Vec2? {
+  wanted = stage.lens.to_window(board.at) + board.side * half_board
+  point = wanted.max(half_board).min(stage.lens.window - half_board)
+  if (point - wanted).length() < stage.lens.scale() * 25 { point } else { none }
+}

@@ -1,0 +1,18 @@
+import ./life/tournament { Side, showdown }
+
+test "a scoreboard sets each side's true number beside the other side's guess" {
+  var world = showdown(3, 2, [], 1)
+  edit held = world.tournaments.get(0) else panic("there's no tournament")
+  held.sides = [
+    Side { colony: :coral, present: 60, hidden: 40, odds: 90 },
+    Side { colony: :teal, present: 20, odds: 110 },
+  ]
+
+  report = Report.of(world)
+  expect report.scoreboards[0].scores == [
+    Score { colony: :coral, present: 60, passes_for: 22, is_bluffing: false },
+    Score { colony: :teal, present: 20, passes_for: 54, is_bluffing: true },
+  ]
+  expect report.standings[0]
+    == Standing { colony: :coral, called: 3, honey: 200, percent_of_sand: 50 }
+}
