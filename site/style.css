@@ -15,6 +15,7 @@ main { display: grid; grid-template: auto minmax(0, 1fr) auto / minmax(0, 1fr); 
 
 .stage { position: relative; overflow: hidden; background: var(--sand); }
 canvas { display: block; width: 100%; height: 100%; touch-action: none; cursor: crosshair; }
+canvas.tool-follow { cursor: pointer; }
 .notice { position: absolute; inset: 0; display: grid; place-content: center; margin: 0; padding: 1rem; font: italic 1.25rem var(--font-heading); color: var(--night); background: var(--sand); }
 
 .hint { flex: 1; margin: 0; overflow: hidden; white-space: nowrap; text-overflow: ellipsis; color: var(--muted-foreground); }
@@ -38,6 +39,16 @@ canvas { display: block; width: 100%; height: 100%; touch-action: none; cursor: 
 .scoreboard p { margin: 0; }
 .scoreboard mark { font: italic 600 1em var(--font-heading); color: white; background: none; }
 
+.ant-card { position: absolute; inset: auto auto 0.75rem 0.75rem; width: 17.5rem; padding: 0.4rem 0.4rem 0.75rem 0.9rem; border-radius: 0.6rem; color: var(--sand); background: rgb(38 27 23 / 0.94); }
+.ant-card header { display: flex; align-items: center; justify-content: space-between; }
+.ant-card h2 { margin: 0; font-size: 1.1rem; color: var(--paint); }
+.ant-card p { margin: 0 0.5rem 0.4rem 0; }
+.ant-card .activity { font: italic 1rem var(--font-heading); }
+.ant-card dl { display: grid; grid-template-columns: auto auto; gap: 0.1rem 0.5rem; margin: 0 0.5rem 0 0; font-variant-numeric: tabular-nums; }
+.ant-card dt { font-weight: normal; color: var(--muted-foreground); }
+.ant-card dd { margin: 0; text-align: end; }
+.ant-card strong { color: var(--paint); }
+
 @media (max-width: 60rem) {
   .masthead h1 { font-size: 1rem; }
   .standings { gap: 0.5rem; }
@@ -53,6 +64,8 @@ canvas { display: block; width: 100%; height: 100%; touch-action: none; cursor: 
 
 @media (max-width: 44rem) {
   .toolbar { gap: 0.25rem; padding: 0 0.5rem; }
+  .ant-card { bottom: 2.5rem; }
+  .toolbar .segmented button { padding-inline: 0.5rem; }
   .toolbar .segmented svg { display: none; }
   .hint { position: absolute; inset: auto 0 3.25rem; padding: 0.25rem 0.5rem; font-size: 0.75rem; text-align: center; white-space: normal; background: var(--night); }
 }

@@ -5,6 +5,7 @@ import ./page/scores { Scoreboards, Standings }
 import ./page/stage
 import ./page/toolbar { Toolbar }
 import ./page/tools { Sand }
+import ./page/watch { AntCard }
 
 view Page() {
   <main class="dark">
@@ -12,6 +13,7 @@ view Page() {
     <div class="stage">
       <Sand/>
       <Scoreboards/>
+      <AntCard/>
       if stage.has_gpu == false {
         <p class="notice" role="alert">"This page needs a browser that has WebGPU."</p>
       } else if not stage.is_ready {

@@ -232,11 +232,35 @@ test "zooming in doubles everything about the middle" {
   middle = field.size / 2
   tab.click("Zoom in")
   let_pass(tab, 100ms)
-  near = world.stones.all.filter(stone => field.distance(stone.at, middle) < 24)
-  expect not near.is_empty()
-  for stone in near {
-    expect brightness(color_of(tab, middle + (stone.at - middle) * 2)) < 160
-  }
+  doubled = world.stones.all.map(stone => middle + (stone.at - middle) * 2)
+  in_view = doubled.filter(place => field.keep_inside(place, 1) == place)
+  expect not in_view.is_empty() and in_view.all(place => brightness(color_of(tab, place)) < 160)
+}
+
+test "following an ant brings her to the middle, and shows what she believes" {
+  set_time_limit(3m)
+  (tab, world) = (open_desert(), World.under_way(stage.first_seed))
+  id = world.roster.ants.find_where(ant => ant.duty is :displaying(_) and ant.colony == :saffron)
+    else panic("Saffron isn't displaying")
+  tab.click("Follow")
+  tap(tab, world.bodies[id].at)
+  let_pass(tab, 3s)
+  tally = world.roster.ants[id].tally
+  expect tab.is_visible("Saffron worker") and tab.is_visible("Standing tall at a rival")
+  expect tab.texts(css(".ant-card dd"))[..4] == [
+    "{tally.encounters}",
+    "0.0 s",
+    "{(F64(tally.usual_wait) / 30.0).to_fixed(1)} s",
+    "{(F64(tally.odds()) / 10.0).round().to_fixed(0)} foes to 10 friends",
+  ]
+
+  // The view is four times closer now, and a dark ring goes around her.
+  ring = List.filled_by(12, k => color_of(tab, field.size / 2 + direction(F32(k)) * 2.7 * 4))
+  expect ring.count(color => brightness(color) < 50) >= 4
+  expect brightness(color_of(tab, field.size / 2)) < 130
+
+  tab.click("Stop following")
+  expect not tab.is_visible("Saffron worker")
 }
 
 test "the same world is drawn again after the GPU is lost" {

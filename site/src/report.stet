@@ -40,7 +40,7 @@ fn scoreboard_of(world: World, id: Int, tournament: Tournament) -> Scoreboard {
   side = if along.dot(tournament.began_at - field.size / 2) > 0 { along } else { along * -1 }
   Scoreboard {
     id,
-    at: tournament.at + side * (tournament.radius() * 0.9),
+    at: tournament.at + side * (tournament.radius() * 1.15),
     side,
     scores: [score_of(tournament, 0), score_of(tournament, 1)],
   }

@@ -1,6 +1,6 @@
 // Turns a world into lists of things to draw. `blend` is how far the moment is from the last tick
 // to the next, which keeps the motion smooth on any screen.
-import shading { smoothstep, vec2, white }
+import shading { smoothstep, srgb, vec2, white }
 import ../ground/field
 import ../life/body { tick_seconds }
 import ../life/contest
@@ -52,12 +52,18 @@ pub fn drops_of(world: World, blend: F32) -> List<Limb> {
 
 // The dial of a waiting ant is full after this long.
 const full_dial = 5 * even_wait
+const ink = srgb(0x261b17)
 const alarm_seconds: F32 = 1.2
 
-pub fn marks_of(world: World, blend: F32) -> List<Mark> {
+pub fn marks_of(world: World, blend: F32, followed: Int?) -> List<Mark> {
   var marks = Colony.all.filter_map(colony => alarm_of(world, colony, blend))
   for id in 0..world.bodies.size {
     if mark_of(world, id, blend) is some(mark) { marks.push(mark) }
+  }
+
+  if followed is some(id) {
+    at = world.bodies[id].place_at(blend)
+    marks.push(Mark { kind: :spotlight, at, facing: vec2(1, 0), amount: 1, color: ink })
   }
 
   marks

@@ -8,7 +8,8 @@ import ./light { Shot }
 // - `waiting` is a dial around an ant, which fills as she waits.
 // - `streak` trails behind an ant who's running.
 // - `alarm` spreads from a nest when a runner arrives.
-pub type Kind = display | waiting | streak | alarm
+// - `spotlight` turns around the ant that the viewer is following.
+pub type Kind = display | waiting | streak | alarm | spotlight
 
 // `facing` is a unit vector. `amount` runs from 0 to 1, and is how far along the thing is.
 pub data Mark {
@@ -21,10 +22,11 @@ pub data Mark {
 }
 
 table radius_of(kind: Kind) -> F32 {
-  :display => 2.5
-  :waiting => 1.7
-  :streak  => 6.5
-  :alarm   => 17
+  :display   => 2.5
+  :waiting   => 1.7
+  :streak    => 6.5
+  :alarm     => 17
+  :spotlight => 3.2
 }
 
 pub fn Mark.quad(self) -> Quad { Quad.square(@at, radius_of(@kind)) }
@@ -36,6 +38,7 @@ pub fn Mark.color_at(self, place: Vec2, shot: Shot) -> Rgba {
     :waiting => @dial(offset, shot)
     :streak => @streak(offset, shot)
     :alarm => @ripple(offset, shot)
+    :spotlight => @spotlight(offset, shot)
   }
 }
 
@@ -64,4 +67,9 @@ fn Mark.ripple(self, offset: Vec2, shot: Shot) -> Rgba {
   strength =
     smoothstep(front - 2.5, front, offset.length()).powi(3) * shot.coverage(offset.length() - front)
   @color.with_alpha(strength * (1 - @amount) * 0.7)
+}
+
+fn Mark.spotlight(self, offset: Vec2, shot: Shot) -> Rgba {
+  dash = smoothstep(-0.6, -0.4, (offset.x.atan2(offset.y) * 4 + shot.seconds * 3).sin())
+  @color.with_alpha(shot.coverage((offset.length() - 2.7).abs() - 0.11) * dash)
 }

@@ -28,6 +28,7 @@ pub fn Painter.draw(
   canvas: HTMLCanvasElement,
   world: World,
   blend: F32,
+  followed: Int?,
   camera: Camera2d,
 ) {
   if @surveyed_at != world.territory.changes {
@@ -38,7 +39,7 @@ pub fn Painter.draw(
   @bands.catch_up(world.history)
 
   var frame = Frame.new(canvas)
-  scene = Scene(world, blend, camera.size.y / F32(frame.height))
+  scene = Scene(world, blend, followed, camera.size.y / F32(frame.height))
 
   // Shadows are gathered first, so that two which overlap are no darker than one.
   shadows = frame.render_to_texture(
@@ -97,13 +98,13 @@ data Scene {
   stones: gpu.Buffer<Stone>,
 }
 
-fn Scene.new(world: World, blend: F32, pixel: F32) -> Scene {
+fn Scene.new(world: World, blend: F32, followed: Int?, pixel: F32) -> Scene {
   // The clock starts over each hour, so that an F32 can hold it.
   seconds = (F32(world.tick % (3600 * ticks_per_second)) + blend) * tick_seconds
   Scene {
     shot: Shot { seconds, pixel },
     nests: gpu.Buffer.of(cast.nests_of(world)),
-    marks: gpu.Buffer.of(cast.marks_of(world, blend)),
+    marks: gpu.Buffer.of(cast.marks_of(world, blend, followed)),
     drops: gpu.Buffer.of(cast.drops_of(world, blend)),
     figures: gpu.Buffer.of(cast.figures_of(world, blend)),
     stones: gpu.Buffer.of(world.stones.all),

@@ -4,6 +4,7 @@ import ../ground/field
 
 // The closest view has this many pixels to a unit of the field.
 const closest_scale: F32 = 56
+const close_up_scale: F32 = 20
 
 // Ants are specks at less than this, so a small window begins with only part of the field.
 const legible_scale: F32 = 5
@@ -38,6 +39,13 @@ pub fn Lens.drag(edit self, from: Vec2, to: Vec2, growth: F32) {
   held = @to_field(from)
   @chosen_scale = min(@scale() * growth, closest_scale)
   @look_at(@center + held - @to_field(to))
+}
+
+// Eases toward a place over about a second. It zooms in too, if it's far out.
+pub fn Lens.glide_to(edit self, place: Vec2, seconds: F32) {
+  progress = 1 - exp(-seconds * 3)
+  @chosen_scale = mix(@scale(), max(@scale(), close_up_scale), progress)
+  @look_at(@center.mix(place, progress))
 }
 
 // The view stops at the field's edges, or is centered if the whole of it fits.

@@ -11,6 +11,7 @@ import ../report { Report }
 import ../rules/tally { ticks_per_second }
 import ../world { World }
 import ./lens { Lens }
+import ./watch
 
 pub const first_seed = 8
 const fast_forward = 4.0
@@ -39,15 +40,22 @@ pub fn toggle_pause() { @is_paused = not @is_paused }
 
 pub fn toggle_speed() { @is_fast = not @is_fast }
 
-pub fn start_new_desert() { @seed = u32(Random.below(1 << 32)) }
+pub fn start_new_desert() {
+  watch.stop()
+  (@seed, @lens, @touches) = (u32(Random.below(1 << 32)), Lens(), [])
+}
 
 pub fn move_view(motion: gestures.Motion) {
+  watch.stop_tracking()
   to = vec2(F32(motion.x), F32(motion.y))
   @lens.drag(to - vec2(F32(motion.dx), F32(motion.dy)), to, F32(motion.scale))
 }
 
 // Zooms about the middle of the window.
-pub fn zoom(growth: F32) { @lens.drag(@lens.window / 2, @lens.window / 2, growth) }
+pub fn zoom(growth: F32) {
+  if growth < 1 { watch.stop_tracking() }
+  @lens.drag(@lens.window / 2, @lens.window / 2, growth)
+}
 
 pub fn touch(touch: Touch) {
   if @is_ready { @touches.push(touch) }
@@ -108,9 +116,17 @@ fn play_on_this_gpu(edit world: World, canvas: HTMLCanvasElement) {
       report_due = now + report_interval
     }
 
-    graphics.resize_to_display(canvas)
-    @lens.resize(vec2(F32(canvas.client_width), F32(canvas.client_height)))
-    painter.draw(canvas, world, F32(ticks_due), @lens.camera())
+    watch.keep_up_with(world)
+    aim_lens(canvas, world, F32(ticks_due), F32(seconds))
+    painter.draw(canvas, world, F32(ticks_due), watch.ant, @lens.camera())
+  }
+}
+
+fn aim_lens(canvas: HTMLCanvasElement, world: World, blend: F32, seconds: F32) {
+  graphics.resize_to_display(canvas)
+  @lens.resize(vec2(F32(canvas.client_width), F32(canvas.client_height)))
+  if watch.is_tracking and watch.ant is some(id) {
+    @lens.glide_to(world.bodies[id].place_at(blend), seconds)
   }
 }
 

@@ -3,19 +3,21 @@ import browser
 import icons
 import shading { Vec2, vec2 }
 import extra/gestures
-import ../hand { Touch }
 import ./stage
+import ./watch
 
 pub table Tool | label: Str | hint: Str {
   food         | "Food"     | "Tap to drop nectar. Honey keeps a crowd at the border."
   stone        | "Stone"    | "Tap or drag to lay stones. Ants behind them go uncounted."
   lift         | "Lift"     | "Tap or drag over stones to take them away."
+  follow       | "Follow"   | "Tap an ant at a border to see what she believes."
 }
 
 pub table icon_of(tool: Tool) -> icons.Drawing {
-  :food  => icons.droplets
-  :stone => icons.mountain
-  :lift  => icons.hand
+  :food   => icons.droplets
+  :stone  => icons.mountain
+  :lift   => icons.hand
+  :follow => icons.eye
 }
 
 pub var tool = Tool.food
@@ -26,11 +28,12 @@ pub fn choose(chosen: Tool) { @tool = chosen }
 
 fn place_under(x: F64, y: F64) -> Vec2 { stage.lens.to_field(vec2(F32(x), F32(y))) }
 
-fn touch_at(place: Vec2) -> Touch {
+fn use_at(place: Vec2) {
   match @tool {
-    :food => :drop_food(place)
-    :stone => :place_stone(place)
-    :lift => :lift_stone(place)
+    :food => stage.touch(:drop_food(place))
+    :stone => stage.touch(:place_stone(place))
+    :lift => stage.touch(:lift_stone(place))
+    :follow => watch.pick_at(place)
   }
 }
 
@@ -41,7 +44,7 @@ fn drag(motion: gestures.Motion) {
   from = place_under(motion.x - motion.dx, motion.y - motion.dy)
   to = place_under(motion.x, motion.y)
   steps = (to - from).length().to_int_clamped(0, 200) + 1
-  for k in 0..=steps { stage.touch(touch_at(from.mix(to, F32(k) / F32(steps)))) }
+  for k in 0..=steps { use_at(from.mix(to, F32(k) / F32(steps))) }
 }
 
 pub view Sand() {
@@ -52,7 +55,7 @@ pub view Sand() {
     on.mount={stage.show_on(element)}
     on.pointerdown={if event.button == 0 { @pointers.press(event) }}
     on.pointermove={if @pointers.move(event) is some(motion) { drag(motion) }}
-    on.pointerup={if @pointers.lift(event) { stage.touch(touch_at(place_under(event.x, event.y))) }}
+    on.pointerup={if @pointers.lift(event) { use_at(place_under(event.x, event.y)) }}
     on.wheel.prevent={stage.move_view(gestures.wheel(event, always_zooms: true))}
     on.pointercancel={@pointers.cancel(event)}
   ></canvas>

@@ -1,0 +1,69 @@
+// Following one ant, with a card that says what she's doing and what she believes.
+import icons
+import shading { Vec2 }
+import ../portrait { Opinion, Portrait, ant_near }
+import ../world { World }
+import ./toolbar { IconButton }
+
+// A tap picks an ant from this far away, in the field's units.
+const reach: F32 = 4
+
+pub var ant: Int? = none
+
+// The view goes with her until the viewer drags it somewhere else.
+pub var is_tracking = false
+
+var tapped: Vec2? = none
+var portrait: Portrait? = none
+
+pub fn pick_at(place: Vec2) { @tapped = place }
+
+pub fn stop_tracking() { @is_tracking = false }
+
+pub fn stop() { (@ant, @portrait, @is_tracking) = (none, none, false) }
+
+// The stage calls this on each frame.
+pub fn keep_up_with(world: World) {
+  if @tapped.take() is some(place) {
+    @ant = ant_near(world, place, reach)
+    @is_tracking = true
+  }
+
+  @portrait = @ant.map(id => Portrait.of(world, id))
+}
+
+pub view AntCard() {
+  shown = @portrait else return
+
+  <aside class="ant-card colony-{shown.colony.name}" aria-label="The ant that you're following">
+    <header>
+      <h2>"{shown.colony.title} worker"</h2>
+      <IconButton label="Stop following" icon={icons.x} on.click={stop()}/>
+    </header>
+    <p class="activity">{shown.activity.words}</p>
+    if shown.opinion is some(opinion) {
+      <HeadCount opinion={opinion}/>
+    } else {
+      <p class="muted">"She'll have no idea of the enemy until she's called to a border."</p>
+    }
+  </aside>
+}
+
+view HeadCount(opinion: Opinion) {
+  <dl>
+    <dt>"Rivals met"</dt>
+    <dd>"{opinion.encounters}"</dd>
+    <dt>"This wait"</dt>
+    <dd>"{opinion.waiting_seconds.to_fixed(1)} s"</dd>
+    <dt>"Her usual wait"</dt>
+    <dd>"{opinion.usual_seconds.to_fixed(1)} s"</dd>
+    <dt>"So she guesses"</dt>
+    <dd><strong>{in_words(opinion.odds)}</strong></dd>
+    if opinion.true_odds is some(odds) {
+      <dt>"In truth"</dt>
+      <dd>{in_words(odds)}</dd>
+    }
+  </dl>
+}
+
+fn in_words(odds: Int) -> Text { "{(odds + 5) / 10} foes to 10 friends" }
