@@ -39,12 +39,12 @@ canvas.tool-follow { cursor: pointer; }
 .scoreboard p { margin: 0; }
 .scoreboard mark { font: italic 600 1em var(--font-heading); color: white; background: none; }
 
-.ant-card { position: absolute; inset: auto auto 0.75rem 0.75rem; width: 17.5rem; padding: 0.4rem 0.4rem 0.75rem 0.9rem; border-radius: 0.6rem; color: var(--sand); background: rgb(38 27 23 / 0.94); }
+.ant-card { position: absolute; inset: auto auto 0.75rem 0.75rem; width: 17.5rem; padding: 0.4rem 0.4rem 0.75rem 0.9rem; border-radius: 0.6rem; color: var(--sand); background: var(--night); }
 .ant-card header { display: flex; align-items: center; justify-content: space-between; }
 .ant-card h2 { margin: 0; font-size: 1.1rem; color: var(--paint); }
 .ant-card p { margin: 0 0.5rem 0.4rem 0; }
 .ant-card .activity { font: italic 1rem var(--font-heading); }
-.ant-card dl { display: grid; grid-template-columns: auto auto; gap: 0.1rem 0.5rem; margin: 0 0.5rem 0 0; font-variant-numeric: tabular-nums; }
+.ant-card dl { display: grid; grid-template-columns: auto auto; align-items: baseline; gap: 0.1rem 0.5rem; margin: 0 0.5rem 0 0; font-variant-numeric: tabular-nums; }
 .ant-card dt { font-weight: normal; color: var(--muted-foreground); }
 .ant-card dd { margin: 0; text-align: end; }
 .ant-card strong { color: var(--paint); }

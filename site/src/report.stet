@@ -12,7 +12,7 @@ pub data Standing { key colony: Colony, called: Size, honey: Size, percent_of_sa
 pub data Score { key colony: Colony, present: Size, passes_for: Int, is_bluffing: Bool }
 
 // `at` is a place for the board that's beside the crowd, and `side` points from the crowd to it.
-pub data Scoreboard { key id: Int, at: Vec2, side: Vec2, scores: List<Score> }
+pub data Scoreboard { key id: Int, crowd_at: Vec2, at: Vec2, side: Vec2, scores: List<Score> }
 
 pub data Report { standings: List<Standing> = [], scoreboards: List<Scoreboard> = [] }
 
@@ -40,6 +40,7 @@ fn scoreboard_of(world: World, id: Int, tournament: Tournament) -> Scoreboard {
   side = if along.dot(tournament.began_at - field.size / 2) > 0 { along } else { along * -1 }
   Scoreboard {
     id,
+    crowd_at: tournament.at,
     at: tournament.at + side * (tournament.radius() * 1.15),
     side,
     scores: [score_of(tournament, 0), score_of(tournament, 1)],

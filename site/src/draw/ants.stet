@@ -27,9 +27,9 @@ pub fn Figure.limb(self, number: Size, shot: Shot) -> Limb? {
   match number {
     0..=11 => @leg(number / 4, side_of(number / 2), number % 2 == 0)
     12..=15 => @antenna(side_of(number / 2), number % 2 == 0, shot)
-    16 => @rod(vec3(-0.3, 0, @height()), vec3(0.3, 0, @height() + @stilts * 0.1), 0.15, @paint.deep)
+    16 => @rod(vec3(-0.3, 0, @height()), vec3(0.3, 0, @height() + @stilts * 0.1), 0.18, @paint.deep)
     17 => @gaster()
-    18 => @rod(@head(), @head() + vec3(0.1, 0, 0), 0.23, @paint.deep)
+    18 => @rod(@head(), @head() + vec3(0.1, 0, 0), 0.26, @paint.deep)
     else => if @has_food { nectar.drop_at(@in_field(@head() + vec3(0.48, 0, 0))) } else { none }
   }
 }
@@ -42,8 +42,8 @@ fn Figure.head(self) -> Vec3 { vec3(0.58, 0, @height() + @stilts * 0.25) }
 
 // In a display she lifts her gaster and puffs it up, to look larger.
 fn Figure.gaster(self) -> Limb {
-  radius = 0.3 + @stilts * 0.07 + @belly * 0.75
-  base = vec3(-0.33 - radius, 0, max(@height() + @stilts * 0.15, radius))
+  radius = 0.34 + @stilts * 0.07 + @belly * 0.71
+  base = vec3(-0.28 - radius, 0, max(@height() + @stilts * 0.15, radius))
   tip = base + vec3(-0.26 + @stilts * 0.08 + @belly * 0.2, 0, @stilts * 0.35)
   fullness = min(@belly * 4, 1)
   color = @paint.deep.mix(@paint.bright, 0.2 + @stilts * 0.35).mix(honey, fullness)
@@ -74,8 +74,15 @@ fn Figure.antenna(self, side: F32, is_base: Bool, shot: Shot) -> Limb {
   @rod(if is_base { @head() } else { tip }, elbow, 0.028, @paint.deep * 0.7)
 }
 
+// Legs and antennae are straight, and the thicker parts of her body are eggs.
 fn Figure.rod(self, from: Vec3, to: Vec3, radius: F32, color: Rgb) -> Limb {
-  Limb { from: @in_field(from), to: @in_field(to), radius: radius * @size(), color }
+  Limb {
+    from: @in_field(from),
+    to: @in_field(to),
+    radius: radius * @size(),
+    color,
+    is_egg: radius > 0.1,
+  }
 }
 
 // An ant on stilts is nearer to the viewer, so she looks larger.

@@ -49,7 +49,9 @@ pub fn color_at(stone: Stone, place: Vec2, shot: Shot) -> Rgba? {
   pits = vec2(noise(on_stone * 1.7), noise(on_stone * 1.7 + vec2(9, 5))) - vec2(0.5, 0.5)
   normal = Vec3.of(shape.slope + pits * 0.35, 1).normalize_or_zero()
   rock = slate.mix(sandstone, quirk(stone, 30) * 0.7 + noise(on_stone * 0.5) * 0.3)
-  (rock * light_on(normal) * (0.86 + 0.28 * noise(on_stone * 7))).with_alpha(coverage)
+  (rock * light_on(normal) * (0.88 + 0.24 * noise(on_stone.rotate(vec2(7, 5))))).with_alpha(
+    coverage
+  )
 }
 
 fn shadow_tip(stone: Stone) -> Vec2 { stone.at + shadow_slant * (stone.radius * 0.7) }

@@ -1,14 +1,15 @@
 // Ants and drops of nectar are built from limbs, which are rounded rods in three dimensions. The
 // picture shows a limb from straight above, and only its shadow shows how high it is.
 import graphics { RenderPass }
-import shading { Camera2d, Rgb, Rgba, Vec2, Vec3, Vec4, clamp, gray, smoothstep, vec2, white }
+import shading { Camera2d, Rgb, Rgba, Vec2, Vec3, Vec4, clamp, gray, mix, smoothstep, vec2, white }
 import ./light { Shot, ball_normal, glint, light_on, shadow_slant }
 
-// z is the height above the sand. `glow` is how much light comes through it, from 0 to 1.
-pub data Limb { from: Vec3, to: Vec3, radius: F32, color: Rgb, glow: F32 = 0 }
+// z is the height above the sand. `glow` is how much light comes through it, from 0 to 1. An egg
+// tapers toward its ends.
+pub data Limb { from: Vec3, to: Vec3, radius: F32, color: Rgb, glow: F32 = 0, is_egg: Bool = false }
 
 // A point near a limb that has been laid flat. `offset` is from the limb's middle.
-data Spot { offset: Vec2, half: Vec2, radius: F32, color: Rgb, glow: F32 }
+data Spot { offset: Vec2, half: Vec2, radius: F32, color: Rgb, glow: F32, taper: F32 }
 
 pub fn draw(edit pass: RenderPass, count: Size, shot: Shot, limb_of: pure fn(Size) -> Limb?) {
   camera = pass.camera
@@ -47,12 +48,22 @@ fn corner_of(limb: Limb, corner: Size, slant: Vec2, camera: Camera2d, shot: Shot
   reach = limb.radius + shot.pixel * 1.5
   offset = (half + along * reach) * (F32(corner % 2) * 2 - 1)
     + along.perpendicular() * (reach * (F32(corner / 2) * 2 - 1))
-  spot = Spot { offset, half, radius: limb.radius, color: limb.color, glow: limb.glow }
+  spot = Spot {
+    offset,
+    half,
+    radius: limb.radius,
+    color: limb.color,
+    glow: limb.glow,
+    taper: if limb.is_egg { 1 } else { 0 },
+  }
+
   (camera.project(from + half + offset), spot)
 }
 
 fn Spot.from_spine(self) -> Vec2 {
-  @offset - @half * clamp(@offset.dot(@half) / max(@half.length_squared(), 1e-6), -1, 1)
+  along = @offset.dot(@half) / max(@half.length_squared(), 1e-6)
+  stretched = along * @half.length() / (@half.length() + @radius)
+  @offset - @half * mix(clamp(along, -1, 1), stretched, @taper)
 }
 
 // A leg that's thinner than a pixel is drawn a pixel wide and fainter, so that it doesn't flicker.

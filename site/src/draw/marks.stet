@@ -45,8 +45,8 @@ pub fn Mark.color_at(self, place: Vec2, shot: Shot) -> Rgba {
 fn Mark.display_ring(self, offset: Vec2, shot: Shot) -> Rgba {
   beyond = offset.length() - 2.0 * (0.6 + 0.4 * @amount)
   rim = if offset.dot(@facing) > 0 { @color } else { @other_color }
-  on_rim = shot.coverage(-beyond - 0.1)
-  white.mix(rim, on_rim).with_alpha(shot.coverage(beyond - 0.1) * (0.82 + on_rim * 0.15) * @amount)
+  on_rim = shot.coverage(-beyond - 0.06)
+  white.mix(rim, on_rim).with_alpha(shot.coverage(beyond - 0.08) * (0.82 + on_rim * 0.15) * @amount)
 }
 
 // The dial starts at the top, and fills clockwise.

@@ -17,11 +17,14 @@ import ./marks { Mark }
 import ./nests { Nest }
 import ./light { Shot, dimming }
 import ./sand
+import ./scrub { plant }
 import ./survey { Survey }
 
-pub type Painter { survey: Survey, bands: Bands, surveyed_at: Int? = none }
+pub type Painter { survey: Survey, bands: Bands, scrub: gpu.Buffer<Limb>, surveyed_at: Int? = none }
 
-pub fn Painter.new() -> Painter { Painter { survey: Survey(), bands: Bands() } }
+pub fn Painter.new() -> Painter {
+  Painter { survey: Survey(), bands: Bands(), scrub: gpu.Buffer.of(plant()) }
+}
 
 pub fn Painter.draw(
   edit self,
@@ -49,6 +52,7 @@ pub fn Painter.draw(
     format: :r8,
     (edit pass) => {
       pass.camera = camera
+      limbs.draw_shadows(edit pass, @scrub.size, scene.shot, k => @scrub.items().get(k))
       scene.draw_shadows(edit pass)
     },
   )
@@ -65,6 +69,7 @@ pub fn Painter.draw(
         shot,
       )
     )
+    limbs.draw(edit pass, @scrub.size, shot, k => @scrub.items().get(k))
     pass.draw_quads(
       scene.nests,
       :alpha,

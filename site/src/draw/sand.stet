@@ -55,6 +55,7 @@ fn slope_at(place: Vec2) -> Vec3 {
 
 // Single grains show only when they're larger than a pixel.
 fn grain(place: Vec2, shot: Shot) -> F32 {
-  fine = (noise(place * 19) - 0.5) * smoothstep(0.08, 0.02, shot.pixel)
-  1 + (noise(place.rotate(wind) * 6.5) - 0.5) * 0.12 + fine * 0.16
+  fine = noise(place.rotate(wind * 13)) * noise(place * 11)
+  specks = smoothstep(0.55, 0.7, fine) * -0.22 + smoothstep(0.08, 0.02, fine) * 0.07
+  1 + (noise(place.rotate(wind * 7)) - 0.5) * 0.09 + specks * smoothstep(0.14, 0.05, shot.pixel)
 }

@@ -40,10 +40,12 @@ pub fn Tournament.passes_for(self, side: SideNumber) -> Int {
   @sides[1 - side].present * @sides[1 - side].odds / 100
 }
 
-// A side is bluffing if it's well outnumbered, but passes for half as many again as it has.
+// A side is bluffing if it's well outnumbered, but stones hide so much of the other's crowd that it
+// passes for half as many again as it has.
 pub fn Tournament.is_bluffing(self, side: SideNumber) -> Bool {
   (few, many) = (@sides[side].present, @sides[1 - side].present)
-  few >= 5 and many * 2 >= few * 3 and @passes_for(side) * 2 >= few * 3
+  is_screened = @sides[1 - side].hidden * 4 >= many
+  few >= 5 and many * 2 >= few * 3 and is_screened and @passes_for(side) * 2 >= few * 3
 }
 
 // The crowd spreads as it grows, so that it's always about as dense.

@@ -42,9 +42,10 @@ pub view Scoreboards() {
   }
 }
 
-// Where the middle of a board goes. It's kept inside the window, unless its place is far outside.
+// Where the middle of a board goes. It's kept inside the window for as long as its crowd is.
 fn point_for(board: Scoreboard) -> Vec2? {
+  (crowd, window) = (stage.lens.to_window(board.crowd_at), stage.lens.window)
+  if not (0 <= crowd.x <= window.x and 0 <= crowd.y <= window.y) { return none }
   wanted = stage.lens.to_window(board.at) + board.side * half_board
-  point = wanted.max(half_board).min(stage.lens.window - half_board)
-  if (point - wanted).length() < stage.lens.scale() * 25 { point } else { none }
+  wanted.max(half_board).min(window - half_board)
 }
