@@ -12,9 +12,11 @@ main { display: grid; grid-template: auto minmax(0, 1fr) auto / minmax(0, 1fr); 
 
 .masthead, .toolbar { display: flex; align-items: center; gap: 1rem; height: 3.25rem; padding: 0 1rem; background: var(--night); }
 .masthead h1 { margin: 0; font-size: 1.25rem; font-weight: 500; white-space: nowrap; color: var(--sand); }
+.masthead hgroup { display: block; margin: 0; line-height: 1.2; }
+.masthead hgroup p { margin: 0; font-size: 0.78rem; white-space: nowrap; color: var(--muted-foreground); }
 
 .stage { position: relative; overflow: hidden; background: var(--sand); }
-canvas { display: block; width: 100%; height: 100%; touch-action: none; cursor: crosshair; }
+canvas { display: block; width: 100%; height: 100%; touch-action: none; cursor: crosshair; outline-offset: -2px; }
 canvas.tool-follow { cursor: pointer; }
 .notice { position: absolute; inset: 0; display: grid; place-content: center; margin: 0; padding: 1rem; font: italic 1.25rem var(--font-heading); color: var(--night); background: var(--sand); }
 
@@ -35,7 +37,7 @@ canvas.tool-follow { cursor: pointer; }
 .shares { position: absolute; inset: auto 0 0; display: flex; height: 3px; }
 .shares div { background: var(--paint); transition: flex-grow 1s; }
 
-.scoreboard { position: absolute; translate: -50% -50%; padding: 0.3rem 0.6rem; border-radius: 0.5rem; font-size: 0.8rem; line-height: 1.4; font-variant-numeric: tabular-nums; white-space: nowrap; color: var(--sand); background: rgb(38 27 23 / 0.86); pointer-events: none; }
+.scoreboard { position: absolute; width: max-content; translate: -50% -50%; padding: 0.3rem 0.6rem; border-radius: 0.5rem; font-size: 0.8rem; line-height: 1.4; font-variant-numeric: tabular-nums; white-space: nowrap; color: var(--sand); background: rgb(38 27 23 / 0.86); pointer-events: none; }
 .scoreboard p { margin: 0; }
 .scoreboard mark { font: italic 600 1em var(--font-heading); color: white; background: none; }
 
@@ -48,6 +50,24 @@ canvas.tool-follow { cursor: pointer; }
 .ant-card dt { font-weight: normal; color: var(--muted-foreground); }
 .ant-card dd { margin: 0; text-align: end; }
 .ant-card strong { color: var(--paint); }
+
+.guide { width: min(36rem, 100vw - 2rem); }
+.guide header { display: flex; align-items: center; justify-content: space-between; }
+.guide h2, .guide p { margin: 0; }
+.signs { display: grid; gap: 0.5rem; margin: 0 0 0.75rem; padding: 0; list-style: none; }
+.signs li { display: flex; align-items: center; gap: 0.75rem; margin: 0; }
+.signs i { flex: none; width: 2.25rem; height: 1.75rem; border-radius: 0.35rem; background: var(--sign), #ecd4ae; }
+.sign-ring { --sign: radial-gradient(circle, white 8px, #e8603f 9px 10px, transparent 11px); }
+.sign-dial { --sign: radial-gradient(circle, #ecd4ae 7px, transparent 8px 10px, #ecd4ae 11px), conic-gradient(#14857f 65%, transparent 0); }
+.sign-streak { --sign: linear-gradient(90deg, transparent, #7468cf) center / 80% 5px no-repeat; }
+.sign-flight { --sign: linear-gradient(90deg, transparent, white) center / 80% 5px no-repeat; }
+.sign-faded { --sign: radial-gradient(10px 4px, #d49a84 90%, transparent); }
+.sign-honeypot { --sign: radial-gradient(circle, #ffc83d, #e8860c 8px, transparent 9px); }
+.sign-bands { --sign: repeating-linear-gradient(115deg, #7468cf 0 4px, #e2defa 4px 9px, #7fa3e6 9px 11px, #e2defa 11px 14px); }
+
+@media (max-width: 73rem) {
+  .masthead hgroup p { display: none; }
+}
 
 @media (max-width: 60rem) {
   .masthead h1 { font-size: 1rem; }

@@ -1,6 +1,7 @@
 // The page: the sand, with a bar above it and a bar below.
 import widgets/toasts
 import widgets/tooltips
+import ./page/guide { Guide }
 import ./page/scores { Scoreboards, Standings }
 import ./page/stage
 import ./page/toolbar { Toolbar }
@@ -8,8 +9,14 @@ import ./page/tools { Sand }
 import ./page/watch { AntCard }
 
 view Page() {
-  <main class="dark">
-    <header class="masthead"><h1>"The Stilt Tournament"</h1><Standings/></header>
+  <main class="dark" on.keydown={guide.press(event)}>
+    <header class="masthead">
+      <hgroup>
+        <h1>"The Stilt Tournament"</h1>
+        <p>"Each ant counts the enemy by how long she waits for an opponent."</p>
+      </hgroup>
+      <Standings/>
+    </header>
     <div class="stage">
       <Sand/>
       <Scoreboards/>
@@ -21,6 +28,7 @@ view Page() {
       }
     </div>
     <Toolbar/>
+    <Guide/>
     <toasts.ToastList/>
     <tooltips.Tooltips/>
   </main>

@@ -275,6 +275,26 @@ test "the same world is drawn again after the GPU is lost" {
   check_bands(tab, world)
 }
 
+test "keys choose tools, pause, and open the guide" {
+  tab = open_tab("/")
+  expect tab.attribute("Food", "aria-pressed") == "true" and tab.is_visible("Pause")
+  tab.press("2")
+  tab.press("p")
+  expect tab.attribute("Stone", "aria-pressed") == "true" and tab.is_visible("Play")
+
+  tab.press("?")
+  expect tab.is_visible("How to count an army")
+  tab.click("Close")
+  expect not tab.is_visible("How to count an army")
+}
+
+test "the controls fit a phone" {
+  tab = open_tab("/")
+  tab.resize(360, 700)
+  last = tab.bounding_box("Guide")
+  expect last.x + last.width <= 360.0 and not last.overlaps(tab.bounding_box("Follow"))
+}
+
 test "a browser that has no GPU is told so" {
   tab = open_tab("/")
   expect tab.is_visible("This page needs a browser that has WebGPU.")

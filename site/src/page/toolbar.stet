@@ -1,5 +1,6 @@
 // The bar of tools and playback buttons along the bottom.
 import icons { Icon }
+import ./guide
 import ./stage
 import ./tools { Tool }
 
@@ -33,6 +34,7 @@ pub view Toolbar() {
         on.click={stage.toggle_speed()}
       />
       <IconButton label="New desert" icon={icons.dices} on.click={stage.start_new_desert()}/>
+      <IconButton label="Guide" icon={icons.circle_question_mark} on.click={guide.open()}/>
     </div>
   </footer>
 }

@@ -1,0 +1,83 @@
+// The guide to what's on the sand, and the keyboard shortcuts that it lists.
+import extra/gestures
+import widgets/dialog
+import widgets/shortcuts { Command }
+import ./stage
+import ./tools { Tool }
+
+type Action = choose(Tool) | pause | fast_forward | explain
+
+const commands: List<Command<Action>> = [
+  Command { id: :choose(:food), label: "Food", keys: "1" },
+  Command { id: :choose(:stone), label: "Stone", keys: "2" },
+  Command { id: :choose(:lift), label: "Lift", keys: "3" },
+  Command { id: :choose(:follow), label: "Follow", keys: "4" },
+  Command { id: :pause, label: "Pause or play", keys: "p" },
+  Command { id: :fast_forward, label: "Fast forward", keys: "f" },
+  Command { id: :explain, label: "This guide", keys: "?" },
+]
+
+table Sign | title: Str         | meaning: Str {
+  ring     | "A white ring"     | "Two rivals on stilts, circling. Neither is ever hurt."
+  dial     | "A dial"           | "She's waiting for a free opponent, and it fills as she waits."
+  streak   | "A colored streak" | "She thinks they're outnumbered, and is running for help."
+  flight   | "A white streak"   | "She thinks it's hopeless, and is retreating."
+  faded    | "A faded ant"      | "A stone hides her from the tournament, so nobody counts her."
+  honeypot | "Amber globes"     | "The colony's honey. With none, its crowds melt away."
+  bands    | "Bands"            | "Sand that has changed hands. Broad bands were won quickly."
+}
+
+var is_open = false
+var listener = shortcuts.Listener()
+
+pub fn open() { @is_open = true }
+
+pub fn press(key: KeyEvent) {
+  if @listener.press(key, commands) is some(action) { return run(action) }
+  window = stage.lens.window
+  if gestures.key(key, F64(window.x), F64(window.y)) is some(motion) { stage.move_view(motion) }
+}
+
+fn run(action: Action) {
+  match action {
+    :choose(tool) => tools.choose(tool)
+    :pause => stage.toggle_pause()
+    :fast_forward => stage.toggle_speed()
+    :explain => open()
+  }
+}
+
+pub view Guide() {
+  if not @is_open { return }
+
+  <dialog.Dialog class="guide" aria-label="Guide" on.close={@is_open = false}>
+    <header>
+      <h2>"How to count an army"</h2>
+      <button on.click={@is_open = false}>"Close"</button>
+    </header>
+    <p>
+      "Honeypot ants settle their borders by posturing in pairs. None of them can count, but each "
+      "knows how long she waits for a free opponent. A long wait means few enemies, and a short one "
+      "means many. The border moves toward the side that feels the more outnumbered."
+    </p>
+    <p>
+      "Try walling in a losing side, and leave one narrow gap. Most of the enemy will be stuck out "
+      "of sight, and a few defenders will pass for an army."
+    </p>
+    <ul class="signs">
+      for sign in Sign.all {
+        <li>
+          <i class="sign-{sign.name}"></i>
+          <span><strong>"{sign.title}. "</strong>{sign.meaning}</span>
+        </li>
+      }
+    </ul>
+    <details>
+      <summary>"Keys"</summary>
+      <shortcuts.Sheet commands={commands}/>
+      <p>
+        "The arrows, + and − move the view. With the sand in focus, Enter uses the tool in its middle."
+      </p>
+    </details>
+  </dialog.Dialog>
+}
