@@ -1,5 +1,8 @@
 import shading { vec2 }
+import ./ground/field
 import ./ground/stones { Stone }
+import ./hand { Touch }
+import ./rules/roster { Ant }
 
 pub fn run_for(edit world: World, seconds: Int) {
   for _ in 0..seconds * ticks_per_second { world.step() }
@@ -20,4 +23,80 @@ test "a seed always plays out the same way" {
   run_for(edit first, 3)
   run_for(edit second, 3)
   expect first.bodies == second.bodies and first.bodies != World(7).bodies
+}
+
+// Steps a world, and checks the rules against what's seen to happen in each tick.
+fn watch_for(edit world: World, ticks: Int) {
+  for _ in 0..ticks {
+    before = copy world.roster.ants
+    world.step()
+    expect world.roster.ants.size == before.size and world.bodies.size == before.size
+    for id, ant in world.roster.ants { check_ant(world, id, before[id]) }
+    for colony in Colony.all {
+      expect world.territory.holder_at(world.territory.nest(colony)) == colony
+    }
+  }
+}
+
+fn check_ant(world: World, id: Int, was: Ant) {
+  (ant, body) = (world.roster.ants[id], world.bodies[id])
+  expect ant.colony == was.colony
+  expect field.keep_inside(body.at, 0) == body.at and not world.stones.any_within(body.at, 0)
+
+  is_foraging = body.errand is :roam | :scout(_) | :fetch(_) | :carry_home(_)
+  expect is_foraging == (ant.duty == :foraging)
+  if ant.duty is :displaying(rival) { expect body.tournament() == world.bodies[rival].tournament() }
+
+  // While she's away from foraging, her load stays as it is and her tally moves only by a tick of
+  // waiting and an encounter of her own.
+  if was.duty == :foraging or ant.duty == :foraging { return }
+  expect ant.has_food == was.has_food
+  has_met = ant.duty is :displaying(_) and ant.duty != was.duty
+  possible = [was.tally, was.tally.after_waiting()]
+  expect possible.any(tally => ant.tally == if has_met { tally.after_encounter() } else { tally })
+}
+
+// Places reach a little beyond the field on every side.
+fn meddle(edit world: World, edit rng: Rng) {
+  place = anywhere(edit rng, -3)
+  touches: List<Touch> = match rng.below(4) {
+    0 => [:drop_food(place)]
+    1 => wall_from(place, direction(between(edit rng, 0, tau)))
+    2 => [:lift_stone(rng.choice(world.stones.all)?.at else place)]
+    else => world.tournaments.values().map(held => Touch.place_stone(held.at))
+  }
+
+  for touch in touches { _ = hand.apply(edit world, touch) }
+}
+
+fn wall_from(start: Vec2, way: Vec2) -> List<Touch> {
+  List.filled_by(30, k => Touch.place_stone(start + way * F32(k)))
+}
+
+test "the rules hold at every tick, whatever the viewer does" {
+  set_time_limit(3m)
+  seed = each(1..=4)
+  var world = World(u32(seed)), rng = random.new(seed)
+  for _ in 0..30 {
+    meddle(edit world, edit rng)
+    watch_for(edit world, 60)
+  }
+}
+
+test "left alone for five minutes, every colony gains and loses ground, and goes on posturing" {
+  set_time_limit(3m)
+  var world = World(3), gains = [0; colony_count], losses = [0; colony_count], quiet_spells = 0
+  for _ in 0..30 {
+    before = world.territory.cells_held()
+    run_for(edit world, 10)
+    for k, held in world.territory.cells_held() {
+      gains[k] += max(held - before[k], 0)
+      losses[k] += max(before[k] - held, 0)
+    }
+
+    if world.roster.ants.count(ant => ant.duty is :displaying(_)) < 10 { quiet_spells += 1 }
+  }
+
+  expect gains.all(cells => cells > 200) and losses.all(cells => cells > 200)
+  expect quiet_spells <= 3
 }

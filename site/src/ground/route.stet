@@ -16,7 +16,7 @@ pub type Route { pub readonly goal: Vec2, lengths: List<F32> }
 // from cell to cell would make them octagons, and the borders would show it.
 pub fn Route.new(goal: Vec2, stones: Stones) -> Route {
   var route = Route { goal, lengths: List.filled(field.cell_count, unknown) }
-  start = field.cell_at(goal)
+  start = stones.nearest_open(field.cell_at(goal))
   route.lengths[start] = 0
   for cell in neighbors(start) {
     if not stones.covers(cell) {

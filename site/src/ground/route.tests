@@ -23,3 +23,11 @@ test "a wall with no gap closes the route" {
   route = Route(vec2(120, 10), Stones(wall_at(90, -1)))
   expect not route.is_open_from(vec2(60, 10)) and route.is_open_from(vec2(100, 90))
 }
+
+test "a goal that's tucked between two stones can be reached" {
+  stones = Stones(wall_at(90, -1))
+  for tenths in 200..300 {
+    goal = stones.walk(vec2(85, F32(tenths) / 10), vec2(87.5, F32(tenths) / 10))
+    expect Route(goal, stones).is_open_from(vec2(60, 10))
+  }
+}
