@@ -3,6 +3,8 @@
 import shading { Vec2, direction, vec2 }
 import test_tabs { BrowserTab, TestColor, css, open_blank_tab, open_tab, wait }
 import ./ground/field
+import ./portrait { Activity, Portrait }
+import ./report { Report, Standing }
 import ./rules/colony { Colony }
 import ./world { World }
 
@@ -114,6 +116,30 @@ fn check_nests_and_nectar(tab: BrowserTab, world: World) {
   expect not piles.is_empty() and piles.all(place => is_nectar(color_of(tab, place)))
 }
 
+// Each honeypot holds 30 drops, and there's room around a nest for nine.
+fn check_honeypots(tab: BrowserTab, world: World) {
+  around = List.filled_by(90, k => world.territory.nest(:teal) + direction(F32(k) * 0.07) * 3.7)
+  amber = around.map(place => color_of(tab, place)).count(color => color.r > color.b + 110)
+  full = world.roster.stores.honey(:teal) / 30
+  expect full * 3 <= amber <= (full + 1) * 9
+}
+
+// The sun is at the top left.
+fn check_shadows(tab: BrowserTab, world: World) {
+  var checked = 0
+  for stone in world.stones.all {
+    step = vec2(0.8, 0.6) * (stone.radius * 1.35)
+    is_alone = world.stones.all.count(other => other.is_within(stone.at, 9)) == 1
+    is_in_view = field.keep_inside(stone.at, 6) == stone.at
+    if not is_alone or not is_in_view or not is_uncovered(world, stone.at - step) { continue }
+    expect brightness(color_of(tab, stone.at + step))
+      < brightness(color_of(tab, stone.at - step)) - 30
+    checked += 1
+  }
+
+  expect checked > 0
+}
+
 // Sand that Indigo has won should be striped, and sand that it has always held should be plain.
 fn check_bands(tab: BrowserTab, world: World) {
   var won = List<Int>(), kept = List<Int>()
@@ -186,6 +212,8 @@ test "the first picture has each kind of thing in its place" {
   check_sand_and_stones(tab, world)
   check_ants(tab, world)
   check_nests_and_nectar(tab, world)
+  check_honeypots(tab, world)
+  check_shadows(tab, world)
   check_bands(tab, world)
   check_display_rings(tab, world)
   check_figures(tab, world)
@@ -261,6 +289,88 @@ test "following an ant brings her to the middle, and shows what she believes" {
 
   tab.click("Stop following")
   expect not tab.is_visible("Saffron worker")
+}
+
+// Follows the ant who has the most room, of those who are doing something. She ends up in the
+// middle of the picture, at four times the size.
+fn close_in_on(tab: BrowserTab, world: World, activity: Activity) -> Int {
+  ids = List.filled_by(world.bodies.size, id => id).filter(id => {
+    at = world.bodies[id].at
+    has_waited = activity != :waiting or world.roster.ants[id].tally.waiting >= 60
+    Portrait.of(world, id).activity == activity
+      and has_waited
+      and field.keep_inside(at, 24) == at
+      and not world.stones.any_within(at, 1.5)
+  })
+
+  id = ids.min_by(
+    id => world.bodies.count(body => field.distance(body.at, world.bodies[id].at) < 4)
+  ) else panic("nobody is {activity.name}")
+
+  tab.press("0")
+  tap(tab, world.bodies[id].at)
+  let_pass(tab, 3s)
+  expect tab.is_visible(activity.words)
+  id
+}
+
+fn close_up_color(tab: BrowserTab, offset: Vec2) -> TestColor {
+  color_of(tab, field.size / 2 + offset * 4)
+}
+
+test "up close, a waiting ant has a dial, a runner has a streak, and a hidden ant is faded" {
+  set_time_limit(4m)
+  (tab, world) = (open_desert(), World.under_way(stage.first_seed))
+  tab.click("Follow")
+
+  // After two seconds, the dial has filled a fifth of the way around from the top.
+  _ = close_in_on(tab, world, :waiting)
+  for k in 1..12 {
+    expect brightness(close_up_color(tab, direction(F32(k) * 0.1 - 1.57) * 1.35)) < 165
+  }
+
+  runner = world.bodies[close_in_on(tab, world, :running_for_help)]
+  behind = runner.heading * -1.9
+  beside = max(
+    brightness(close_up_color(tab, behind + runner.heading.perpendicular())),
+    brightness(close_up_color(tab, behind - runner.heading.perpendicular())),
+  )
+  expect brightness(close_up_color(tab, behind)) < beside - 20
+
+  hidden = world.bodies[close_in_on(tab, world, :hidden)]
+  expect 115 < brightness(close_up_color(tab, hidden.heading * -0.7)) < 190
+}
+
+test "the world runs once it's played, four times as fast if asked, and can be started afresh" {
+  set_time_limit(4m)
+  tab = open_desert()
+  var world = World.under_way(stage.first_seed)
+  tab.click("Fast forward")
+  tab.set_frame_rate(20)
+  tab.click("Play")
+  wait(1s)
+  tab.click("Pause")
+  wait(500ms)
+
+  // A click takes a frame or so, so this looks for the tick that the page is showing.
+  shown = tab.texts(css(".standings small"))
+  var matches = List<Int>()
+  for tick in 1..=200 {
+    world.step()
+    if Report.of(world).standings.map(standing_in_words) == shown { matches.push(tick) }
+  }
+
+  expect matches.any(tick => 105 <= tick <= 145)
+
+  tab.click("New desert")
+  expect tab.is_visible("Raking the sand…")
+  wait(500ms)
+  expect not tab.is_visible("Raking the sand…")
+  expect tab.count(css(".standings small")) == 4 and tab.texts(css(".standings small")) != shown
+}
+
+fn standing_in_words(standing: Standing) -> Text {
+  "{standing.called} of {standing.colony.workers} called, {standing.honey} honey"
 }
 
 test "the same world is drawn again after the GPU is lost" {

@@ -5,7 +5,7 @@ import widgets/shortcuts { Command }
 import ./stage
 import ./tools { Tool }
 
-type Action = choose(Tool) | pause | fast_forward | explain
+type Action = choose(Tool) | pause | fast_forward | zoom(F64) | pan(F64, F64) | explain
 
 const commands: List<Command<Action>> = [
   Command { id: :choose(:food), label: "Food", keys: "1" },
@@ -14,6 +14,13 @@ const commands: List<Command<Action>> = [
   Command { id: :choose(:follow), label: "Follow", keys: "4" },
   Command { id: :pause, label: "Pause or play", keys: "p" },
   Command { id: :fast_forward, label: "Fast forward", keys: "f" },
+  Command { id: :zoom(2.0), label: "Zoom in", keys: "plus" },
+  Command { id: :zoom(0.5), label: "Zoom out", keys: "-" },
+  Command { id: :zoom(0.0), label: "Show the whole desert", keys: "0" },
+  Command { id: :pan(80.0, 0.0), label: "Look left", keys: "left" },
+  Command { id: :pan(-80.0, 0.0), label: "Look right", keys: "right" },
+  Command { id: :pan(0.0, 80.0), label: "Look up", keys: "up" },
+  Command { id: :pan(0.0, -80.0), label: "Look down", keys: "down" },
   Command { id: :explain, label: "This guide", keys: "?" },
 ]
 
@@ -33,9 +40,7 @@ var listener = shortcuts.Listener()
 pub fn open() { @is_open = true }
 
 pub fn press(key: KeyEvent) {
-  if @listener.press(key, commands) is some(action) { return run(action) }
-  window = stage.lens.window
-  if gestures.key(key, F64(window.x), F64(window.y)) is some(motion) { stage.move_view(motion) }
+  if @listener.press(key, commands) is some(action) { run(action) }
 }
 
 fn run(action: Action) {
@@ -43,6 +48,8 @@ fn run(action: Action) {
     :choose(tool) => tools.choose(tool)
     :pause => stage.toggle_pause()
     :fast_forward => stage.toggle_speed()
+    :zoom(growth) => stage.zoom(F32(growth))
+    :pan(dx, dy) => stage.move_view(gestures.Motion { x: 0.0, y: 0.0, dx, dy })
     :explain => open()
   }
 }
@@ -75,9 +82,7 @@ pub view Guide() {
     <details>
       <summary>"Keys"</summary>
       <shortcuts.Sheet commands={commands}/>
-      <p>
-        "The arrows, + and − move the view. With the sand in focus, Enter uses the tool in its middle."
-      </p>
+      <p>"With the sand in focus, Enter uses the tool in its middle."</p>
     </details>
   </dialog.Dialog>
 }
