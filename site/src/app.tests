@@ -1,91 +1,18 @@
 // These tests look at the picture. A seed always plays out the same way, so they learn where things
 // should be from a world of their own.
 import shading { Vec2, direction, vec2 }
-import test_tabs { BrowserTab, TestColor, css, open_blank_tab, open_tab, wait }
+import test_tabs { BrowserTab, TestColor, css, open_tab, wait }
 import ./ground/field
+import ./looking {
+  brightness, color_of, drag, hue_of, is_bare, is_nectar, is_uncovered, is_white, let_pass,
+  loner_of, open_desert, tap,
+}
 import ./portrait { Activity, Portrait }
 import ./report { Report, Standing }
 import ./rules/colony { Colony }
 import ./world { World }
 
 with test_tabs
-
-const bar_height = 52
-
-// At this size, a unit of the field is five pixels. Asking for less motion starts the page paused.
-fn open_desert() -> BrowserTab {
-  tab = open_blank_tab()
-  tab.add_gpu()
-  tab.resize(900, 500 + 2 * bar_height)
-  tab.set_frame_rate(10)
-  tab.set_reduced_motion(true)
-  tab.visit("/")
-  let_pass(tab, 200ms)
-  tab
-}
-
-// The test's GPU is slow, so only the last frames of a wait are drawn.
-fn let_pass(tab: BrowserTab, time: Duration) {
-  tab.set_gpu_drawing(false)
-  wait(time)
-  tab.set_gpu_drawing(true)
-  wait(200ms)
-  tab.set_gpu_drawing(false)
-}
-
-fn point_at(tab: BrowserTab, place: Vec2) {
-  tab.point_at(css("canvas"), F64(place.x) * 5, F64(place.y) * 5)
-}
-
-fn tap(tab: BrowserTab, place: Vec2) {
-  point_at(tab, place)
-  tab.pointer_down()
-  tab.pointer_up()
-}
-
-fn drag(tab: BrowserTab, from: Vec2, to: Vec2) {
-  point_at(tab, from)
-  tab.pointer_down()
-  point_at(tab, to)
-  tab.pointer_up()
-}
-
-fn color_of(tab: BrowserTab, place: Vec2) -> TestColor {
-  tab.color_at(css("canvas"), F64(place.x) * 5, F64(place.y) * 5)
-}
-
-fn brightness(color: TestColor) -> Int { (color.r + color.g + color.b) / 3 }
-
-fn is_nectar(color: TestColor) -> Bool { color.r > color.b > color.g + 25 }
-
-fn is_white(color: TestColor) -> Bool { min(min(color.r, color.g), color.b) > 222 }
-
-// Which colony's paint a color is nearest to.
-fn hue_of(color: TestColor) -> Colony {
-  if color.g > color.r { return :teal }
-  if color.b > color.g { return :indigo }
-  if color.r - color.g > color.g - color.b { :coral } else { :saffron }
-}
-
-// An ant with nobody near enough to cover her.
-fn loner_of(world: World, colony: Colony) -> Int {
-  for id, body in world.bodies {
-    is_alone = world.bodies.count(other => field.distance(other.at, body.at) < 4) == 1
-    if is_alone and world.roster.ants[id].colony == colony { return id }
-  }
-
-  panic("every ant is in a crowd")
-}
-
-fn is_bare(world: World, place: Vec2) -> Bool {
-  world.bodies.all(body => field.distance(body.at, place) > 3)
-    and world.piles.all((_, pile) => field.distance(pile.place(), place) > 6)
-    and not world.stones.any_within(place, 4)
-}
-
-fn is_uncovered(world: World, place: Vec2) -> Bool {
-  world.bodies.all(body => field.distance(body.at, place) > 1.6)
-}
 
 fn check_sand_and_stones(tab: BrowserTab, world: World) {
   for colony in Colony.all {

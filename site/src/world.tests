@@ -12,7 +12,7 @@ pub fn run_for(edit world: World, seconds: Int) {
 // a corner by a stone.
 pub fn duel(corals: Size, teals: Size, stones: [Stone], seed: Int = 1) -> World {
   nests = [vec2(45, 50), vec2(1, 1), vec2(179, 99), vec2(135, 50)]
-  plugs = [Stone { at: nests[1], radius: 4 }, Stone { at: nests[2], radius: 4 }]
+  plugs = [Stone { at: vec2(7, 7), radius: 7.4 }, Stone { at: vec2(173, 93), radius: 7.4 }]
   var world = World.empty(Layout { nests, stones: stones + plugs }, random.new(seed))
   world.populate(List.filled(corals, Colony.coral) + List.filled(teals, Colony.teal))
   world
