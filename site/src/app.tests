@@ -43,6 +43,13 @@ fn check_nests_and_nectar(tab: BrowserTab, world: World) {
   expect not piles.is_empty() and piles.all(place => is_nectar(color_of(tab, place)))
 }
 
+// A drop is only three pixels wide, and a neighbor may be standing on it.
+fn check_carried_drops(tab: BrowserTab, world: World) {
+  carriers = world.bodies.filter(body => body.errand is :carry_home(_))
+  shown = carriers.count(body => is_nectar(color_of(tab, body.at + body.heading * 0.9)))
+  expect carriers.size > 10 and shown * 2 > carriers.size
+}
+
 // Each honeypot holds 30 drops, and there's room around a nest for nine.
 fn check_honeypots(tab: BrowserTab, world: World) {
   around = List.filled_by(90, k => world.territory.nest(:teal) + direction(F32(k) * 0.07) * 3.7)
@@ -139,6 +146,7 @@ test "the first picture has each kind of thing in its place" {
   check_sand_and_stones(tab, world)
   check_ants(tab, world)
   check_nests_and_nectar(tab, world)
+  check_carried_drops(tab, world)
   check_honeypots(tab, world)
   check_shadows(tab, world)
   check_bands(tab, world)

@@ -1,0 +1,32 @@
+import ../life/tournament { showdown }
+import ../world { run_for }
+import ./light { Shot }
+
+fn height_of(figure: Figure) -> F32 {
+  shot = Shot { seconds: 0, pixel: 0.1 }
+  heights = List.filled_by(ants.limbs_each, k => figure.limb(k, shot)?.to.z else 0)
+  heights.max() else 0
+}
+
+test "an ant in a ring stands more than twice as tall as a forager" {
+  var world = showdown(20, 20, [], 1)
+  forager = figures_of(world, 0).last() else panic("there are no ants")
+  run_for(edit world, 15)
+
+  rings = marks_of(world, 1, none).filter(mark => mark.kind == :display and mark.amount == 1)
+  tall = figures_of(world, 1).filter(figure => height_of(figure) > 2 * height_of(forager))
+  expect rings.size > 3
+  expect rings.all(ring => tall.count(figure => field.distance(figure.at, ring.at) < 1.3) >= 2)
+}
+
+test "an alarm spreads from a nest when a runner gets there, and dies away" {
+  var world = showdown(1, 1, [], 1)
+  (world.last_alarms[Int(Colony.teal)], world.tick) = (100, 118)
+  alarm = marks_of(world, 0, none)[0]
+  expect alarm.kind == :alarm
+    and alarm.at == world.territory.nest(:teal)
+    and alarm.amount.is_near(0.5, 0.01)
+
+  world.tick = 140
+  expect marks_of(world, 0, none).is_empty()
+}
