@@ -22,6 +22,17 @@ pub fn center_of(cell: Cell) -> Vec2 {
   vec2(F32(cell % columns) + 0.5, F32(cell / columns) + 0.5) * cell_size
 }
 
+// The cells of the square that reaches this far each way from a place.
+pub fn cells_around(place: Vec2, reach: F32) -> List<Cell> {
+  (first, last) = (cell_at(place - vec2(reach, reach)), cell_at(place + vec2(reach, reach)))
+  var cells = List<Cell>()
+  for row in first / columns..=last / columns {
+    for column in first % columns..=last % columns { cells.push(row * columns + column) }
+  }
+
+  cells
+}
+
 // The nearest place that's at least `margin` inside the field.
 pub fn keep_inside(place: Vec2, margin: F32) -> Vec2 {
   vec2(clamp(place.x, margin, size.x - margin), clamp(place.y, margin, size.y - margin))

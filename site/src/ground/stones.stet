@@ -14,12 +14,15 @@ pub type Stones { pub readonly all: List<Stone>, open: List<Cell> }
   where open.size == field.cell_count
 
 pub fn Stones.new(take all: List<Stone>) -> Stones {
-  var open: List<Cell?> = [], reached = Deque<Cell>()
-  for cell in 0..field.cell_count {
-    is_covered = all.any(stone => stone.is_within(field.center_of(cell), clearance + 0.1))
-    open.push(if is_covered { none } else { cell })
-    if not is_covered { reached.push_back(cell) }
+  var open: List<Cell?> = List.filled_by(field.cell_count, cell => Cell.of(cell))
+  for stone in all {
+    for cell in field.cells_around(stone.at, stone.radius + 2 * clearance) {
+      if stone.is_within(field.center_of(cell), clearance + 0.1) { open[cell] = none }
+    }
   }
+
+  var reached = Deque<Cell>()
+  for cell in open.filter_map(cell => cell) { reached.push_back(cell) }
 
   // Open cells spread in under the stones, one ring at a time.
   while reached.pop_front() is some(cell) {

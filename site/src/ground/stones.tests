@@ -35,3 +35,11 @@ test "there's open sand beside a wall" {
   place = stones.open_sand_near(vec2(90, 30))
   expect not stones.any_within(place, 0.4) and distance(place, vec2(90, 30)) < 5
 }
+
+test "a stone covers just the cells that are too near it, even at an edge" (x: u8, y: u8) {
+  stone = Stone { at: vec2(F32(x) * 0.73 - 3, F32(y) * 0.42 - 3), radius: 3.3 }
+  stones = Stones([stone])
+  for cell in 0..field.cell_count {
+    expect stones.covers(cell) == stone.is_within(field.center_of(cell), clearance + 0.1)
+  }
+}
