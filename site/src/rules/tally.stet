@@ -19,6 +19,9 @@ const shortest_wait = 12
 // She makes no decision on fewer encounters than this.
 pub const encounters_to_decide = 2
 
+// She loses count after this many, which is far more than she meets before she tires.
+const most_encounters = 999
+
 // At these odds she runs for help, and at these she gives up.
 pub const worrying_odds = 125
 pub const hopeless_odds = 320
@@ -51,16 +54,24 @@ pub fn Tally.after_waiting(self) -> Tally {
 }
 
 pub fn Tally.after_encounter(self) -> Tally {
-  claim result.encounters == @encounters + 1 and result.waiting == 0
+  claim result.encounters == min(@encounters + 1, most_encounters) and result.waiting == 0
   claim min(@waiting, @usual_wait) <= result.usual_wait <= max(@waiting, @usual_wait)
 
-  Tally { encounters: @encounters + 1, waiting: 0, usual_wait: (@usual_wait + @waiting) / 2 }
+  Tally {
+    encounters: min(@encounters + 1, most_encounters),
+    waiting: 0,
+    usual_wait: (@usual_wait + @waiting) / 2,
+  }
 }
 
 // Her estimate, as the number of enemies for each hundred of her own side. A wait that has already
 // run longer than usual counts before it's over.
 pub fn Tally.odds(self) -> Int {
   claim 15 <= result <= 600
+
+  // Waits of half the usual length, or of twice, are plain to her.
+  claim if max(@usual_wait, @waiting) <= even_wait / 2 { result >= 150 }
+  claim if @usual_wait >= 2 * even_wait { result <= 60 }
 
   felt_wait = max(@usual_wait, (@usual_wait + @waiting) / 2)
   100 * (even_wait + shortest_wait) / (felt_wait + shortest_wait)
@@ -82,4 +93,5 @@ pub fn Tally.verdict(self) -> Verdict {
 pub proof fn longer_waits_mean_fewer_enemies(patient: Tally, hurried: Tally) {
   require patient.usual_wait >= hurried.usual_wait and patient.waiting >= hurried.waiting
   claim patient.odds() <= hurried.odds()
+  claim patient.after_encounter().odds() <= hurried.after_encounter().odds()
 }
