@@ -29,7 +29,7 @@ The ants' duties, their tallies and the food are kept in whole numbers, in a `Ro
 ### Only tested
 The proofs don't cover when those methods are called, or anything that has a position or a color. These have tests:
 
-- An ant acts on her verdict. A runner brings back three more, and a colony calls no more than three ants in five.
+- An ant acts on her verdict. A runner brings back up to three more, and a colony calls no more than three ants in five.
 - An ant who's hidden by a stone isn't challenged, and her wait doesn't run.
 - Even sides are judged about even, on average. Against twice its number, a side loses ground on open sand, and keeps it at a narrow gap.
 - The border moves by what the ants believe, even when that's wrong.

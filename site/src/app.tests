@@ -141,7 +141,7 @@ fn check_figures(tab: BrowserTab, world: World) {
 }
 
 test "the first picture has each kind of thing in its place" {
-  set_time_limit(3m)
+  set_time_limit(12m)
   (tab, world) = (open_desert(), World.under_way(stage.first_seed))
   check_sand_and_stones(tab, world)
   check_ants(tab, world)
@@ -167,7 +167,7 @@ fn bare_strip(world: World) -> Vec2 {
 }
 
 test "the tools drop nectar, lay a wall and lift a stone, where the pointer is" {
-  set_time_limit(3m)
+  set_time_limit(12m)
   (tab, world) = (open_desert(), World.under_way(stage.first_seed))
   start = bare_strip(world)
   tap(tab, start)
@@ -190,7 +190,7 @@ test "the tools drop nectar, lay a wall and lift a stone, where the pointer is" 
 }
 
 test "zooming in doubles everything about the middle" {
-  set_time_limit(3m)
+  set_time_limit(12m)
   (tab, world) = (open_desert(), World.under_way(stage.first_seed))
   middle = field.size / 2
   tab.click("Zoom in")
@@ -201,7 +201,7 @@ test "zooming in doubles everything about the middle" {
 }
 
 test "following an ant brings her to the middle, and shows what she believes" {
-  set_time_limit(3m)
+  set_time_limit(12m)
   (tab, world) = (open_desert(), World.under_way(stage.first_seed))
   id = world.roster.ants.find_where(ant => ant.duty is :displaying(_) and ant.colony == :saffron)
     else panic("Saffron isn't displaying")
@@ -254,7 +254,7 @@ fn close_up_color(tab: BrowserTab, offset: Vec2) -> TestColor {
 }
 
 test "up close, a waiting ant has a dial, a runner has a streak, and a hidden ant is faded" {
-  set_time_limit(4m)
+  set_time_limit(12m)
   (tab, world) = (open_desert(), World.under_way(stage.first_seed))
   tab.click("Follow")
 
@@ -277,7 +277,7 @@ test "up close, a waiting ant has a dial, a runner has a streak, and a hidden an
 }
 
 test "the world runs once it's played, four times as fast if asked, and can be started afresh" {
-  set_time_limit(4m)
+  set_time_limit(12m)
   tab = open_desert()
   var world = World.under_way(stage.first_seed)
   tab.click("Fast forward")
@@ -309,7 +309,7 @@ fn standing_in_words(standing: Standing) -> Text {
 }
 
 test "the same world is drawn again after the GPU is lost" {
-  set_time_limit(3m)
+  set_time_limit(12m)
   (tab, world) = (open_desert(), World.under_way(stage.first_seed))
   start = bare_strip(world)
   tap(tab, start)

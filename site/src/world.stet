@@ -13,12 +13,12 @@ import ./life/body { Body }
 import ./life/contest
 import ./life/crowd
 import ./life/display
+import ./life/food { Pile }
+import ./life/foraging
 import ./life/muster
 import ./life/opening
 import ./life/quarrels
 import ./life/tournament { Tournament }
-import ./life/food { Pile }
-import ./life/foraging
 import ./rules/colony { Colony, colony_count }
 import ./rules/roster { Roster }
 import ./rules/tally { ticks_per_second }
@@ -27,7 +27,7 @@ const starting_honey = 200
 const head_start_seconds = 24
 
 // Tournaments and borders move at every third tick.
-pub const ticks_per_advance = 3
+const ticks_per_advance = 3
 
 // An ant's body has the same place in `bodies` as she has on the roster. `last_alarms` has the tick
 // at which a runner last reached each nest.

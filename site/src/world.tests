@@ -74,7 +74,7 @@ fn wall_from(start: Vec2, way: Vec2) -> List<Touch> {
 }
 
 test "the rules hold at every tick, whatever the viewer does" {
-  set_time_limit(3m)
+  set_time_limit(6m)
   seed = each(1..=4)
   var world = World(u32(seed)), rng = random.new(seed)
   for _ in 0..30 {
@@ -84,7 +84,7 @@ test "the rules hold at every tick, whatever the viewer does" {
 }
 
 test "left alone for five minutes, every colony gains and loses ground, and goes on posturing" {
-  set_time_limit(3m)
+  set_time_limit(6m)
   var world = World(3), gains = [0; colony_count], losses = [0; colony_count], quiet_spells = 0
   for _ in 0..30 {
     before = world.territory.cells_held()

@@ -4,13 +4,13 @@ import shading { smoothstep, srgb, vec2, white }
 import ../ground/field
 import ../life/body { tick_seconds }
 import ../life/contest
-import ../rules/tally { even_wait }
-import ./marks { Mark }
 import ../rules/colony { Colony }
+import ../rules/tally { even_wait }
 import ../world { World }
 import ./ants { Figure }
 import ./light { paint_of }
 import ./limbs { Limb }
+import ./marks { Mark }
 import ./nectar
 import ./nests { Nest }
 

@@ -1,11 +1,11 @@
 // The display itself. Two ants stand tall, side by side and head to tail, and circle each other.
 import shading { Vec2, direction }
-import ../ground/field
 import ../ground/chance { between }
-import ../world { World }
-import ./contest
-import ./body { Body, Post, march, tick_seconds }
+import ../ground/field
 import ../ground/stones { Stones }
+import ../world { World }
+import ./body { Body, Post, march, tick_seconds }
+import ./contest
 
 const shortest_seconds: F32 = 3.5
 const longest_seconds: F32 = 5.5

@@ -1,8 +1,8 @@
 // Piles of nectar on the sand, and the honey that the colonies live on.
 import shading { Vec2 }
 import ../ground/chance { anywhere }
-import ../ground/layout { nest_yard }
 import ../ground/field
+import ../ground/layout { nest_yard }
 import ../ground/route { Route }
 import ../rules/colony { Colony, colony_count }
 import ../world { World }

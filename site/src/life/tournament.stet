@@ -15,6 +15,16 @@ const fastest_advance: F32 = 0.6
 // A tournament breaks up when one side has been gone for this many seconds.
 const walkover: F32 = 14
 
+// A tournament opens only this near a border, and breaks up if it strays this far from one. It may
+// come no nearer to a nest than `nearest_to_nest`, less the same allowance.
+const opening_slack: F32 = 3
+const running_slack: F32 = 7
+const nearest_to_nest: F32 = sanctuary + 14
+
+// Tournaments keep this far apart, and farther if they're between the same two colonies.
+const spacing: F32 = 28
+const rematch_spacing: F32 = 55
+
 pub type SideNumber = Int where 0 <= it <= 1
 
 // `present` is the truth, and counts those who are `hidden` by stones too. `odds` is the average
@@ -41,11 +51,11 @@ pub fn Tournament.passes_for(self, side: SideNumber) -> Int {
 }
 
 // A side is bluffing if it's well outnumbered, but stones hide so much of the other's crowd that it
-// passes for half as many again as it has.
+// passes for a third more than it has.
 pub fn Tournament.is_bluffing(self, side: SideNumber) -> Bool {
   (few, many) = (@sides[side].present, @sides[1 - side].present)
   is_screened = @sides[1 - side].hidden * 4 >= many
-  few >= 5 and many * 2 >= few * 3 and is_screened and @passes_for(side) * 2 >= few * 3
+  few >= 5 and many * 2 >= few * 3 and is_screened and @passes_for(side) * 3 >= few * 4
 }
 
 // The crowd spreads as it grows, so that it's always about as dense.
@@ -61,10 +71,11 @@ pub fn Tournament.is_attended_from(self, place: Vec2) -> Bool {
 // one going on too near.
 pub fn open(edit world: World, a: Colony, b: Colony, at: Vec2) -> Int? {
   is_busy = world.tournaments.size >= most_tournaments or world.tournaments.any((_, other) => {
-    field.distance(other.at, at) < if other.includes(a) and other.includes(b) { 55 } else { 28 }
+    field.distance(other.at, at)
+      < if other.includes(a) and other.includes(b) { rematch_spacing } else { spacing }
   })
 
-  if a == b or is_busy or not can_be_held(world, a, b, at, 3) { return none }
+  if a == b or is_busy or not can_be_held(world, a, b, at, opening_slack) { return none }
 
   id = world.tournaments_held
   world.tournaments_held += 1
@@ -84,7 +95,7 @@ fn can_be_held(world: World, a: Colony, b: Colony, at: Vec2, slack: F32) -> Bool
   [a, b].all(colony => {
     home = world.territory.home(colony)
     home.is_open_from(at)
-      and home.length_from(at) > sanctuary + 14 - slack
+      and home.length_from(at) > nearest_to_nest - slack
       and world.territory.trespass(colony, at) < slack
   })
 }
@@ -101,7 +112,7 @@ pub fn advance_all(edit world: World, ticks: Size) {
 fn Tournament.is_over(self, world: World) -> Bool {
   @seconds_left <= 0
     or @seconds_unopposed > walkover
-    or not can_be_held(world, @sides[0].colony, @sides[1].colony, @at, 7)
+    or not can_be_held(world, @sides[0].colony, @sides[1].colony, @at, running_slack)
 }
 
 fn Tournament.advance(edit self, edit world: World, id: Int, seconds: F32) {
