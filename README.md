@@ -41,7 +41,7 @@ It has been drawn only by Chromium's software GPU, so its frame rate on a real o
 ## Choices that the brief left open
 - A colony's size is fixed: Coral has 165 ants, Indigo 115, Saffron 90 and Teal 60. Honey decides how many of them can stay at a border.
 - An ant is also released when she tires, or when her tournament ends or is walled off. One who's called with a drop in her jaws keeps it until then.
-- A border that nobody contests creeps back toward halfway, and the sand right around a nest can't be taken.
+- A border that nobody contests creeps back toward halfway. That is measured by the walk from each nest, so moving a stone can shift a border at once. The sand right around a nest can't be taken.
 - A new desert has an invented past, so its oldest bands weren't made by ants. It then runs for 24 seconds before it's shown. The first desert is always the same one.
 - The page starts paused if the device asks for less motion.
 

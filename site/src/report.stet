@@ -30,14 +30,34 @@ pub fn Report.of(world: World) -> Report {
   Report { standings, scoreboards: scoreboards.sorted_by(board => board.id) }
 }
 
-// The board stands on the border, at the end of the line that's away from the middle of the field.
+// A board that's this far from every other tournament covers none of their ants.
+const elbow_room: F32 = 25
+
+// The board stands on the border, at the end of the line that's clear of other crowds. If both ends
+// are, it takes the one that's away from the middle of the field.
+fn side_for_board(world: World, id: Int, tournament: Tournament) -> Vec2 {
+  nests = tournament.sides.map(side => world.territory.nest(side.colony))
+  along = field.toward(nests[0], nests[1]).perpendicular()
+  outward = if along.dot(tournament.began_at - field.size / 2) > 0 { along } else { along * -1 }
+
+  // Judging by where the tournaments began keeps a board from jumping about as they move.
+  step = outward * elbow_room
+  has_room_outward =
+    room_at(world, id, tournament.began_at + step) >= room_at(world, id, tournament.began_at - step)
+  if has_room_outward { outward } else { outward * -1 }
+}
+
+fn room_at(world: World, id: Int, place: Vec2) -> F32 {
+  var room = elbow_room
+  for other_id, other in world.tournaments {
+    if other_id != id { room = min(room, field.distance(other.began_at, place)) }
+  }
+
+  room
+}
+
 fn scoreboard_of(world: World, id: Int, tournament: Tournament) -> Scoreboard {
-  (first, second) = (
-    world.territory.nest(tournament.sides[0].colony),
-    world.territory.nest(tournament.sides[1].colony),
-  )
-  along = field.toward(first, second).perpendicular()
-  side = if along.dot(tournament.began_at - field.size / 2) > 0 { along } else { along * -1 }
+  side = side_for_board(world, id, tournament)
   Scoreboard {
     id,
     crowd_at: tournament.at,

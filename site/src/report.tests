@@ -16,3 +16,13 @@ test "a scoreboard sets each side's true number beside the other side's guess" {
   expect report.standings[0]
     == Standing { colony: :coral, called: 3, honey: 200, percent_of_sand: 50 }
 }
+
+test "in an opening scene, no board stands on another tournament" {
+  set_time_limit(2m)
+  boards = Report.of(World.under_way(u32(each(1..=8)))).scoreboards
+  for board in boards {
+    expect boards.all(
+      other => other.id == board.id or field.distance(other.crowd_at, board.at) > 15
+    )
+  }
+}
