@@ -2,7 +2,9 @@ import shading { vec2 }
 import ./ground/field
 import ./ground/stones { Stone }
 import ./hand { Touch }
+import ./life/body { Post }
 import ./rules/roster { Ant }
+import ./rules/tally { Tally }
 
 pub fn run_for(edit world: World, seconds: Int) {
   for _ in 0..seconds * ticks_per_second { world.step() }
@@ -47,12 +49,15 @@ fn check_ant(world: World, id: Int, was: Ant) {
   expect is_foraging == (ant.duty == :foraging)
   if ant.duty is :displaying(rival) { expect body.tournament() == world.bodies[rival].tournament() }
 
-  // While she's away from foraging, her load stays as it is and her tally moves only by a tick of
-  // waiting and an encounter of her own.
-  if was.duty == :foraging or ant.duty == :foraging { return }
-  expect ant.has_food == was.has_food
+  if was.duty != :foraging { expect ant.has_food == was.has_food }
+
+  // Each call empties her tally. After that, it moves only by a tick of waiting and an encounter of
+  // her own.
+  is_newly_called = ant.times_called > was.times_called
+  if was.duty == :foraging and ant.duty != :foraging { expect is_newly_called }
   has_met = ant.duty is :displaying(_) and ant.duty != was.duty
-  possible = [was.tally, was.tally.after_waiting()]
+  start = if is_newly_called { Tally() } else { was.tally }
+  possible = [start, start.after_waiting()]
   expect possible.any(tally => ant.tally == if has_met { tally.after_encounter() } else { tally })
 }
 
@@ -75,12 +80,28 @@ fn wall_from(start: Vec2, way: Vec2) -> List<Touch> {
 
 test "the rules hold at every tick, whatever the viewer does" {
   set_time_limit(6m)
-  seed = each(1..=4)
+  seed = each(1, 2, 3, 4, 19)
   var world = World(u32(seed)), rng = random.new(seed)
   for _ in 0..30 {
     meddle(edit world, edit rng)
     watch_for(edit world, 60)
   }
+}
+
+test "an ant can be released and called again within a tick, and starts with an empty tally" {
+  var world = duel(5, 0, [])
+  for edit body in world.bodies { body.at = world.territory.nest(:coral) }
+
+  // Ant 0 has just retreated to the nest, and ant 1 has just run there for help.
+  id = tournament.open(edit world, :coral, :teal, vec2(90, 50)) else panic("that's their border")
+  expect muster.call(edit world, 0, id) and muster.call(edit world, 1, id)
+  for _ in 0..50 { world.roster.keep_waiting(0) }
+  post = Post { tournament: id, spot: vec2(0.5, 0) }
+  (world.bodies[0].errand, world.bodies[1].errand) = (:retreat(post), :run_for_help(post))
+
+  watch_for(edit world, 1)
+  expect world.roster.ants[0]
+    == Ant { colony: :coral, duty: :called, times_called: 2, tally: Tally() }
 }
 
 test "left alone for five minutes, every colony gains and loses ground, and goes on posturing" {

@@ -7,7 +7,15 @@ import ./tally { Tally }
 // An ant who is `called` belongs to the border until she's released, even while she runs an errand.
 pub type Duty = foraging | called | displaying(rival: Int)
 
-pub data Ant { colony: Colony, duty: Duty = :foraging, has_food: Bool = false, tally: Tally }
+// She can be released and called again within one tick, and only `times_called` tells that apart
+// from having stayed at the border.
+pub data Ant {
+  colony: Colony,
+  duty: Duty = :foraging,
+  times_called: Size = 0,
+  has_food: Bool = false,
+  tally: Tally,
+}
 
 pub type Roster { pub readonly ants: List<Ant>, pub readonly stores: Stores }
   // A display is exactly two ants, from different colonies, and each has no other rival.
@@ -44,11 +52,19 @@ pub fn Roster.call(edit self, id: Int) -> Bool {
   require 0 <= id < @ants.size
   spec was = old @ants[id]
   claim result == (was.duty == :foraging)
-  claim @ants[id] == if result { Ant { ..was, duty: :called, tally: Tally() } } else { was }
+  claim @ants[id]
+    == if result {
+      Ant { ..was, duty: :called, times_called: @ants[id].times_called, tally: Tally() }
+    } else {
+      was
+    }
+
+  claim if result { @ants[id].times_called == was.times_called + 1 }
   claim only_changed(old @ants, @ants, id, id) and identical(@stores, old @stores)
 
   if @ants[id].duty != :foraging { return false }
   @ants[id].duty = :called
+  @ants[id].times_called += 1
   @ants[id].tally = Tally()
   true
 }
