@@ -86,6 +86,7 @@ pub fn World.populate(edit self, colonies: [Colony]) {
 pub fn World.step(edit self) {
   @tick += 1
   food.refresh_a_route(edit self)
+  contest.count_waits(edit self)
   for edit body in @bodies { body.before = body.at }
   for id in 0..@bodies.size { @move_ant(id) }
   for (a, b) in crowd.pairs_in_touch(@bodies) { @jostle(a, b) }

@@ -1,10 +1,10 @@
 import shading { vec2 }
-import ./ground/field
 import ./ground/stones { Stone }
 import ./hand { Touch }
 import ./life/body { Post }
 import ./rules/roster { Ant }
 import ./rules/tally { Tally }
+import ./watching { watch_for }
 
 pub fn run_for(edit world: World, seconds: Int) {
   for _ in 0..seconds * ticks_per_second { world.step() }
@@ -25,40 +25,6 @@ test "a seed always plays out the same way" {
   run_for(edit first, 3)
   run_for(edit second, 3)
   expect first.bodies == second.bodies and first.bodies != World(7).bodies
-}
-
-// Steps a world, and checks the rules against what's seen to happen in each tick.
-fn watch_for(edit world: World, ticks: Int) {
-  for _ in 0..ticks {
-    before = copy world.roster.ants
-    world.step()
-    expect world.roster.ants.size == before.size and world.bodies.size == before.size
-    for id, ant in world.roster.ants { check_ant(world, id, before[id]) }
-    for colony in Colony.all {
-      expect world.territory.holder_at(world.territory.nest(colony)) == colony
-    }
-  }
-}
-
-fn check_ant(world: World, id: Int, was: Ant) {
-  (ant, body) = (world.roster.ants[id], world.bodies[id])
-  expect ant.colony == was.colony
-  expect field.keep_inside(body.at, 0) == body.at and not world.stones.any_within(body.at, 0)
-
-  is_foraging = body.errand is :roam | :scout(_) | :fetch(_) | :carry_home(_)
-  expect is_foraging == (ant.duty == :foraging)
-  if ant.duty is :displaying(rival) { expect body.tournament() == world.bodies[rival].tournament() }
-
-  if was.duty != :foraging { expect ant.has_food == was.has_food }
-
-  // Each call empties her tally. After that, it moves only by a tick of waiting and an encounter of
-  // her own.
-  is_newly_called = ant.times_called > was.times_called
-  if was.duty == :foraging and ant.duty != :foraging { expect is_newly_called }
-  has_met = ant.duty is :displaying(_) and ant.duty != was.duty
-  start = if is_newly_called { Tally() } else { was.tally }
-  possible = [start, start.after_waiting()]
-  expect possible.any(tally => ant.tally == if has_met { tally.after_encounter() } else { tally })
 }
 
 // Places reach a little beyond the field on every side.

@@ -21,6 +21,14 @@ pub fn any_spot(edit world: World) -> Vec2 {
   vec2(between(edit world.rng, 0.45, 0.95), between(edit world.rng, -1.15, 1.15))
 }
 
+// Every free ant waits one more tick. That's counted before anyone moves, so it can't depend on who
+// moves first, or on how far the crowd reaches.
+pub fn count_waits(edit world: World) {
+  for id in 0..world.bodies.size {
+    if is_free(world, id) { world.roster.keep_waiting(id) }
+  }
+}
+
 pub fn step(edit world: World, id: Int, post: Post) {
   tournament = world.tournaments.get(post.tournament) else return muster.release(edit world, id)
   at = world.bodies[id].at
@@ -35,10 +43,8 @@ pub fn step(edit world: World, id: Int, post: Post) {
   }
 
   mill_about(edit world, id, post)
-  if not is_free(world, id) { return }
-
-  world.roster.keep_waiting(id)
-  if world.rng.chance(glance_chance)
+  if is_free(world, id)
+      and world.rng.chance(glance_chance)
       and glance(edit world, id, post) is some(other)
       and is_free(world, other) {
     display.begin(edit world, id, other)

@@ -41,7 +41,8 @@ pub fn release(edit world: World, id: Int) {
   world.bodies[id].errand = if world.roster.ants[id].has_food { :carry_home(none) } else { :roam }
 }
 
-// She runs to the nest, raises the alarm, and goes back with whoever answers.
+// She runs to the nest, raises the alarm, and goes back with whoever answers. Like them, she then
+// has to find a place in the ranks.
 pub fn run_for_help(edit world: World, id: Int, post: Post) {
   if not world.tournaments.has(post.tournament) or is_cut_off(world, id) {
     return release(edit world, id)
@@ -57,7 +58,7 @@ pub fn run_for_help(edit world: World, id: Int, post: Post) {
     }
   }
 
-  world.bodies[id].errand = :contend(Post { ..post, has_run_for_help: true })
+  world.bodies[id].errand = :contend(Post { ..post, is_ready: false, has_run_for_help: true })
 }
 
 fn nearest_forager(world: World, colony: Colony) -> Int? {

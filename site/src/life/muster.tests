@@ -57,3 +57,17 @@ test "a colony that has no honey can call nobody, and loses those that it has ca
   for _ in 0..30 { pass_a_second(edit world) }
   expect called_in(world, :coral) < 8
 }
+
+test "a runner doesn't wait, and can't be challenged, until she's back in the ranks" {
+  var world = after_waits_of(25)
+  :run_for_help(post) = world.bodies[0].errand else panic("she isn't running")
+  world.bodies[0].errand = :run_for_help(Post { ..post, is_ready: true })
+  world.bodies[0].at = world.territory.nest(:coral)
+  tally = world.roster.ants[0].tally
+  for _ in 0..60 {
+    world.step()
+    expect world.bodies[0].tournament() == 0 and not contest.is_free(world, 0)
+  }
+
+  expect world.roster.ants[0].tally == tally
+}

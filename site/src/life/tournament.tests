@@ -115,3 +115,16 @@ test "everyone goes back to foraging when a tournament ends" {
   run_for(edit world, 7)
   expect world.bodies.all(body => body.tournament() != 0)
 }
+
+test "a free ant's wait grows by one each tick, however many there really are" {
+  var world = showdown(each(1, 10, 60), 0, [], 1)
+  for edit body in world.bodies { body.at = vec2(85, 50) }
+
+  // A large crowd would reach as far as ant 0, and a small one wouldn't.
+  world.bodies[0].at = vec2(72, 50)
+  world.bodies[0].errand = :contend(Post { tournament: 0, spot: vec2(0.9, 0), is_ready: true })
+  for tick in 1..ticks_per_second {
+    world.step()
+    expect world.roster.ants[0].tally.waiting == tick
+  }
+}

@@ -1,0 +1,56 @@
+// Steps a world, and checks the rules against what's seen to happen in each tick.
+import ./ground/field
+import ./life/body { Body }
+import ./rules/colony { Colony }
+import ./rules/roster { Ant }
+import ./rules/tally { Tally }
+import ./world { World }
+
+pub fn watch_for(edit world: World, ticks: Int) {
+  for _ in 0..ticks {
+    (ants, bodies) = (copy world.roster.ants, copy world.bodies)
+    world.step()
+    expect world.roster.ants.size == ants.size and world.bodies.size == ants.size
+    for id, was in ants {
+      check_ant(world, id, was)
+      check_tally(world, id, was, bodies[id])
+    }
+
+    for colony in Colony.all {
+      expect world.territory.holder_at(world.territory.nest(colony)) == colony
+    }
+  }
+}
+
+fn check_ant(world: World, id: Int, was: Ant) {
+  (ant, body) = (world.roster.ants[id], world.bodies[id])
+  expect ant.colony == was.colony
+  expect field.keep_inside(body.at, 0) == body.at and not world.stones.any_within(body.at, 0)
+
+  is_foraging = body.errand is :roam | :scout(_) | :fetch(_) | :carry_home(_)
+  expect is_foraging == (ant.duty == :foraging)
+  if ant.duty is :displaying(rival) { expect body.tournament() == world.bodies[rival].tournament() }
+  if was.duty != :foraging { expect ant.has_food == was.has_food }
+}
+
+// Each call empties her tally. After that, it counts every tick that she begins in the ranks with
+// no opponent, and no others, and each encounter of her own.
+fn check_tally(world: World, id: Int, was: Ant, body_was: Body) {
+  ant = world.roster.ants[id]
+  is_newly_called = ant.times_called > was.times_called
+  if was.duty == :foraging and ant.duty != :foraging { expect is_newly_called }
+
+  was_free = was.duty == :called and is_in_the_ranks(body_was) and not body_was.is_hidden
+  var expected = if was_free { was.tally.after_waiting() } else { was.tally }
+  if is_newly_called { expected = Tally() }
+  if ant.duty is :displaying(_) and ant.duty != was.duty { expected = expected.after_encounter() }
+  expect ant.tally == expected
+
+  // Nor can her wait be stopped by taking her place away.
+  is_still_there = ant.duty == :called and world.bodies[id].errand is :contend(_)
+  if was_free and is_still_there and not is_newly_called {
+    expect is_in_the_ranks(world.bodies[id])
+  }
+}
+
+fn is_in_the_ranks(body: Body) -> Bool { body.errand is :contend(post) and post.is_ready }
