@@ -5,6 +5,7 @@ import ./ground/field
 import ./ground/layout { nest_yard }
 import ./ground/route { Route }
 import ./ground/stones { Stone, Stones, most_stones }
+import ./life/contest
 import ./life/food
 import ./rules/colony { Colony }
 import ./world { World }
@@ -71,4 +72,5 @@ fn rearrange(edit world: World, take stones: List<Stone>) {
   }
 
   for _, edit pile in world.piles { pile.is_route_stale = true }
+  contest.mark_the_hidden(edit world)
 }

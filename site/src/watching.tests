@@ -9,11 +9,12 @@ import ./world { World }
 pub fn watch_for(edit world: World, ticks: Int) {
   for _ in 0..ticks {
     (ants, bodies) = (copy world.roster.ants, copy world.bodies)
+    screened = bodies.map(body => is_behind_a_stone(world, body))
     world.step()
     expect world.roster.ants.size == ants.size and world.bodies.size == ants.size
     for id, was in ants {
       check_ant(world, id, was)
-      check_tally(world, id, was, bodies[id])
+      check_tally(world, id, was, bodies[id], screened[id])
     }
 
     for colony in Colony.all {
@@ -33,18 +34,19 @@ fn check_ant(world: World, id: Int, was: Ant) {
   if was.duty != :foraging { expect ant.has_food == was.has_food }
 }
 
-// Each call empties her tally. After that, it counts every tick that she begins in the ranks with
-// no opponent, and no others, and each encounter of her own.
-fn check_tally(world: World, id: Int, was: Ant, body_was: Body) {
+// Each call empties her tally. After that, it counts every tick that she begins in the ranks, in
+// plain view and with no opponent, and no others, and each encounter of her own.
+fn check_tally(world: World, id: Int, was: Ant, body_was: Body, was_screened: Bool) {
   ant = world.roster.ants[id]
   is_newly_called = ant.times_called > was.times_called
   if was.duty == :foraging and ant.duty != :foraging { expect is_newly_called }
 
-  was_free = was.duty == :called and is_in_the_ranks(body_was) and not body_was.is_hidden
+  was_free = was.duty == :called and is_in_the_ranks(body_was) and not was_screened
   var expected = if was_free { was.tally.after_waiting() } else { was.tally }
   if is_newly_called { expected = Tally() }
   if ant.duty is :displaying(_) and ant.duty != was.duty { expected = expected.after_encounter() }
   expect ant.tally == expected
+  if was_screened and not is_newly_called { expect ant.tally == was.tally }
 
   // Nor can her wait be stopped by taking her place away.
   is_still_there = ant.duty == :called and world.bodies[id].errand is :contend(_)
@@ -54,3 +56,9 @@ fn check_tally(world: World, id: Int, was: Ant, body_was: Body) {
 }
 
 fn is_in_the_ranks(body: Body) -> Bool { body.errand is :contend(post) and post.is_ready }
+
+// This goes by where she stands, and not by whether the world has marked her as hidden.
+fn is_behind_a_stone(world: World, body: Body) -> Bool {
+  held = world.tournaments.get(body.tournament() else return false) else return false
+  world.stones.hide(body.at, held.at)
+}

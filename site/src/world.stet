@@ -97,6 +97,7 @@ pub fn World.step(edit self) {
     @territory.forget(1)
   }
 
+  contest.mark_the_hidden(edit self)
   if @tick % (seconds_between_surveys * ticks_per_second) == 0 { @history.record(@territory) }
 }
 
@@ -117,7 +118,6 @@ fn World.move_ant(edit self, id: Int) {
   }
 
   if duty == :foraging and @is_turn_of(id) { quarrels.join_if_near(edit self, id) }
-  @bodies[id].is_hidden = contest.is_hidden(self, id)
   @bodies[id].stilts = mix(@bodies[id].stilts, @posture(id), 0.15)
 }
 

@@ -70,20 +70,36 @@ test "an ant can be released and called again within a tick, and starts with an 
     == Ant { colony: :coral, duty: :called, times_called: 2, tally: Tally() }
 }
 
-test "left alone for five minutes, every colony gains and loses ground, and goes on posturing" {
-  set_time_limit(6m)
-  var world = World(3), gains = [0; colony_count], losses = [0; colony_count], quiet_spells = 0
+// How many cells each colony gained and lost, and at how many of thirty looks hardly anyone was
+// displaying.
+data Fortunes { gains: [Int; colony_count], losses: [Int; colony_count], quiet_spells: Int = 0 }
+
+fn leave_alone(seed: u32) -> Fortunes {
+  var world = World(seed)
+  var fortunes = Fortunes { gains: [0; colony_count], losses: [0; colony_count] }
   for _ in 0..30 {
     before = world.territory.cells_held()
     run_for(edit world, 10)
     for k, held in world.territory.cells_held() {
-      gains[k] += max(held - before[k], 0)
-      losses[k] += max(before[k] - held, 0)
+      fortunes.gains[k] += max(held - before[k], 0)
+      fortunes.losses[k] += max(before[k] - held, 0)
     }
 
-    if world.roster.ants.count(ant => ant.duty is :displaying(_)) < 10 { quiet_spells += 1 }
+    if world.roster.ants.count(ant => ant.duty is :displaying(_)) < 10 {
+      fortunes.quiet_spells += 1
+    }
   }
 
-  expect gains.all(cells => cells > 200) and losses.all(cells => cells > 200)
-  expect quiet_spells <= 3
+  fortunes
+}
+
+// In any one desert, a lucky colony may lose very little.
+test "left alone for five minutes, every colony gains and loses ground, and goes on posturing" {
+  set_time_limit(12m)
+  runs = [leave_alone(1), leave_alone(2), leave_alone(3)]
+  expect runs.all(run => run.quiet_spells <= 3)
+  for k in 0..colony_count {
+    expect runs.all(run => run.gains[k] > 0 and run.losses[k] > 0)
+    expect runs.sum(run => run.gains[k]) / 3 > 200 and runs.sum(run => run.losses[k]) / 3 > 200
+  }
 }

@@ -60,12 +60,18 @@ fn errand_for(verdict: Verdict, post: Post) -> Errand? {
   }
 }
 
-// An ant who's behind a stone is out of the count. Nobody finds her, and she isn't yet waiting.
+// Call this whenever ants, tournaments or stones have moved.
+pub fn mark_the_hidden(edit world: World) {
+  for id in 0..world.bodies.size { world.bodies[id].is_hidden = is_hidden(world, id) }
+}
+
+// An ant who's behind a stone is out of the count. Nobody finds her, and she isn't yet waiting. One
+// who's still on her way is out of the count anyway.
 pub fn is_hidden(world: World, id: Int) -> Bool {
   :contend(post) = world.bodies[id].errand else return false
   tournament = world.tournaments.get(post.tournament) else return false
   at = world.bodies[id].at
-  tournament.is_attended_from(at) and world.stones.hide(at, tournament.at)
+  (post.is_ready or tournament.is_attended_from(at)) and world.stones.hide(at, tournament.at)
 }
 
 // She has taken her place in the ranks, in plain view, and has no opponent.

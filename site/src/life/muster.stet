@@ -23,6 +23,7 @@ pub fn call(edit world: World, id: Int, tournament: Int) -> Bool {
   }
 
   world.bodies[id].errand = :contend(Post { tournament, spot: contest.any_spot(edit world) })
+  world.bodies[id].is_hidden = contest.is_hidden(world, id)
   true
 }
 

@@ -1,5 +1,7 @@
 import shading { vec2 }
 import ../ground/stones { Stone, wall_at }
+import ../hand
+import ../watching { watch_for }
 import ../world { duel, run_for }
 import ./body { Post }
 import ./contest
@@ -127,4 +129,21 @@ test "a free ant's wait grows by one each tick, however many there really are" {
     world.step()
     expect world.roster.ants[0].tally.waiting == tick
   }
+}
+
+test "a stone hides an ant from the moment that it's laid, even if she's beyond the crowd" {
+  var world = showdown(1, 1, [], 1)
+  world.bodies[0].at = vec2(each(82, 70), 50)
+  world.bodies[0].errand = :contend(Post { tournament: 0, spot: vec2(0.9, 0), is_ready: true })
+  expect contest.is_free(world, 0)
+  expect hand.apply(edit world, :place_stone(vec2(86, 50))) is none
+  expect not contest.is_free(world, 0)
+
+  world.step()
+  expect not contest.is_free(world, 0) and world.roster.ants[0].tally.waiting == 0
+}
+
+test "the rules hold at every tick of a tournament at a narrow gap" {
+  var world = showdown(50, 25, wall_at(90, 3), each(1..=3))
+  watch_for(edit world, 40 * ticks_per_second)
 }
