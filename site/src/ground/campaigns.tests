@@ -1,7 +1,7 @@
 import ./layout { Layout }
 
-test "a new desert has a good deal of sand that has changed hands" {
-  var rng = random.new(each(1..6))
+fn cells_that_changed_hands(seed: Int) -> Int {
+  var rng = random.new(seed)
   layout = Layout(edit rng)
   stones = Stones(layout.stones)
   var territory = Territory(layout.nests, stones)
@@ -17,6 +17,13 @@ test "a new desert has a good deal of sand that has changed hands" {
     }
   }
 
-  expect changed > field.cell_count / 15
   expect Colony.all.all(colony => territory.holder_at(territory.nest(colony)) == colony)
+  changed
+}
+
+// It's usually an eighth of the field, and about one desert in a hundred has under a fifteenth.
+test "a new desert has a good deal of sand that has changed hands" {
+  counts = List.filled_by(5, k => cells_that_changed_hands(k + 1))
+  expect counts.all(cells => cells > field.cell_count / 30)
+  expect counts.sum() / counts.size > field.cell_count / 12
 }

@@ -23,6 +23,8 @@ test "they reach a pile through a gap, but not through a wall" {
   var world = duel(60, 0, wall_at(20, F32(gap)))
   for edit body in world.bodies { body.at = vec2(30, 50) }
   expect food.drop(edit world, vec2(12, 52), 30)
-  run_for(edit world, 60)
+
+  // That usually takes 35 seconds, but can take 100 if they're slow to stumble on it.
+  run_for(edit world, 180)
   expect world.roster.stores.left_in(0) == if gap > 0 { 0 } else { 30 }
 }

@@ -1,6 +1,13 @@
 import shading { vec2 }
+import ../rules/tally { ticks_per_second }
 import ../world { duel, run_for }
 import ./tournament
+
+// Ants tire by chance, at the last tick of each second. This skips those ticks.
+fn step_tirelessly(edit world: World) {
+  if (world.tick + 1) % ticks_per_second == 0 { world.tick += 1 }
+  world.step()
+}
 
 // Ant 0 is Coral's only contestant, and has found an opponent after this wait three times over.
 fn after_waits_of(ticks: Int) -> World {
@@ -28,7 +35,7 @@ test "an ant who has had short waits runs home, and three more come back with he
   expect world.bodies[0].errand is :run_for_help(_)
   while world.bodies[0].errand is :run_for_help(_) and world.tick < 300 {
     before = called_in(world, :coral)
-    world.step()
+    step_tirelessly(edit world)
     if world.bodies[0].errand is :contend(_) { expect called_in(world, :coral) == before + 3 }
   }
 
@@ -38,7 +45,7 @@ test "an ant who has had short waits runs home, and three more come back with he
 test "an ant who hasn't had to wait retreats, and is released at the nest" {
   var world = after_waits_of(0)
   expect world.bodies[0].errand is :retreat(_)
-  while world.roster.ants[0].duty == :called and world.tick < 300 { world.step() }
+  while world.roster.ants[0].duty == :called and world.tick < 300 { step_tirelessly(edit world) }
   expect world.roster.ants[0].duty == :foraging and foraging.is_home(world, 0, 7)
 }
 
@@ -65,7 +72,7 @@ test "a runner doesn't wait, and can't be challenged, until she's back in the ra
   world.bodies[0].at = world.territory.nest(:coral)
   tally = world.roster.ants[0].tally
   for _ in 0..60 {
-    world.step()
+    step_tirelessly(edit world)
     expect world.bodies[0].tournament() == 0 and not contest.is_free(world, 0)
   }
 

@@ -33,10 +33,14 @@ pub fn usual_odds(edit world: World) -> [Int; 2] {
   [totals[0] / 20, totals[1] / 20]
 }
 
-// In any one run, a few chance retreats can snowball into a rout.
+// In any one run, a few chance retreats can snowball into a rout. With this many runs, the limits
+// on averages are four standard errors from what's usual, so they don't depend on the seeds.
+const runs = 30
+
 test "even sides are judged even on average, and neither is favored" {
+  set_time_limit(6m)
   var corals_odds = 0, teals_odds = 0, places: F32 = 0
-  for seed in 1..=6 {
+  for seed in 1..=runs {
     var world = showdown(30, 30, [], seed)
     odds = usual_odds(edit world)
     corals_odds += odds[0]
@@ -44,8 +48,8 @@ test "even sides are judged even on average, and neither is favored" {
     places += held_in(world).at.x
   }
 
-  expect 75 < corals_odds / 6 < 130 and 75 < teals_odds / 6 < 130
-  expect (places / 6).is_near(90, 4)
+  expect 75 < corals_odds / runs < 130 and 75 < teals_odds / runs < 130
+  expect (places / runs).is_near(90, 4)
 }
 
 test "on open sand, the larger side waits longer and takes ground" {
@@ -55,18 +59,30 @@ test "on open sand, the larger side waits longer and takes ground" {
   expect world.territory.holder_at(vec2(99, 50)) == :coral
 }
 
-test "at a narrow gap, the same small side bluffs the larger one and keeps its ground" {
-  var world = showdown(50, 25, wall_at(90, 3), each(1..4))
-  var seconds_bluffing = 0
-  for _ in 0..40 {
-    run_for(edit world, 1)
-    if held_in(world).is_bluffing(1) { seconds_bluffing += 1 }
-    expect not held_in(world).is_bluffing(0)
+// The bluff is called about one time in thirty. On open sand, the front always gets past x = 103.
+test "at a narrow gap, the same small side bluffs the larger one and nearly always keeps its ground" {
+  set_time_limit(6m)
+  var times_held = 0, total_bluffing = 0, more_hidden = 0, places: F32 = 0
+  for seed in 1..=runs {
+    var world = showdown(50, 25, wall_at(90, 3), seed), seconds_bluffing = 0
+    for second in 1..=40 {
+      run_for(edit world, 1)
+      if held_in(world).is_bluffing(1) { seconds_bluffing += 1 }
+
+      // While the crowds are gathering, Coral's may really be the smaller.
+      if second > 4 { expect not held_in(world).is_bluffing(0) }
+    }
+
+    total_bluffing += seconds_bluffing
+    more_hidden += held_in(world).sides[0].hidden - held_in(world).sides[1].hidden
+    places += held_in(world).at.x
+    if seconds_bluffing >= 15 and world.territory.holder_at(vec2(99, 50)) == :teal {
+      times_held += 1
+    }
   }
 
-  expect seconds_bluffing >= 15
-  expect held_in(world).sides[0].hidden > held_in(world).sides[1].hidden + 10
-  expect world.territory.holder_at(vec2(99, 50)) == :teal
+  expect total_bluffing / runs >= 30 and more_hidden / runs > 10
+  expect times_held >= 25 and places / runs < 98
 }
 
 test "an ant who's hidden by a stone doesn't wait, and isn't challenged" {
