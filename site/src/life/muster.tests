@@ -1,4 +1,5 @@
 import shading { vec2 }
+import ../hand
 import ../rules/tally { ticks_per_second }
 import ../world { duel, run_for }
 import ./tournament
@@ -42,6 +43,18 @@ test "an ant who has had short waits runs home, and three more come back with he
   expect world.bodies[0].tournament() == 0 and foraging.is_home(world, 0, 4)
 }
 
+test "a runner goes for help only once, though she's as worried as ever when she gets back" {
+  var world = after_waits_of(25)
+  world.bodies[0].at = world.territory.nest(:coral)
+  step_tirelessly(edit world)
+  world.bodies[0].at = vec2(87, 50)
+  for _ in 0..20 {
+    step_tirelessly(edit world)
+    expect world.roster.ants[0].tally.verdict() == :fetch_help
+    expect world.bodies[0].tournament() == 0
+  }
+}
+
 test "an ant who hasn't had to wait retreats, and is released at the nest" {
   var world = after_waits_of(0)
   expect world.bodies[0].errand is :retreat(_)
@@ -55,14 +68,54 @@ test "a colony keeps two ants in five foraging" {
   expect called_in(world, :coral) == 30
 }
 
-test "a colony that has no honey can call nobody, and loses those that it has called" {
-  var world = duel(50, 0, [])
-  for id in 0..20 { expect call(edit world, id, 0) }
-  while world.roster.feed(:coral) {}
-  expect not call(edit world, 20, 0)
+// Of 300, about 145 should be left, give or take 9, and they should eat about 515 drops, give or
+// take 26.
+test "in a minute, about half of a well-fed crowd tires, and it pays for its posturing in honey" {
+  var left = 0, eaten = 0
+  for seed in 1..=5 {
+    var world = duel(100, 0, [], seed)
+    for id in 0..60 { expect call(edit world, id, 0) }
+    for _ in 0..60 { pass_a_second(edit world) }
+    expect world.roster.stores.honey(:coral) > 0
+    left += called_in(world, :coral)
+    eaten += world.roster.stores.eaten
+  }
 
-  for _ in 0..30 { pass_a_second(edit world) }
-  expect called_in(world, :coral) < 8
+  expect 105 < left < 185 and 400 < eaten < 630
+}
+
+test "an ant who's walled off is released, whatever she was doing" {
+  var world = after_waits_of(each(150, 25, 0))
+
+  // One who stays is cut off from the tournament, and one who's leaving is cut off from her nest.
+  world.bodies[0].at = vec2(if world.bodies[0].errand is :contend(_) { 60 } else { 80 }, 50)
+  for y in 0..=100 { _ = hand.apply(edit world, :place_stone(vec2(70, F32(y)))) }
+  world.step()
+  expect world.roster.ants[0].duty == :foraging and world.bodies[0].errand == :roam
+}
+
+test "an ant who's called with a drop keeps it, even at her nest, and delivers it once released" {
+  var world = duel(2, 0, [])
+  id = tournament.open(edit world, :coral, :teal, vec2(90, 50)) else panic("that's their border")
+  expect world.roster.gather(0, world.roster.drop_food(1)) and call(edit world, 0, id)
+  world.bodies[0].at = world.territory.nest(:coral)
+  world.step()
+  expect world.roster.ants[0].has_food and world.roster.stores.honey(:coral) == 200
+
+  release(edit world, 0)
+  world.step()
+  expect not world.roster.ants[0].has_food and world.roster.stores.honey(:coral) == 201
+}
+
+// About 2 should be left after a minute, where tiring alone would leave 29.
+test "a colony that has no honey can call nobody, and loses those that it has called" {
+  var world = duel(150, 0, [])
+  for id in 0..60 { expect call(edit world, id, 0) }
+  while world.roster.feed(:coral) {}
+  expect not call(edit world, 60, 0)
+
+  for _ in 0..60 { pass_a_second(edit world) }
+  expect called_in(world, :coral) < 12
 }
 
 test "a runner doesn't wait, and can't be challenged, until she's back in the ranks" {

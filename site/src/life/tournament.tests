@@ -112,6 +112,50 @@ test "the border follows what the ants believe, and not how many they are" {
   expect held_in(world).at.x < 89.6
 }
 
+// The tournament a second after its crowds have gathered, if each side's ants have all waited
+// alike.
+fn after_a_second(corals: Size, teals: Size, corals_wait: Int, teals_wait: Int) -> World {
+  var world = showdown(corals, teals, [], 1)
+  for id, edit body in world.bodies {
+    body.at = vec2(90, 50)
+    for _ in 0..if id < corals { corals_wait } else { teals_wait } { world.roster.keep_waiting(id) }
+  }
+
+  advance_all(edit world, ticks_per_second)
+  world
+}
+
+test "the same beliefs move a border just as far, whatever the true numbers are" {
+  (corals_wait, teals_wait) = each((0, 0), (150, 0), (100, 400))
+  few = after_a_second(1, 1, corals_wait, teals_wait)
+  for (corals, teals) in [(80, 3), (3, 80), (40, 40)] {
+    many = after_a_second(corals, teals, corals_wait, teals_wait)
+    expect held_in(many).sides[0].present == corals and held_in(many).sides[1].present == teals
+    expect held_in(many).at == held_in(few).at
+    expect many.territory.survey() == few.territory.survey()
+  }
+}
+
+test "a border moves away from the side that has waited longer, and stays put if neither has" {
+  expect held_in(after_a_second(3, 80, 150, 0)).at.x.is_near(90.27, 0.02)
+  expect held_in(after_a_second(80, 3, 0, 150)).at.x.is_near(89.73, 0.02)
+  expect held_in(after_a_second(80, 3, 150, 150)).at == vec2(90, 50)
+}
+
+test "ants who are hidden have no say, and those who have fled still do" {
+  var world = showdown(4, 1, [], 1)
+  for edit body in world.bodies { body.at = vec2(90, 50) }
+  for _ in 0..204 { world.roster.keep_waiting(1) }
+  for _ in 0..400 { world.roster.keep_waiting(2) }
+  world.bodies[1].errand = :retreat(Post { tournament: 0, spot: vec2(0.5, 0) })
+  world.bodies[2].is_hidden = true
+  world.bodies[3].at = vec2(20, 50)
+
+  // Ant 0 puts the odds at 100, and ant 1 at 50. Ant 3 has yet to arrive.
+  advance_all(edit world, 1)
+  expect held_in(world).sides[0] == Side { colony: :coral, present: 2, hidden: 1, odds: 75 }
+}
+
 test "rivals who meet at a border start a tournament there" {
   var world = duel(80, 80, [])
   run_for(edit world, 40)
