@@ -7,6 +7,11 @@ import ./page/stage
 import ./page/toolbar { Toolbar }
 import ./page/tools { Sand }
 import ./page/watch { AntCard }
+import ./rules/roster { Roster }
+import ./world { World }
+
+// A world's roster is a public field, but the page can't make another to put there.
+claim never uses Roster.new except [World.new]
 
 view Page() {
   <main class="dark" on.keydown={guide.press(event)}>

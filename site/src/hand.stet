@@ -23,6 +23,18 @@ pub table Refusal | message: Str {
 
 // Returns why not, if it can't be done.
 pub fn apply(edit world: World, touch: Touch) -> Refusal? {
+  // No touch removes an ant, or changes her duty, her load or her tally.
+  claim world.roster.ants == old world.roster.ants and world.bodies.size == old world.bodies.size
+
+  // The only food that a touch brings is the handful that's dropped.
+  spec was = old world.roster.stores
+  claim if touch is :drop_food(_) and result is none {
+    world.roster.stores.supplied == was.supplied + drops_in_a_handful
+      and world.roster.stores.pots == was.pots
+  } else {
+    identical(world.roster.stores, was)
+  }
+
   match touch {
     :drop_food(place) | :place_stone(place) if field.keep_inside(place, -2) != place =>
       Refusal.outside

@@ -10,6 +10,7 @@ import ./ground/layout { Layout }
 import ./ground/stones { Stones }
 import ./ground/territory { Territory }
 import ./life/body { Body }
+import ./life/conduct { is_orderly }
 import ./life/contest
 import ./life/crowd
 import ./life/display
@@ -20,8 +21,11 @@ import ./life/opening
 import ./life/quarrels
 import ./life/tournament { Tournament }
 import ./rules/colony { Colony, colony_count }
-import ./rules/roster { Roster }
+import ./rules/roster { Roster, carries_on }
 import ./rules/tally { ticks_per_second }
+
+// Each ant's colony, by her id.
+const census: List<Colony> = Colony.all.flat_map(colony => List.filled(colony.workers, colony))
 
 const starting_honey = 200
 const head_start_seconds = 24
@@ -45,12 +49,19 @@ pub data World {
   tick: Size = 0,
 }
 
+// Each colony has all of its ants, and each ant has a body.
+pub spec fn World.is_fully_peopled(self) -> Bool {
+  @bodies.size == @roster.ants.size and @roster.ants.map(ant => ant.colony) == census
+}
+
 pub fn World.new(seed: u32) -> World {
+  claim result.is_fully_peopled()
+
   var rng = random.new(seed)
   layout = Layout(edit rng)
   var world = World.empty(layout, rng)
   world.history = campaigns.invent(edit world.territory, world.stones, edit world.rng)
-  world.populate(Colony.all.flat_map(colony => List.filled(colony.workers, colony)))
+  world.populate(census)
   for _ in 0..6 { food.drop_windfall(edit world) }
   opening.set_the_scene(edit world)
   world
@@ -58,6 +69,8 @@ pub fn World.new(seed: u32) -> World {
 
 // A world that has run for long enough to have crowds at its borders and bands on its sand.
 pub fn World.under_way(seed: u32) -> World {
+  claim result.is_fully_peopled()
+
   var world = World(seed)
   for _ in 0..head_start_seconds * ticks_per_second { world.step() }
   world
@@ -71,6 +84,9 @@ pub fn World.empty(layout: Layout, take rng: Rng) -> World {
 
 // Gives an empty world an ant for each item of `colonies`, somewhere on her own sand.
 pub fn World.populate(edit self, colonies: [Colony]) {
+  claim @bodies.size == old @bodies.size + colonies.size
+  claim @roster.ants.map(ant => ant.colony) == colonies
+
   @roster = Roster(colonies, starting_honey)
   for colony in colonies {
     var place = anywhere(edit @rng, 4)
@@ -84,6 +100,9 @@ pub fn World.populate(edit self, colonies: [Colony]) {
 
 // Moves the world on by one tick.
 pub fn World.step(edit self) {
+  // The same ants are there afterward, and one who has stayed called has gathered nothing.
+  claim carries_on(old @roster, @roster) and @bodies.size == old @bodies.size
+
   @tick += 1
   food.refresh_a_route(edit self)
   contest.count_waits(edit self)
@@ -102,6 +121,8 @@ pub fn World.step(edit self) {
 }
 
 fn World.move_ant(edit self, id: Int) {
+  claim is_orderly(old self, self)
+
   duty = @roster.ants[id].duty
   match @bodies[id].errand {
     :roam => foraging.roam(edit self, id)
@@ -131,6 +152,8 @@ fn World.posture(self, id: Int) -> F32 {
 }
 
 fn World.jostle(edit self, a: Int, b: Int) {
+  claim is_orderly(old self, self)
+
   if @roster.ants[a].duty == :displaying(b) { return }
   quarrels.bump(edit self, a, b)
 

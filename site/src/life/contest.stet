@@ -6,6 +6,7 @@ import ../ground/field
 import ../rules/tally { Verdict }
 import ../world { World }
 import ./body { Errand, Post, amble, dash, march }
+import ./conduct { is_orderly }
 import ./display
 import ./muster
 import ./tournament { Tournament }
@@ -24,12 +25,16 @@ pub fn any_spot(edit world: World) -> Vec2 {
 // Every free ant waits one more tick. That's counted before anyone moves, so it can't depend on who
 // moves first, or on how far the crowd reaches.
 pub fn count_waits(edit world: World) {
+  claim is_orderly(old world, world)
+
   for id in 0..world.bodies.size {
     if is_free(world, id) { world.roster.keep_waiting(id) }
   }
 }
 
 pub fn step(edit world: World, id: Int, post: Post) {
+  claim is_orderly(old world, world)
+
   tournament = world.tournaments.get(post.tournament) else return muster.release(edit world, id)
   at = world.bodies[id].at
   if not tournament.route.is_open_from(at) { return muster.release(edit world, id) }
@@ -62,6 +67,8 @@ fn errand_for(verdict: Verdict, post: Post) -> Errand? {
 
 // Call this whenever ants, tournaments or stones have moved.
 pub fn mark_the_hidden(edit world: World) {
+  claim is_orderly(old world, world)
+
   for id in 0..world.bodies.size { world.bodies[id].is_hidden = is_hidden(world, id) }
 }
 

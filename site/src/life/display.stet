@@ -5,6 +5,7 @@ import ../ground/field
 import ../ground/stones { Stones }
 import ../world { World }
 import ./body { Body, Post, march, tick_seconds }
+import ./conduct { is_orderly }
 import ./contest
 
 const shortest_seconds: F32 = 3.5
@@ -16,6 +17,8 @@ const radians_a_second: F32 = 1.5
 
 // Nothing happens unless the roster allows the pair. Afterward, each goes back to her own ranks.
 pub fn begin(edit world: World, a: Int, b: Int) {
+  claim is_orderly(old world, world)
+
   if not world.roster.pair(a, b) { return }
   seconds = between(edit world.rng, shortest_seconds, longest_seconds)
   for id in [a, b] {
@@ -27,6 +30,8 @@ pub fn begin(edit world: World, a: Int, b: Int) {
 }
 
 pub fn step(edit world: World, id: Int, rival: Int, post: Post) {
+  claim is_orderly(old world, world)
+
   if post.display_left <= 0 { return world.roster.part(id) }
 
   // Time runs slowly until they meet, but it does run, in case they never manage to.

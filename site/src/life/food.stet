@@ -52,6 +52,8 @@ pub fn refresh_a_route(edit world: World) {
 }
 
 pub fn pass_a_second(edit world: World) {
+  claim world.roster.ants == old world.roster.ants and identical(world.bodies, old world.bodies)
+
   world.piles.retain((id, _) => world.roster.stores.left_in(id) > 0)
   if world.piles.size < most_wild_piles and world.rng.chance(1.0 / seconds_between_windfalls) {
     drop_windfall(edit world)

@@ -5,6 +5,7 @@ import ../ground/field
 import ../rules/colony { Colony }
 import ../world { World }
 import ./body { march, stroll }
+import ./conduct { is_orderly }
 import ./food { Pile }
 
 // She smells a pile from this far away, and tells it to those this near the nest.
@@ -22,6 +23,8 @@ const sip_chance = 0.02
 const curiosity = 0.006
 
 pub fn roam(edit world: World, id: Int) {
+  claim is_orderly(old world, world)
+
   (colony, body) = (world.roster.ants[id].colony, world.bodies[id])
   var way = body.heading.rotate(direction(between(edit world.rng, -0.17, 0.17)))
   if world.territory.trespass(colony, body.at) > stray {
@@ -46,6 +49,8 @@ pub fn roam(edit world: World, id: Int) {
 // A scout takes the shortest way toward a rival's nest, until she's over her own border. Shortest
 // ways all pass through the gaps in walls, so that's where scouts tend to meet.
 pub fn scout(edit world: World, id: Int, rival: Colony) {
+  claim is_orderly(old world, world)
+
   (colony, at) = (world.roster.ants[id].colony, world.bodies[id].at)
   route = world.territory.home(rival)
   if rival == colony or not route.is_open_from(at) or world.territory.trespass(colony, at) > 1 {
@@ -76,6 +81,8 @@ fn is_worth_fetching(world: World, colony: Colony, pile: Pile, from: Vec2) -> Bo
 }
 
 pub fn fetch(edit world: World, id: Int, pile_id: Int) {
+  claim is_orderly(old world, world)
+
   (colony, at) = (world.roster.ants[id].colony, world.bodies[id].at)
   pile = world.piles.get(pile_id) else return give_up(edit world, id)
   if not is_worth_fetching(world, colony, pile, at) { return give_up(edit world, id) }
@@ -94,6 +101,8 @@ pub fn fetch(edit world: World, id: Int, pile_id: Int) {
 fn give_up(edit world: World, id: Int) { world.bodies[id].errand = :roam }
 
 pub fn carry_home(edit world: World, id: Int, pile_id: Int?) {
+  claim is_orderly(old world, world)
+
   if not is_home(world, id, doorstep) { return head_home(edit world, id, stroll * 1.3) }
 
   _ = world.roster.deliver(id)

@@ -2,6 +2,7 @@
 import ../rules/colony { Colony }
 import ../world { World }
 import ./body { Post, dash }
+import ./conduct { is_orderly }
 import ./contest
 import ./foraging { doorstep }
 
@@ -18,6 +19,8 @@ const fatigue = 0.012
 
 // Returns false if she's been called already, or her colony can't spare her or feed her.
 pub fn call(edit world: World, id: Int, tournament: Int) -> Bool {
+  claim is_orderly(old world, world)
+
   if not can_spare_one(world, world.roster.ants[id].colony) or not world.roster.call(id) {
     return false
   }
@@ -38,6 +41,8 @@ pub fn called_in(world: World, colony: Colony) -> Size {
 }
 
 pub fn release(edit world: World, id: Int) {
+  claim is_orderly(old world, world)
+
   if not world.roster.release(id) { return }
   world.bodies[id].errand = if world.roster.ants[id].has_food { :carry_home(none) } else { :roam }
 }
@@ -45,6 +50,8 @@ pub fn release(edit world: World, id: Int) {
 // She runs to the nest, raises the alarm, and goes back with whoever answers. Like them, she then
 // has to find a place in the ranks.
 pub fn run_for_help(edit world: World, id: Int, post: Post) {
+  claim is_orderly(old world, world)
+
   if not world.tournaments.has(post.tournament) or is_cut_off(world, id) {
     return release(edit world, id)
   }
@@ -76,6 +83,8 @@ fn nearest_forager(world: World, colony: Colony) -> Int? {
 
 // She isn't released until she's home.
 pub fn retreat(edit world: World, id: Int) {
+  claim is_orderly(old world, world)
+
   if foraging.is_home(world, id, 2 * doorstep) or is_cut_off(world, id) {
     return release(edit world, id)
   }
@@ -89,6 +98,8 @@ fn is_cut_off(world: World, id: Int) -> Bool {
 
 // Posturing costs honey. An ant who finds none is released to forage, and so is one who tires.
 pub fn pass_a_second(edit world: World) {
+  claim is_orderly(old world, world)
+
   for id in 0..world.bodies.size {
     ant = world.roster.ants[id]
     if ant.duty == :foraging { continue }

@@ -3,10 +3,13 @@
 import shading { Vec2 }
 import ../rules/colony { Colony }
 import ../world { World }
+import ./conduct { is_orderly }
 import ./muster
 import ./tournament
 
 pub fn set_the_scene(edit world: World) {
+  claim is_orderly(old world, world)
+
   challenge(edit world, :teal, corals: 62, rivals: 18)
   challenge(edit world, :saffron, corals: 16, rivals: 40)
   challenge(edit world, :indigo, corals: 20, rivals: 36)

@@ -1,5 +1,6 @@
 // How tournaments start: two foragers from different colonies bump into each other at a border.
 import ../world { World }
+import ./conduct { is_orderly }
 import ./muster
 import ./tournament
 
@@ -10,6 +11,8 @@ const temper = 0.01
 const quorum = 10
 
 pub fn bump(edit world: World, a: Int, b: Int) {
+  claim is_orderly(old world, world)
+
   (first, second) = (world.roster.ants[a], world.roster.ants[b])
   if first.colony == second.colony or first.duty != :foraging or second.duty != :foraging { return }
   if not world.rng.chance(temper) { return }
@@ -25,6 +28,8 @@ pub fn bump(edit world: World, a: Int, b: Int) {
 
 // A forager hears the commotion of a young tournament from some way off.
 pub fn join_if_near(edit world: World, id: Int) {
+  claim is_orderly(old world, world)
+
   (colony, at) = (world.roster.ants[id].colony, world.bodies[id].at)
   var heard: Int? = none
   for tournament_id, nearby in world.tournaments {

@@ -102,6 +102,8 @@ fn can_be_held(world: World, a: Colony, b: Colony, at: Vec2, slack: F32) -> Bool
 
 // Moves each tournament on by some ticks, and closes those that are over.
 pub fn advance_all(edit world: World, ticks: Size) {
+  claim identical(world.roster, old world.roster) and identical(world.bodies, old world.bodies)
+
   for id in world.tournaments.keys() {
     var tournament = world.tournaments.swap_remove(id) else continue
     tournament.advance(edit world, id, F32(ticks) * tick_seconds)

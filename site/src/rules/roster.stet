@@ -28,6 +28,22 @@ pub type Roster { pub readonly ants: List<Ant>, pub readonly stores: Stores }
   }
   // Each drop that's being carried is on some ant.
   claim @stores.carried == @ants.count(ant => ant.has_food)
+  claim every method { carries_on(old self, self) }
+
+// She hasn't been called since, so if she's at the border, she has been there all along.
+pub spec fn is_same_call(was: Ant, now: Ant) -> Bool { now.times_called == was.times_called }
+
+// The same ants are there, in the same colonies, and one who stays called gathers nothing.
+pub spec fn carries_on(before: Roster, after: Roster) -> Bool {
+  after.ants.size == before.ants.size and every id, was in before.ants {
+    now = after.ants[id]
+    now.colony == was.colony
+      and now.times_called >= was.times_called
+      and if is_same_call(was, now) and now.duty != :foraging {
+        was.duty != :foraging and now.has_food == was.has_food
+      }
+  }
+}
 
 // Everybody is still there, and nobody but these two has changed.
 spec fn only_changed(before: [Ant], after: [Ant], a: Int, b: Int) -> Bool {
@@ -36,7 +52,7 @@ spec fn only_changed(before: [Ant], after: [Ant], a: Int, b: Int) -> Bool {
 }
 
 pub fn Roster.new(colonies: [Colony], honey_each: u16) -> Roster {
-  claim result.ants.size == colonies.size
+  claim result.ants == colonies.map(colony => Ant { colony, tally: Tally() })
 
   Roster {
     ants: colonies.map(colony => Ant { colony, tally: Tally() }),
