@@ -44,7 +44,10 @@ fn check_tally(world: World, id: Int, was: Ant, body_was: Body, was_screened: Bo
   was_free = was.duty == :called and is_in_the_ranks(body_was) and not was_screened
   var expected = if was_free { was.tally.after_waiting() } else { was.tally }
   if is_newly_called { expected = Tally() }
-  if ant.duty is :displaying(_) and ant.duty != was.duty { expected = expected.after_encounter() }
+
+  // A pair who part may meet again at once, and then only their clock shows it.
+  is_new_display = ant.duty != was.duty or display_left(world.bodies[id]) > display_left(body_was)
+  if ant.duty is :displaying(_) and is_new_display { expected = expected.after_encounter() }
   expect ant.tally == expected
   if was_screened and not is_newly_called { expect ant.tally == was.tally }
 
@@ -54,6 +57,8 @@ fn check_tally(world: World, id: Int, was: Ant, body_was: Body, was_screened: Bo
     expect is_in_the_ranks(world.bodies[id])
   }
 }
+
+fn display_left(body: Body) -> F32 { if body.errand is :contend(post) { post.display_left } else { 0 } }
 
 fn is_in_the_ranks(body: Body) -> Bool { body.errand is :contend(post) and post.is_ready }
 

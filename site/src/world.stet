@@ -10,7 +10,7 @@ import ./ground/layout { Layout }
 import ./ground/stones { Stones }
 import ./ground/territory { Territory }
 import ./life/body { Body }
-import ./life/conduct { is_orderly }
+import ./life/conduct { is_orderly, tally_after_wait }
 import ./life/contest
 import ./life/crowd
 import ./life/display
@@ -21,8 +21,8 @@ import ./life/opening
 import ./life/quarrels
 import ./life/tournament { Tournament }
 import ./rules/colony { Colony, colony_count }
-import ./rules/roster { Roster, carries_on }
-import ./rules/tally { ticks_per_second }
+import ./rules/roster { Roster, carries_on, is_same_call }
+import ./rules/tally { Tally, ticks_per_second }
 
 // Each ant's colony, by her id.
 const census: List<Colony> = Colony.all.flat_map(colony => List.filled(colony.workers, colony))
@@ -103,9 +103,19 @@ pub fn World.step(edit self) {
   // The same ants are there afterward, and one who has stayed called has gathered nothing.
   claim carries_on(old @roster, @roster) and @bodies.size == old @bodies.size
 
+  // An ant's tally is emptied by a call, and otherwise takes in just her own wait and her own
+  // encounter. A pair who part may meet again at once, so the same rival can be a new encounter.
+  claim every id, was in old @roster.ants {
+    now = @roster.ants[id]
+    tally = if is_same_call(was, now) { tally_after_wait(old self, id) } else { Tally() }
+    (now.duty is :displaying(_) and now.tally == tally.after_encounter())
+      or ((now.duty is not :displaying(_) or now.duty == was.duty) and now.tally == tally)
+  }
+
   @tick += 1
   food.refresh_a_route(edit self)
   contest.count_waits(edit self)
+  display.end_those_that_are_over(edit self)
   for edit body in @bodies { body.before = body.at }
   for id in 0..@bodies.size { @move_ant(id) }
   for (a, b) in crowd.pairs_in_touch(@bodies) { @jostle(a, b) }

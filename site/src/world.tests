@@ -3,7 +3,6 @@ import ./ground/stones { Stone }
 import ./hand { Touch }
 import ./life/body { Post }
 import ./rules/roster { Ant }
-import ./rules/tally { Tally }
 import ./watching { watch_for }
 
 pub fn run_for(edit world: World, seconds: Int) {

@@ -3,10 +3,11 @@
 import shading { Vec2, direction, sqrt, vec2 }
 import ../ground/chance { between }
 import ../ground/field
+import ../rules/roster { Ant, carries_on }
 import ../rules/tally { Verdict }
 import ../world { World }
 import ./body { Errand, Post, amble, dash, march }
-import ./conduct { is_orderly }
+import ./conduct { is_orderly, tally_after_wait }
 import ./display
 import ./muster
 import ./tournament { Tournament }
@@ -25,9 +26,17 @@ pub fn any_spot(edit world: World) -> Vec2 {
 // Every free ant waits one more tick. That's counted before anyone moves, so it can't depend on who
 // moves first, or on how far the crowd reaches.
 pub fn count_waits(edit world: World) {
-  claim is_orderly(old world, world)
+  claim carries_on(old world.roster, world.roster) and identical(world.bodies, old world.bodies)
+  claim every id, was in old world.roster.ants {
+    world.roster.ants[id] == Ant { ..was, tally: tally_after_wait(old world, id) }
+  }
 
   for id in 0..world.bodies.size {
+    invariant every k, was in old world.roster.ants {
+      world.roster.ants[k]
+        == if k < id { Ant { ..was, tally: tally_after_wait(old world, k) } } else { was }
+    }
+
     if is_free(world, id) { world.roster.keep_waiting(id) }
   }
 }
@@ -67,7 +76,7 @@ fn errand_for(verdict: Verdict, post: Post) -> Errand? {
 
 // Call this whenever ants, tournaments or stones have moved.
 pub fn mark_the_hidden(edit world: World) {
-  claim is_orderly(old world, world)
+  claim identical(world.roster, old world.roster) and world.bodies.size == old world.bodies.size
 
   for id in 0..world.bodies.size { world.bodies[id].is_hidden = is_hidden(world, id) }
 }

@@ -3,6 +3,7 @@ import shading { Vec2, direction }
 import ../ground/chance { between }
 import ../ground/field
 import ../ground/stones { Stones }
+import ../rules/roster { Ant, carries_on }
 import ../world { World }
 import ./body { Body, Post, march, tick_seconds }
 import ./conduct { is_orderly }
@@ -29,10 +30,21 @@ pub fn begin(edit world: World, a: Int, b: Int) {
   }
 }
 
+// This is done before anyone moves, so that no ant can have two encounters in one tick.
+pub fn end_those_that_are_over(edit world: World) {
+  claim carries_on(old world.roster, world.roster) and identical(world.bodies, old world.bodies)
+  claim every id, was in old world.roster.ants {
+    now = world.roster.ants[id]
+    now == was or (was.duty is :displaying(_) and now == Ant { ..was, duty: :called })
+  }
+
+  for id, body in world.bodies {
+    if body.errand is :contend(post) and post.display_left <= 0 { world.roster.part(id) }
+  }
+}
+
 pub fn step(edit world: World, id: Int, rival: Int, post: Post) {
   claim is_orderly(old world, world)
-
-  if post.display_left <= 0 { return world.roster.part(id) }
 
   // Time runs slowly until they meet, but it does run, in case they never manage to.
   (at, other) = (world.bodies[id].at, world.bodies[rival].before)
