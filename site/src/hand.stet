@@ -23,8 +23,9 @@ pub table Refusal | message: Str {
 
 // Returns why not, if it can't be done.
 pub fn apply(edit world: World, touch: Touch) -> Refusal? {
-  // No touch removes an ant, or changes her duty, her load or her tally.
+  // No touch removes an ant, or changes her duty, her errand, her load or her tally.
   claim world.roster.ants == old world.roster.ants and world.bodies.size == old world.bodies.size
+  claim every id, body in old world.bodies { identical(world.bodies[id].errand, body.errand) }
 
   // The only food that a touch brings is the handful that's dropped.
   spec was = old world.roster.stores

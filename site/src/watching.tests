@@ -58,7 +58,9 @@ fn check_tally(world: World, id: Int, was: Ant, body_was: Body, was_screened: Bo
   }
 }
 
-fn display_left(body: Body) -> F32 { if body.errand is :contend(post) { post.display_left } else { 0 } }
+fn display_left(body: Body) -> F32 {
+  if body.errand is :contend(post) { post.display_left } else { 0 }
+}
 
 fn is_in_the_ranks(body: Body) -> Bool { body.errand is :contend(post) and post.is_ready }
 

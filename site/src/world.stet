@@ -10,7 +10,7 @@ import ./ground/layout { Layout }
 import ./ground/stones { Stones }
 import ./ground/territory { Territory }
 import ./life/body { Body }
-import ./life/conduct { is_orderly, tally_after_wait }
+import ./life/conduct { is_orderly, keeps_to_errands, suits, tally_after_wait }
 import ./life/contest
 import ./life/crowd
 import ./life/display
@@ -21,7 +21,7 @@ import ./life/opening
 import ./life/quarrels
 import ./life/tournament { Tournament }
 import ./rules/colony { Colony, colony_count }
-import ./rules/roster { Roster, carries_on, is_same_call }
+import ./rules/roster { Ant, Roster, carries_on, is_same_call }
 import ./rules/tally { Tally, ticks_per_second }
 
 // Each ant's colony, by her id.
@@ -49,13 +49,15 @@ pub data World {
   tick: Size = 0,
 }
 
-// Each colony has all of its ants, and each ant has a body.
-pub spec fn World.is_fully_peopled(self) -> Bool {
-  @bodies.size == @roster.ants.size and @roster.ants.map(ant => ant.colony) == census
+// Each colony has all of its ants, and each ant has a body whose errand suits her.
+pub spec fn World.is_in_order(self) -> Bool {
+  @bodies.size == @roster.ants.size
+    and @roster.ants.map(ant => ant.colony) == census
+    and every id, ant in @roster.ants { suits(ant, @bodies[id].errand) }
 }
 
 pub fn World.new(seed: u32) -> World {
-  claim result.is_fully_peopled()
+  claim result.is_in_order()
 
   var rng = random.new(seed)
   layout = Layout(edit rng)
@@ -69,7 +71,7 @@ pub fn World.new(seed: u32) -> World {
 
 // A world that has run for long enough to have crowds at its borders and bands on its sand.
 pub fn World.under_way(seed: u32) -> World {
-  claim result.is_fully_peopled()
+  claim result.is_in_order()
 
   var world = World(seed)
   for _ in 0..head_start_seconds * ticks_per_second { world.step() }
@@ -84,8 +86,9 @@ pub fn World.empty(layout: Layout, take rng: Rng) -> World {
 
 // Gives an empty world an ant for each item of `colonies`, somewhere on her own sand.
 pub fn World.populate(edit self, colonies: [Colony]) {
+  claim every body in @bodies[old @bodies.size..] { body.errand is :roam }
   claim @bodies.size == old @bodies.size + colonies.size
-  claim @roster.ants.map(ant => ant.colony) == colonies
+  claim @roster.ants == colonies.map(colony => Ant { colony, tally: Tally() })
 
   @roster = Roster(colonies, starting_honey)
   for colony in colonies {
@@ -112,13 +115,14 @@ pub fn World.step(edit self) {
       or ((now.duty is not :displaying(_) or now.duty == was.duty) and now.tally == tally)
   }
 
+  // She leaves the border only on her own verdict, and runs for help only once.
+  claim keeps_to_errands(old self, self)
+
   @tick += 1
   food.refresh_a_route(edit self)
   contest.count_waits(edit self)
   display.end_those_that_are_over(edit self)
-  for edit body in @bodies { body.before = body.at }
-  for id in 0..@bodies.size { @move_ant(id) }
-  for (a, b) in crowd.pairs_in_touch(@bodies) { @jostle(a, b) }
+  @move_ants()
   if @tick % ticks_per_advance == 0 { tournament.advance_all(edit self, ticks_per_advance) }
   if @tick % ticks_per_second == 0 {
     food.pass_a_second(edit self)
@@ -128,6 +132,14 @@ pub fn World.step(edit self) {
 
   contest.mark_the_hidden(edit self)
   if @tick % (seconds_between_surveys * ticks_per_second) == 0 { @history.record(@territory) }
+}
+
+fn World.move_ants(edit self) {
+  claim is_orderly(old self, self)
+
+  for edit body in @bodies { body.before = body.at }
+  for id in 0..@bodies.size { @move_ant(id) }
+  for (a, b) in crowd.pairs_in_touch(@bodies) { @jostle(a, b) }
 }
 
 fn World.move_ant(edit self, id: Int) {

@@ -2,7 +2,6 @@ import shading { vec2 }
 import ./ground/stones { Stone }
 import ./hand { Touch }
 import ./life/body { Post }
-import ./rules/roster { Ant }
 import ./watching { watch_for }
 
 pub fn run_for(edit world: World, seconds: Int) {

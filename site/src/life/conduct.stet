@@ -3,25 +3,65 @@
 import ../rules/roster { Ant, carries_on, is_same_call }
 import ../rules/tally { Tally }
 import ../world { World }
+import ./body { Errand }
 
-// Her tally once this tick's wait has been counted. It counts if she's in the ranks, in plain view
-// and has no opponent, and nothing else comes into it.
-pub spec fn tally_after_wait(world: World, id: Int) -> Tally {
-  require 0 <= id < world.roster.ants.size
-
-  ant = world.roster.ants[id]
-  is_waiting = id < world.bodies.size
-    and ant.duty == :called
+// She's in the ranks, in plain view, and has no opponent.
+pub spec fn is_waiting(world: World, id: Int) -> Bool {
+  0 <= id < min(world.bodies.size, world.roster.ants.size)
+    and world.roster.ants[id].duty == :called
     and not world.bodies[id].is_hidden
     and world.bodies[id].errand is :contend(post)
     and post.is_ready
-  if is_waiting { ant.tally.after_waiting() } else { ant.tally }
+}
+
+// Her tally once this tick's wait has been counted.
+pub spec fn tally_after_wait(world: World, id: Int) -> Tally {
+  require 0 <= id < world.roster.ants.size
+
+  tally = world.roster.ants[id].tally
+  if is_waiting(world, id) { tally.after_waiting() } else { tally }
+}
+
+// Her errand fits her duty, and if she has left the border, that's on her own verdict.
+pub spec fn suits(ant: Ant, errand: Errand) -> Bool {
+  match errand {
+    :roam | :fetch(_) | :scout(_) | :carry_home(_) => ant.duty == :foraging
+    :contend(_) => ant.duty != :foraging
+    :run_for_help(_) => ant.duty == :called and ant.tally.verdict() == :fetch_help
+    :retreat(_) => ant.duty == :called and ant.tally.verdict() == :retreat
+  }
+}
+
+// How far she has got in one call. It never goes back, so she runs for help at most once, and
+// doesn't return from a retreat.
+pub spec fn stage_of(errand: Errand) -> Int {
+  match errand {
+    :roam | :fetch(_) | :scout(_) | :carry_home(_) => 0
+    :contend(post) => if post.has_run_for_help { 3 } else { 1 }
+    :run_for_help(_) => 2
+    :retreat(_) => 4
+  }
+}
+
+pub spec fn keeps_to_errands(before: World, after: World) -> Bool {
+  after.roster.ants.size == before.roster.ants.size
+    and after.bodies.size == before.bodies.size
+    and every id in 0..min(before.bodies.size, before.roster.ants.size) {
+      was = before.roster.ants[id]
+      now = after.roster.ants[id]
+      if suits(was, before.bodies[id].errand) {
+        suits(now, after.bodies[id].errand)
+          and if is_same_call(was, now) and now.duty != :foraging {
+            stage_of(after.bodies[id].errand) >= stage_of(before.bodies[id].errand)
+          }
+      }
+    }
 }
 
 // What the ants may do to a world as they move, once the waits have been counted.
 pub spec fn is_orderly(before: World, after: World) -> Bool {
   carries_on(before.roster, after.roster)
-    and after.bodies.size == before.bodies.size
+    and keeps_to_errands(before, after)
     and every id, was in before.roster.ants { only_meets(was, after.roster.ants[id]) }
 }
 

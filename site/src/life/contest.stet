@@ -42,6 +42,8 @@ pub fn count_waits(edit world: World) {
 }
 
 pub fn step(edit world: World, id: Int, post: Post) {
+  proved require 0 <= id < world.bodies.size and identical(world.bodies[id].errand, :contend(post))
+  proved require id < world.roster.ants.size and world.roster.ants[id].duty is not :displaying(_)
   claim is_orderly(old world, world)
 
   tournament = world.tournaments.get(post.tournament) else return muster.release(edit world, id)
@@ -77,6 +79,7 @@ fn errand_for(verdict: Verdict, post: Post) -> Errand? {
 // Call this whenever ants, tournaments or stones have moved.
 pub fn mark_the_hidden(edit world: World) {
   claim identical(world.roster, old world.roster) and world.bodies.size == old world.bodies.size
+  claim every id, was in old world.bodies { identical(world.bodies[id].errand, was.errand) }
 
   for id in 0..world.bodies.size { world.bodies[id].is_hidden = is_hidden(world, id) }
 }
@@ -113,6 +116,9 @@ fn glance(edit world: World, id: Int, post: Post) -> Int? {
 
 // She walks to her spot and stands there, facing the front, until she gets restless.
 fn mill_about(edit world: World, id: Int, post: Post) {
+  proved require 0 <= id < world.bodies.size and identical(world.bodies[id].errand, :contend(post))
+  claim is_orderly(old world, world)
+
   tournament = world.tournaments.get(post.tournament) else return
   (at, home) = (world.bodies[id].at, world.territory.home(world.roster.ants[id].colony))
   spot = tournament.at + post.spot.rotate(home.direction_from(tournament.at)) * tournament.radius()

@@ -6,7 +6,7 @@ import ../ground/stones { Stones }
 import ../rules/roster { Ant, carries_on }
 import ../world { World }
 import ./body { Body, Post, march, tick_seconds }
-import ./conduct { is_orderly }
+import ./conduct { is_orderly, is_waiting }
 import ./contest
 
 const shortest_seconds: F32 = 3.5
@@ -18,6 +18,7 @@ const radians_a_second: F32 = 1.5
 
 // Nothing happens unless the roster allows the pair. Afterward, each goes back to her own ranks.
 pub fn begin(edit world: World, a: Int, b: Int) {
+  proved require is_waiting(world, a) and is_waiting(world, b)
   claim is_orderly(old world, world)
 
   if not world.roster.pair(a, b) { return }
@@ -44,6 +45,7 @@ pub fn end_those_that_are_over(edit world: World) {
 }
 
 pub fn step(edit world: World, id: Int, rival: Int, post: Post) {
+  proved require 0 <= id < world.bodies.size and identical(world.bodies[id].errand, :contend(post))
   claim is_orderly(old world, world)
 
   // Time runs slowly until they meet, but it does run, in case they never manage to.

@@ -23,6 +23,7 @@ const sip_chance = 0.02
 const curiosity = 0.006
 
 pub fn roam(edit world: World, id: Int) {
+  proved require 0 <= id < world.bodies.size and world.bodies[id].errand is :roam
   claim is_orderly(old world, world)
 
   (colony, body) = (world.roster.ants[id].colony, world.bodies[id])
@@ -49,6 +50,7 @@ pub fn roam(edit world: World, id: Int) {
 // A scout takes the shortest way toward a rival's nest, until she's over her own border. Shortest
 // ways all pass through the gaps in walls, so that's where scouts tend to meet.
 pub fn scout(edit world: World, id: Int, rival: Colony) {
+  proved require 0 <= id < world.bodies.size and world.bodies[id].errand is :scout(_)
   claim is_orderly(old world, world)
 
   (colony, at) = (world.roster.ants[id].colony, world.bodies[id].at)
@@ -81,6 +83,7 @@ fn is_worth_fetching(world: World, colony: Colony, pile: Pile, from: Vec2) -> Bo
 }
 
 pub fn fetch(edit world: World, id: Int, pile_id: Int) {
+  proved require 0 <= id < world.bodies.size and world.bodies[id].errand is :fetch(_)
   claim is_orderly(old world, world)
 
   (colony, at) = (world.roster.ants[id].colony, world.bodies[id].at)
@@ -101,6 +104,7 @@ pub fn fetch(edit world: World, id: Int, pile_id: Int) {
 fn give_up(edit world: World, id: Int) { world.bodies[id].errand = :roam }
 
 pub fn carry_home(edit world: World, id: Int, pile_id: Int?) {
+  proved require 0 <= id < world.bodies.size and world.bodies[id].errand is :carry_home(_)
   claim is_orderly(old world, world)
 
   if not is_home(world, id, doorstep) { return head_home(edit world, id, stroll * 1.3) }

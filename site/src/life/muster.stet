@@ -50,6 +50,7 @@ pub fn release(edit world: World, id: Int) {
 // She runs to the nest, raises the alarm, and goes back with whoever answers. Like them, she then
 // has to find a place in the ranks.
 pub fn run_for_help(edit world: World, id: Int, post: Post) {
+  proved require 0 <= id < world.bodies.size and world.bodies[id].errand is :run_for_help(_)
   claim is_orderly(old world, world)
 
   if not world.tournaments.has(post.tournament) or is_cut_off(world, id) {

@@ -93,14 +93,14 @@ task play {
 }
 
 fn play_on_this_gpu(edit world: World, canvas: HTMLCanvasElement) {
-  proved require world.is_fully_peopled()
-  claim world.is_fully_peopled()
+  proved require world.is_in_order()
+  claim world.is_in_order()
 
   this_gpu = @gpus_found
   var painter = Painter(), last_frame: F64? = none, ticks_due = 0.0, report_due = 0.0
   loop {
     // This is what carries the world's claims from one frame to the next.
-    invariant world.is_fully_peopled()
+    invariant world.is_in_order()
 
     now = await Window.next_frame()
     if @has_gpu != true or @gpus_found != this_gpu { return }
