@@ -1,6 +1,9 @@
 // The page: the sand, with a bar above it and a bar below.
 import widgets/toasts
 import widgets/tooltips
+import ./life/contest
+import ./life/display
+import ./life/muster
 import ./page/guide { Guide }
 import ./page/scores { Scoreboards, Standings }
 import ./page/stage
@@ -12,6 +15,11 @@ import ./world { World }
 
 // A world's roster is a public field, but the page can't make another to put there.
 claim never uses Roster.new except [World.new]
+
+// Nor can it go around the claims on calling an ant, on counting her wait or on starting a display.
+claim never uses Roster.call except [muster.call]
+claim never uses Roster.keep_waiting except [contest.count_waits]
+claim never uses Roster.pair except [display.begin]
 
 view Page() {
   <main class="dark" on.keydown={guide.press(event)}>

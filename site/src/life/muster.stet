@@ -19,7 +19,18 @@ const fatigue = 0.012
 
 // Returns false if she's been called already, or her colony can't spare her or feed her.
 pub fn call(edit world: World, id: Int, tournament: Int) -> Bool {
+  require 0 <= id < world.roster.ants.size
   claim is_orderly(old world, world)
+
+  // She's called just if she's foraging, her colony has honey, and two in five would still forage.
+  spec was = old world.roster.ants[id]
+  spec sisters = old world.roster.ants.count(ant => ant.colony == was.colony)
+  spec away = old world.roster.ants.count(ant => ant.colony == was.colony and ant.duty != :foraging)
+  claim result
+    == (was.duty == :foraging
+      and old world.roster.stores.honey(was.colony) > 0
+      and (away + 1) * 5 <= sisters * 3)
+  claim if not result { identical(world, old world) }
 
   if not can_spare_one(world, world.roster.ants[id].colony) or not world.roster.call(id) {
     return false
@@ -52,6 +63,7 @@ pub fn release(edit world: World, id: Int) {
 pub fn run_for_help(edit world: World, id: Int, post: Post) {
   proved require 0 <= id < world.bodies.size and world.bodies[id].errand is :run_for_help(_)
   claim is_orderly(old world, world)
+  claim call.calls.size <= 3
 
   if not world.tournaments.has(post.tournament) or is_cut_off(world, id) {
     return release(edit world, id)

@@ -3,7 +3,8 @@
 import shading { Vec2, clamp, ln, sqrt }
 import ../ground/field
 import ../ground/route { Route }
-import ../ground/territory { sanctuary }
+import ../ground/stones { Stones }
+import ../ground/territory { Territory, sanctuary }
 import ../rules/colony { Colony }
 import ../rules/tally { ticks_per_second }
 import ../world { World }
@@ -118,6 +119,9 @@ fn Tournament.is_over(self, world: World) -> Bool {
 }
 
 fn Tournament.advance(edit self, edit world: World, id: Int, seconds: F32) {
+  // Only what the two sides believe moves it.
+  claim identical(@at, pushed(old @at, @beliefs(), old world.territory, old world.stones, seconds))
+
   @sides = [@head_count(world, id, @sides[0].colony), @head_count(world, id, @sides[1].colony)]
   @seconds_left -= seconds
   @seconds_unopposed = if @sides.all(side => side.present > 0) {
@@ -126,16 +130,31 @@ fn Tournament.advance(edit self, edit world: World, id: Int, seconds: F32) {
     @seconds_unopposed + seconds
   }
 
-  speed = pressure(@sides[0].odds, @sides[1].odds)
-  yielding = @sides[if speed > 0 { 1 } else { 0 }].colony
-  way = world.territory.home(yielding).direction_from(@at)
-  @at = world.stones.walk(@at, @at + way * (speed.abs() * seconds))
-
+  @at = pushed(@at, @beliefs(), world.territory, world.stones, seconds)
   if field.distance(@at, @route.goal) > 0.6 { @route = Route(@at, world.stones) }
   world.territory.bend_border(@sides[0].colony, @sides[1].colony, @route)
 }
 
-// How fast the first side gains ground. Only what the two sides believe comes into it.
+// Each side's colony and estimate, without its true numbers.
+fn Tournament.beliefs(self) -> [(Colony, Int); 2] {
+  [(@sides[0].colony, @sides[0].odds), (@sides[1].colony, @sides[1].odds)]
+}
+
+// Where a tournament moves to. This isn't given the world, so it can't count heads.
+fn pushed(
+  at: Vec2,
+  beliefs: [(Colony, Int); 2],
+  territory: Territory,
+  stones: Stones,
+  seconds: F32,
+) -> Vec2 {
+  [(first, first_odds), (second, second_odds)] = beliefs
+  speed = pressure(first_odds, second_odds)
+  way = territory.home(if speed > 0 { second } else { first }).direction_from(at)
+  stones.walk(at, at + way * (speed.abs() * seconds))
+}
+
+// How fast the first side gains ground.
 fn pressure(first_odds: Int, second_odds: Int) -> F32 {
   clamp(ln(F32(second_odds) / F32(first_odds)) * 0.55, -fastest_advance, fastest_advance)
 }
