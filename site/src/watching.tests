@@ -17,6 +17,8 @@ pub fn watch_for(edit world: World, ticks: Int) {
       check_tally(world, id, was, bodies[id], screened[id])
     }
 
+    // No food is on the books that the ants can't find on the sand.
+    expect world.roster.stores.piles.all((id, _) => world.piles.has(id))
     for colony in Colony.all {
       expect world.territory.holder_at(world.territory.nest(colony)) == colony
     }
