@@ -115,7 +115,7 @@ pub fn World.step(edit self) {
       or ((now.duty is not :displaying(_) or now.duty == was.duty) and now.tally == tally)
   }
 
-  // She leaves the border only on her own verdict, and runs for help only once.
+  // She runs for help or retreats only on her own verdict, and runs for help only once in a call.
   claim keeps_to_errands(old self, self)
 
   @tick += 1

@@ -22,7 +22,7 @@ pub spec fn tally_after_wait(world: World, id: Int) -> Tally {
   if is_waiting(world, id) { tally.after_waiting() } else { tally }
 }
 
-// Her errand fits her duty, and if she has left the border, that's on her own verdict.
+// Her errand fits her duty, and if she's running for help or retreating, that's her own verdict.
 pub spec fn suits(ant: Ant, errand: Errand) -> Bool {
   match errand {
     :roam | :fetch(_) | :scout(_) | :carry_home(_) => ant.duty == :foraging

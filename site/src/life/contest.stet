@@ -32,6 +32,7 @@ pub fn count_waits(edit world: World) {
   }
 
   for id in 0..world.bodies.size {
+    // Counting one ant's wait makes no difference to whether another's is counted.
     invariant every k, was in old world.roster.ants {
       world.roster.ants[k]
         == if k < id { Ant { ..was, tally: tally_after_wait(old world, k) } } else { was }
