@@ -31,3 +31,16 @@ test "a goal that's tucked between two stones can be reached" {
     expect Route(goal, stones).is_open_from(vec2(60, 10))
   }
 }
+
+test "a gap that's as wide as an ant is long opens the route" {
+  expect Route(vec2(120, 10), Stones(wall_at(90, 2))).is_open_from(vec2(60, 10))
+}
+
+test "nobody slips through a crack that closes the route" {
+  stones = Stones(wall_at(90, 0.8))
+  expect not Route(vec2(120, 10), stones).is_open_from(vec2(60, 10))
+
+  var place = vec2(84, 50)
+  for _ in 0..100 { place = stones.walk(place, place + vec2(0.2, 0)) }
+  expect place.x < 90
+}
