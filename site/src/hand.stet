@@ -74,7 +74,7 @@ fn rearrange(edit world: World, take stones: List<Stone>) {
   world.stones = Stones(stones)
   world.territory.reroute(world.stones)
   for edit body in world.bodies {
-    if not world.stones.any_within(body.at, 0.1) { continue }
+    if not world.stones.block(body.at, 0.1) { continue }
     body.at = world.stones.open_sand_near(body.at)
     body.before = body.at
   }

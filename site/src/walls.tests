@@ -35,7 +35,7 @@ fn check_gap(wall: [Stone], gap: Vec2, outward: Vec2, is_wide_enough: Bool, edit
   }
 
   var have_delivered = [false; 6]
-  for _ in 0..30 * ticks_per_second {
+  while world.tick < 30 * ticks_per_second and have_delivered.has(false) {
     world.step()
     for id, body in world.bodies {
       if not world.roster.ants[id].has_food { have_delivered[id] = true }

@@ -1,6 +1,7 @@
 // Stones, which ants can neither walk through nor see past.
 import shading { Vec2 }
 import ./field { Cell, distance, toward }
+import ./gaps
 
 pub const most_stones = 120
 
@@ -9,13 +10,35 @@ const clearance: F32 = 0.5
 
 pub data Stone { at: Vec2, radius: F32 }
 
-// `open` has, for each cell, the nearest one that's far enough from every stone to walk on.
-pub type Stones { pub readonly all: List<Stone>, open: List<Cell> }
-  where open.size == field.cell_count
+// `obstacles` has the stones, and an unseen plug in each crack that's too narrow for an ant. `open`
+// has, for each cell, the nearest one whose center is clear of them. A cell `is_passable` if it's
+// open, or on the way through a gap.
+pub type Stones {
+  pub readonly all: List<Stone>,
+  obstacles: List<Stone>,
+  open: List<Cell>,
+  is_passable: List<Bool>,
+} where open.size == field.cell_count and is_passable.size == field.cell_count
 
 pub fn Stones.new(take all: List<Stone>) -> Stones {
+  tight = gaps.tight_between(all)
+  cracks = tight.filter(gap => gap.width < gaps.narrowest).map(gap => gap.middle)
+    + all.flat_map(gaps.cracks_at_edges)
+  obstacles = all + cracks.map(at => Stone { at, radius: gaps.narrowest })
+  open = nearest_open_cells(obstacles)
+
+  var is_passable = List.filled_by(field.cell_count, cell => open[cell] == cell)
+  for gap in tight {
+    cells = gap.cells(place => obstacles.any(stone => stone.is_within(place, clearance - 0.1)))
+    for cell in cells { is_passable[cell] = true }
+  }
+
+  Stones { all, obstacles, open, is_passable }
+}
+
+fn nearest_open_cells(obstacles: [Stone]) -> List<Cell> {
   var open: List<Cell?> = List.filled_by(field.cell_count, cell => Cell.of(cell))
-  for stone in all {
+  for stone in obstacles {
     for cell in field.cells_around(stone.at, stone.radius + 2 * clearance) {
       if stone.is_within(field.center_of(cell), clearance + 0.1) { open[cell] = none }
     }
@@ -33,45 +56,52 @@ pub fn Stones.new(take all: List<Stone>) -> Stones {
     }
   }
 
-  Stones { all, open: open.map(cell => cell else panic("stones never cover the whole field")) }
+  open.map(cell => cell else panic("stones never cover the whole field"))
 }
 
 pub fn Stone.is_within(self, place: Vec2, margin: F32) -> Bool {
   (place - @at).length_squared() < (@radius + margin) * (@radius + margin)
 }
 
-pub fn Stones.covers(self, cell: Cell) -> Bool { @open[cell] != cell }
+pub fn Stones.covers(self, cell: Cell) -> Bool { not @is_passable[cell] }
 
-pub fn Stones.nearest_open(self, cell: Cell) -> Cell { @open[cell] }
+pub fn Stones.nearest_open(self, cell: Cell) -> Cell {
+  if @covers(cell) { @open[cell] } else { cell }
+}
 
 pub fn Stones.any_within(self, place: Vec2, margin: F32) -> Bool {
   @all.any(stone => stone.is_within(place, margin))
 }
 
+// This is like `any_within`, but counts the plugs too.
+pub fn Stones.block(self, place: Vec2, margin: F32) -> Bool {
+  @obstacles.any(stone => stone.is_within(place, margin))
+}
+
 // Whether a stone stands between two places.
 pub fn Stones.hide(self, from: Vec2, to: Vec2) -> Bool {
-  @all.any(stone => stone.is_within(field.nearest_on_line(stone.at, from, to), 0.3))
+  @obstacles.any(stone => stone.is_within(field.nearest_on_line(stone.at, from, to), 0.3))
 }
 
 // Where a step ends. It slides along a stone that's in the way, and isn't taken if that would wedge
 // the walker into another. A walker who is under a stone already may always move, so as to get out.
 pub fn Stones.walk(self, from: Vec2, to: Vec2) -> Vec2 {
   var place = field.keep_inside(to, 1)
-  if not @any_within(place, clearance) { return place }
+  if not @block(place, clearance) { return place }
 
-  for stone in @all {
+  for stone in @obstacles {
     if stone.is_within(place, clearance) {
       place = stone.at + toward(stone.at, place) * (stone.radius + clearance)
     }
   }
 
   place = field.keep_inside(place, 1)
-  if @any_within(place, 0.1) and not @any_within(from, 0.1) { from } else { place }
+  if @block(place, 0.1) and not @block(from, 0.1) { from } else { place }
 }
 
 // The nearest open sand, for something that a stone has been put on.
 pub fn Stones.open_sand_near(self, place: Vec2) -> Vec2 {
-  if not @any_within(place, clearance) { return place }
+  if not @block(place, clearance) { return place }
 
   field.center_of(@open[field.cell_at(place)])
 }

@@ -36,10 +36,18 @@ test "there's open sand beside a wall" {
   expect not stones.any_within(place, 0.4) and distance(place, vec2(90, 30)) < 5
 }
 
-test "a stone covers just the cells that are too near it, even at an edge" (x: u8, y: u8) {
+test "a stone covers just the cells that are too near it, or a plug between it and an edge" (
+  x: u8,
+  y: u8,
+) {
   stone = Stone { at: vec2(F32(x) * 0.73 - 3, F32(y) * 0.42 - 3), radius: 3.3 }
   stones = Stones([stone])
+  plugs = gaps.cracks_at_edges(stone).map(at => Stone { at, radius: 1 })
+  if field.keep_inside(stone.at, 4.8) == stone.at { expect plugs.is_empty() }
+
+  obstacles = plugs + [stone]
   for cell in 0..field.cell_count {
-    expect stones.covers(cell) == stone.is_within(field.center_of(cell), clearance + 0.1)
+    is_near = obstacles.any(near => near.is_within(field.center_of(cell), clearance + 0.1))
+    expect stones.covers(cell) == is_near
   }
 }

@@ -204,6 +204,7 @@ test "a stone hides an ant from the moment that it's laid, even if she's beyond 
 }
 
 test "the rules hold at every tick of a tournament at a narrow gap" {
-  var world = showdown(50, 25, wall_at(90, 3), each(1..=3))
+  (gap, seed) = each((3.0, 1), (3.0, 2), (3.0, 3), (1.1, 1), (2.0, 2))
+  var world = showdown(50, 25, wall_at(90, F32(gap)), seed)
   watch_for(edit world, 40 * ticks_per_second)
 }
