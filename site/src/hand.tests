@@ -1,4 +1,5 @@
 import shading { vec2 }
+import ./ground/stones { wall_at }
 import ./world { duel, run_for }
 
 test "food lands where it's dropped, until there's too much" {
@@ -48,4 +49,16 @@ test "the stones run out" {
   var world = duel(1, 1, List.filled(most_stones - 3, Stone { at: vec2(90, 10), radius: 2 }))
   expect apply(edit world, :place_stone(vec2(90, 50))) is none
   expect apply(edit world, :place_stone(vec2(90, 70))) == Refusal.too_many_stones
+}
+
+test "a wall that's dragged over a boulder has no hole beside it" {
+  var world = duel(1, 1, [Stone { at: vec2(70, 40), radius: 3 }])
+  for y in 0..=100 { _ = apply(edit world, :place_stone(vec2(70, F32(y)))) }
+  expect not world.territory.home(:coral).is_open_from(vec2(100, 50))
+}
+
+test "a tap in a narrow gap shuts it" {
+  var world = duel(1, 1, wall_at(90, 1.8))
+  expect apply(edit world, :place_stone(vec2(90, 50))) is none
+  expect not world.territory.home(:coral).is_open_from(vec2(100, 50))
 }
