@@ -21,6 +21,12 @@ pub table Refusal | message: Str {
   outside         | "That's beyond the ants' range."
 }
 
+// Where a drag touches the sand, less than a unit apart.
+pub fn places_along(from: Vec2, to: Vec2) -> List<Vec2> {
+  steps = field.distance(from, to).to_int_clamped(0, 200) + 1
+  List.filled_by(steps + 1, k => from.mix(to, F32(k) / F32(steps)))
+}
+
 // Returns why not, if it can't be done.
 pub fn apply(edit world: World, touch: Touch) -> Refusal? {
   // No touch removes an ant, or changes her duty, her errand, her load or her tally.

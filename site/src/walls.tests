@@ -1,9 +1,11 @@
 // Walls of every kind that a viewer could build, and whether ants get past them.
+import math { tau }
 import random { Rng }
 import shading { Vec2, direction, vec2 }
 import ./ground/chance { between, scatter }
 import ./ground/field
 import ./ground/stones { Stone }
+import ./hand
 import ./rules/tally { ticks_per_second }
 import ./world { World, duel }
 
@@ -68,4 +70,31 @@ test "at the field's edge, they need a unit and a half" (seed: u32) {
     wall = arm(edge + inward * width, inward, edit rng)
     check_gap(wall, edge + inward * (width / 2), vec2(1, 0), width >= 1.5, edit rng)
   }
+}
+
+pub fn drag_stones(edit world: World, from: Vec2, to: Vec2) {
+  for place in hand.places_along(from, to) {
+    expect hand.apply(edit world, :place_stone(place)) is none
+  }
+}
+
+// A drag comes as a few long moves if it's quick, and as many short ones if it's slow.
+test "a loop that's dragged around a nest shuts it in, whatever stones it meets" (seed: u32) {
+  set_time_limit(2m)
+  var rng = random.new(seed)
+  (nest, reach, start) = (vec2(45, 50), between(edit rng, 18, 24), between(edit rng, 0, tau))
+  boulders = List.filled_by(rng.between(0, 5), _ => Stone {
+    at: nest + direction(between(edit rng, 0, tau)) * (reach + between(edit rng, -4, 4)),
+    radius: between(edit rng, 1.6, 4.2),
+  })
+
+  var world = duel(1, 1, boulders, seed)
+  moves = rng.choice([5, 20, 400]) else panic("there are three")
+  points =
+    List.filled_by(moves + 1, k => nest + direction(start + tau * F32(k) / F32(moves)) * reach)
+  for k in 0..moves { drag_stones(edit world, points[k], points[k + 1]) }
+  expect not world.territory.home(:coral).is_open_from(vec2(135, 50))
+
+  // Nor does it waste stones.
+  expect F32(world.stones.all.size - boulders.size) < reach * tau / 3.6 + 6
 }

@@ -3,6 +3,7 @@ import browser
 import icons
 import shading { Vec2, vec2 }
 import extra/gestures
+import ../hand
 import ./stage
 import ./watch
 
@@ -43,8 +44,7 @@ fn drag(motion: gestures.Motion) {
   if motion.pointer_count > 1 or @tool is not :stone | :lift { return stage.move_view(motion) }
   from = place_under(motion.x - motion.dx, motion.y - motion.dy)
   to = place_under(motion.x, motion.y)
-  steps = (to - from).length().to_int_clamped(0, 200) + 1
-  for k in 0..=steps { use_at(from.mix(to, F32(k) / F32(steps))) }
+  for place in hand.places_along(from, to) { use_at(place) }
 }
 
 pub view Sand() {
