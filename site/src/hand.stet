@@ -61,9 +61,10 @@ pub fn apply(edit world: World, touch: Touch) -> Refusal? {
   }
 }
 
-// Nothing is put on top of another stone, so a drag lays a wall of stones that just overlap.
+// Nothing is put on or right beside another stone, so a drag lays a wall of stones that just
+// overlap. But a gap is always filled, so that the wall joins whatever it meets.
 fn place_stone(edit world: World, place: Vec2) -> Refusal? {
-  if world.stones.any_within(place, 1) { return none }
+  if world.stones.any_within(place, 1) and not world.stones.leave_a_gap_at(place) { return none }
   if world.stones.all.size >= most_stones { return Refusal.too_many_stones }
 
   stone = Stone { at: place, radius: between(edit world.rng, 2.6, 3.5) }

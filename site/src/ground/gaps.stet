@@ -15,12 +15,15 @@ const roomy: F32 = 3
 // `middle` is at its narrowest point, and `through` is a unit vector.
 pub data Gap { middle: Vec2, through: Vec2, width: F32 }
 
+// It's negative if they overlap.
+pub fn width_between(a: Stone, b: Stone) -> F32 { distance(a.at, b.at) - a.radius - b.radius }
+
 // The gaps that aren't roomy. Another stone may be standing in one.
 pub fn tight_between(stones: [Stone]) -> List<Gap> {
   var gaps = List<Gap>()
   for k, a in stones {
     for b in stones[..k] {
-      width = distance(a.at, b.at) - a.radius - b.radius
+      width = width_between(a, b)
       if width <= 0 or width >= roomy { continue }
       across = toward(a.at, b.at)
       middle = a.at + across * (a.radius + width / 2)

@@ -78,6 +78,13 @@ pub fn Stones.block(self, place: Vec2, margin: F32) -> Bool {
   @obstacles.any(stone => stone.is_within(place, margin))
 }
 
+// Whether a place is on the sand between two stones that are near it, and that an ant could pass
+// between.
+pub fn Stones.leave_a_gap_at(self, place: Vec2) -> Bool {
+  near = @all.filter(stone => stone.is_within(place, 2))
+  not @any_within(place, 0) and near.any(a => near.any(b => gaps.width_between(a, b) >= gaps.narrowest))
+}
+
 // Whether a stone stands between two places.
 pub fn Stones.hide(self, from: Vec2, to: Vec2) -> Bool {
   @obstacles.any(stone => stone.is_within(field.nearest_on_line(stone.at, from, to), 0.3))
