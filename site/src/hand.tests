@@ -1,5 +1,6 @@
 import shading { vec2 }
 import ./ground/stones { wall_at }
+import ./walls { drag_stones }
 import ./world { duel, run_for }
 
 test "food lands where it's dropped, until there's too much" {
@@ -61,4 +62,14 @@ test "a tap in a narrow gap shuts it" {
   var world = duel(1, 1, wall_at(90, 1.8))
   expect apply(edit world, :place_stone(vec2(90, 50))) is none
   expect not world.territory.home(:coral).is_open_from(vec2(100, 50))
+}
+
+test "the far end of a maze isn't taken to be walled off" {
+  var world = duel(1, 1, [])
+  for k in 0..5 {
+    (x, from, to) = (58 + F32(k) * 14, F32(k % 2) * 100, 92 - F32(k % 2) * 84)
+    drag_stones(edit world, vec2(x, from), vec2(x, to))
+  }
+
+  expect world.territory.home(:coral).is_open_from(vec2(175, 5))
 }
