@@ -1,4 +1,4 @@
-import ./stones { wall_at }
+import ./stones { Stone, wall_at }
 
 test "on open sand, a walk is nearly as short as a straight line" (column: u8, row: u8) {
   cell = Int(row) % rows * columns + Int(column) % columns
@@ -43,4 +43,33 @@ test "nobody slips through a crack that closes the route" {
   var place = vec2(84, 50)
   for _ in 0..100 { place = stones.walk(place, place + vec2(0.2, 0)) }
   expect place.x < 90
+}
+
+type Turns = Int where 1 <= it <= 8
+
+// Each wall starts at the other edge from the last, and stops short of the far one.
+test "a route is open through a maze of any length, until its last gap is shut" (turns: Turns) {
+  var maze = List<Stone>(), last_gap = Vec2.zero()
+  for wall in 0..turns {
+    (x, start, way) = (20 + F32(wall) * 18, F32(wall % 2) * 100, 1 - F32(wall % 2) * 2)
+    for k in 0..15 {
+      maze.push(Stone { at: vec2(x, start + way * F32(k) * 6.4), radius: 3.5 })
+    }
+
+    last_gap = vec2(x, start + way * 96)
+  }
+
+  (from, stones) = (vec2(5, 5), Stones(maze))
+  route = Route(vec2(175, 50), stones)
+  expect route.is_open_from(from)
+
+  var place = from
+  for _ in 0..4000 {
+    place = stones.walk(place, place + route.direction_from(place) * 0.3)
+  }
+
+  expect field.distance(place, route.goal) < 1
+
+  shut = Stones(maze + [Stone { at: last_gap, radius: 3.5 }])
+  expect not Route(route.goal, shut).is_open_from(from)
 }
