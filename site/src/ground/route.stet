@@ -3,9 +3,12 @@ import shading { Vec2, sqrt, vec2 }
 import ./field { Cell, cell_size, columns, neighbors, rows }
 import ./stones { Stones }
 
+// No walk over open sand is longer than one that visits every cell.
+const longest_walk: F32 = F32(field.cell_count) * cell_size
+
 // Crossing a stone costs so much that any way around is shorter. It isn't infinite, so that a place
 // which is walled off is still nearer to one nest than to another.
-const stone_cost: F32 = 1000
+const stone_cost: F32 = 2 * longest_walk
 const unknown: F32 = 1e9
 
 // `lengths` has the length of the walk from each cell.
@@ -77,7 +80,7 @@ pub fn Route.length_from(self, place: Vec2) -> F32 {
   length
 }
 
-pub fn Route.is_open_from(self, place: Vec2) -> Bool { @length_from(place) < stone_cost / 2 }
+pub fn Route.is_open_from(self, place: Vec2) -> Bool { @length_from(place) < longest_walk }
 
 // Which way to walk, as a unit vector.
 pub fn Route.direction_from(self, place: Vec2) -> Vec2 {

@@ -82,7 +82,8 @@ pub fn Stones.block(self, place: Vec2, margin: F32) -> Bool {
 // between.
 pub fn Stones.leave_a_gap_at(self, place: Vec2) -> Bool {
   near = @all.filter(stone => stone.is_within(place, 2))
-  not @any_within(place, 0) and near.any(a => near.any(b => gaps.width_between(a, b) >= gaps.narrowest))
+  not @any_within(place, 0)
+    and near.any(a => near.any(b => gaps.width_between(a, b) >= gaps.narrowest))
 }
 
 // Whether a stone stands between two places.
