@@ -7,7 +7,10 @@ import ../ground/route { Route }
 import ../rules/colony { Colony, colony_count }
 import ../world { World }
 
+// The viewer can drop food until this many piles are out.
 pub const most_piles = 24
+
+// Windfalls go on until this many are within reach, so food that's walled in starves nobody.
 const most_wild_piles = 9
 const seconds_between_windfalls = 5.5
 
@@ -25,12 +28,21 @@ pub data Pile {
 
 pub fn Pile.place(self) -> Vec2 { @route.goal }
 
-// Returns false if there are too many piles already. Food that's dropped on a stone rolls off.
+// Returns false if there are too many piles already.
 pub fn drop(edit world: World, place: Vec2, drops: u16) -> Bool {
   if world.piles.size >= most_piles { return false }
+  add_pile(edit world, place, drops)
+  true
+}
+
+// Food that's dropped on a stone rolls off.
+fn add_pile(edit world: World, place: Vec2, drops: u16) {
   route = Route(world.stones.open_sand_near(field.keep_inside(place, 3)), world.stones)
   world.piles[world.roster.drop_food(drops)] = Pile { route, dropped_at: world.tick }
-  true
+}
+
+fn is_within_reach(world: World, place: Vec2) -> Bool {
+  Colony.all.any(colony => world.territory.home(colony).is_open_from(place))
 }
 
 // Nectar falls from the desert's own plants too.
@@ -38,7 +50,8 @@ pub fn drop_windfall(edit world: World) {
   place = anywhere(edit world.rng, 10)
   is_in_a_yard =
     Colony.all.any(colony => field.distance(world.territory.nest(colony), place) < 2 * nest_yard)
-  if not is_in_a_yard { _ = drop(edit world, place, u16(world.rng.between(50, 90))) }
+  if is_in_a_yard or not is_within_reach(world, world.stones.open_sand_near(place)) { return }
+  add_pile(edit world, place, u16(world.rng.between(50, 90)))
 }
 
 // When stones are moved, the piles get new routes one at a time, so that the page doesn't stutter.
@@ -55,7 +68,8 @@ pub fn pass_a_second(edit world: World) {
   claim world.roster.ants == old world.roster.ants and identical(world.bodies, old world.bodies)
 
   world.piles.retain((id, _) => world.roster.stores.left_in(id) > 0)
-  if world.piles.size < most_wild_piles and world.rng.chance(1.0 / seconds_between_windfalls) {
+  within_reach = world.piles.count((_, pile) => is_within_reach(world, pile.place()))
+  if within_reach < most_wild_piles and world.rng.chance(1.0 / seconds_between_windfalls) {
     drop_windfall(edit world)
   }
 
