@@ -4,8 +4,8 @@ import shading { Vec2, direction, vec2 }
 import test_tabs { BrowserTab, TestColor, css, open_tab, wait }
 import ./ground/field
 import ./looking {
-  brightness, color_of, drag, hue_of, is_bare, is_nectar, is_uncovered, is_white, let_pass,
-  loner_of, open_desert, tap,
+  brightness, color_of, drag, finger_down, finger_move, hue_of, is_bare, is_nectar, is_uncovered,
+  is_white, let_pass, loner_of, open_desert, tap,
 }
 import ./portrait { Activity, Portrait }
 import ./report { Report, Standing }
@@ -187,6 +187,22 @@ test "the tools drop nectar, lay a wall and lift a stone, where the pointer is" 
   expect brightness(color_of(tab, start + vec2(7, 0))) > 160
   expect brightness(color_of(tab, start + vec2(17, 0))) < 160
   expect tab.is_visible("A stone can't go that close to a nest.")
+}
+
+// The whole desert is in view already, so pinching inward leaves the view as it is.
+test "the last finger of a pinch lays no stones" {
+  set_time_limit(12m)
+  tab = open_desert()
+  start = bare_strip(World.under_way(stage.first_seed))
+  tab.click("Stone")
+  finger_down(tab, 1, start)
+  finger_down(tab, 2, start + vec2(20, 0))
+  finger_move(tab, 1, start + vec2(5, 0))
+  tab.finger_up(finger: 2)
+  finger_move(tab, 1, start + vec2(7, 0))
+  tab.finger_up(finger: 1)
+  let_pass(tab, 100ms)
+  expect brightness(color_of(tab, start + vec2(5, 0))) > 160
 }
 
 test "zooming in doubles everything about the middle" {

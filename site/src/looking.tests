@@ -45,6 +45,14 @@ pub fn drag(tab: BrowserTab, from: Vec2, to: Vec2) {
   tab.pointer_up()
 }
 
+pub fn finger_down(tab: BrowserTab, finger: Int, place: Vec2) {
+  tab.finger_down(css("canvas"), F64(place.x) * 5, F64(place.y) * 5, finger: finger)
+}
+
+pub fn finger_move(tab: BrowserTab, finger: Int, place: Vec2) {
+  tab.finger_move(css("canvas"), F64(place.x) * 5, F64(place.y) * 5, finger: finger)
+}
+
 pub fn color_of(tab: BrowserTab, place: Vec2) -> TestColor {
   tab.color_at(css("canvas"), F64(place.x) * 5, F64(place.y) * 5)
 }
