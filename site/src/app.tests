@@ -189,20 +189,41 @@ test "the tools drop nectar, lay a wall and lift a stone, where the pointer is" 
   expect tab.is_visible("A stone can't go that close to a nest.")
 }
 
-// The whole desert is in view already, so pinching inward leaves the view as it is.
-test "the last finger of a pinch lays no stones" {
+// The fingers land in order, and the one that stays ends by sliding over `place`. The whole desert
+// is in view already, so pinching inward leaves the view as it is.
+fn pinch(tab: BrowserTab, place: Vec2, fingers: Int, staying: Int) {
+  for finger in 1..=fingers {
+    finger_down(tab, finger, place + vec2(if finger == staying { -5 } else { 12 + F32(finger) }, 0))
+  }
+
+  finger_move(tab, staying, place)
+  for finger in 1..=fingers {
+    if finger != staying { tab.finger_up(finger: finger) }
+  }
+
+  finger_move(tab, staying, place + vec2(2, 0))
+  tab.finger_up(finger: staying)
+}
+
+test "no pinch lays or lifts a stone, whichever finger leaves last, and one finger alone does" {
   set_time_limit(12m)
   tab = open_desert()
-  start = bare_strip(World.under_way(stage.first_seed))
-  tab.click("Stone")
-  finger_down(tab, 1, start)
-  finger_down(tab, 2, start + vec2(20, 0))
-  finger_move(tab, 1, start + vec2(5, 0))
-  tab.finger_up(finger: 2)
-  finger_move(tab, 1, start + vec2(7, 0))
-  tab.finger_up(finger: 1)
-  let_pass(tab, 100ms)
-  expect brightness(color_of(tab, start + vec2(5, 0))) > 160
+  place = bare_strip(World.under_way(stage.first_seed)) + vec2(5, 0)
+  for (tool, was_bare) in [("Stone", true), ("Lift", false)] {
+    tab.click(tool)
+    for (fingers, staying) in [(2, 1), (2, 2), (3, 1), (3, 2), (3, 3)] {
+      pinch(tab, place, fingers, staying)
+    }
+
+    let_pass(tab, 100ms)
+    expect (brightness(color_of(tab, place)) > 160) == was_bare
+
+    finger_down(tab, 1, place)
+    finger_move(tab, 1, place + vec2(4, 0))
+    tab.finger_up(finger: 1)
+    let_pass(tab, 100ms)
+    expect (brightness(color_of(tab, place)) > 160) != was_bare
+  }
 }
 
 test "zooming in doubles everything about the middle" {
