@@ -25,6 +25,9 @@ pub var tool = Tool.food
 
 var pointers = gestures.Pointers.new()
 
+// Fingers leave one at a time, and it's still a pinch until the last has gone.
+var is_pinching = false
+
 pub fn choose(chosen: Tool) { @tool = chosen }
 
 fn place_under(x: F64, y: F64) -> Vec2 { stage.lens.to_field(vec2(F32(x), F32(y))) }
@@ -38,10 +41,15 @@ fn use_at(place: Vec2) {
   }
 }
 
+fn press(event: PointerEvent) {
+  @pointers.press(event)
+  @is_pinching = @pointers.count() > 1
+}
+
 // Two fingers always move the view, and so does one unless it's laying or lifting stones. A quick
 // drag covers a lot of ground between events, so the tool is used all along it.
 fn drag(motion: gestures.Motion) {
-  if motion.pointer_count > 1 or @tool is not :stone | :lift { return stage.move_view(motion) }
+  if @is_pinching or @tool is not :stone | :lift { return stage.move_view(motion) }
   from = place_under(motion.x - motion.dx, motion.y - motion.dy)
   to = place_under(motion.x, motion.y)
   for place in hand.places_along(from, to) { use_at(place) }
@@ -55,7 +63,7 @@ pub view Sand() {
     tabindex="0"
     on.keydown.enter={use_at(stage.lens.to_field(stage.lens.window / 2))}
     on.mount={stage.show_on(element)}
-    on.pointerdown={if event.button == 0 { @pointers.press(event) }}
+    on.pointerdown={if event.button == 0 { press(event) }}
     on.pointermove={if @pointers.move(event) is some(motion) { drag(motion) }}
     on.pointerup={if @pointers.lift(event) { use_at(place_under(event.x, event.y)) }}
     on.wheel.prevent={stage.move_view(gestures.wheel(event, always_zooms: true))}
