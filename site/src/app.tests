@@ -226,6 +226,25 @@ test "no pinch lays or lifts a stone, whichever finger leaves last, and one fing
   }
 }
 
+test "the keys alone can lay a stone in the very corner" {
+  set_time_limit(12m)
+  tab = open_desert()
+  tab.focus(css("canvas"))
+  tab.press("2")
+  for _ in 0..4 {
+    tab.press("+")
+    for _ in 0..8 {
+      tab.press("left")
+      tab.press("up")
+    }
+  }
+
+  tab.press("enter")
+  tab.press("0")
+  let_pass(tab, 100ms)
+  expect brightness(color_of(tab, vec2(1.2, 1.2))) < 160
+}
+
 test "zooming in doubles everything about the middle" {
   set_time_limit(12m)
   (tab, world) = (open_desert(), World.under_way(stage.first_seed))
