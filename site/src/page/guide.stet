@@ -1,11 +1,11 @@
 // The guide to what's on the sand, and the keyboard shortcuts that it lists.
-import extra/gestures
+import shading { vec2 }
 import widgets/dialog
 import widgets/shortcuts { Command }
 import ./stage
 import ./tools { Tool }
 
-type Action = choose(Tool) | pause | fast_forward | zoom(F64) | pan(F64, F64) | explain
+type Action = choose(Tool) | pause | fast_forward | zoom(F64) | pan(F32, F32) | explain
 
 const commands: List<Command<Action>> = [
   Command { id: :choose(:food), label: "Food", keys: "1" },
@@ -17,10 +17,10 @@ const commands: List<Command<Action>> = [
   Command { id: :zoom(2.0), label: "Zoom in", keys: "plus" },
   Command { id: :zoom(0.5), label: "Zoom out", keys: "-" },
   Command { id: :zoom(0.0), label: "Show the whole desert", keys: "0" },
-  Command { id: :pan(80.0, 0.0), label: "Look left", keys: "left" },
-  Command { id: :pan(-80.0, 0.0), label: "Look right", keys: "right" },
-  Command { id: :pan(0.0, 80.0), label: "Look up", keys: "up" },
-  Command { id: :pan(0.0, -80.0), label: "Look down", keys: "down" },
+  Command { id: :pan(-80.0, 0.0), label: "Look left", keys: "left" },
+  Command { id: :pan(80.0, 0.0), label: "Look right", keys: "right" },
+  Command { id: :pan(0.0, -80.0), label: "Look up", keys: "up" },
+  Command { id: :pan(0.0, 80.0), label: "Look down", keys: "down" },
   Command { id: :explain, label: "This guide", keys: "?" },
 ]
 
@@ -49,7 +49,7 @@ fn run(action: Action) {
     :pause => stage.toggle_pause()
     :fast_forward => stage.toggle_speed()
     :zoom(growth) => stage.zoom(F32(growth))
-    :pan(dx, dy) => stage.move_view(gestures.Motion { x: 0.0, y: 0.0, dx, dy })
+    :pan(dx, dy) => stage.move_aim(vec2(dx, dy))
     :explain => open()
   }
 }

@@ -41,6 +41,14 @@ pub fn Lens.drag(edit self, from: Vec2, to: Vec2, growth: F32) {
   @look_at(@center + held - @to_field(to))
 }
 
+// Where the keyboard uses a tool.
+pub fn Lens.aim(self) -> Vec2 { @center }
+
+// `step` is in pixels.
+pub fn Lens.move_aim(edit self, step: Vec2) { @drag(step, Vec2.zero(), 1) }
+
+pub fn Lens.zoom(edit self, growth: F32) { @drag(@window / 2, @window / 2, growth) }
+
 // Eases toward a place over about a second. It zooms in too, if it's far out.
 pub fn Lens.glide_to(edit self, place: Vec2, seconds: F32) {
   progress = 1 - exp(-seconds * 3)

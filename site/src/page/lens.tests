@@ -24,3 +24,34 @@ test "the field can't be dragged or zoomed out of sight" (moves: List<(i16, i16,
     expect field.keep_inside(middle, 4) == middle and 5 <= lens.scale() <= closest_scale
   }
 }
+
+type Pixels = Int where 300 <= it <= 3840
+
+// This steers as a person would, with the arrow keys' steps of 80 pixels, zooming in as it goes.
+test "the keys can aim at any place in any window, and keep it in view" (
+  width: Pixels,
+  height: Pixels,
+  across: u8,
+  down: u8,
+) {
+  var lens = lens_for(F32(width), F32(height))
+  target = field.size * vec2(F32(across), F32(down)) / 255
+  for _ in 0..5 {
+    lens.zoom(2)
+    for _ in 0..80 {
+      off = (target - lens.aim()) * lens.scale()
+      lens.move_aim(off.map(pixels => if pixels > 40 {
+        80
+      } else if pixels < -40 {
+        -80
+      } else {
+        0
+      }))
+
+      point = lens.to_window(lens.aim())
+      expect -0.1 < point.x < F32(width) + 0.1 and -0.1 < point.y < F32(height) + 0.1
+    }
+  }
+
+  expect field.distance(lens.aim(), target) < 1.1
+}

@@ -2,7 +2,7 @@
 import browser
 import gpu
 import graphics
-import shading { vec2 }
+import shading { Vec2, vec2 }
 import extra/gestures
 import widgets/toasts
 import ../draw/painter { Painter }
@@ -51,10 +51,14 @@ pub fn move_view(motion: gestures.Motion) {
   @lens.drag(to - vec2(F32(motion.dx), F32(motion.dy)), to, F32(motion.scale))
 }
 
-// Zooms about the middle of the window.
+pub fn move_aim(step: Vec2) {
+  watch.stop_tracking()
+  @lens.move_aim(step)
+}
+
 pub fn zoom(growth: F32) {
   if growth < 1 { watch.stop_tracking() }
-  @lens.drag(@lens.window / 2, @lens.window / 2, growth)
+  @lens.zoom(growth)
 }
 
 pub fn touch(touch: Touch) {

@@ -61,7 +61,7 @@ pub view Sand() {
     role="img"
     aria-label="A desert where four colonies of ants posture at their borders"
     tabindex="0"
-    on.keydown.enter={use_at(stage.lens.to_field(stage.lens.window / 2))}
+    on.keydown.enter={use_at(stage.lens.aim())}
     on.mount={stage.show_on(element)}
     on.pointerdown={if event.button == 0 { press(event) }}
     on.pointermove={if @pointers.move(event) is some(motion) { drag(motion) }}
