@@ -18,6 +18,8 @@ main { display: grid; grid-template: auto minmax(0, 1fr) auto / minmax(0, 1fr); 
 .stage { position: relative; overflow: hidden; background: var(--sand); }
 canvas { display: block; width: 100%; height: 100%; touch-action: none; cursor: crosshair; outline-offset: -2px; }
 canvas.tool-follow { cursor: pointer; }
+.sights { display: none; position: absolute; width: 14px; height: 14px; translate: -50% -50%; border: 2px solid var(--night); border-radius: 50%; outline: 1px solid white; pointer-events: none; }
+canvas:focus-visible + .sights, .sights.off-center { display: block; }
 .notice { position: absolute; inset: 0; display: grid; place-content: center; margin: 0; padding: 1rem; font: italic 1.25rem var(--font-heading); color: var(--night); background: var(--sand); }
 
 .hint { flex: 1; margin: 0; overflow: hidden; white-space: nowrap; text-overflow: ellipsis; color: var(--muted-foreground); }

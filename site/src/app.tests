@@ -239,6 +239,9 @@ test "the keys alone can lay a stone in the very corner" {
     }
   }
 
+  (sights, sand) = (tab.bounding_box(css(".sights")), tab.bounding_box(css("canvas")))
+  expect (sights.x + 7 - sand.x).abs() < 1 and (sights.y + 7 - sand.y).abs() < 1
+
   tab.press("enter")
   tab.press("0")
   let_pass(tab, 100ms)

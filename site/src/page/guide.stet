@@ -82,7 +82,7 @@ pub view Guide() {
     <details>
       <summary>"Keys"</summary>
       <shortcuts.Sheet commands={commands}/>
-      <p>"With the sand in focus, Enter uses the tool in its middle."</p>
+      <p>"With the sand in focus, Enter uses the tool at the small ring, which the arrows move."</p>
     </details>
   </dialog.Dialog>
 }

@@ -9,8 +9,14 @@ const close_up_scale: F32 = 20
 // Ants are specks at less than this, so a small window begins with only part of the field.
 const legible_scale: F32 = 5
 
-// `window` is in CSS pixels. `chosen_scale` is none until the viewer zooms.
-pub type Lens { pub readonly window: Vec2, center: Vec2, chosen_scale: F32? = none }
+// `window` is in CSS pixels. `chosen_scale` is none until the viewer zooms. The keyboard aims at
+// the center, but goes on by `overshoot` where the view has to stop.
+pub type Lens {
+  pub readonly window: Vec2,
+  center: Vec2,
+  chosen_scale: F32? = none,
+  pub readonly overshoot: Vec2 = Vec2.zero(),
+}
 
 pub fn Lens.new() -> Lens { Lens { window: vec2(1280, 720), center: field.size / 2 } }
 
@@ -39,21 +45,35 @@ pub fn Lens.drag(edit self, from: Vec2, to: Vec2, growth: F32) {
   held = @to_field(from)
   @chosen_scale = min(@scale() * growth, closest_scale)
   @look_at(@center + held - @to_field(to))
+  @overshoot = Vec2.zero()
 }
 
 // Where the keyboard uses a tool.
-pub fn Lens.aim(self) -> Vec2 { @center }
+pub fn Lens.aim(self) -> Vec2 { @center + @overshoot }
 
 // `step` is in pixels.
-pub fn Lens.move_aim(edit self, step: Vec2) { @drag(step, Vec2.zero(), 1) }
+pub fn Lens.move_aim(edit self, step: Vec2) {
+  @aim_at(field.keep_inside(@aim() + step / @scale(), 0))
+}
 
-pub fn Lens.zoom(edit self, growth: F32) { @drag(@window / 2, @window / 2, growth) }
+// It closes in on the aim, and draws back from the middle.
+pub fn Lens.zoom(edit self, growth: F32) {
+  aim = @aim()
+  @drag(@window / 2, @window / 2, growth)
+  if growth > 1 { @aim_at(aim) }
+}
+
+fn Lens.aim_at(edit self, place: Vec2) {
+  @look_at(place)
+  @overshoot = place - @center
+}
 
 // Eases toward a place over about a second. It zooms in too, if it's far out.
 pub fn Lens.glide_to(edit self, place: Vec2, seconds: F32) {
   progress = 1 - exp(-seconds * 3)
   @chosen_scale = mix(@scale(), max(@scale(), close_up_scale), progress)
   @look_at(@center.mix(place, progress))
+  @overshoot = Vec2.zero()
 }
 
 // The view stops at the field's edges, or is centered if the whole of it fits.

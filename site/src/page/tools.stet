@@ -69,4 +69,16 @@ pub view Sand() {
     on.wheel.prevent={stage.move_view(gestures.wheel(event, always_zooms: true))}
     on.pointercancel={@pointers.cancel(event)}
   ></canvas>
+  <Sights/>
+}
+
+// They show where Enter will use the tool.
+view Sights() {
+  point = stage.lens.to_window(stage.lens.aim())
+  <div
+    class="sights"
+    class.off-center={stage.lens.overshoot != Vec2.zero()}
+    style.left="{point.x}px"
+    style.top="{point.y}px"
+  ></div>
 }
