@@ -16,10 +16,12 @@ import ./world { World }
 // A world's roster is a public field, but the page can't make another to put there.
 claim never uses Roster.new except [World.new]
 
-// Nor can it go around the claims on calling an ant, on counting her wait or on starting a display.
+// Nor can it go around the claims on calling an ant, on counting her wait, or on starting or
+// ending a display.
 claim never uses Roster.call except [muster.call]
 claim never uses Roster.keep_waiting except [contest.count_waits]
 claim never uses Roster.pair except [display.begin]
+claim never uses Roster.part except [display.end_those_that_are_over]
 
 view Page() {
   <main class="dark" on.keydown={guide.press(event)}>

@@ -14,6 +14,13 @@ pub spec fn is_waiting(world: World, id: Int) -> Bool {
     and post.is_ready
 }
 
+// Her clock for a display has run down.
+pub spec fn is_out_of_time(world: World, id: Int) -> Bool {
+  0 <= id < world.bodies.size
+    and world.bodies[id].errand is :contend(post)
+    and post.display_left <= 0
+}
+
 // Her tally once this tick's wait has been counted.
 pub spec fn tally_after_wait(world: World, id: Int) -> Tally {
   require 0 <= id < world.roster.ants.size

@@ -103,11 +103,19 @@ pub fn is_free(world: World, id: Int) -> Bool {
 // Her eye falls on one of the ants in her stretch of the line, who may be friend or foe, and busy
 // or free. So the more free opponents there are in the crowd, the sooner she finds one.
 fn glance(edit world: World, id: Int, post: Post) -> Int? {
+  claim if result is some(other) {
+    0 <= other < world.bodies.size and world.bodies[other].tournament() == post.tournament
+  }
+
   tournament = try world.tournaments.get(post.tournament)
   homeward = world.territory.home(world.roster.ants[id].colony).direction_from(tournament.at)
   (at, stretch) = (world.bodies[id].at, tournament.radius() * 0.9)
   var in_view = List<Int>()
   for other, body in world.bodies {
+    invariant every seen in in_view {
+      0 <= seen < world.bodies.size and world.bodies[seen].tournament() == post.tournament
+    }
+
     if body.tournament() != post.tournament or body.is_hidden { continue }
     if homeward.cross(body.at - at).abs() < stretch { in_view.push(other) }
   }
@@ -118,7 +126,7 @@ fn glance(edit world: World, id: Int, post: Post) -> Int? {
 // She walks to her spot and stands there, facing the front, until she gets restless.
 fn mill_about(edit world: World, id: Int, post: Post) {
   proved require 0 <= id < world.bodies.size and identical(world.bodies[id].errand, :contend(post))
-  claim is_orderly(old world, world)
+  claim is_orderly(old world, world) and world.bodies[id].tournament() == post.tournament
 
   tournament = world.tournaments.get(post.tournament) else return
   (at, home) = (world.bodies[id].at, world.territory.home(world.roster.ants[id].colony))

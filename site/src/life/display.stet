@@ -6,7 +6,7 @@ import ../ground/stones { Stones }
 import ../rules/roster { Ant, carries_on }
 import ../world { World }
 import ./body { Body, Post, march, tick_seconds }
-import ./conduct { is_orderly, is_waiting }
+import ./conduct { is_orderly, is_out_of_time, is_waiting }
 import ./contest
 
 const shortest_seconds: F32 = 3.5
@@ -19,6 +19,7 @@ const radians_a_second: F32 = 1.5
 // Nothing happens unless the roster allows the pair. Afterward, each goes back to her own ranks.
 pub fn begin(edit world: World, a: Int, b: Int) {
   proved require is_waiting(world, a) and is_waiting(world, b)
+  proved require world.bodies[a].tournament() == world.bodies[b].tournament()
   claim is_orderly(old world, world)
 
   if not world.roster.pair(a, b) { return }
@@ -36,7 +37,10 @@ pub fn end_those_that_are_over(edit world: World) {
   claim carries_on(old world.roster, world.roster) and identical(world.bodies, old world.bodies)
   claim every id, was in old world.roster.ants {
     now = world.roster.ants[id]
-    now == was or (was.duty is :displaying(_) and now == Ant { ..was, duty: :called })
+    now == was
+      or (was.duty is :displaying(rival)
+        and now == Ant { ..was, duty: :called }
+        and (is_out_of_time(world, id) or is_out_of_time(world, rival)))
   }
 
   for id, body in world.bodies {

@@ -63,7 +63,10 @@ pub fn release(edit world: World, id: Int) {
 pub fn run_for_help(edit world: World, id: Int, post: Post) {
   proved require 0 <= id < world.bodies.size and world.bodies[id].errand is :run_for_help(_)
   claim is_orderly(old world, world)
+
+  // She calls at most three, and that's the end of her run.
   claim call.calls.size <= 3
+  claim call never called or (world.bodies[id].errand is :contend(back) and back.has_run_for_help)
 
   if not world.tournaments.has(post.tournament) or is_cut_off(world, id) {
     return release(edit world, id)

@@ -120,7 +120,16 @@ fn Tournament.is_over(self, world: World) -> Bool {
 
 fn Tournament.advance(edit self, edit world: World, id: Int, seconds: F32) {
   // Only what the two sides believe moves it.
-  claim identical(@at, pushed(old @at, @beliefs(), old world.territory, old world.stones, seconds))
+  claim identical(
+    @at,
+    pushed(
+      old @at,
+      [(@sides[0].colony, @sides[0].odds), (@sides[1].colony, @sides[1].odds)],
+      old world.territory,
+      old world.stones,
+      seconds,
+    ),
+  )
 
   @sides = [@head_count(world, id, @sides[0].colony), @head_count(world, id, @sides[1].colony)]
   @seconds_left -= seconds

@@ -75,6 +75,7 @@ pub view Sand() {
 // They show where Enter will use the tool.
 view Sights() {
   point = stage.lens.to_window(stage.lens.aim())
+
   <div
     class="sights"
     class.off-center={stage.lens.overshoot != Vec2.zero()}
