@@ -98,3 +98,15 @@ test "a loop that's dragged around a nest shuts it in, whatever stones it meets"
   // Nor does it waste stones.
   expect F32(world.stones.all.size - boulders.size) < reach * tau / 3.6 + 6
 }
+
+test "a tap in the middle of a gap shuts it, between two stones or at the field's edge" {
+  (width, is_at_edge) = (each(widths), each(false, true))
+  var rng = random.new(1)
+  top: F32 = if is_at_edge { 0 } else { 50 }
+  var wall = arm(vec2(70, top + width), vec2(0, 1), edit rng)
+  if not is_at_edge { wall += arm(vec2(70, top), vec2(0, -1), edit rng) }
+
+  var world = duel(1, 1, wall)
+  expect hand.apply(edit world, :place_stone(vec2(70, top + width / 2))) is none
+  expect not world.territory.home(:coral).is_open_from(vec2(135, 50))
+}
