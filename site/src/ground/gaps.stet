@@ -18,6 +18,11 @@ pub data Gap { middle: Vec2, through: Vec2, width: F32 }
 // It's negative if they overlap.
 pub fn width_between(a: Stone, b: Stone) -> F32 { distance(a.at, b.at) - a.radius - b.radius }
 
+// Whether an ant could pass between a stone and the nearest edge of the field.
+pub fn is_clear_of_edges(stone: Stone) -> Bool {
+  field.keep_inside(stone.at, stone.radius + narrowest_at_edge) == stone.at
+}
+
 // The gaps that aren't roomy. Another stone may be standing in one.
 pub fn tight_between(stones: [Stone]) -> List<Gap> {
   var gaps = List<Gap>()

@@ -78,12 +78,13 @@ pub fn Stones.block(self, place: Vec2, margin: F32) -> Bool {
   @obstacles.any(stone => stone.is_within(place, margin))
 }
 
-// Whether a place is on the sand between two stones that are near it, and that an ant could pass
-// between.
+// Whether a place is in a narrow gap that an ant could pass through, between two stones or between
+// a stone and the field's edge.
 pub fn Stones.leave_a_gap_at(self, place: Vec2) -> Bool {
+  if @any_within(place, 0) { return false }
   near = @all.filter(stone => stone.is_within(place, 2))
-  not @any_within(place, 0)
-    and near.any(a => near.any(b => gaps.width_between(a, b) >= gaps.narrowest))
+  near.any(a => near.any(b => gaps.width_between(a, b) >= gaps.narrowest))
+    or (field.keep_inside(place, 2) != place and near.any(gaps.is_clear_of_edges))
 }
 
 // Whether a stone stands between two places.
