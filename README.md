@@ -15,25 +15,31 @@ It's written in Stet, and needs a browser that has WebGPU.
     stet prove    # proves the claims
     stet test     # runs the tests, some of them in Chromium
 
+## Open questions for the owner
+1. **Should a wall move a border by itself?** The brief has borders move by head counts. Here sand is also held by the walk from each nest, so a wall hands over what it cuts off at once, and leaves a band there. A ring around Saffron's nest takes it from 26% of the sand to 3%. A wall whose gap is 16 units from a tournament often ends that tournament. The alternative is for sand to keep its holder until a tournament takes it.
+2. **Should an ant rest after a retreat?** About two in five are called again within three seconds of getting home, with an empty tally. The alternative is a spell in which she can't be called.
+3. **Is a bluff meant to be sure?** Against twice its number, a side held for 40 seconds in 119 runs of 120 at a gap of three units, in 55 at five units, and in 3 at eight. The alternative is to retune it, so that wider gaps work too.
+4. **Should a viewer's desert be kept?** A reload or **New desert** discards the walls without asking, and if the GPU is lost, only the last 96 seconds of bands come back. The alternative is to save the walls, and to keep the bands off the GPU.
+
 ## The rules
 
 ### Proved
 The ants' duties, their tallies and the food are kept in whole numbers, in a `Roster` (site/src/rules). These hold for every tick of the world (`World.step`) and every touch of the viewer's (`hand.apply`):
 
-- **A display pairs exactly two ants, from different colonies.** Each is the other's only rival. A display starts only between two ants who are in the ranks, have no opponent and aren't marked as hidden.
+- **A display pairs exactly two ants, from different colonies.** Each is the other's only rival. A display starts only between two ants who are in the ranks of the same tournament, have no opponent and aren't marked as hidden.
 - **Nobody dies.** The same ants are there afterward, in the same colonies, and each has a body. The page's world has all 430 at the start of every frame.
 - **An ant's estimate uses only her own encounters and waiting time.** She's called with an empty tally. Her wait grows by exactly one, up to a limit of 15 seconds, in each tick that she begins in the ranks with no opponent and not marked as hidden. It grows in no other tick. The only other thing that changes her tally is a display of her own, and her estimate is worked out from the tally alone. A longer wait never makes the enemy seem stronger.
 - **She runs for help or retreats only on her own verdict,** which is to stay whenever she thinks her side is at least as large. Until she's released, she runs for help at most once, and doesn't come back from a retreat.
-- **A called ant gathers nothing until she's released.** She can neither pick up a drop nor deliver one, and she's never on a forager's errand. She can't be released in the middle of a display.
-- **A colony calls no more than three ants in five,** and none if it has no honey. It refuses a forager for no other reason. A runner calls at most three.
+- **A called ant gathers nothing until she's released.** She can neither pick up a drop nor deliver one, and she's never on a forager's errand. She can't be released during a display, which ends only when her clock for it, or her rival's, has run down.
+- **A colony calls no more than three ants in five,** and none if it has no honey. It refuses a forager for no other reason. A runner calls at most three, and that ends her run.
 - **No food is made or lost.** Every drop that has been supplied is in a pile, on an ant, in a colony's honey or eaten.
 - **A touch changes no ant's duty, errand, load or tally,** and brings no food but the handful that's dropped.
 
 ### Where the proofs stop
-- They take the marks "in the ranks" and "hidden" as they find them. Setting those depends on positions, and is only tested. So is when an ant is called, released or challenged.
+- They take the marks "in the ranks" and "hidden" as they find them. Setting those depends on positions, and is only tested. So is when an ant is called, released or challenged, and how a display's clock runs.
 - Apart from the counting of waits, they say what can't happen, and a world whose ants stood still would keep to them. That ants do forage, pair off and act on their verdicts is only tested.
-- A tournament's move is proved to come from one function, `pushed`, which is given each side's estimate and the ground, and no head count. What that function does, the averaging of the estimates and the bending of the border are only tested.
-- A world's fields are public. The compiler checks that the page gets a roster only by making a world, and calls an ant, counts a wait or starts a display only through the functions that have those claims. The tests set up their scenes without those limits.
+- When a tournament advances, its move is proved to come from one function, `pushed`, which is given each side's estimate and the ground, and no head count. What that function does, the averaging of the estimates and the bending of the border are only tested. No claim stops other code from moving a tournament, as a stone that's laid on one does.
+- A world's fields are public. The compiler checks that the page gets a roster only by making a world, and calls an ant, counts a wait, or starts or ends a display only through the functions that have those claims. The tests set up their scenes without those limits.
 - They cover calls that return. An index or a sum that isn't proved safe is checked as it runs, and a failure would stop the world.
 
 ### Only tested
@@ -43,10 +49,13 @@ Some of these are matters of chance. Those are tested on averages over several r
 - An ant who's behind a stone isn't challenged, and her wait doesn't run. An ant in the ranks keeps her place, however the crowd grows or shrinks.
 - A pair close in, and circle head to tail for about four and a half seconds. They part even if a wall keeps them from meeting.
 - A called ant needs honey, and is released when she finds none, tires or is walled off, or when her tournament ends.
-- Even sides are judged about even, on average. Against twice its number, a side loses ground on open sand. At a narrow gap, it's still holding after 40 seconds in about 29 runs of 30, and the test asks for 25.
+- Even sides are judged about even, on average. Against twice its number, a side loses ground on open sand. At a gap of three units, it's nearly always still holding after 40 seconds, and the test asks for 25 runs of 30.
 - The same beliefs move a border just as far, whatever the true numbers are.
+- Ants are led through any gap that's a unit wide, or a unit and a half at the field's edge, and through a maze of any length. None gets through a narrower crack. A dragged wall has no holes, whatever stones it meets.
+- Windfalls keep coming for the ants, however much food is walled in.
+- The keys can aim a tool at any place, and the last finger of a pinch doesn't use one.
 - While a viewer drops food and moves stones at random, no ant is ever inside a stone or leaves the field, every pile in the stores is on the sand, and each colony keeps its nest.
-- The picture has the sand, bands, stones, shadows, nests, honeypots, nectar, ants, rings, dials and streaks in the right places, and the page's figures match the world. It's drawn again if the GPU is lost. The height of the stilts and the nest's alarm are tested only as far as what's handed to the shaders, and the grass and pebbles aren't tested.
+- The picture has the sand, bands, stones, shadows, nests, honeypots, nectar, ants, rings, dials and streaks in the right places, and the page's figures match the world. It's drawn again if the GPU is lost, with its recent bands. The height of the stilts and the nest's alarm are tested only as far as what's handed to the shaders, and the grass and pebbles aren't tested.
 
 The tests of the picture look at the first desert, and need it to have a bluff and a few uncrowded ants. A change to the simulation may call for another `first_seed`.
 
@@ -54,6 +63,8 @@ It has been drawn only by Chromium's software GPU, so its frame rate on a real o
 
 ## Choices that the brief left open
 - A colony's size is fixed: Coral has 165 ants, Indigo 115, Saffron 90 and Teal 60. Honey decides how many of them can stay at a border.
+- An ant is about two units long, and the field is 180 by 100.
+- Nectar falls by itself, where some colony can reach it, until nine piles are within reach. The viewer can drop more until 24 are out.
 - An ant is also released when she tires, or when her tournament ends or is walled off. One who's called with a drop in her jaws keeps it until then. She may be called again at once, even in the same tick, and then starts with an empty tally.
 - A border that nobody contests creeps back toward halfway. That is measured by the walk from each nest, so moving a stone can shift a border at once. The sand right around a nest can't be taken.
 - A new desert has an invented past, so its oldest bands weren't made by ants. It then runs for 24 seconds before it's shown. The first desert is always the same one.
@@ -65,7 +76,7 @@ It's all in site/src.
 | | |
 |-|-|
 | rules/ | An ant's tally, the roster and the food stores |
-| ground/ | The field, its stones, routes around them, and who holds which sand |
+| ground/ | The field, its stones and their gaps, routes around them, and who holds which sand |
 | life/ | What ants do: foraging, quarrels, the muster, tournaments and displays. conduct.stet has the terms that a tick's claims use |
 | world.stet | Steps all of that, 30 times a second. hand.stet changes it for the viewer, and report.stet and portrait.stet read it |
 | draw/ | The shaders. There are no images or meshes |

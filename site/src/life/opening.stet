@@ -1,5 +1,5 @@
 // Each desert opens with its quarrels already under way. Coral has the most ants, but has taken on
-// all three rivals at once.
+// all three rivals at once. In about one desert in seven, there's no place for Indigo's tournament.
 import shading { Vec2 }
 import ../rules/colony { Colony }
 import ../world { World }
