@@ -1,7 +1,10 @@
 // What a viewer's stones may do to the borders, at once and in time.
 import math { tau }
+import random { Rng }
 import shading { Vec2, direction, vec2 }
+import ./ground/chance { anywhere, between, scatter }
 import ./ground/field
+import ./ground/territory { Territory }
 import ./hand
 import ./life/tournament { showdown }
 import ./page/stage { first_seed }
@@ -80,4 +83,75 @@ test "a wall doesn't end a tournament, though its gap is some way off" {
   drag_wall_with_far_gap(edit world)
   run_for(edit world, 5)
   expect world.tournaments.has(0)
+}
+
+// Nobody has an opinion yet, so the tournament has no cause to move the border.
+test "a stone that shoves a tournament aside doesn't take the border with it" (seed: u32) {
+  var world = showdown(0, 0, [], seed), rng = random.new(seed)
+  for _ in 0..30 { tournament.advance_all(edit world, 3) }
+  before = holders(world)
+  for _ in 0..3 {
+    held = world.tournaments.get(0) else break
+    _ = hand.apply(edit world, :place_stone(held.at + scatter(edit rng, 2.5)))
+    for _ in 0..20 { tournament.advance_all(edit world, 3) }
+    expect changed_since(world, before) == 0
+  }
+}
+
+// Up to three walls, each either right across the field or in a ring, with a hole or without.
+fn build_at_random(edit world: World, edit rng: Rng) {
+  for _ in 0..rng.between(1, 3) {
+    (middle, way) = (anywhere(edit rng, 10), direction(between(edit rng, 0, tau)))
+    radius = between(edit rng, 8, 30)
+    places = if rng.chance(0.5) {
+      hand.places_along(middle, middle + way * 190) + hand.places_along(middle, middle - way * 190)
+    } else {
+      List.filled_by(200, k => middle + direction(tau * F32(k) / 199) * radius)
+    }
+
+    for place in places { _ = hand.apply(edit world, :place_stone(place)) }
+    if rng.chance(0.4) and rng.choice(world.stones.all) is some(stone) {
+      _ = hand.apply(edit world, :lift_stone(stone.at))
+    }
+  }
+}
+
+// The colony that has the shortest walk to a cell, if any can get there and it isn't a close thing.
+fn plainly_nearest(territory: Territory, cell: field.Cell) -> Colony? {
+  homes = Colony.all.sorted_by(colony => territory.home(colony).length_at(cell))
+  (first, second) = (territory.home(homes[0]), territory.home(homes[1]))
+  is_plain = first.length_at(cell) + 2 < second.length_at(cell)
+  if is_plain and first.is_open_from(field.center_of(cell)) { homes[0] } else { none }
+}
+
+// The ants stand still, so this is all creep.
+test "whatever is built, sand passes only gradually, to those who can reach it, and ends with the nearest" (
+  seed: u32,
+) {
+  set_time_limit(6m)
+  var world = World(seed), rng = random.new(seed)
+  var before = holders(world)
+  build_at_random(edit world, edit rng)
+  expect changed_since(world, before) == 0
+
+  for _ in 0..100 {
+    world.territory.forget(3)
+    expect changed_since(world, before) < field.cell_count / 20
+    for cell, holder in holders(world) {
+      if holder == before[cell] or world.stones.covers(cell) { continue }
+      expect world.territory.home(holder).is_open_from(field.center_of(cell))
+    }
+
+    before = holders(world)
+    expect Colony.all.all(
+      colony => world.territory.holder_at(world.territory.nest(colony)) == colony
+    )
+  }
+
+  world.territory.forget(3600)
+  for cell, holder in holders(world) {
+    if not world.stones.covers(cell) and plainly_nearest(world.territory, cell) is some(nearest) {
+      expect holder == nearest
+    }
+  }
 }

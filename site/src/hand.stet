@@ -33,6 +33,13 @@ pub fn apply(edit world: World, touch: Touch) -> Refusal? {
   claim world.roster.ants == old world.roster.ants and world.bodies.size == old world.bodies.size
   claim every id, body in old world.bodies { identical(world.bodies[id].errand, body.errand) }
 
+  // No sand changes hands, and the surveys that borders and bands are drawn from stay as they are.
+  claim every place: Vec2 {
+    world.territory.holder_at(place) == (old world.territory).holder_at(place)
+  }
+  claim identical(world.territory.survey(), old world.territory.survey())
+  claim identical(world.history, old world.history)
+
   // The only food that a touch brings is the handful that's dropped.
   spec was = old world.roster.stores
   claim if touch is :drop_food(_) and result is none {
