@@ -16,10 +16,9 @@ It's written in Stet, and needs a browser that has WebGPU.
     stet test     # runs the tests, some of them in Chromium
 
 ## Open questions for the owner
-1. **Should a wall move a border by itself?** The brief has borders move by head counts. Here sand is also held by the walk from each nest, so a wall hands over what it cuts off at once, and leaves a band there. A ring around Saffron's nest takes it from 26% of the sand to 3%. A wall whose gap is 16 units from a tournament often ends that tournament. The alternative is for sand to keep its holder until a tournament takes it.
-2. **Should an ant rest after a retreat?** About two in five are called again within three seconds of getting home, with an empty tally. The alternative is a spell in which she can't be called.
-3. **Is a bluff meant to be sure?** Against twice its number, a side held for 40 seconds in 119 runs of 120 at a gap of three units, in 55 at five units, and in 3 at eight. The alternative is to retune it, so that wider gaps work too.
-4. **Should a viewer's desert be kept?** A reload or **New desert** discards the walls without asking, and if the GPU is lost, only the last 96 seconds of bands come back. The alternative is to save the walls, and to keep the bands off the GPU.
+1. **Should an ant rest after a retreat?** About two in five are called again within three seconds of getting home, with an empty tally. The alternative is a spell in which she can't be called.
+2. **Is a bluff meant to be sure?** Against twice its number, a side held for 40 seconds in 119 runs of 120 at a gap of three units, in 55 at five units, and in 3 at eight. The alternative is to retune it, so that wider gaps work too.
+3. **Should a viewer's desert be kept?** A reload or **New desert** discards the walls without asking, and if the GPU is lost, only the last 96 seconds of bands come back. The alternative is to save the walls, and to keep the bands off the GPU.
 
 ## The rules
 
@@ -34,6 +33,7 @@ The ants' duties, their tallies and the food are kept in whole numbers, in a `Ro
 - **A colony calls no more than three ants in five,** and none if it has no honey. It refuses a forager for no other reason. A runner calls at most three, and that ends her run.
 - **No food is made or lost.** Every drop that has been supplied is in a pile, on an ant, in a colony's honey or eaten.
 - **A touch changes no ant's duty, errand, load or tally,** and brings no food but the handful that's dropped.
+- **A touch changes the holder of no sand,** even under a stone, and changes none of the surveys that borders and bands are drawn from.
 
 ### Where the proofs stop
 - They take the marks "in the ranks" and "hidden" as they find them. Setting those depends on positions, and is only tested. So is when an ant is called, released or challenged, and how a display's clock runs.
@@ -51,6 +51,8 @@ Some of these are matters of chance. Those are tested on averages over several r
 - A called ant needs honey, and is released when she finds none, tires or is walled off, or when her tournament ends.
 - Even sides are judged about even, on average. Against twice its number, a side loses ground on open sand. At a gap of three units, it's nearly always still holding after 40 seconds, and the test asks for 25 runs of 30.
 - The same beliefs move a border just as far, whatever the true numbers are.
+- The border stays where it is when a stone shoves a tournament aside, and a winning side loses no sand as its tournament goes around a new wall. A wall whose gap is some way off doesn't end a tournament at once.
+- Around any walls, sand creeps gradually, only to a colony that can reach it, and ends with the nearest. Rivals meet again at a gap in a wall that has stood shut.
 - Ants are led through any gap that's a unit wide, or a unit and a half at the field's edge, and through a maze of any length. None gets through a narrower crack. A dragged wall has no holes, whatever stones it meets.
 - Windfalls keep coming for the ants, however much food is walled in.
 - The keys can aim a tool at any place, and the last finger of a pinch doesn't use one.
@@ -66,7 +68,8 @@ It has been drawn only by Chromium's software GPU, so its frame rate on a real o
 - An ant is about two units long, and the field is 180 by 100.
 - Nectar falls by itself, where some colony can reach it, until nine piles are within reach. The viewer can drop more until 24 are out.
 - An ant is also released when she tires, or when her tournament ends or is walled off. One who's called with a drop in her jaws keeps it until then. She may be called again at once, even in the same tick, and then starts with an empty tally.
-- A border that nobody contests creeps back toward halfway. That is measured by the walk from each nest, so moving a stone can shift a border at once. The sand right around a nest can't be taken.
+- Sand changes hands only by tournaments, and by the creep of borders that nobody contests. They creep toward halfway, by the walk from each nest around today's stones. So sand that's cut off from its holder passes to neighbors who can reach it, which takes about two minutes for a whole colony's, and it comes back more slowly once the wall is lifted. Sand that nobody can reach keeps its holder. The sand right around a nest can't be taken.
+- A tournament that stones have taken off its border goes on moving that border from where it stands. It breaks up once it's about seven units away.
 - A new desert has an invented past, so its oldest bands weren't made by ants. It then runs for 24 seconds before it's shown. The first desert is always the same one.
 - The page starts paused if the device asks for less motion.
 

@@ -10,7 +10,7 @@ import ./life/tournament { showdown }
 import ./page/stage { first_seed }
 import ./rules/colony { Colony }
 import ./walls { drag_stones }
-import ./world { World, run_for }
+import ./world { World, duel, run_for }
 
 fn holders(world: World) -> List<Colony> {
   List.filled_by(field.cell_count, cell => world.territory.holder_at(field.center_of(cell)))
@@ -85,16 +85,50 @@ test "a wall doesn't end a tournament, though its gap is some way off" {
   expect world.tournaments.has(0)
 }
 
-// Nobody has an opinion yet, so the tournament has no cause to move the border.
+test "rivals meet again at a gap in a wall that has stood shut for a while" {
+  var world = duel(80, 80, [], each(1, 2))
+  drag_stones(edit world, vec2(90, 0), vec2(90, 100))
+  for _ in 0..each(30, 300) { world.territory.forget(1) }
+  for y in 45..55 { _ = hand.apply(edit world, :lift_stone(vec2(90, F32(y)))) }
+  run_for(edit world, 60)
+  expect world.tournaments_held > 0
+}
+
+// Nobody has an opinion, so the tournament has no cause to move the border. The cell that it began
+// on is a dead heat, which rounding may tip either way, so this compares leads and not holders.
 test "a stone that shoves a tournament aside doesn't take the border with it" (seed: u32) {
   var world = showdown(0, 0, [], seed), rng = random.new(seed)
   for _ in 0..30 { tournament.advance_all(edit world, 3) }
-  before = holders(world)
+  before = copy world.territory
   for _ in 0..3 {
     held = world.tournaments.get(0) else break
     _ = hand.apply(edit world, :place_stone(held.at + scatter(edit rng, 2.5)))
     for _ in 0..20 { tournament.advance_all(edit world, 3) }
-    expect changed_since(world, before) == 0
+    for cell in 0..field.cell_count {
+      place = field.center_of(cell)
+      expect world.territory.lead(:coral, :teal, place)
+        .is_near(before.lead(:coral, :teal, place), 0.001)
+    }
+  }
+}
+
+// The wall is a V that opens toward Coral, so the way to Teal's nest begins by leading away from
+// it. Coral's ant has waited so long that she's sure her side is the larger.
+test "a side that's winning loses no sand as its tournament goes around a new wall" {
+  var world = showdown(1, 1, [], 1)
+  for _ in 0..400 { world.roster.keep_waiting(0) }
+  (depth, is_coral_first) = (F32(each(0, 15, 30)), each(true, false))
+  if edit world.tournaments.get(0) is some(held) and not is_coral_first { held.sides.reverse() }
+  for y in [25, 75] {
+    drag_stones(edit world, vec2(96, 50), vec2(96 - depth, F32(y)))
+  }
+
+  before = world.territory.cells_held()[Int(Colony.coral)]
+  for _ in 0..400 {
+    held = world.tournaments.get(0) else break
+    for edit body in world.bodies { body.at = held.at }
+    tournament.advance_all(edit world, 3)
+    expect world.territory.cells_held()[Int(Colony.coral)] >= before
   }
 }
 
@@ -125,28 +159,42 @@ fn plainly_nearest(territory: Territory, cell: field.Cell) -> Colony? {
 }
 
 // The ants stand still, so this is all creep.
-test "whatever is built, sand passes only gradually, to those who can reach it, and ends with the nearest" (
-  seed: u32,
-) {
-  set_time_limit(6m)
-  var world = World(seed), rng = random.new(seed)
-  var before = holders(world)
-  build_at_random(edit world, edit rng)
-  expect changed_since(world, before) == 0
-
-  for _ in 0..100 {
+fn watch_the_creep(edit world: World) {
+  for _ in 0..50 {
+    before = holders(world)
     world.territory.forget(3)
-    expect changed_since(world, before) < field.cell_count / 20
+    var changed = 0
     for cell, holder in holders(world) {
       if holder == before[cell] or world.stones.covers(cell) { continue }
       expect world.territory.home(holder).is_open_from(field.center_of(cell))
+      changed += 1
     }
 
-    before = holders(world)
-    expect Colony.all.all(
-      colony => world.territory.holder_at(world.territory.nest(colony)) == colony
-    )
+    expect changed < field.cell_count / 20
+    for colony in Colony.all {
+      expect world.territory.holder_at(world.territory.nest(colony)) == colony
+    }
   }
+}
+
+test "around any walls, sand passes gradually, to those who can reach it, and ends with the nearest" {
+  set_time_limit(6m)
+  seed = each(0..40)
+  var world = World(u32(seed)), rng = random.new(seed)
+  unwalled = holders(world)
+  build_at_random(edit world, edit rng)
+  expect changed_since(world, unwalled) == 0
+  watch_the_creep(edit world)
+
+  walled = holders(world)
+  for _ in 0..3 {
+    if rng.choice(world.stones.all) is some(stone) {
+      _ = hand.apply(edit world, :lift_stone(stone.at))
+    }
+  }
+
+  expect changed_since(world, walled) == 0
+  watch_the_creep(edit world)
 
   world.territory.forget(3600)
   for cell, holder in holders(world) {

@@ -3,7 +3,6 @@ import shading { Vec2 }
 import ./ground/chance { between }
 import ./ground/field
 import ./ground/layout { nest_yard }
-import ./ground/route { Route }
 import ./ground/stones { Stone, Stones, most_stones }
 import ./life/contest
 import ./life/food
@@ -37,6 +36,7 @@ pub fn apply(edit world: World, touch: Touch) -> Refusal? {
   claim every place: Vec2 {
     world.territory.holder_at(place) == (old world.territory).holder_at(place)
   }
+
   claim identical(world.territory.survey(), old world.territory.survey())
   claim identical(world.history, old world.history)
 
@@ -93,11 +93,7 @@ fn rearrange(edit world: World, take stones: List<Stone>) {
     body.before = body.at
   }
 
-  for _, edit tournament in world.tournaments {
-    tournament.at = world.stones.open_sand_near(tournament.at)
-    tournament.route = Route(tournament.at, world.stones)
-  }
-
+  for _, edit tournament in world.tournaments { tournament.make_way(world.stones, world.territory) }
   for _, edit pile in world.piles { pile.is_route_stale = true }
   contest.mark_the_hidden(edit world)
 }

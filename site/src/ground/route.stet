@@ -4,7 +4,7 @@ import ./field { Cell, cell_size, columns, neighbors, rows }
 import ./stones { Stones }
 
 // No walk over open sand is longer than one that visits every cell.
-const longest_walk: F32 = F32(field.cell_count) * cell_size
+pub const longest_walk: F32 = F32(field.cell_count) * cell_size
 
 // Crossing a stone costs so much that any way around is shorter. It isn't infinite, so that a place
 // which is walled off is still nearer to one nest than to another.
@@ -64,7 +64,7 @@ fn Route.length_in(self, column: Int, row: Int) -> F32 {
 }
 
 // When a wave that has reached two neighbors at right angles gets to the cell between them.
-fn arrival(across: F32, down: F32, cost: F32) -> F32 {
+pub fn arrival(across: F32, down: F32, cost: F32) -> F32 {
   gap = across - down
   if gap.abs() >= cost { return min(across, down) + cost }
   (across + down + sqrt(2 * cost * cost - gap * gap)) / 2

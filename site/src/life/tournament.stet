@@ -33,6 +33,7 @@ pub type SideNumber = Int where 0 <= it <= 1
 pub data Side { colony: Colony, present: Size = 0, hidden: Size = 0, odds: Int = 100 }
 
 // `route` leads to where the tournament was a moment ago, since it's costly to keep up to date.
+// `lead` is the first side's lead there, which is zero unless stones have taken it off the border.
 pub data Tournament {
   at: Vec2,
   began_at: Vec2,
@@ -40,6 +41,7 @@ pub data Tournament {
   route: Route,
   seconds_left: F32,
   seconds_unopposed: F32 = 0,
+  lead: F32 = 0,
 }
 
 pub fn Tournament.includes(self, colony: Colony) -> Bool {
@@ -101,6 +103,19 @@ fn can_be_held(world: World, a: Colony, b: Colony, at: Vec2, slack: F32) -> Bool
   })
 }
 
+// Call this when stones have moved. A tournament steps out from under one, and leaves the border
+// where it was.
+pub fn Tournament.make_way(edit self, stones: Stones, territory: Territory) {
+  place = stones.open_sand_near(@at)
+  @lead += @lead_at(place, territory) - @lead_at(@at, territory)
+  @at = place
+  @route = Route(place, stones)
+}
+
+fn Tournament.lead_at(self, place: Vec2, territory: Territory) -> F32 {
+  territory.lead(@sides[0].colony, @sides[1].colony, place)
+}
+
 // Moves each tournament on by some ticks, and closes those that are over.
 pub fn advance_all(edit world: World, ticks: Size) {
   claim identical(world.roster, old world.roster) and identical(world.bodies, old world.bodies)
@@ -140,8 +155,21 @@ fn Tournament.advance(edit self, edit world: World, id: Int, seconds: F32) {
   }
 
   @at = pushed(@at, @beliefs(), world.territory, world.stones, seconds)
-  if field.distance(@at, @route.goal) > 0.6 { @route = Route(@at, world.stones) }
-  world.territory.bend_border(@sides[0].colony, @sides[1].colony, @route)
+  if field.distance(@at, @route.goal) > 0.6 { @renew_route(world.stones, world.territory) }
+  world.territory.bend_border(@sides[0].colony, @sides[1].colony, @route, lead: @lead)
+}
+
+// The way around a new wall may go back into the winner's own sand. The border doesn't follow it
+// there, or the wall would be handing that sand to the loser.
+fn Tournament.renew_route(edit self, stones: Stones, territory: Territory) {
+  is_first_winning = @sides[0].odds < @sides[1].odds
+  loser = @sides[if is_first_winning { 1 } else { 0 }].colony
+  change = @lead_at(@at, territory) - @lead_at(@route.goal, territory)
+  if (change > 0) == is_first_winning and territory.is_detour(loser, @route.goal, @at) {
+    @lead += change
+  }
+
+  @route = Route(@at, stones)
 }
 
 // Each side's colony and estimate, without its true numbers.
