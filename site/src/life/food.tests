@@ -1,7 +1,7 @@
 import shading { vec2 }
 import ../hand
 import ../walls { drag_stones }
-import ../world { duel }
+import ../world { duel, run_for }
 
 test "nectar goes on falling while a heap of it is walled in" {
   var world = duel(1, 1, [])
@@ -34,4 +34,37 @@ test "whatever is walled off, windfalls keep nine piles where the ants can get t
   for _ in 0..400 { pass_a_second(edit world) }
   expect world.piles.count((_, pile) => pile.place().y > y or pile.place().x < 40) == 9
   expect world.piles.size == handfuls + 9
+}
+
+test "wild nectar falls though twelve of the viewer's piles are within reach" {
+  var world = duel(1, 1, [])
+  for k in 0..12 {
+    expect hand.apply(edit world, :drop_food(vec2(20 + F32(k) * 10, 20))) is none
+  }
+
+  for _ in 0..60 { pass_a_second(edit world) }
+  expect world.piles.size > 12
+}
+
+test "feeding Teal for ten minutes doesn't starve Coral, or end the tournaments" {
+  set_time_limit(12m)
+  var looks = 0, times_starved = 0, tournaments = 0
+  for seed in [8, 1, 2, 3] {
+    var world = World.under_way(u32(seed))
+    for second in 0..600 {
+      if second % 10 == 0 {
+        place = world.territory.nest(:teal) + vec2(7, 0)
+        _ = hand.apply(edit world, :drop_food(place))
+      }
+
+      run_for(edit world, 1)
+      if second < 60 { continue }
+      looks += 1
+      tournaments += world.tournaments.size
+      if world.roster.stores.honey(:coral) == 0 { times_starved += 1 }
+    }
+  }
+
+  expect times_starved * 100 / looks < 30
+  expect tournaments * 100 / looks >= 240
 }
