@@ -1,4 +1,6 @@
+import random
 import shading { vec2 }
+import ../ground/chance { anywhere }
 import ../hand
 import ../walls { drag_stones }
 import ../world { duel, run_for }
@@ -68,3 +70,29 @@ test "feeding Teal for ten minutes doesn't starve Coral, or end the tournaments"
   expect times_starved * 100 / looks < 30
   expect tournaments * 100 / looks >= 240
 }
+
+// Nobody forages, so the piles add up. The handfuls come at any time, and some may be refused.
+test "the same wild nectar falls, whatever the viewer drops and whenever" (
+  handfuls: Handfuls,
+  seed: u8,
+) {
+  set_time_limit(2m)
+  var left_alone = duel(1, 1, [], seed), fed = copy left_alone, rng = random.new(seed)
+  var dropped = List<Vec2>()
+  seconds = List.filled_by(handfuls, _ => rng.below(40))
+  for second in 0..200 {
+    for _ in 0..seconds.count(when => when == second) {
+      place = anywhere(edit rng, 20)
+      if hand.apply(edit fed, :drop_food(place)) is none { dropped.push(place) }
+    }
+
+    pass_a_second(edit left_alone)
+    pass_a_second(edit fed)
+    expect places_of_piles(fed).filter(place => not dropped.has(place))
+      == places_of_piles(left_alone)
+  }
+
+  expect left_alone.piles.size == 9
+}
+
+fn places_of_piles(world: World) -> List<Vec2> { world.piles.map((_, pile) => pile.place()) }
