@@ -13,6 +13,13 @@ test "food lands where it's dropped, until there's too much" {
   expect apply(edit world, :drop_food(vec2(90, 80))) == Refusal.too_much_food
 }
 
+test "wild piles count toward the viewer's limit of 24" {
+  var world = duel(1, 1, [])
+  while world.piles.size < 9 { food.drop_windfall(edit world) }
+  for _ in 0..15 { expect apply(edit world, :drop_food(vec2(90, 20))) is none }
+  expect apply(edit world, :drop_food(vec2(90, 20))) == Refusal.too_much_food
+}
+
 test "a stone pushes aside the ants and the food that it lands on" {
   var world = duel(20, 0, [])
   for edit body in world.bodies { body.at = vec2(70, 30) }

@@ -7,10 +7,11 @@ import ../ground/route { Route }
 import ../rules/colony { Colony, colony_count }
 import ../world { World }
 
-// The viewer can drop food until this many piles are out.
+// The viewer can drop food until this many piles are out, wild ones included.
 pub const most_piles = 24
 
-// Windfalls go on until this many are within reach, so food that's walled in starves nobody.
+// Windfalls go on until this many of them are within reach, so food that's walled in starves
+// nobody, and nor does food that the viewer drops.
 const most_wild_piles = 9
 const seconds_between_windfalls = 5.5
 
@@ -23,6 +24,7 @@ pub data Pile {
   route: Route,
   known_to: [Bool; colony_count] = [false; colony_count],
   dropped_at: Size,
+  is_wild: Bool,
   is_route_stale: Bool = false,
 }
 
@@ -36,9 +38,9 @@ pub fn drop(edit world: World, place: Vec2, drops: u16) -> Bool {
 }
 
 // Food that's dropped on a stone rolls off.
-fn add_pile(edit world: World, place: Vec2, drops: u16) {
+fn add_pile(edit world: World, place: Vec2, drops: u16, is_wild: Bool = false) {
   route = Route(world.stones.open_sand_near(field.keep_inside(place, 3)), world.stones)
-  world.piles[world.roster.drop_food(drops)] = Pile { route, dropped_at: world.tick }
+  world.piles[world.roster.drop_food(drops)] = Pile { route, dropped_at: world.tick, is_wild }
 }
 
 fn is_within_reach(world: World, place: Vec2) -> Bool {
@@ -51,7 +53,7 @@ pub fn drop_windfall(edit world: World) {
   is_in_a_yard =
     Colony.all.any(colony => field.distance(world.territory.nest(colony), place) < 2 * nest_yard)
   if is_in_a_yard or not is_within_reach(world, world.stones.open_sand_near(place)) { return }
-  add_pile(edit world, place, u16(world.rng.between(50, 90)))
+  add_pile(edit world, place, u16(world.rng.between(50, 90)), is_wild: true)
 }
 
 // When stones are moved, the piles get new routes one at a time, so that the page doesn't stutter.
@@ -68,7 +70,8 @@ pub fn pass_a_second(edit world: World) {
   claim world.roster.ants == old world.roster.ants and identical(world.bodies, old world.bodies)
 
   world.piles.retain((id, _) => world.roster.stores.left_in(id) > 0)
-  within_reach = world.piles.count((_, pile) => is_within_reach(world, pile.place()))
+  within_reach =
+    world.piles.count((_, pile) => pile.is_wild and is_within_reach(world, pile.place()))
   if within_reach < most_wild_piles and world.rng.chance(1.0 / seconds_between_windfalls) {
     drop_windfall(edit world)
   }
