@@ -1,10 +1,15 @@
 // Foragers whom a wall has cut off from their nests.
-import shading { Vec2, vec2 }
+import random
+import shading { Vec2, direction, vec2 }
+import ./ground/chance { between, scatter }
 import ./ground/field
 import ./hand
+import ./life/body { Errand, Post }
+import ./life/food
 import ./page/stage { first_seed }
+import ./rules/tally { ticks_per_second }
 import ./walls { drag_stones }
-import ./world { World, run_for }
+import ./world { World, duel, run_for }
 
 fn is_cut_off(world: World, id: Int) -> Bool {
   not world.territory.home(world.roster.ants[id].colony).is_open_from(world.bodies[id].at)
@@ -53,4 +58,44 @@ test "ants who are cut off don't pile up against the wall, and go home when it's
   }
 
   expect away.is_empty() and laden.is_empty()
+}
+
+// The wall is at any slant, and the sand beyond it may be Coral's or Teal's. Ant 0 has a drop.
+test "whatever she was doing, an ant who's cut off roams, keeps her drop, and takes it home later" (
+  seed: u32,
+) {
+  set_time_limit(4m)
+  var world = duel(7, 0, [], seed), rng = random.new(seed)
+  (middle, beyond) = (vec2(between(edit rng, 70, 110), 50), direction(between(edit rng, -0.4, 0.4)))
+  reach = beyond.perpendicular() * (50 / beyond.x)
+  drag_stones(edit world, middle - reach, middle + reach)
+
+  expect world.roster.gather(0, world.roster.drop_food(1))
+  expect food.drop(edit world, middle + beyond * 8, 2)
+  post = Post { tournament: 0, spot: vec2(0.5, 0) }
+  errands: List<Errand> = [
+    :carry_home(none),
+    :roam,
+    :scout(:teal),
+    :fetch(1),
+    :contend(post),
+    :run_for_help(post),
+    :retreat(post),
+  ]
+  for id, errand in errands {
+    if id >= 4 { expect world.roster.call(id) }
+    world.bodies[id].errand = errand
+    world.bodies[id].at = middle + beyond * 12 + scatter(edit rng, 6)
+  }
+
+  expect loiterers(edit world).is_empty()
+  expect world.bodies.all(body => (body.at - middle).dot(beyond) > 0)
+  expect world.roster.ants[0].has_food
+
+  for place in hand.places_along(middle - reach / 3, middle + reach / 3) {
+    _ = hand.apply(edit world, :lift_stone(place))
+  }
+
+  while world.roster.ants[0].has_food and world.tick < 120 * ticks_per_second { world.step() }
+  expect not world.roster.ants[0].has_food
 }
