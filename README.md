@@ -54,6 +54,7 @@ Some of these are matters of chance. Those are tested on averages over several r
 - The border stays where it is when a stone shoves a tournament aside, and a winning side loses no sand as its tournament goes around a new wall. A wall whose gap is some way off doesn't end a tournament at once.
 - Around any walls, sand creeps gradually, only to a colony that can reach it, and ends with the nearest. Rivals meet again at a gap in a wall that has stood shut.
 - Ants are led through any gap that's a unit wide, or a unit and a half at the field's edge, and through a maze of any length. None gets through a narrower crack. A dragged wall has no holes, whatever stones it meets.
+- Ants who are cut off keep moving, on their own side of the wall, whatever they were doing. They go home once it's opened, and deliver their drops.
 - Windfalls keep coming for the ants, however much food is walled in. The viewer's food never counts against them, and feeding one colony for ten minutes doesn't end the tournaments.
 - The keys can aim a tool at any place, and the last finger of a pinch doesn't use one.
 - While a viewer drops food and moves stones at random, no ant is ever inside a stone or leaves the field, every pile in the stores is on the sand, and each colony keeps its nest.
@@ -68,6 +69,7 @@ It has been drawn only by Chromium's software GPU, so its frame rate on a real o
 - An ant is about two units long, and the field is 180 by 100.
 - Nectar falls by itself, where some colony can reach it, until nine wild piles are within reach, whatever the viewer has dropped. The viewer can drop food until 24 piles are out, wild ones included.
 - An ant is also released when she tires, or when her tournament ends or is walled off. One who's called with a drop in her jaws keeps it until then. She may be called again at once, even in the same tick, and then starts with an empty tally.
+- A forager who has no way home roams the sand that she can reach, whoever holds it. She keeps any drop that she carries, and goes home once a way opens.
 - Sand changes hands only by tournaments, and by the creep of borders that nobody contests. They creep toward halfway, by the walk from each nest around today's stones. So sand that's cut off from its holder passes to neighbors who can reach it, which takes about two minutes for a whole colony's, and it comes back more slowly once the wall is lifted. Sand that nobody can reach keeps its holder. The sand right around a nest can't be taken.
 - A tournament that stones have taken off its border goes on moving that border from where it stands. It breaks up once it's about seven units away.
 - A new desert has an invented past, so its oldest bands weren't made by ants. It then runs for 24 seconds before it's shown. The first desert is always the same one.

@@ -3,6 +3,7 @@ import random
 import shading { Vec2, direction, vec2 }
 import ./ground/chance { between, scatter }
 import ./ground/field
+import ./ground/stones { Stone }
 import ./hand
 import ./life/body { Errand, Post }
 import ./life/food
@@ -98,4 +99,13 @@ test "whatever she was doing, an ant who's cut off roams, keeps her drop, and ta
 
   while world.roster.ants[0].has_food and world.tick < 120 * ticks_per_second { world.step() }
   expect not world.roster.ants[0].has_food
+}
+
+// The wall's last stone stops short of the edge, and overhangs a nook.
+test "an ant who's cut off isn't caught in the corner between a wall and the edge" {
+  last = F32(each(95.6, 96.0, 96.5, 97.5, 99.0))
+  wall = List.filled_by(25, k => Stone { at: vec2(90, last - F32(k) * 4), radius: 3 })
+  var world = duel(6, 0, wall, each(1..=3))
+  for edit body in world.bodies { (body.at, body.heading) = (vec2(94, 98.5), vec2(-1, 0)) }
+  expect loiterers(edit world).is_empty()
 }

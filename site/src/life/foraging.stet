@@ -26,25 +26,38 @@ pub fn roam(edit world: World, id: Int) {
   proved require 0 <= id < world.bodies.size and world.bodies[id].errand is :roam
   claim is_orderly(old world, world)
 
-  (colony, body) = (world.roster.ants[id].colony, world.bodies[id])
-  var way = body.heading.rotate(direction(between(edit world.rng, -0.17, 0.17)))
-  if world.territory.trespass(colony, body.at) > stray {
-    way += world.territory.home(colony).direction_from(body.at) * 0.2
-  }
-
-  // She veers off from the edge of the field, and from any stone that's just ahead.
-  way += (field.keep_inside(body.at, 7) - body.at) * 0.03
-  if world.stones.covers(field.cell_at(body.at + body.heading * 2)) {
-    way += body.heading.perpendicular() * (if id % 2 == 0 { 0.3 } else { -0.3 })
-  }
-
-  world.bodies[id].walk(way, stroll, world.stones)
+  wander(edit world, id)
   if not world.is_turn_of(id) { return }
   if pile_to_fetch(edit world, id) is some(pile) {
     world.bodies[id].errand = :fetch(pile)
   } else if world.rng.chance(curiosity) and world.rng.choice(Colony.all) is some(rival) {
     world.bodies[id].errand = :scout(rival)
   }
+}
+
+fn wander(edit world: World, id: Int) {
+  (colony, body) = (world.roster.ants[id].colony, world.bodies[id])
+  var way = body.heading.rotate(direction(between(edit world.rng, -0.17, 0.17)))
+  ahead = body.at + body.heading * 2
+  var is_blocked = world.stones.covers(field.cell_at(ahead))
+  if is_cut_off(world, id) {
+    // With no way home, any sand will do. She takes the field's edge for one more stone, since
+    // veering one way from each could hold her in the corner between them.
+    is_blocked = is_blocked or field.keep_inside(ahead, 2) != ahead
+  } else {
+    // She keeps to her own sand, and veers off from the edge of the field.
+    if world.territory.trespass(colony, body.at) > stray {
+      way += world.territory.home(colony).direction_from(body.at) * 0.2
+    }
+
+    way += (field.keep_inside(body.at, 7) - body.at) * 0.03
+  }
+
+  if is_blocked {
+    way += body.heading.perpendicular() * (if id % 2 == 0 { 0.3 } else { -0.3 })
+  }
+
+  world.bodies[id].walk(way, stroll, world.stones)
 }
 
 // A scout takes the shortest way toward a rival's nest, until she's over her own border. Shortest
@@ -107,6 +120,7 @@ pub fn carry_home(edit world: World, id: Int, pile_id: Int?) {
   proved require 0 <= id < world.bodies.size and world.bodies[id].errand is :carry_home(_)
   claim is_orderly(old world, world)
 
+  if is_cut_off(world, id) { return wander(edit world, id) }
   if not is_home(world, id, doorstep) { return head_home(edit world, id, stroll * 1.3) }
 
   _ = world.roster.deliver(id)
@@ -119,6 +133,10 @@ pub fn carry_home(edit world: World, id: Int, pile_id: Int?) {
 
 pub fn is_home(world: World, id: Int, within: F32) -> Bool {
   field.distance(world.bodies[id].at, world.territory.nest(world.roster.ants[id].colony)) < within
+}
+
+pub fn is_cut_off(world: World, id: Int) -> Bool {
+  not world.territory.home(world.roster.ants[id].colony).is_open_from(world.bodies[id].at)
 }
 
 pub fn head_home(edit world: World, id: Int, speed: F32) {

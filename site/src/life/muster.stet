@@ -4,7 +4,7 @@ import ../world { World }
 import ./body { Post, dash }
 import ./conduct { is_orderly }
 import ./contest
-import ./foraging { doorstep }
+import ./foraging { doorstep, is_cut_off }
 
 // A colony always keeps some ants foraging.
 const most_called_percent = 60
@@ -106,10 +106,6 @@ pub fn retreat(edit world: World, id: Int) {
   }
 
   foraging.head_home(edit world, id, dash)
-}
-
-fn is_cut_off(world: World, id: Int) -> Bool {
-  not world.territory.home(world.roster.ants[id].colony).is_open_from(world.bodies[id].at)
 }
 
 // Posturing costs honey. An ant who finds none is released to forage, and so is one who tires.
