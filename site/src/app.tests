@@ -189,6 +189,20 @@ test "the tools drop nectar, lay a wall and lift a stone, where the pointer is" 
   expect tab.is_visible("A stone can't go that close to a nest.")
 }
 
+test "food rolls off a stone as it lands, though the world is paused" {
+  set_time_limit(12m)
+  tab = open_desert()
+  place = bare_strip(World.under_way(stage.first_seed)) + vec2(10, 0)
+  tap(tab, place)
+  tab.click("Stone")
+  tap(tab, place)
+  let_pass(tab, 100ms)
+
+  // The heap is two and a half units in radius, so none of it would show this far out.
+  beside = List.filled_by(24, k => color_of(tab, place + direction(F32(k) * 0.262) * 4.8))
+  expect beside.any(is_nectar) and not is_nectar(color_of(tab, place))
+}
+
 // The fingers land in order, and the one that stays ends by sliding over `place`. The whole desert
 // is in view already, so pinching inward leaves the view as it is.
 fn pinch(tab: BrowserTab, place: Vec2, fingers: Int, staying: Int) {

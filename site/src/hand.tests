@@ -26,9 +26,8 @@ test "a stone pushes aside the ants and the food that it lands on" {
   _ = apply(edit world, :drop_food(vec2(70, 30)))
   expect apply(edit world, :place_stone(vec2(70, 30))) is none
   expect world.bodies.all(body => not world.stones.any_within(body.at, 0))
-
-  world.step()
   expect world.piles.all((_, pile) => not world.stones.any_within(pile.place(), 0))
+  expect world.roster.stores.left_in(0) == 70
 }
 
 test "a stone can't be put by a nest, or outside the field" {
