@@ -1,5 +1,8 @@
+import random
 import shading { vec2 }
+import ./ground/chance { scatter }
 import ./ground/stones { wall_at }
+import ./life/tournament { showdown }
 import ./walls { drag_stones }
 import ./world { duel, run_for }
 
@@ -28,6 +31,30 @@ test "a stone pushes aside the ants and the food that it lands on" {
   expect world.bodies.all(body => not world.stones.any_within(body.at, 0))
   expect world.piles.all((_, pile) => not world.stones.any_within(pile.place(), 0))
   expect world.roster.stores.left_in(0) == 70
+}
+
+// All of the touches are close together, and no tick comes between them.
+test "no touch leaves food, an ant or a tournament under a stone, or anything for Play to move" (
+  seed: u32,
+) {
+  set_time_limit(4m)
+  var world = showdown(5, 5, [], seed), rng = random.new(seed)
+  for edit body in world.bodies { body.at = vec2(90, 50) + scatter(edit rng, 9) }
+  for _ in 0..20 {
+    place = vec2(90, 50) + scatter(edit rng, 9)
+    touches: List<Touch> = [:drop_food(place), :place_stone(place), :lift_stone(place)]
+    expect apply(edit world, touches[rng.below(5) / 2]) is none
+    places = world.piles.map((_, pile) => pile.place())
+      + world.bodies.map(body => body.at)
+      + world.tournaments.map((_, held) => held.at)
+    expect places.all(at => not world.stones.any_within(at, 0))
+    expect world.piles.all((id, _) => world.roster.stores.left_in(id) == 70)
+  }
+
+  paused = world.piles.map((_, pile) => pile.place())
+  for _ in paused { food.refresh_a_route(edit world) }
+  expect world.piles.map((_, pile) => pile.place()) == paused
+  expect world.piles.map((_, pile) => pile.route.goal) == paused
 }
 
 test "a stone can't be put by a nest, or outside the field" {
