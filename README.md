@@ -56,6 +56,7 @@ Some of these are matters of chance. Those are tested on averages over several r
 - Ants are led through any gap that's a unit wide, or a unit and a half at the field's edge, and through a maze of any length. None gets through a narrower crack. A dragged wall has no holes, whatever stones it meets.
 - Ants who are cut off keep moving, on their own side of the wall, whatever they were doing. They go home once it's opened, and deliver their drops.
 - Windfalls keep coming for the ants, however much food is walled in. The viewer's food never counts against them, and feeding one colony for ten minutes doesn't end the tournaments.
+- Food rolls off a stone as it lands, with all its drops, even while the world is paused.
 - The keys can aim a tool at any place, and the last finger of a pinch doesn't use one.
 - While a viewer drops food and moves stones at random, no ant is ever inside a stone or leaves the field, every pile in the stores is on the sand, and each colony keeps its nest.
 - The picture has the sand, bands, stones, shadows, nests, honeypots, nectar, ants, rings, dials and streaks in the right places, and the page's figures match the world. It's drawn again if the GPU is lost, with its recent bands. The height of the stilts and the nest's alarm are tested only as far as what's handed to the shaders, and the grass and pebbles aren't tested.

@@ -39,7 +39,7 @@ fn check_nests_and_nectar(tab: BrowserTab, world: World) {
     .filter(place => is_uncovered(world, place))
   expect not entrances.is_empty() and entrances.all(place => brightness(color_of(tab, place)) < 50)
 
-  piles = world.piles.values().map(pile => pile.place()).filter(place => is_uncovered(world, place))
+  piles = world.piles.values().map(pile => pile.at).filter(place => is_uncovered(world, place))
   expect not piles.is_empty() and piles.all(place => is_nectar(color_of(tab, place)))
 }
 

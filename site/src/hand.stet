@@ -94,6 +94,6 @@ fn rearrange(edit world: World, take stones: List<Stone>) {
   }
 
   for _, edit tournament in world.tournaments { tournament.make_way(world.stones, world.territory) }
-  for _, edit pile in world.piles { pile.is_route_stale = true }
+  for _, edit pile in world.piles { pile.make_way(world.stones) }
   contest.mark_the_hidden(edit world)
 }

@@ -12,7 +12,7 @@ test "food lands where it's dropped, until there's too much" {
     expect apply(edit world, :drop_food(vec2(10 + F32(k) * 6, 20))) is none
   }
 
-  expect world.piles.get(1)?.place() == vec2(16, 20) and world.roster.stores.left_in(1) == 70
+  expect world.piles.get(1)?.at == vec2(16, 20) and world.roster.stores.left_in(1) == 70
   expect apply(edit world, :drop_food(vec2(90, 80))) == Refusal.too_much_food
 }
 
@@ -29,7 +29,7 @@ test "a stone pushes aside the ants and the food that it lands on" {
   _ = apply(edit world, :drop_food(vec2(70, 30)))
   expect apply(edit world, :place_stone(vec2(70, 30))) is none
   expect world.bodies.all(body => not world.stones.any_within(body.at, 0))
-  expect world.piles.all((_, pile) => not world.stones.any_within(pile.place(), 0))
+  expect world.piles.all((_, pile) => not world.stones.any_within(pile.at, 0))
   expect world.roster.stores.left_in(0) == 70
 }
 
@@ -44,16 +44,16 @@ test "no touch leaves food, an ant or a tournament under a stone, or anything fo
     place = vec2(90, 50) + scatter(edit rng, 9)
     touches: List<Touch> = [:drop_food(place), :place_stone(place), :lift_stone(place)]
     expect apply(edit world, touches[rng.below(5) / 2]) is none
-    places = world.piles.map((_, pile) => pile.place())
+    places = world.piles.map((_, pile) => pile.at)
       + world.bodies.map(body => body.at)
       + world.tournaments.map((_, held) => held.at)
     expect places.all(at => not world.stones.any_within(at, 0))
     expect world.piles.all((id, _) => world.roster.stores.left_in(id) == 70)
   }
 
-  paused = world.piles.map((_, pile) => pile.place())
+  paused = world.piles.map((_, pile) => pile.at)
   for _ in paused { food.refresh_a_route(edit world) }
-  expect world.piles.map((_, pile) => pile.place()) == paused
+  expect world.piles.map((_, pile) => pile.at) == paused
   expect world.piles.map((_, pile) => pile.route.goal) == paused
 }
 

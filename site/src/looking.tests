@@ -82,7 +82,7 @@ pub fn loner_of(world: World, colony: Colony) -> Int {
 
 pub fn is_bare(world: World, place: Vec2) -> Bool {
   world.bodies.all(body => field.distance(body.at, place) > 3)
-    and world.piles.all((_, pile) => field.distance(pile.place(), place) > 6)
+    and world.piles.all((_, pile) => field.distance(pile.at, place) > 6)
     and not world.stones.any_within(place, 4)
 }
 

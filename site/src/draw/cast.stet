@@ -44,7 +44,7 @@ pub fn drops_of(world: World, blend: F32) -> List<Limb> {
   var drops = List<Limb>()
   for id, pile in world.piles {
     seconds_old = (F32(world.tick - pile.dropped_at) + blend) * tick_seconds
-    nectar.add_pile(edit drops, pile.place(), world.roster.stores.left_in(id), seconds_old)
+    nectar.add_pile(edit drops, pile.at, world.roster.stores.left_in(id), seconds_old)
   }
 
   drops

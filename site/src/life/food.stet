@@ -4,6 +4,7 @@ import ../ground/chance { anywhere }
 import ../ground/field
 import ../ground/layout { nest_yard }
 import ../ground/route { Route }
+import ../ground/stones { Stones }
 import ../rules/colony { Colony, colony_count }
 import ../world { World }
 
@@ -21,6 +22,7 @@ const appetite = 0.004
 // A pile's drops are counted in the stores, under the same id. A colony knows of a pile once one of
 // its ants has brought some home.
 pub data Pile {
+  at: Vec2,
   route: Route,
   known_to: [Bool; colony_count] = [false; colony_count],
   dropped_at: Size,
@@ -28,7 +30,11 @@ pub data Pile {
   is_route_stale: Bool = false,
 }
 
-pub fn Pile.place(self) -> Vec2 { @route.goal }
+// Call this when stones have moved. A pile rolls off one at once, but its route can wait.
+pub fn Pile.make_way(edit self, stones: Stones) {
+  @at = stones.open_sand_near(@at)
+  @is_route_stale = true
+}
 
 // Returns false if there are too many piles already.
 pub fn drop(edit world: World, place: Vec2, drops: u16) -> Bool {
@@ -39,8 +45,9 @@ pub fn drop(edit world: World, place: Vec2, drops: u16) -> Bool {
 
 // Food that's dropped on a stone rolls off.
 fn add_pile(edit world: World, place: Vec2, drops: u16, is_wild: Bool = false) {
-  route = Route(world.stones.open_sand_near(field.keep_inside(place, 3)), world.stones)
-  world.piles[world.roster.drop_food(drops)] = Pile { route, dropped_at: world.tick, is_wild }
+  at = world.stones.open_sand_near(field.keep_inside(place, 3))
+  route = Route(at, world.stones)
+  world.piles[world.roster.drop_food(drops)] = Pile { at, route, dropped_at: world.tick, is_wild }
 }
 
 fn is_within_reach(world: World, place: Vec2) -> Bool {
@@ -60,7 +67,7 @@ pub fn drop_windfall(edit world: World) {
 pub fn refresh_a_route(edit world: World) {
   for _, edit pile in world.piles {
     if not pile.is_route_stale { continue }
-    pile.route = Route(world.stones.open_sand_near(pile.place()), world.stones)
+    pile.route = Route(pile.at, world.stones)
     pile.is_route_stale = false
     return
   }
@@ -71,7 +78,7 @@ pub fn pass_a_second(edit world: World) {
 
   world.piles.retain((id, _) => world.roster.stores.left_in(id) > 0)
   within_reach =
-    world.piles.count((_, pile) => pile.is_wild and is_within_reach(world, pile.place()))
+    world.piles.count((_, pile) => pile.is_wild and is_within_reach(world, pile.at))
   if within_reach < most_wild_piles and world.rng.chance(1.0 / seconds_between_windfalls) {
     drop_windfall(edit world)
   }

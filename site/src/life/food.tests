@@ -34,7 +34,7 @@ test "whatever is walled off, windfalls keep nine piles where the ants can get t
   }
 
   for _ in 0..400 { pass_a_second(edit world) }
-  expect world.piles.count((_, pile) => pile.place().y > y or pile.place().x < 40) == 9
+  expect world.piles.count((_, pile) => pile.at.y > y or pile.at.x < 40) == 9
   expect world.piles.size == handfuls + 9
 }
 
@@ -95,4 +95,4 @@ test "the same wild nectar falls, whatever the viewer drops and whenever" (
   expect left_alone.piles.size == 9
 }
 
-fn places_of_piles(world: World) -> List<Vec2> { world.piles.map((_, pile) => pile.place()) }
+fn places_of_piles(world: World) -> List<Vec2> { world.piles.map((_, pile) => pile.at) }

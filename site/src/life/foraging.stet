@@ -92,7 +92,7 @@ fn pile_to_fetch(edit world: World, id: Int) -> Int? {
 }
 
 fn is_worth_fetching(world: World, colony: Colony, pile: Pile, from: Vec2) -> Bool {
-  pile.route.is_open_from(from) and world.territory.trespass(colony, pile.place()) < poach
+  pile.route.is_open_from(from) and world.territory.trespass(colony, pile.at) < poach
 }
 
 pub fn fetch(edit world: World, id: Int, pile_id: Int) {
@@ -103,7 +103,7 @@ pub fn fetch(edit world: World, id: Int, pile_id: Int) {
   pile = world.piles.get(pile_id) else return give_up(edit world, id)
   if not is_worth_fetching(world, colony, pile, at) { return give_up(edit world, id) }
 
-  if field.distance(at, pile.place()) > 2.8 {
+  if field.distance(at, pile.at) > 2.8 {
     world.follow(id, pile.route.direction_from(at), march)
   } else if world.rng.chance(sip_chance) {
     world.bodies[id].errand = if world.roster.gather(id, pile_id) {
