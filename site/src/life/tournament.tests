@@ -112,15 +112,20 @@ test "the border follows what the ants believe, and not how many they are" {
   expect held_in(world).at.x < 89.6
 }
 
-// The tournament a second after its crowds have gathered, if each side's ants have all waited
-// alike.
-fn after_a_second(corals: Size, teals: Size, corals_wait: Int, teals_wait: Int) -> World {
+// The crowds have just gathered, and each side's ants have all waited alike.
+fn gathered(corals: Size, teals: Size, corals_wait: Int, teals_wait: Int) -> World {
   var world = showdown(corals, teals, [], 1)
   for id, edit body in world.bodies {
     body.at = vec2(90, 50)
     for _ in 0..if id < corals { corals_wait } else { teals_wait } { world.roster.keep_waiting(id) }
   }
 
+  world
+}
+
+// The tournament a second later.
+fn after_a_second(corals: Size, teals: Size, corals_wait: Int, teals_wait: Int) -> World {
+  var world = gathered(corals, teals, corals_wait, teals_wait)
   advance_all(edit world, ticks_per_second)
   world
 }
@@ -140,6 +145,43 @@ test "a border moves away from the side that has waited longer, and stays put if
   expect held_in(after_a_second(3, 80, 150, 0)).at.x.is_near(90.27, 0.02)
   expect held_in(after_a_second(80, 3, 0, 150)).at.x.is_near(89.73, 0.02)
   expect held_in(after_a_second(80, 3, 150, 150)).at == vec2(90, 50)
+}
+
+test "over whole ticks, a lopsided tournament stays put while both sides' estimates are even" {
+  (corals, teals) = each((80, 3), (3, 80))
+  var world = gathered(corals, teals, 0, 0)
+  world.tick = 20
+  while world.tick < 40 {
+    world.step()
+    sides = held_in(world).sides
+    expect sides[0].odds == 100 and sides[1].odds == 100
+    expect held_in(world).at == vec2(90, 50)
+  }
+
+  expect held_in(world).sides.sum(side => side.present) > 75
+}
+
+// Ants soon change their minds, so this starts afresh for each tick, from one survey to the next.
+test "in any tick, the same beliefs move a tournament and its border alike, whatever the numbers" {
+  set_time_limit(4m)
+  (corals_wait, teals_wait) = each((0, 0), (150, 0), (100, 400))
+  (corals, teals) = each((80, 3), (3, 80), (40, 40))
+  few = after_a_second(1, 1, corals_wait, teals_wait)
+  many = after_a_second(corals, teals, corals_wait, teals_wait)
+  for tick in 0..90 {
+    (small, large) = (after_tick(few, tick), after_tick(many, tick))
+    (expected, held) = (held_in(small), held_in(large))
+    expect held.sides[0].present == corals and held.sides[1].present == teals
+    expect held.beliefs() == expected.beliefs()
+    expect held.at == expected.at and held.route.goal == expected.route.goal
+    expect held.lead == expected.lead and large.territory.survey() == small.territory.survey()
+  }
+}
+
+fn after_tick(take world: World, tick: Size) -> World {
+  world.tick = tick
+  world.step()
+  world
 }
 
 test "ants who are hidden have no say, and those who have fled still do" {
