@@ -31,6 +31,7 @@ The ants' duties, their tallies and the food are kept in whole numbers, in a `Ro
 - **She runs for help or retreats only on her own verdict,** which is to stay whenever she thinks her side is at least as large. Until she's released, she runs for help at most once, and doesn't come back from a retreat.
 - **A called ant gathers nothing until she's released.** She can neither pick up a drop nor deliver one, and she's never on a forager's errand. She can't be released during a display, which ends only when her clock for it, or her rival's, has run down.
 - **A colony calls no more than three ants in five,** and none if it has no honey. It refuses a forager for no other reason. A runner calls at most three, and that ends her run.
+- **In a whole tick, a tournament moves only by its two sides' estimates.** It ends the tick where it stood or opened, or on every third tick, where `pushed` puts it. That function is given the two estimates, the stones and the ways home, and no head count.
 - **No food is made or lost.** Every drop that has been supplied is in a pile, on an ant, in a colony's honey or eaten.
 - **A touch changes no ant's duty, errand, load or tally,** and brings no food but the handful that's dropped.
 - **A touch changes the holder of no sand,** even under a stone, and changes none of the surveys that borders and bands are drawn from.
@@ -38,7 +39,7 @@ The ants' duties, their tallies and the food are kept in whole numbers, in a `Ro
 ### Where the proofs stop
 - They take the marks "in the ranks" and "hidden" as they find them. Setting those depends on positions, and is only tested. So is when an ant is called, released or challenged, and how a display's clock runs.
 - Apart from the counting of waits, they say what can't happen, and a world whose ants stood still would keep to them. That ants do forage, pair off and act on their verdicts is only tested.
-- When a tournament advances, its move is proved to come from one function, `pushed`, which is given each side's estimate and the ground, and no head count. What that function does, the averaging of the estimates and the bending of the border are only tested. No claim stops other code from moving a tournament, as a stone that's laid on one does.
+- What `pushed` does, the averaging of the ants' estimates into their side's, and how far a border bends or creeps are only tested. The compiler checks that nothing in a tick bends a border but a tournament's advance. Between ticks, a stone that's laid on a tournament shoves it aside.
 - A world's fields are public. The compiler checks that the page gets a roster only by making a world, and calls an ant, counts a wait, or starts or ends a display only through the functions that have those claims. The tests set up their scenes without those limits.
 - They cover calls that return. An index or a sum that isn't proved safe is checked as it runs, and a failure would stop the world.
 
@@ -50,7 +51,7 @@ Some of these are matters of chance. Those are tested on averages over several r
 - A pair close in, and circle head to tail for about four and a half seconds. They part even if a wall keeps them from meeting.
 - A called ant needs honey, and is released when she finds none, tires or is walled off, or when her tournament ends.
 - Even sides are judged about even, on average. Against twice its number, a side loses ground on open sand. At a gap of three units, it's nearly always still holding after 40 seconds, and the test asks for 25 runs of 30.
-- The same beliefs move a border just as far, whatever the true numbers are.
+- The same beliefs move a tournament and its border just as far, in any tick, whatever the true numbers are. Even beliefs don't move a tournament.
 - The border stays where it is when a stone shoves a tournament aside, and a winning side loses no sand as its tournament goes around a new wall. A wall whose gap is some way off doesn't end a tournament at once.
 - Around any walls, sand creeps gradually, only to a colony that can reach it, and ends with the nearest. Rivals meet again at a gap in a wall that has stood shut.
 - Ants are led through any gap that's a unit wide, or a unit and a half at the field's edge, and through a maze of any length. None gets through a narrower crack. A dragged wall has no holes, whatever stones it meets.

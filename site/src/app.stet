@@ -1,9 +1,12 @@
 // The page: the sand, with a bar above it and a bar below.
 import widgets/toasts
 import widgets/tooltips
+import ./ground/campaigns
+import ./ground/territory { Territory }
 import ./life/contest
 import ./life/display
 import ./life/muster
+import ./life/tournament
 import ./page/guide { Guide }
 import ./page/scores { Scoreboards, Standings }
 import ./page/stage
@@ -22,6 +25,9 @@ claim never uses Roster.call except [muster.call]
 claim never uses Roster.keep_waiting except [contest.count_waits]
 claim never uses Roster.pair except [display.begin]
 claim never uses Roster.part except [display.end_those_that_are_over]
+
+// Once a desert has its invented past, only a tournament's advance bends a border.
+claim never uses Territory.bend_border except [campaigns.invent, tournament.advance_all]
 
 view Page() {
   <main class="dark" on.keydown={guide.press(event)}>

@@ -9,7 +9,7 @@ import ./ground/history { History, seconds_between_surveys }
 import ./ground/layout { Layout }
 import ./ground/stones { Stones }
 import ./ground/territory { Territory }
-import ./life/body { Body }
+import ./life/body { Body, tick_seconds }
 import ./life/conduct { is_orderly, keeps_to_errands, suits, tally_after_wait }
 import ./life/contest
 import ./life/crowd
@@ -19,7 +19,7 @@ import ./life/foraging
 import ./life/muster
 import ./life/opening
 import ./life/quarrels
-import ./life/tournament { Tournament }
+import ./life/tournament { Tournament, is_pushed_from }
 import ./rules/colony { Colony, colony_count }
 import ./rules/roster { Ant, Roster, carries_on, is_same_call }
 import ./rules/tally { Tally, ticks_per_second }
@@ -118,6 +118,12 @@ pub fn World.step(edit self) {
   // She runs for help or retreats only on her own verdict, and runs for help only once in a call.
   claim keeps_to_errands(old self, self)
 
+  // A tournament moves only by its two sides' estimates, from where it stood or has just opened.
+  claim every id, now in @tournaments {
+    ((old @tournaments).get(id) is some(was) and has_come_from(was.at, now, old self))
+      or (id >= old @tournaments_held and has_come_from(now.began_at, now, old self))
+  }
+
   @tick += 1
   food.refresh_a_route(edit self)
   contest.count_waits(edit self)
@@ -132,6 +138,14 @@ pub fn World.step(edit self) {
 
   contest.mark_the_hidden(edit self)
   if @tick % (seconds_between_surveys * ticks_per_second) == 0 { @history.record(@territory) }
+}
+
+spec fn has_come_from(from: Vec2, now: Tournament, before: World) -> Bool {
+  if (before.tick + 1) % ticks_per_advance == 0 {
+    is_pushed_from(from, now, before, F32(ticks_per_advance) * tick_seconds)
+  } else {
+    identical(now.at, from)
+  }
 }
 
 fn World.move_ants(edit self) {

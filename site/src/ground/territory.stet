@@ -26,7 +26,7 @@ const longest_detour: F32 = 2 * most_sway + 30
 // whenever a border may have moved.
 pub type Territory {
   stones: Stones,
-  homes: List<Route>,
+  pub readonly homes: List<Route>,
   walks: List<Vec4>,
   sway: List<F32>,
   exposure: List<F32>,

@@ -65,10 +65,22 @@ pub spec fn keeps_to_errands(before: World, after: World) -> Bool {
     }
 }
 
+// A tournament may have opened, but none has changed, and nor has the ground.
+pub spec fn moves_no_border(before: World, after: World) -> Bool {
+  identical(after.territory, before.territory)
+    and identical(after.stones, before.stones)
+    and after.tournaments_held >= before.tournaments_held
+    and every id, now in after.tournaments {
+      identical(before.tournaments.get(id), some(now))
+        or (id >= before.tournaments_held and identical(now.at, now.began_at))
+    }
+}
+
 // What the ants may do to a world as they move, once the waits have been counted.
 pub spec fn is_orderly(before: World, after: World) -> Bool {
   carries_on(before.roster, after.roster)
     and keeps_to_errands(before, after)
+    and moves_no_border(before, after)
     and every id, was in before.roster.ants { only_meets(was, after.roster.ants[id]) }
 }
 

@@ -77,8 +77,7 @@ pub fn pass_a_second(edit world: World) {
   claim world.roster.ants == old world.roster.ants and identical(world.bodies, old world.bodies)
 
   world.piles.retain((id, _) => world.roster.stores.left_in(id) > 0)
-  within_reach =
-    world.piles.count((_, pile) => pile.is_wild and is_within_reach(world, pile.at))
+  within_reach = world.piles.count((_, pile) => pile.is_wild and is_within_reach(world, pile.at))
   if within_reach < most_wild_piles and world.rng.chance(1.0 / seconds_between_windfalls) {
     drop_windfall(edit world)
   }

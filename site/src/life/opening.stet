@@ -16,6 +16,8 @@ pub fn set_the_scene(edit world: World) {
 }
 
 fn challenge(edit world: World, rival: Colony, corals: Size = 0, rivals: Size = 0) {
+  claim is_orderly(old world, world)
+
   at = meeting_place(world, rival)
   id = tournament.open(edit world, :coral, rival, at) else return
   call_nearest(edit world, id, at, :coral, corals)

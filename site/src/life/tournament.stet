@@ -116,11 +116,35 @@ fn Tournament.lead_at(self, place: Vec2, territory: Territory) -> F32 {
   territory.lead(@sides[0].colony, @sides[1].colony, place)
 }
 
+// It has come from there by what its two sides believe, and by nothing else. This picks out their
+// estimates for itself, so that a slip in `beliefs` can't change the claims too.
+pub spec fn is_pushed_from(from: Vec2, now: Tournament, world: World, seconds: F32) -> Bool {
+  beliefs = [(now.sides[0].colony, now.sides[0].odds), (now.sides[1].colony, now.sides[1].odds)]
+  identical(now.at, pushed(from, beliefs, world.territory.homes, world.stones, seconds))
+}
+
 // Moves each tournament on by some ticks, and closes those that are over.
 pub fn advance_all(edit world: World, ticks: Size) {
   claim identical(world.roster, old world.roster) and identical(world.bodies, old world.bodies)
+  claim every id, now in world.tournaments {
+    (old world.tournaments).get(id) is some(was)
+      and is_pushed_from(was.at, now, old world, F32(ticks) * tick_seconds)
+      and identical(now.began_at, was.began_at)
+  }
 
-  for id in world.tournaments.keys() {
+  ids = world.tournaments.keys()
+  for done, id in ids {
+    invariant identical(world.territory.homes, old world.territory.homes)
+    invariant every other, now in world.tournaments {
+      (old world.tournaments).get(other) is some(was)
+        and if ids[..done].has(other) {
+          is_pushed_from(was.at, now, old world, F32(ticks) * tick_seconds)
+            and identical(now.began_at, was.began_at)
+        } else {
+          identical(now, was)
+        }
+    }
+
     var tournament = world.tournaments.swap_remove(id) else continue
     tournament.advance(edit world, id, F32(ticks) * tick_seconds)
     if not tournament.is_over(world) { world.tournaments[id] = tournament }
@@ -134,17 +158,9 @@ fn Tournament.is_over(self, world: World) -> Bool {
 }
 
 fn Tournament.advance(edit self, edit world: World, id: Int, seconds: F32) {
-  // Only what the two sides believe moves it.
-  claim identical(
-    @at,
-    pushed(
-      old @at,
-      [(@sides[0].colony, @sides[0].odds), (@sides[1].colony, @sides[1].odds)],
-      old world.territory,
-      old world.stones,
-      seconds,
-    ),
-  )
+  claim is_pushed_from(old @at, self, old world, seconds) and identical(@began_at, old @began_at)
+  claim identical(world, World { ..old world, territory: world.territory })
+  claim identical(world.territory.homes, old world.territory.homes)
 
   @sides = [@head_count(world, id, @sides[0].colony), @head_count(world, id, @sides[1].colony)]
   @seconds_left -= seconds
@@ -154,7 +170,7 @@ fn Tournament.advance(edit self, edit world: World, id: Int, seconds: F32) {
     @seconds_unopposed + seconds
   }
 
-  @at = pushed(@at, @beliefs(), world.territory, world.stones, seconds)
+  @at = pushed(@at, @beliefs(), world.territory.homes, world.stones, seconds)
   if field.distance(@at, @route.goal) > 0.6 { @renew_route(world.stones, world.territory) }
   world.territory.bend_border(@sides[0].colony, @sides[1].colony, @route, lead: @lead)
 }
@@ -181,13 +197,13 @@ fn Tournament.beliefs(self) -> [(Colony, Int); 2] {
 fn pushed(
   at: Vec2,
   beliefs: [(Colony, Int); 2],
-  territory: Territory,
+  homes: [Route],
   stones: Stones,
   seconds: F32,
 ) -> Vec2 {
   [(first, first_odds), (second, second_odds)] = beliefs
   speed = pressure(first_odds, second_odds)
-  way = territory.home(if speed > 0 { second } else { first }).direction_from(at)
+  way = homes[Int(if speed > 0 { second } else { first })].direction_from(at)
   stones.walk(at, at + way * (speed.abs() * seconds))
 }
 
