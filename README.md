@@ -18,7 +18,6 @@ It's written in Stet, and needs a browser that has WebGPU.
 ## Open questions for the owner
 1. **Should an ant rest after a retreat?** About two in five are called again within three seconds of getting home, with an empty tally. The alternative is a spell in which she can't be called.
 2. **Is a bluff meant to be sure?** Against twice its number, a side held for 40 seconds in 119 runs of 120 at a gap of three units, in 55 at five units, and in 3 at eight. The alternative is to retune it, so that wider gaps work too.
-3. **Should a viewer's desert be kept?** A reload or **New desert** discards the walls without asking, and if the GPU is lost, only the last 96 seconds of bands come back. The alternative is to save the walls, and to keep the bands off the GPU.
 
 ## The rules
 
@@ -58,6 +57,7 @@ Some of these are matters of chance. Those are tested on averages over several r
 - Ants who are cut off keep moving, on their own side of the wall, whatever they were doing. They go home once it's opened, and deliver their drops.
 - Windfalls keep coming for the ants, however much food is walled in. The viewer's food never counts against them, and feeding one colony for ten minutes doesn't end the tournaments.
 - Food rolls off a stone as it lands, with all its drops, even while the world is paused.
+- **New desert** asks only once a stone has been laid or lifted, and declining changes nothing.
 - The keys can aim a tool at any place, and the last finger of a pinch doesn't use one.
 - While a viewer drops food and moves stones at random, no ant is ever inside a stone or leaves the field, every pile in the stores is on the sand, and each colony keeps its nest.
 - The picture has the sand, bands, stones, shadows, nests, honeypots, nectar, ants, rings, dials and streaks in the right places, and the page's figures match the world. It's drawn again if the GPU is lost, with its recent bands. The height of the stilts and the nest's alarm are tested only as far as what's handed to the shaders, and the grass and pebbles aren't tested.
@@ -75,6 +75,7 @@ It has been drawn only by Chromium's software GPU, so its frame rate on a real o
 - Sand changes hands only by tournaments, and by the creep of borders that nobody contests. They creep toward halfway, by the walk from each nest around today's stones. So sand that's cut off from its holder passes to neighbors who can reach it, which takes about two minutes for a whole colony's, and it comes back more slowly once the wall is lifted. Sand that nobody can reach keeps its holder. The sand right around a nest can't be taken.
 - A tournament that stones have taken off its border goes on moving that border from where it stands. It breaks up once it's about seven units away.
 - A new desert has an invented past, so its oldest bands weren't made by ants. It then runs for 24 seconds before it's shown. The first desert is always the same one.
+- Nothing is saved over a reload, and if the GPU is lost, only the last 96 seconds of bands come back. **New desert** asks first if the viewer has laid or lifted a stone in this desert, and otherwise doesn't.
 - The page starts paused if the device asks for less motion.
 
 ## The code

@@ -1,4 +1,5 @@
 // The page: the sand, with a bar above it and a bar below.
+import widgets/dialog
 import widgets/toasts
 import widgets/tooltips
 import ./ground/campaigns
@@ -50,6 +51,7 @@ view Page() {
     </div>
     <Toolbar/>
     <Guide/>
+    <dialog.ConfirmDialog/>
     <toasts.ToastList/>
     <tooltips.Tooltips/>
   </main>

@@ -381,6 +381,71 @@ fn standing_in_words(standing: Standing) -> Text {
   "{standing.called} of {standing.colony.workers} called, {standing.honey} honey"
 }
 
+const question = "Start a new desert?"
+
+// Its tooltip has the same words.
+fn press_new_desert(tab: BrowserTab) { tab.click(css(`button[aria-label="New desert"]`)) }
+
+fn expect_a_new_desert(tab: BrowserTab) {
+  expect not tab.is_visible(question) and tab.is_visible("Raking the sand…")
+  wait(500ms)
+  expect not tab.is_visible("Raking the sand…")
+}
+
+// In an unknown desert, a tap might land on a stone, so this drags.
+fn lay_some_stones(tab: BrowserTab) {
+  tab.click("Stone")
+  drag(tab, vec2(84, 80), vec2(96, 80))
+  wait(200ms)
+}
+
+test "New desert doesn't ask after food, a stone that's refused, or a lift of nothing" {
+  set_time_limit(12m)
+  (tab, world) = (open_desert(), World.under_way(stage.first_seed))
+  tap(tab, bare_strip(world))
+  tab.click("Stone")
+  tap(tab, world.territory.nest(:teal))
+  tap(tab, world.stones.all[0].at)
+  tab.click("Lift")
+  tap(tab, bare_strip(world))
+  wait(200ms)
+  press_new_desert(tab)
+  expect_a_new_desert(tab)
+
+  lay_some_stones(tab)
+  press_new_desert(tab)
+  expect tab.is_visible(question)
+}
+
+test "New desert asks once a stone is laid or lifted, and declining changes nothing" {
+  set_time_limit(12m)
+  (tab, world) = (open_desert(), World.under_way(stage.first_seed))
+  is_laying = each(true, false)
+  place = if is_laying { bare_strip(world) } else { world.stones.all[1].at }
+  tab.click(if is_laying { "Stone" } else { "Lift" })
+  tap(tab, place)
+
+  // The first press comes before the next frame has taken up the touch.
+  figures = tab.texts(css(".standings li"))
+  press_new_desert(tab)
+  tab.click("Keep this one")
+  wait(200ms)
+  press_new_desert(tab)
+  expect tab.is_visible(question)
+  tab.press("escape")
+  let_pass(tab, 500ms)
+  expect not tab.is_visible(question) and tab.texts(css(".standings li")) == figures
+  expect (brightness(color_of(tab, place)) < 160) == is_laying
+
+  press_new_desert(tab)
+  tab.click("Start a new one")
+  expect_a_new_desert(tab)
+  expect tab.texts(css(".standings li")) != figures
+
+  press_new_desert(tab)
+  expect_a_new_desert(tab)
+}
+
 test "the same world is drawn again after the GPU is lost" {
   set_time_limit(12m)
   (tab, world) = (open_desert(), World.under_way(stage.first_seed))

@@ -4,6 +4,7 @@ import gpu
 import graphics
 import shading { Vec2, vec2 }
 import extra/gestures
+import widgets/dialog
 import widgets/toasts
 import ../draw/painter { Painter }
 import ../hand { Refusal, Touch }
@@ -33,6 +34,7 @@ var screen: HTMLCanvasElement? = none
 var seed: u32 = first_seed
 var gpus_found = 0
 var touches: List<Touch> = []
+var has_moved_stones = false
 
 pub fn show_on(canvas: HTMLCanvasElement) { @screen = canvas }
 
@@ -40,7 +42,21 @@ pub fn toggle_pause() { @is_paused = not @is_paused }
 
 pub fn toggle_speed() { @is_fast = not @is_fast }
 
-pub fn start_new_desert() {
+// One slip of a finger shouldn't discard a wall, even one that's still waiting for a frame.
+pub action start_new_desert() {
+  skip if running
+
+  if @has_moved_stones or @touches.any(touch => touch is :place_stone(_) | :lift_stone(_)) {
+    has_agreed = await dialog.confirm(
+      "Start a new desert?",
+      detail: "This one will be lost, with the stones that you've laid or lifted.",
+      accept: "Start a new one",
+      decline: "Keep this one",
+      is_destructive: true,
+    )
+    if not has_agreed { return }
+  }
+
   watch.stop()
   (@seed, @lens, @touches) = (u32(Random.below(1 << 32)), Lens(), [])
 }
@@ -85,7 +101,7 @@ task play {
   restart on @seed
 
   // A world takes a moment to make, so the page first gets a frame in which to say so.
-  (@is_ready, @report) = (false, Report {})
+  (@is_ready, @has_moved_stones, @report) = (false, false, Report {})
   await sleep(30ms)
   var world = World.under_way(@seed)
   @is_ready = true
@@ -113,7 +129,9 @@ fn play_on_this_gpu(edit world: World, canvas: HTMLCanvasElement) {
     last_frame = now
     ticks_due = min(ticks_due + seconds * speed() * ticks_per_second, most_ticks_a_frame)
     for touch in replace(edit @touches, []) {
+      stones_before = world.stones.all.size
       if hand.apply(edit world, touch) is some(refusal) { explain(refusal) }
+      if world.stones.all.size != stones_before { @has_moved_stones = true }
     }
 
     while ticks_due >= 1.0 {
