@@ -467,6 +467,7 @@ test "keys choose tools, pause, and open the guide" {
 
   tab.press("?")
   expect tab.is_visible("How to count an army")
+  expect tab.screen().contains("It has to be narrow, about an ant and a half long.")
   tab.click("Close")
   expect not tab.is_visible("How to count an army")
 }

@@ -68,8 +68,8 @@ pub view Guide() {
       "means many. The border moves toward the side that feels the more outnumbered."
     </p>
     <p>
-      "Try walling in a losing side, and leave one narrow gap. Most of the enemy will be stuck out "
-      "of sight, and a few defenders will pass for an army."
+      "Try walling in a losing side, and leave one gap. It has to be narrow, about an ant and a half "
+      "long. Most of the enemy will be stuck out of sight, and a few defenders may pass for an army."
     </p>
     <ul class="signs">
       for sign in Sign.all {
