@@ -203,6 +203,32 @@ test "food rolls off a stone as it lands, though the world is paused" {
   expect beside.any(is_nectar) and not is_nectar(color_of(tab, place))
 }
 
+test "a ring around a nest leaves the sand's colors and the standings as they were" {
+  set_time_limit(12m)
+  (tab, world) = (open_desert(), World.under_way(stage.first_seed))
+  nest = world.territory.nest(:saffron)
+  ring = List.filled_by(25, k => field.keep_inside(nest + direction(F32(k) * 0.262) * 14, 0.5))
+
+  // Saffron's sand, from its far corner to its border, and well clear of the ring's shadow.
+  places = List.filled_by(field.cell_count / 37, k => field.center_of(k * 37)).filter(place => {
+    world.territory.trespass(:saffron, place) < 3
+      and field.distance(place, nest) > 23
+      and is_bare(world, place)
+  })
+
+  colors = places.map(place => color_of(tab, place))
+  figures = tab.texts(css(".standings li"))
+  expect places.size > 20
+  for tool in ["Stone", "Lift"] {
+    tab.click(tool)
+    for k in 0..24 { drag(tab, ring[k], ring[k + 1]) }
+    let_pass(tab, 500ms)
+    expect (brightness(color_of(tab, nest + vec2(0, 14))) < 160) == (tool == "Stone")
+    expect places.map(place => color_of(tab, place)) == colors
+    expect tab.texts(css(".standings li")) == figures
+  }
+}
+
 // The fingers land in order, and the one that stays ends by sliding over `place`. The whole desert
 // is in view already, so pinching inward leaves the view as it is.
 fn pinch(tab: BrowserTab, place: Vec2, fingers: Int, staying: Int) {
