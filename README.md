@@ -4,7 +4,7 @@ Four colonies of honeypot ants share a patch of desert, and settle their borders
 
 The guesses can be badly wrong. An ant behind a stone goes uncounted, so at a narrow gap a small crowd can hold off one that's twice its size. A board beside each tournament sets the true numbers against the guesses.
 
-- **Drop food.** Posturing costs honey, and a colony that has none loses its crowds.
+- **Drop food.** A colony grows on honey, and falls back when it runs out. Posturing costs honey too, and a colony that has none loses its crowds.
 - **Lay and lift stones.** Drag to build a wall, and leave a gap for a losing side to hold.
 - **Follow an ant,** and see her waits, her guess and the truth.
 - Zoom, pause, fast forward, or start a new desert. The **?** button explains the marks and the keys.
@@ -16,6 +16,16 @@ It's written in Stet, and needs a browser that has WebGPU.
     stet test     # runs the tests, some of them in Chromium
 
 ## The rules
+
+### Growing and falling back
+Every desert begins with each colony at its **founding size**: Coral has 165 ants, Indigo 115, Saffron 90 and Teal 60. Every two seconds, each colony does at most one of these:
+
+- **With at least 300 honey, it wakes a sleeper,** at no cost. If none is asleep, it spends 10 honey on an egg, unless its ants and eggs already come to 200. The egg hatches 20 seconds later, whatever the honey is then. A hatchling or a woken ant comes out of her nest as a forager with empty jaws.
+- **With less than 50 honey, it sends a forager home to sleep,** if it has more awake than its founding size. She delivers any drop, and goes below. If she's called or cut off on the way, she stays up. So she does if going below would leave fewer awake than the founding size, or more than three in five of them called.
+
+Each awake ant beyond the founding size eats a drop every 40 seconds, on average, and a colony that has no honey owes nothing. A sleeper isn't drawn, eats nothing, and can't be met, called or counted.
+
+Passing foragers join a tournament unfetched until their side has ten there, and one more for every whole four awake ants beyond the founding size. Size wins sand only through the crowds that it sends, and what the ants make of them.
 
 ### Proved
 The ants' duties, their tallies and the food are kept in whole numbers, in a `Roster` (site/src/rules). These hold for every tick of the world (`World.step`) and every touch of the viewer's (`hand.apply`):
@@ -63,7 +73,7 @@ The tests of the picture look at the first desert, and need it to have a bluff a
 It has been drawn only by Chromium's software GPU, so its frame rate on a real one hasn't been measured.
 
 ## Choices that the brief left open
-- A colony's size is fixed: Coral has 165 ants, Indigo 115, Saffron 90 and Teal 60. Honey decides how many of them can stay at a border.
+- A colony takes its turn before that second's meals. It sends home the forager who has the shortest walk, of those who have a way home and aren't going already. One who gets there and may not go below goes back to foraging. Sleepers are woken oldest ant first.
 - An ant is about two units long, and the field is 180 by 100.
 - Nectar falls by itself, where some colony can reach it, until nine wild piles are within reach, whatever the viewer has dropped. The viewer can drop food until 24 piles are out, wild ones included.
 - An ant is also released when she tires, or when her tournament ends or is walled off. One who's called with a drop in her jaws keeps it until then. She gets no rest after a retreat. She may be called again at once, even in the same tick, and then starts with an empty tally.
