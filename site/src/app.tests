@@ -128,7 +128,7 @@ fn check_figures(tab: BrowserTab, world: World) {
     called = world.roster.ants.count(ant => ant.colony == colony and ant.duty != :foraging)
     honey = world.roster.stores.honey(colony)
     expect tab.texts(css(".standings .colony-{colony.name} > *"))
-      == ["{colony.title} {percent}%", "{called} of {colony.workers} called, {honey} honey"]
+      == ["{colony.title} {percent}%", "{called} of {colony.founders} called, {honey} honey"]
   }
 
   // The first desert opens with Teal bluffing Coral at the gap.
@@ -404,7 +404,7 @@ test "the world runs once it's played, four times as fast if asked, and can be s
 }
 
 fn standing_in_words(standing: Standing) -> Text {
-  "{standing.called} of {standing.colony.workers} called, {standing.honey} honey"
+  "{standing.called} of {standing.colony.founders} called, {standing.honey} honey"
 }
 
 const question = "Start a new desert?"

@@ -25,7 +25,7 @@ import ./rules/roster { Ant, Roster, carries_on, is_same_call }
 import ./rules/tally { Tally, ticks_per_second }
 
 // Each ant's colony, by her id.
-const census: List<Colony> = Colony.all.flat_map(colony => List.filled(colony.workers, colony))
+const census: List<Colony> = Colony.all.flat_map(colony => List.filled(colony.founders, colony))
 
 const starting_honey = 200
 const head_start_seconds = 24

@@ -21,7 +21,7 @@ view ColonyStanding(standing: Standing) {
   <li class="colony-{standing.colony.name}">
     <strong>"{standing.colony.title} {standing.percent_of_sand}%"</strong>
     <small>
-      "{standing.called} of {standing.colony.workers} called, "
+      "{standing.called} of {standing.colony.founders} called, "
       <span class.danger={standing.honey == 0}>"{standing.honey} honey"</span>
     </small>
   </li>

@@ -1,5 +1,5 @@
-// The four rivals. `workers` is how many ants each one has.
-pub table Colony | title: Str | workers: Size {
+// The four rivals. `founders` is how many ants each one has in a new desert.
+pub table Colony | title: Str | founders: Size {
   coral          | "Coral"    | 165
   indigo         | "Indigo"   | 115
   saffron        | "Saffron"  | 90

@@ -1,8 +1,13 @@
 // Who every ant is and what she's on duty for. An ant's id is her place in the list. Other modules
 // can change a Roster only through these methods, so its rules hold however the ants move.
-import ./colony { Colony }
+import ./colony { Colony, colony_count }
 import ./stores { Stores }
-import ./tally { Tally }
+import ./tally { Tally, ticks_per_second }
+
+// A colony's eggs count toward this.
+const most_ants = 200
+
+pub const ticks_to_hatch = 20 * ticks_per_second
 
 // An ant who is `called` belongs to the border until she's released, even while she runs an errand.
 pub type Duty = foraging | called | displaying(rival: Int)
@@ -17,7 +22,16 @@ pub data Ant {
   tally: Tally,
 }
 
-pub type Roster { pub readonly ants: List<Ant>, pub readonly stores: Stores }
+// `laid_at` is a tick.
+pub data Egg { colony: Colony, laid_at: Size }
+
+// `founding_sizes` has how many ants each colony began with.
+pub type Roster {
+  pub readonly ants: List<Ant>,
+  pub readonly eggs: List<Egg> = [],
+  pub readonly founding_sizes: List<Size>,
+  pub readonly stores: Stores,
+} where founding_sizes.size == colony_count
   // A display is exactly two ants, from different colonies, and each has no other rival.
   claim every id, ant in @ants {
     if ant.duty is :displaying(rival) {
@@ -28,21 +42,28 @@ pub type Roster { pub readonly ants: List<Ant>, pub readonly stores: Stores }
   }
   // Each drop that's being carried is on some ant.
   claim @stores.carried == @ants.count(ant => ant.has_food)
+  // Beyond its founders, a colony has one ant or egg for each that it has paid for, and 200 in all.
+  claim every colony: Colony {
+    members = @ants.count(ant => ant.colony == colony) + @eggs.count(egg => egg.colony == colony)
+    members == @founding_sizes[Int(colony)] + @stores.eggs_bought(colony) and members <= 200
+  }
   claim every method { carries_on(old self, self) }
 
 // She hasn't been called since, so if she's at the border, she has been there all along.
 pub spec fn is_same_call(was: Ant, now: Ant) -> Bool { now.times_called == was.times_called }
 
-// The same ants are there, in the same colonies, and one who stays called gathers nothing.
+// Every ant is still there, in the same colony, and one who stays called gathers nothing.
 pub spec fn carries_on(before: Roster, after: Roster) -> Bool {
-  after.ants.size == before.ants.size and every id, was in before.ants {
-    now = after.ants[id]
-    now.colony == was.colony
-      and now.times_called >= was.times_called
-      and if is_same_call(was, now) and now.duty != :foraging {
-        was.duty != :foraging and now.has_food == was.has_food
-      }
-  }
+  after.founding_sizes == before.founding_sizes
+    and after.ants.size >= before.ants.size
+    and every id, was in before.ants {
+      now = after.ants[id]
+      now.colony == was.colony
+        and now.times_called >= was.times_called
+        and if is_same_call(was, now) and now.duty != :foraging {
+          was.duty != :foraging and now.has_food == was.has_food
+        }
+    }
 }
 
 // Everybody is still there, and nobody but these two has changed.
@@ -52,13 +73,21 @@ spec fn only_changed(before: [Ant], after: [Ant], a: Int, b: Int) -> Bool {
 }
 
 pub fn Roster.new(colonies: [Colony], honey_each: u16) -> Roster {
+  require Colony.all.all(colony => colonies.count(other => other == colony) <= most_ants)
   claim result.ants == colonies.map(colony => Ant { colony, tally: Tally() })
 
   Roster {
     ants: colonies.map(colony => Ant { colony, tally: Tally() }),
+    founding_sizes: Colony.all.map(colony => colonies.count(other => other == colony)),
     stores: Stores(honey_each),
   }
 }
+
+pub fn Roster.founding_size(self, colony: Colony) -> Size { @founding_sizes[Int(colony)] }
+
+pub fn Roster.ants_in(self, colony: Colony) -> Size { @ants.count(ant => ant.colony == colony) }
+
+pub fn Roster.eggs_in(self, colony: Colony) -> Size { @eggs.count(egg => egg.colony == colony) }
 
 // ## The border
 // Each method that returns a Bool returns false if the ant's duty doesn't allow it.
@@ -201,4 +230,46 @@ pub fn Roster.feed(edit self, colony: Colony) -> Bool {
   claim @ants == old @ants and @stores.supplied == old @stores.supplied
 
   @stores.eat(colony)
+}
+
+// ## Growth
+
+// Returns false if the colony is full, or can't pay.
+pub fn Roster.lay(edit self, colony: Colony, now: Size) -> Bool {
+  claim result
+    == (old @stores.honey(colony) >= 10 and old @ants_in(colony) + old @eggs_in(colony) < 200)
+  claim if result {
+    @eggs == old @eggs + [Egg { colony, laid_at: now }]
+      and @stores.honey(colony) == old @stores.honey(colony) - 10
+  } else {
+    identical(self, old self)
+  }
+
+  claim @ants == old @ants and @stores.supplied == old @stores.supplied
+
+  if @ants_in(colony) + @eggs_in(colony) >= most_ants or not @stores.buy_egg(colony) {
+    return false
+  }
+
+  @eggs.push(Egg { colony, laid_at: now })
+  true
+}
+
+// Hatches the oldest egg if its time has come, and returns the colony of the new ant.
+pub fn Roster.hatch(edit self, now: Size) -> Colony? {
+  claim (result is none) == (old @eggs.is_empty() or now < (old @eggs)[0].laid_at + 20 * 30)
+  claim if result is some(colony) {
+    colony == (old @eggs)[0].colony
+      and @eggs == (old @eggs)[1..]
+      and @ants == old @ants + [Ant { colony, tally: Tally() }]
+  } else {
+    identical(self, old self)
+  }
+
+  claim identical(@stores, old @stores)
+
+  if now < (try @eggs.first()).laid_at + ticks_to_hatch { return none }
+  colony = @eggs.remove(0).colony
+  @ants.push(Ant { colony, tally: Tally() })
+  colony
 }

@@ -33,3 +33,21 @@ test "the two ants in a display can come away with opposite opinions" {
   expect roster.pair(0, 2)
   expect roster.ants[0].tally.odds() < 100 < roster.ants[2].tally.odds()
 }
+
+test "an egg costs its colony ten drops, which count as eaten, and hatches after twenty seconds" {
+  var roster = Roster([:coral, :teal], 15)
+  expect roster.lay(:teal, 100) and not roster.lay(:teal, 100)
+  expect roster.stores.honey(:teal) == 5 and roster.stores.honey(:coral) == 15
+  expect roster.stores.eaten == 10
+
+  expect roster.hatch(699) is none and roster.hatch(700) == Colony.teal
+  expect roster.ants[2] == Ant { colony: :teal, tally: Tally() } and roster.hatch(9999) is none
+  expect roster.ants_in(:teal) == 2 and roster.founding_size(:teal) == 1
+}
+
+test "a colony's ants and eggs stop at 200, whatever its rivals have" {
+  var roster = Roster(List.filled(198, Colony.teal), 100)
+  expect roster.lay(:teal, 0) and roster.lay(:coral, 0) and roster.lay(:teal, 60)
+  expect not roster.lay(:teal, 120) and roster.stores.honey(:teal) == 80
+  expect roster.hatch(600) == Colony.teal and not roster.lay(:teal, 600)
+}

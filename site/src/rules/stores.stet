@@ -2,13 +2,17 @@
 // as honey and is eaten.
 import ./colony { Colony, colony_count }
 
-// `piles` has the drops that are left in each pile, by its id.
+const egg_price = 10
+
+// `piles` has the drops that are left in each pile, by its id. `purchases` has how many eggs each
+// colony has paid for.
 pub type Stores {
   pub readonly piles: Map<Int, Size> = Map(),
   pub readonly carried: Size = 0,
   pub readonly pots: List<Size>,
   pub readonly eaten: Size = 0,
   pub readonly supplied: Size,
+  pub readonly purchases: [Size; colony_count] = [0; colony_count],
   next_pile: Size = 0,
 } where pots.size == colony_count
   // No drop is ever made or lost on its way.
@@ -23,6 +27,8 @@ pub fn Stores.new(honey_each: u16) -> Stores {
 }
 
 pub fn Stores.honey(self, colony: Colony) -> Size { @pots[Int(colony)] }
+
+pub fn Stores.eggs_bought(self, colony: Colony) -> Size { @purchases[Int(colony)] }
 
 pub fn Stores.left_in(self, pile: Int) -> Size { @piles.get(pile) else 0 }
 
@@ -69,5 +75,24 @@ pub fn Stores.eat(edit self, colony: Colony) -> Bool {
   if @honey(colony) == 0 { return false }
   @pots[Int(colony)] -= 1
   @eaten += 1
+  true
+}
+
+// The colony pays for an egg from its own honey, which counts as eaten. Returns false if it can't.
+pub fn Stores.buy_egg(edit self, colony: Colony) -> Bool {
+  claim result == (old @honey(colony) >= 10)
+  claim if result { @eaten == old @eaten + 10 } else { identical(self, old self) }
+  claim every other: Colony {
+    bought = if result and other == colony { 1 } else { 0 }
+    @honey(other) == (old self).honey(other) - 10 * bought
+      and @eggs_bought(other) == (old self).eggs_bought(other) + bought
+  }
+
+  claim @carried == old @carried and @supplied == old @supplied
+
+  if @honey(colony) < egg_price { return false }
+  @pots[Int(colony)] -= egg_price
+  @eaten += egg_price
+  @purchases[Int(colony)] += 1
   true
 }
