@@ -10,8 +10,10 @@ pub fn watch_for(edit world: World, ticks: Int) {
   for _ in 0..ticks {
     (ants, bodies) = (copy world.roster.ants, copy world.bodies)
     screened = bodies.map(body => is_behind_a_stone(world, body))
+    due = world.roster.eggs.filter(egg => egg.laid_at + 600 == world.tick + 1)
     world.step()
-    expect world.roster.ants.size == ants.size and world.bodies.size == ants.size
+    expect world.roster.ants[ants.size..] == due.map(egg => Ant { colony: egg.colony, tally: Tally() })
+    expect world.bodies.size == world.roster.ants.size
     for id, was in ants {
       check_ant(world, id, was)
       check_tally(world, id, was, bodies[id], screened[id])

@@ -16,6 +16,7 @@ import ./life/crowd
 import ./life/display
 import ./life/food { Pile }
 import ./life/foraging
+import ./life/growth
 import ./life/muster
 import ./life/opening
 import ./life/quarrels
@@ -24,7 +25,7 @@ import ./rules/colony { Colony, colony_count }
 import ./rules/roster { Ant, Roster, carries_on, is_same_call }
 import ./rules/tally { Tally, ticks_per_second }
 
-// Each ant's colony, by her id.
+// Each founder's colony, by her id.
 const census: List<Colony> = Colony.all.flat_map(colony => List.filled(colony.founders, colony))
 
 const starting_honey = 200
@@ -49,10 +50,14 @@ pub data World {
   tick: Size = 0,
 }
 
-// Each colony has all of its ants, and each ant has a body whose errand suits her.
+// Each colony has all of its founders, and each ant has a body whose errand suits her.
 pub spec fn World.is_in_order(self) -> Bool {
   @bodies.size == @roster.ants.size
-    and @roster.ants.map(ant => ant.colony) == census
+    and @roster.ants.size >= census.size
+    and every id, colony in census { @roster.ants[id].colony == colony }
+    and every colony: Colony {
+      @roster.founding_size(colony) == census.count(other => other == colony)
+    }
     and every id, ant in @roster.ants { suits(ant, @bodies[id].errand) }
 }
 
@@ -103,8 +108,16 @@ pub fn World.populate(edit self, colonies: [Colony]) {
 
 // Moves the world on by one tick.
 pub fn World.step(edit self) {
-  // The same ants are there afterward, and one who has stayed called has gathered nothing.
-  claim carries_on(old @roster, @roster) and @bodies.size == old @bodies.size
+  // Every ant is still there afterward, and one who has stayed called has gathered nothing.
+  claim carries_on(old @roster, @roster)
+
+  // Each new ant is a forager with empty jaws and an empty tally, and has a body of her own.
+  claim every ant in @roster.ants[old @roster.ants.size..] {
+    ant == Ant { colony: ant.colony, tally: Tally() }
+  }
+
+  claim every body in @bodies[old @bodies.size..] { body.errand is :roam }
+  claim @bodies.size - old @bodies.size == @roster.ants.size - old @roster.ants.size
 
   // An ant's tally is emptied by a call, and otherwise takes in just her own wait and her own
   // encounter. A pair who part may meet again at once, so the same rival can be a new encounter.
@@ -130,12 +143,14 @@ pub fn World.step(edit self) {
   display.end_those_that_are_over(edit self)
   @move_ants()
   if @tick % ticks_per_advance == 0 { tournament.advance_all(edit self, ticks_per_advance) }
+  if @tick % growth.ticks_per_turn == 0 { growth.take_turns(edit self) }
   if @tick % ticks_per_second == 0 {
     food.pass_a_second(edit self)
     muster.pass_a_second(edit self)
     @territory.forget(1)
   }
 
+  growth.hatch_eggs(edit self)
   contest.mark_the_hidden(edit self)
   if @tick % (seconds_between_surveys * ticks_per_second) == 0 { @history.record(@territory) }
 }

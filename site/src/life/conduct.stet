@@ -51,8 +51,8 @@ pub spec fn stage_of(errand: Errand) -> Int {
 }
 
 pub spec fn keeps_to_errands(before: World, after: World) -> Bool {
-  after.roster.ants.size == before.roster.ants.size
-    and after.bodies.size == before.bodies.size
+  after.roster.ants.size >= before.roster.ants.size
+    and after.bodies.size >= before.bodies.size
     and every id in 0..min(before.bodies.size, before.roster.ants.size) {
       was = before.roster.ants[id]
       now = after.roster.ants[id]
@@ -79,6 +79,8 @@ pub spec fn moves_no_border(before: World, after: World) -> Bool {
 // What the ants may do to a world as they move, once the waits have been counted.
 pub spec fn is_orderly(before: World, after: World) -> Bool {
   carries_on(before.roster, after.roster)
+    and after.roster.ants.size == before.roster.ants.size
+    and after.bodies.size == before.bodies.size
     and keeps_to_errands(before, after)
     and moves_no_border(before, after)
     and every id, was in before.roster.ants { only_meets(was, after.roster.ants[id]) }

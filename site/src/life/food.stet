@@ -19,6 +19,9 @@ const seconds_between_windfalls = 5.5
 // A colony eats this share of its honey each second, so a full larder doesn't grow for ever.
 const appetite = 0.004
 
+// On top of that, each ant beyond its founding size eats a drop this often.
+const seconds_between_meals = 40.0
+
 // A pile's drops are counted in the stores, under the same id. A colony knows of a pile once one of
 // its ants has brought some home.
 pub data Pile {
@@ -83,7 +86,8 @@ pub fn pass_a_second(edit world: World) {
   }
 
   for colony in Colony.all {
-    meals = F64(world.roster.stores.honey(colony)) * appetite + world.rng.float()
+    upkeep = F64(world.roster.extra_in(colony)) / seconds_between_meals
+    meals = F64(world.roster.stores.honey(colony)) * appetite + upkeep + world.rng.float()
     for _ in 0..meals.to_int_clamped() { _ = world.roster.feed(colony) }
   }
 }

@@ -87,6 +87,9 @@ pub fn Roster.founding_size(self, colony: Colony) -> Size { @founding_sizes[Int(
 
 pub fn Roster.ants_in(self, colony: Colony) -> Size { @ants.count(ant => ant.colony == colony) }
 
+// How many more ants it has than it was founded with.
+pub fn Roster.extra_in(self, colony: Colony) -> Int { @ants_in(colony) - @founding_size(colony) }
+
 pub fn Roster.eggs_in(self, colony: Colony) -> Size { @eggs.count(egg => egg.colony == colony) }
 
 // ## The border
