@@ -1,7 +1,6 @@
 // The figures that the page shows, which are the ones that no ant can know.
 import shading { Vec2 }
 import ./ground/field
-import ./life/muster
 import ./life/tournament { SideNumber, Tournament }
 import ./rules/colony { Colony }
 import ./world { World }
@@ -20,7 +19,7 @@ pub fn Report.of(world: World) -> Report {
   held = world.territory.cells_held()
   standings = Colony.all.map(colony => Standing {
     colony,
-    called: muster.called_in(world, colony),
+    called: world.roster.called_in(colony),
     honey: world.roster.stores.honey(colony),
     percent_of_sand: (held[Int(colony)] * 100 + field.cell_count / 2) / field.cell_count,
   })

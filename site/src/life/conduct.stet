@@ -33,7 +33,7 @@ pub spec fn tally_after_wait(world: World, id: Int) -> Tally {
 pub spec fn suits(ant: Ant, errand: Errand) -> Bool {
   match errand {
     :roam | :fetch(_) | :scout(_) | :carry_home(_) => ant.duty == :foraging
-    :contend(_) => ant.duty != :foraging
+    :contend(_) => ant.is_called()
     :run_for_help(_) => ant.duty == :called and ant.tally.verdict() == :fetch_help
     :retreat(_) => ant.duty == :called and ant.tally.verdict() == :retreat
   }
@@ -58,7 +58,7 @@ pub spec fn keeps_to_errands(before: World, after: World) -> Bool {
       now = after.roster.ants[id]
       if suits(was, before.bodies[id].errand) {
         suits(now, after.bodies[id].errand)
-          and if is_same_call(was, now) and now.duty != :foraging {
+          and if is_same_call(was, now) and now.is_called() {
             stage_of(after.bodies[id].errand) >= stage_of(before.bodies[id].errand)
           }
       }

@@ -1,13 +1,11 @@
 // Calling ants to the border, and letting them go.
 import ../rules/colony { Colony }
+import ../rules/roster { leaves_enough_foraging }
 import ../world { World }
 import ./body { Post, dash }
 import ./conduct { is_orderly }
 import ./contest
 import ./foraging { doorstep, is_cut_off }
-
-// A colony always keeps some ants foraging.
-const most_called_percent = 60
 
 // A runner who reaches the nest calls this many of the foragers who are within earshot.
 const recruits_per_runner = 3
@@ -17,19 +15,20 @@ const earshot: F32 = 40
 const hunger = 0.04
 const fatigue = 0.012
 
-// Returns false if she's been called already, or her colony can't spare her or feed her.
+// Returns false if she's asleep or called already, or her colony can't spare her or feed her.
 pub fn call(edit world: World, id: Int, tournament: Int) -> Bool {
   require 0 <= id < world.roster.ants.size
   claim is_orderly(old world, world)
 
-  // She's called just if she's foraging, her colony has honey, and two in five would still forage.
+  // She's called just if she's foraging, her colony has honey, and two in five of those who are
+  // awake would still forage.
   spec was = old world.roster.ants[id]
-  spec sisters = old world.roster.ants.count(ant => ant.colony == was.colony)
-  spec away = old world.roster.ants.count(ant => ant.colony == was.colony and ant.duty != :foraging)
+  spec awake = old world.roster.ants.count(ant => ant.colony == was.colony and ant.duty != :asleep)
+  spec away = old world.roster.ants.count(ant => ant.colony == was.colony and ant.is_called())
   claim result
     == (was.duty == :foraging
       and old world.roster.stores.honey(was.colony) > 0
-      and (away + 1) * 5 <= sisters * 3)
+      and (away + 1) * 5 <= awake * 3)
   claim if not result { identical(world, old world) }
 
   if not can_spare_one(world, world.roster.ants[id].colony) or not world.roster.call(id) {
@@ -42,13 +41,8 @@ pub fn call(edit world: World, id: Int, tournament: Int) -> Bool {
 }
 
 pub fn can_spare_one(world: World, colony: Colony) -> Bool {
-  workers = world.roster.ants.count(ant => ant.colony == colony)
   world.roster.stores.honey(colony) > 0
-    and (called_in(world, colony) + 1) * 100 <= workers * most_called_percent
-}
-
-pub fn called_in(world: World, colony: Colony) -> Size {
-  world.roster.ants.count(ant => ant.colony == colony and ant.duty != :foraging)
+    and leaves_enough_foraging(world.roster.called_in(colony) + 1, world.roster.awake_in(colony))
 }
 
 pub fn release(edit world: World, id: Int) {
@@ -114,7 +108,7 @@ pub fn pass_a_second(edit world: World) {
 
   for id in 0..world.bodies.size {
     ant = world.roster.ants[id]
-    if ant.duty == :foraging { continue }
+    if not ant.is_called() { continue }
     goes_hungry = world.rng.chance(hunger) and not world.roster.feed(ant.colony)
     if goes_hungry or world.rng.chance(fatigue) { release(edit world, id) }
   }

@@ -35,9 +35,9 @@ test "an ant who has had short waits runs home, and three more come back with he
   var world = after_waits_of(25)
   expect world.bodies[0].errand is :run_for_help(_)
   while world.bodies[0].errand is :run_for_help(_) and world.tick < 300 {
-    before = called_in(world, :coral)
+    before = world.roster.called_in(:coral)
     step_tirelessly(edit world)
-    if world.bodies[0].errand is :contend(_) { expect called_in(world, :coral) == before + 3 }
+    if world.bodies[0].errand is :contend(_) { expect world.roster.called_in(:coral) == before + 3 }
   }
 
   expect world.bodies[0].tournament() == 0 and foraging.is_home(world, 0, 4)
@@ -65,7 +65,7 @@ test "an ant who hasn't had to wait retreats, and is released at the nest" {
 test "a colony keeps two ants in five foraging" {
   var world = duel(50, 0, [])
   for id in 0..50 { _ = call(edit world, id, 0) }
-  expect called_in(world, :coral) == 30
+  expect world.roster.called_in(:coral) == 30
 }
 
 // Of 300, about 145 should be left, give or take 9, and they should eat about 515 drops, give or
@@ -77,7 +77,7 @@ test "in a minute, about half of a well-fed crowd tires, and it pays for its pos
     for id in 0..60 { expect call(edit world, id, 0) }
     for _ in 0..60 { pass_a_second(edit world) }
     expect world.roster.stores.honey(:coral) > 0
-    left += called_in(world, :coral)
+    left += world.roster.called_in(:coral)
     eaten += world.roster.stores.eaten
   }
 
@@ -115,7 +115,7 @@ test "a colony that has no honey can call nobody, and loses those that it has ca
   expect not call(edit world, 60, 0)
 
   for _ in 0..60 { pass_a_second(edit world) }
-  expect called_in(world, :coral) < 12
+  expect world.roster.called_in(:coral) < 12
 }
 
 test "a runner doesn't wait, and can't be challenged, until she's back in the ranks" {

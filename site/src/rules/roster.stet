@@ -7,10 +7,13 @@ import ./tally { Tally, ticks_per_second }
 // A colony's eggs count toward this.
 const most_ants = 200
 
+// A colony always keeps some of its awake ants foraging.
+const most_called_percent = 60
+
 pub const ticks_to_hatch = 20 * ticks_per_second
 
 // An ant who is `called` belongs to the border until she's released, even while she runs an errand.
-pub type Duty = foraging | called | displaying(rival: Int)
+pub type Duty = foraging | called | displaying(rival: Int) | asleep
 
 // She can be released and called again within one tick, and only `times_called` tells that apart
 // from having stayed at the border.
@@ -21,6 +24,8 @@ pub data Ant {
   has_food: Bool = false,
   tally: Tally,
 }
+
+pub fn Ant.is_called(self) -> Bool { @duty is :called | :displaying(_) }
 
 // `laid_at` is a tick.
 pub data Egg { colony: Colony, laid_at: Size }
@@ -47,6 +52,11 @@ pub type Roster {
     members = @ants.count(ant => ant.colony == colony) + @eggs.count(egg => egg.colony == colony)
     members == @founding_sizes[Int(colony)] + @stores.eggs_bought(colony) and members <= 200
   }
+  // A sleeper holds no food, and no colony has fewer awake than it was founded with.
+  claim every ant in @ants { not (ant.duty == :asleep and ant.has_food) }
+  claim every colony: Colony {
+    @ants.count(ant => ant.colony == colony and ant.duty != :asleep) >= @founding_sizes[Int(colony)]
+  }
   claim every method { carries_on(old self, self) }
 
 // She hasn't been called since, so if she's at the border, she has been there all along.
@@ -60,8 +70,8 @@ pub spec fn carries_on(before: Roster, after: Roster) -> Bool {
       now = after.ants[id]
       now.colony == was.colony
         and now.times_called >= was.times_called
-        and if is_same_call(was, now) and now.duty != :foraging {
-          was.duty != :foraging and now.has_food == was.has_food
+        and if is_same_call(was, now) and now.is_called() {
+          was.is_called() and now.has_food == was.has_food
         }
     }
 }
@@ -87,10 +97,22 @@ pub fn Roster.founding_size(self, colony: Colony) -> Size { @founding_sizes[Int(
 
 pub fn Roster.ants_in(self, colony: Colony) -> Size { @ants.count(ant => ant.colony == colony) }
 
-// How many more ants it has than it was founded with.
-pub fn Roster.extra_in(self, colony: Colony) -> Int { @ants_in(colony) - @founding_size(colony) }
-
 pub fn Roster.eggs_in(self, colony: Colony) -> Size { @eggs.count(egg => egg.colony == colony) }
+
+pub fn Roster.awake_in(self, colony: Colony) -> Size {
+  @ants.count(ant => ant.colony == colony and ant.duty != :asleep)
+}
+
+pub fn Roster.called_in(self, colony: Colony) -> Size {
+  @ants.count(ant => ant.colony == colony and ant.is_called())
+}
+
+// How many it has awake beyond its founding size.
+pub fn Roster.extra_in(self, colony: Colony) -> Size { @awake_in(colony) - @founding_size(colony) }
+
+pub fn leaves_enough_foraging(called: Int, awake: Int) -> Bool {
+  called * 100 <= awake * most_called_percent
+}
 
 // ## The border
 // Each method that returns a Bool returns false if the ant's duty doesn't allow it.
@@ -275,4 +297,46 @@ pub fn Roster.hatch(edit self, now: Size) -> Colony? {
   colony = @eggs.remove(0).colony
   @ants.push(Ant { colony, tally: Tally() })
   colony
+}
+
+// ## Sleep
+
+// Only a forager with empty jaws can go below, and only if her colony can do without her.
+pub fn Roster.put_to_sleep(edit self, id: Int) -> Bool {
+  require 0 <= id < @ants.size
+  spec was = old @ants[id]
+  spec left_awake = (old self).awake_in(was.colony) - 1
+  claim result
+    == (was.duty == :foraging
+      and not was.has_food
+      and left_awake >= @founding_size(was.colony)
+      and (old self).called_in(was.colony) * 5 <= left_awake * 3)
+  claim if result { @ants[id] == Ant { ..was, duty: :asleep } } else { identical(self, old self) }
+  claim only_changed(old @ants, @ants, id, id) and identical(@stores, old @stores)
+
+  colony = @ants[id].colony
+  if @ants[id].duty != :foraging or @ants[id].has_food or @extra_in(colony) == 0 { return false }
+  if not leaves_enough_foraging(@called_in(colony), @awake_in(colony) - 1) { return false }
+  @ants[id].duty = :asleep
+  true
+}
+
+// Wakes one of the colony's sleepers, if it has any, and returns her id.
+pub fn Roster.wake(edit self, colony: Colony) -> Int? {
+  claim (result is none) == not old @ants.any(ant => ant.colony == colony and ant.duty == :asleep)
+  claim if result is some(id) {
+    0 <= id < @ants.size
+      and (old @ants)[id].colony == colony
+      and (old @ants)[id].duty == :asleep
+      and @ants[id] == Ant { ..(old @ants)[id], duty: :foraging }
+      and only_changed(old @ants, @ants, id, id)
+  } else {
+    identical(self, old self)
+  }
+
+  claim identical(@stores, old @stores)
+
+  id = try @ants.find_where(ant => ant.colony == colony and ant.duty == :asleep)
+  @ants[id].duty = :foraging
+  id
 }

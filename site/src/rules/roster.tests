@@ -51,3 +51,43 @@ test "a colony's ants and eggs stop at 200, whatever its rivals have" {
   expect not roster.lay(:teal, 120) and roster.stores.honey(:teal) == 80
   expect roster.hatch(600) == Colony.teal and not roster.lay(:teal, 600)
 }
+
+// Teal was founded with 60 ants, and has grown to this many.
+fn grown_teal(size: Size) -> Roster {
+  var roster = Roster(List.filled(60, Colony.teal), 2000)
+  for _ in 60..size {
+    expect roster.lay(:teal, 0) and roster.hatch(600) == Colony.teal
+  }
+
+  roster
+}
+
+test "nobody goes below if that would leave fewer awake than the founding size" {
+  var roster = grown_teal(62)
+  expect roster.put_to_sleep(0) and roster.put_to_sleep(61) and not roster.put_to_sleep(1)
+  expect roster.awake_in(:teal) == 60 and roster.ants_in(:teal) == 62
+}
+
+test "of 70 awake, nobody goes below while 42 are called, and one may while 41 are" {
+  var roster = grown_teal(70)
+  for id in 0..42 { expect roster.call(id) }
+  expect not roster.put_to_sleep(69)
+  expect roster.release(0) and roster.put_to_sleep(69) and not roster.put_to_sleep(68)
+}
+
+test "an ant can't go below while she's called, or with a drop" {
+  var roster = grown_teal(70)
+  expect roster.call(0) and roster.gather(1, roster.drop_food(1))
+  expect not roster.put_to_sleep(0) and not roster.put_to_sleep(1)
+  expect roster.release(0) and roster.deliver(1)
+  expect roster.put_to_sleep(0) and roster.put_to_sleep(1)
+}
+
+test "a sleeper can't be called, released or given food, until her own colony wakes her" {
+  var roster = grown_teal(61)
+  pile = roster.drop_food(1)
+  expect roster.put_to_sleep(5) and roster.called_in(:teal) == 0
+  expect not roster.call(5) and not roster.release(5) and not roster.gather(5, pile)
+  expect roster.wake(:coral) is none and roster.wake(:teal) == 5 and roster.wake(:teal) is none
+  expect roster.gather(5, pile) and roster.call(5)
+}
