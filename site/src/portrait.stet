@@ -11,6 +11,8 @@ pub table Activity | words: Str {
   scouting         | "Scouting the border"
   fetching         | "Fetching nectar"
   carrying         | "Carrying nectar home"
+  turning_in       | "Going home to sleep"
+  asleep           | "Asleep in the nest"
   answering        | "Answering the call"
   regrouping       | "Taking her place in the ranks"
   hidden           | "Hidden by a stone, and uncounted"
@@ -59,6 +61,8 @@ fn activity_of(world: World, id: Int) -> Activity {
     :scout(_) => :scouting
     :fetch(_) => :fetching
     :carry_home(_) => :carrying
+    :turn_in(_) => :turning_in
+    :sleep => :asleep
     :run_for_help(_) => :running_for_help
     :retreat(_) => :retreating
     :contend(_) if world.roster.ants[id].duty is :displaying(_) => :displaying

@@ -22,6 +22,7 @@ pub fn watch_for(edit world: World, ticks: Int) {
     // No food is on the books that the ants can't find on the sand.
     expect world.roster.stores.piles.all((id, _) => world.piles.has(id))
     for colony in Colony.all {
+      expect world.roster.awake_in(colony) >= world.roster.founding_size(colony)
       expect world.territory.holder_at(world.territory.nest(colony)) == colony
     }
   }
@@ -32,8 +33,12 @@ fn check_ant(world: World, id: Int, was: Ant) {
   expect ant.colony == was.colony
   expect field.keep_inside(body.at, 0) == body.at and not world.stones.any_within(body.at, 0)
 
-  is_foraging = body.errand is :roam | :scout(_) | :fetch(_) | :carry_home(_)
-  expect is_foraging == (ant.duty == :foraging)
+  is_foraging = body.errand is :roam | :scout(_) | :fetch(_) | :carry_home(_) | :turn_in(_)
+  expect is_foraging == (ant.duty == :foraging) and body.is_below() == (ant.duty == :asleep)
+  if ant.duty == :asleep {
+    expect body.at == world.territory.nest(ant.colony) and not ant.has_food and not was.is_called()
+  }
+
   if ant.duty is :displaying(rival) { expect body.tournament() == world.bodies[rival].tournament() }
   if was.duty != :foraging { expect ant.has_food == was.has_food }
 }
@@ -43,7 +48,7 @@ fn check_ant(world: World, id: Int, was: Ant) {
 fn check_tally(world: World, id: Int, was: Ant, body_was: Body, was_screened: Bool) {
   ant = world.roster.ants[id]
   is_newly_called = ant.times_called > was.times_called
-  if was.duty == :foraging and ant.duty != :foraging { expect is_newly_called }
+  if not was.is_called() and ant.is_called() { expect is_newly_called }
 
   was_free = was.duty == :called and is_in_the_ranks(body_was) and not was_screened
   var expected = if was_free { was.tally.after_waiting() } else { was.tally }

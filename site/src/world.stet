@@ -180,6 +180,8 @@ fn World.move_ant(edit self, id: Int) {
     :fetch(pile) => foraging.fetch(edit self, id, pile)
     :carry_home(pile) => foraging.carry_home(edit self, id, pile)
     :scout(rival) => foraging.scout(edit self, id, rival)
+    :turn_in(pile) => growth.turn_in(edit self, id, pile)
+    :sleep => return
     :run_for_help(post) => muster.run_for_help(edit self, id, post)
     :retreat(_) => muster.retreat(edit self, id)
     :contend(post) => if duty is :displaying(rival) {
@@ -196,7 +198,7 @@ fn World.move_ant(edit self, id: Int) {
 // A contestant carries herself a little higher than a forager, and rises fully to display.
 fn World.posture(self, id: Int) -> F32 {
   match @roster.ants[id].duty {
-    :foraging => 0
+    :foraging | :asleep => 0
     :displaying(rival) if display.have_met(self, id, rival) => 1
     else => 0.25
   }

@@ -11,6 +11,7 @@ pub const tick_seconds: F32 = 1.0 / F32(ticks_per_second)
 // Speeds are in units a second.
 pub const amble: F32 = 2.5
 pub const stroll: F32 = 4
+pub const trot: F32 = stroll * 1.3
 pub const march: F32 = 6.5
 pub const dash: F32 = 10
 
@@ -27,11 +28,15 @@ pub data Post {
   has_run_for_help: Bool = false,
 }
 
+// An ant who's carrying a drop remembers the `pile` that it came from, unless she has been called
+// since. To `turn_in` is to walk home to sleep.
 pub type Errand =
   | roam
   | fetch(pile: Int)
   | carry_home(pile: Int?)
   | scout(rival: Colony)
+  | turn_in(pile: Int?)
+  | sleep
   | contend(Post)
   | run_for_help(Post)
   | retreat(Post)
@@ -52,6 +57,9 @@ pub data Body {
 pub fn Body.tournament(self) -> Int? {
   if @errand is :contend(post) { post.tournament } else { none }
 }
+
+// A sleeper's body waits at her nest, where nothing can see it or touch it.
+pub fn Body.is_below(self) -> Bool { @errand is :sleep }
 
 pub fn Body.new(at: Vec2, heading: Vec2) -> Body { Body { at, before: at, heading } }
 

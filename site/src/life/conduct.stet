@@ -32,7 +32,8 @@ pub spec fn tally_after_wait(world: World, id: Int) -> Tally {
 // Her errand fits her duty, and if she's running for help or retreating, that's her own verdict.
 pub spec fn suits(ant: Ant, errand: Errand) -> Bool {
   match errand {
-    :roam | :fetch(_) | :scout(_) | :carry_home(_) => ant.duty == :foraging
+    :roam | :fetch(_) | :scout(_) | :carry_home(_) | :turn_in(_) => ant.duty == :foraging
+    :sleep => ant.duty == :asleep
     :contend(_) => ant.is_called()
     :run_for_help(_) => ant.duty == :called and ant.tally.verdict() == :fetch_help
     :retreat(_) => ant.duty == :called and ant.tally.verdict() == :retreat
@@ -43,7 +44,7 @@ pub spec fn suits(ant: Ant, errand: Errand) -> Bool {
 // doesn't return from a retreat.
 pub spec fn stage_of(errand: Errand) -> Int {
   match errand {
-    :roam | :fetch(_) | :scout(_) | :carry_home(_) => 0
+    :roam | :fetch(_) | :scout(_) | :carry_home(_) | :turn_in(_) | :sleep => 0
     :contend(post) => if post.has_run_for_help { 3 } else { 1 }
     :run_for_help(_) => 2
     :retreat(_) => 4

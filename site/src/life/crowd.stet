@@ -15,6 +15,11 @@ pub fn pairs_in_touch(bodies: [Body]) -> List<(Int, Int)> {
   var latest: List<i32> = List.filled(columns * rows, -1), earlier = List<i32>()
   var pairs = List<(Int, Int)>()
   for id, body in bodies {
+    if body.is_below() {
+      earlier.push(-1)
+      continue
+    }
+
     column = (body.at.x / touch).to_int_clamped(1, columns - 2)
     row = (body.at.y / touch).to_int_clamped(1, rows - 2)
     for nearby in 0..9 {

@@ -4,7 +4,7 @@ import ../ground/chance { between }
 import ../ground/field
 import ../rules/colony { Colony }
 import ../world { World }
-import ./body { march, stroll }
+import ./body { march, stroll, trot }
 import ./conduct { is_orderly }
 import ./food { Pile }
 
@@ -121,8 +121,12 @@ pub fn carry_home(edit world: World, id: Int, pile_id: Int?) {
   claim is_orderly(old world, world)
 
   if is_cut_off(world, id) { return wander(edit world, id) }
-  if not is_home(world, id, doorstep) { return head_home(edit world, id, stroll * 1.3) }
+  if not is_home(world, id, doorstep) { return head_home(edit world, id, trot) }
+  unload(edit world, id, pile_id)
+}
 
+// She delivers any drop, and goes back to its pile for more.
+pub fn unload(edit world: World, id: Int, pile_id: Int?) {
   _ = world.roster.deliver(id)
   world.bodies[id].errand = :roam
   if pile_id is some(source) and edit world.piles.get(source) is some(pile) {

@@ -1,7 +1,12 @@
+import shading { vec2 }
 import ../rules/roster { Ant, ticks_to_hatch }
 import ../rules/tally { Tally }
+import ../walls { drag_stones }
+import ../watching { watch_for }
 import ../world { duel, run_for }
 import ./food
+import ./muster
+import ./tournament
 
 // A forager carries in whatever is lacking, so the books still balance.
 pub fn set_honey(edit world: World, colony: Colony, honey: Size) {
@@ -35,6 +40,19 @@ pub fn teal_of(size: Size, honey: Size, seed: Int = 1) -> World {
   grow_to(edit world, :teal, size)
   set_honey(edit world, :teal, honey)
   world
+}
+
+// The colony's last ants go below at once.
+pub fn put_below(edit world: World, colony: Colony, count: Size) {
+  ids = List
+    .filled_by(world.bodies.size, id => id)
+    .filter(id => world.roster.ants[id].colony == colony)
+  for id in ids[ids.size - count..] {
+    world.bodies[id].at = world.territory.nest(colony)
+    world.bodies[id].errand = :turn_in(none)
+    turn_in(edit world, id, none)
+    expect world.roster.ants[id].duty == :asleep
+  }
 }
 
 // Plays through Teal's next turn, at which it has just this much honey. Nobody finds any food.
@@ -104,9 +122,11 @@ pub fn eaten_in_an_hour(edit world: World) -> Int {
   eaten
 }
 
-test "each ant beyond the founding size eats a drop every 40 seconds, on top of the usual meals" {
-  (size, extra_a_minute) = each((60, 0.0), (63, 4.5), (100, 60.0), (200, 210.0))
-  var world = teal_of(size, 250)
+test "each awake ant beyond the founding size eats a drop every 40 seconds, on top of the rest" {
+  (awake, asleep, extra_a_minute) =
+    each((60, 0, 0.0), (63, 0, 4.5), (100, 0, 60.0), (200, 0, 210.0), (60, 40, 0.0))
+  var world = teal_of(awake + asleep, 250)
+  put_below(edit world, :teal, asleep)
   expect (F64(eaten_in_an_hour(edit world)) / 60.0).is_near(60.0 + extra_a_minute, 2.0)
 }
 
@@ -116,4 +136,126 @@ test "a colony that has had no honey owes nothing" {
   set_honey(edit world, :teal, 20)
   food.pass_a_second(edit world)
   expect world.roster.stores.honey(:teal) >= 18
+}
+
+test "a rich colony wakes its sleepers one at a turn, for nothing, before it lays any egg" {
+  (awake, eggs_at_sixth_turn) = each((195, 0), (100, 1))
+  var world = teal_of(awake + 5, 2000)
+  put_below(edit world, :teal, 5)
+  for turn in 1..=5 {
+    take_turns(edit world)
+    expect world.roster.awake_in(:teal) == awake + turn and world.roster.eggs.is_empty()
+    expect world.roster.stores.honey(:teal) == 2000
+  }
+
+  expect world.bodies[awake..].all(
+    body => body.errand == :roam and body.at == world.territory.nest(:teal)
+  )
+  expect world.roster.ants[awake..].all(ant => ant.duty == :foraging and not ant.has_food)
+  take_turns(edit world)
+  expect world.roster.eggs.size == eggs_at_sixth_turn
+}
+
+fn turning_in(world: World) -> List<Int> {
+  List.filled_by(world.bodies.size, id => id).filter(id => world.bodies[id].errand is :turn_in(_))
+}
+
+test "a turn sends one home with less than 50 honey, and wakes one with 300, and else does neither" {
+  (honey, sent, woken) = each((0, 1, 0), (49, 1, 0), (50, 0, 0), (299, 0, 0), (300, 0, 1))
+  var world = teal_of(71, honey)
+  put_below(edit world, :teal, 1)
+  take_turns(edit world)
+  expect turning_in(world).size == sent and world.roster.awake_in(:teal) == 70 + woken
+}
+
+test "a colony that has only its founding size awake sends nobody home" {
+  var world = teal_of(70, 20)
+  put_below(edit world, :teal, 10)
+  take_turns(edit world)
+  expect turning_in(world).is_empty()
+}
+
+test "with no food, 70 come down to exactly 60 awake, however many were on their way at once" {
+  var world = teal_of(70, 20)
+  for _ in 0..each(0, 11, 70) { take_turns(edit world) }
+  for _ in 0..60 * ticks_per_second {
+    world.piles.clear()
+    world.step()
+  }
+
+  expect world.roster.awake_in(:teal) == 60 and world.roster.ants_in(:teal) == 70
+  expect turning_in(world).is_empty()
+}
+
+// Those who are called are left standing, and everyone else is at the nest.
+test "of 70 awake, nobody goes below while 42 are called, and just one while 41 are" {
+  (called, asleep) = each((42, 0), (41, 1))
+  var world = teal_of(70, 20)
+  for id in 0..called { expect muster.call(edit world, id, 0) }
+  for edit body in world.bodies[called..] { body.at = world.territory.nest(:teal) }
+  for _ in 0..5 {
+    take_turns(edit world)
+    [id] = turning_in(world) else panic("one is sent at each turn")
+    turn_in(edit world, id, none)
+  }
+
+  expect world.roster.awake_in(:teal) == 70 - asleep and turning_in(world).is_empty()
+}
+
+test "three in five of the awake may be called, and sleepers don't count" {
+  (asleep, most_called) = each((0, 60), (40, 36))
+  var world = teal_of(100, 200)
+  put_below(edit world, :teal, asleep)
+  for id in reverse 0..100 { _ = muster.call(edit world, id, 0) }
+  expect world.roster.called_in(:teal) == most_called
+  expect world.roster.awake_in(:teal) == 100 - asleep
+}
+
+// Teal has 61 awake and 20 honey. Ant 0 has a drop, and has just been sent home from 15 units away.
+// Everyone else is much farther off, on the other side of the nest.
+fn with_one_sent_home() -> World {
+  var world = teal_of(61, 20)
+  for id, edit body in world.bodies { body.at = vec2(175, 20 + F32(id)) }
+  expect food.drop(edit world, vec2(100, 50), 2)
+  pile = world.piles.keys()[0]
+  expect world.roster.gather(0, pile)
+  (world.bodies[0].at, world.bodies[0].errand) = (vec2(120, 50), :carry_home(pile))
+  take_turns(edit world)
+  expect turning_in(world) == [0]
+  world
+}
+
+test "an ant who's sent home with a drop adds it to the honey, and then goes below" {
+  var world = with_one_sent_home()
+  while world.roster.ants[0].duty == :foraging and world.tick < 300 { watch_for(edit world, 1) }
+  expect world.roster.ants[0].duty == :asleep and world.roster.stores.carried == 0
+  expect world.piles.values()[0].known_to[Int(Colony.teal)]
+}
+
+test "an ant who's called on her way home goes to the border, and stays up" {
+  var world = with_one_sent_home()
+  id = tournament.open(edit world, :coral, :teal, vec2(90, 50)) else panic("that's their border")
+  expect muster.call(edit world, 0, id)
+  watch_for(edit world, 4 * ticks_per_second)
+  expect world.bodies[0].tournament() == id and world.bodies[0].at.x < 105
+
+  muster.release(edit world, 0)
+  expect world.bodies[0].errand is :carry_home(_)
+}
+
+// She's nearer to the nest than anyone else, but for the wall.
+test "an ant who's walled off on her way home stays up, and another goes in her place" {
+  var world = with_one_sent_home()
+  drag_stones(edit world, vec2(123, 0), vec2(123, 100))
+  watch_for(edit world, 20 * ticks_per_second)
+  expect world.roster.ants[0].duty == :foraging and world.roster.ants[0].has_food
+  expect world.bodies[0].errand is :carry_home(_) and world.roster.awake_in(:teal) == 60
+}
+
+test "nobody is sent home while every forager is cut off" {
+  var world = teal_of(61, 20)
+  for edit body in world.bodies { body.at = vec2(100, 50) }
+  drag_stones(edit world, vec2(115, 0), vec2(115, 100))
+  take_turns(edit world)
+  expect turning_in(world).is_empty()
 }
