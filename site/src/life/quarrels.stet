@@ -1,4 +1,5 @@
 // How tournaments start: two foragers from different colonies bump into each other at a border.
+import ../rules/colony { Colony }
 import ../world { World }
 import ./conduct { is_orderly }
 import ./muster
@@ -7,8 +8,8 @@ import ./tournament
 // The chance in each tick that two rivals who are touching make an issue of it.
 const temper = 0.01
 
-// Until a side has this many, foragers who are passing join in without being fetched.
-const quorum = 10
+const least_quorum = 10
+const extra_ants_per_place = 4
 
 pub fn bump(edit world: World, a: Int, b: Int) {
   claim is_orderly(old world, world)
@@ -26,6 +27,11 @@ pub fn bump(edit world: World, a: Int, b: Int) {
   _ = muster.call(edit world, b, id)
 }
 
+// Until a side has this many, foragers who are passing join in without being fetched.
+fn quorum(world: World, colony: Colony) -> Int {
+  least_quorum + world.roster.extra_in(colony) / extra_ants_per_place
+}
+
 // A forager hears the commotion of a young tournament from some way off.
 pub fn join_if_near(edit world: World, id: Int) {
   claim is_orderly(old world, world)
@@ -33,8 +39,10 @@ pub fn join_if_near(edit world: World, id: Int) {
   (colony, at) = (world.roster.ants[id].colony, world.bodies[id].at)
   var heard: Int? = none
   for tournament_id, nearby in world.tournaments {
-    is_short = nearby.sides.any(side => side.colony == colony and side.present < quorum)
-    if is_short and nearby.route.length_from(at) < 24 { heard = tournament_id }
+    side = nearby.sides.first_where(side => side.colony == colony) else continue
+    if nearby.route.length_from(at) < 24 and side.present < quorum(world, colony) {
+      heard = tournament_id
+    }
   }
 
   if heard is some(tournament_id) and world.rng.chance(0.15) {
