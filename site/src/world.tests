@@ -26,7 +26,7 @@ test "a seed always plays out the same way" {
 }
 
 // Places reach a little beyond the field on every side.
-fn meddle(edit world: World, edit rng: Rng) {
+pub fn meddle(edit world: World, edit rng: Rng) {
   place = anywhere(edit rng, -3)
   touches: List<Touch> = match rng.below(4) {
     0 => [:drop_food(place)]
