@@ -78,7 +78,7 @@ It has been drawn only by Chromium's software GPU, so its frame rate on a real o
 - Nectar falls by itself, where some colony can reach it, until nine wild piles are within reach, whatever the viewer has dropped. The viewer can drop food until 24 piles are out, wild ones included.
 - An ant is also released when she tires, or when her tournament ends or is walled off. One who's called with a drop in her jaws keeps it until then. She gets no rest after a retreat. She may be called again at once, even in the same tick, and then starts with an empty tally.
 - A bluff isn't meant to be sure, or to work at a wide gap. It needs one of about three units, which is an ant and a half. At five it holds about half the time, and at eight hardly ever.
-- A forager who has no way home roams the sand that she can reach, whoever holds it. She keeps any drop that she carries, and goes home once a way opens.
+- A forager who has no way home roams the sand that she can reach, whoever holds it. She keeps any drop that she carries, and goes home once a way opens. Her card says that she's cut off, whether or not she has a drop.
 - Sand changes hands only by tournaments, and by the creep of borders that nobody contests. They creep toward halfway, by the walk from each nest around today's stones. So sand that's cut off from its holder passes to neighbors who can reach it, which takes about two minutes for a whole colony's, and it comes back more slowly once the wall is lifted. Sand that nobody can reach keeps its holder. The sand right around a nest can't be taken.
 - A tournament that stones have taken off its border goes on moving that border from where it stands. It breaks up once it's about seven units away.
 - A new desert has an invented past, so its oldest bands weren't made by ants. It then runs for 24 seconds before it's shown. The first desert is always the same one.

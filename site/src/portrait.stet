@@ -3,6 +3,7 @@ import shading { Vec2 }
 import ./ground/field
 import ./life/body { tick_seconds }
 import ./life/contest
+import ./life/foraging
 import ./rules/colony { Colony }
 import ./world { World }
 
@@ -11,6 +12,7 @@ pub table Activity | words: Str {
   scouting         | "Scouting the border"
   fetching         | "Fetching nectar"
   carrying         | "Carrying nectar home"
+  cut_off          | "Cut off from her nest"
   turning_in       | "Going home to sleep"
   asleep           | "Asleep in the nest"
   answering        | "Answering the call"
@@ -43,18 +45,20 @@ pub fn Portrait.of(world: World, id: Int) -> Portrait {
   }
 }
 
-// The nearest ant to a place, unless she's farther than `reach`.
+// The nearest awake ant to a place, unless she's farther than `reach`.
 pub fn ant_near(world: World, place: Vec2, reach: F32) -> Int? {
   var nearest: Int? = none, least = reach
   for id, body in world.bodies {
     span = field.distance(body.at, place)
-    if span < least { (nearest, least) = (id, span) }
+    if span < least and not body.is_below() { (nearest, least) = (id, span) }
   }
 
   nearest
 }
 
 fn activity_of(world: World, id: Int) -> Activity {
+  if world.roster.ants[id].duty == :foraging and foraging.is_cut_off(world, id) { return :cut_off }
+
   body = world.bodies[id]
   match body.errand {
     :roam => :roaming

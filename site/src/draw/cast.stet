@@ -25,6 +25,7 @@ pub fn figures_of(world: World, blend: F32) -> List<Figure> {
   }
 
   for id, body in world.bodies {
+    if body.is_below() { continue }
     ant = world.roster.ants[id]
     figures.push(Figure {
       at: body.place_at(blend),
@@ -61,7 +62,7 @@ pub fn marks_of(world: World, blend: F32, followed: Int?) -> List<Mark> {
     if mark_of(world, id, blend) is some(mark) { marks.push(mark) }
   }
 
-  if followed is some(id) {
+  if followed is some(id) and not world.bodies[id].is_below() {
     at = world.bodies[id].place_at(blend)
     marks.push(Mark { kind: :spotlight, at, facing: vec2(1, 0), amount: 1, color: ink })
   }

@@ -1,3 +1,4 @@
+import ../life/growth { put_below, teal_of }
 import ../life/tournament { showdown }
 import ../world { run_for }
 import ./light { Shot }
@@ -29,4 +30,14 @@ test "an alarm spreads from a nest when a runner gets there, and dies away" {
 
   world.tick = 140
   expect marks_of(world, 0, none).is_empty()
+}
+
+test "a sleeper isn't drawn, and has no ring though she's followed" {
+  var world = teal_of(63, 0)
+  expect figures_of(world, 0).count(figure => figure.belly == 0) == 63
+  expect marks_of(world, 0, 62).size == 1
+
+  put_below(edit world, :teal, 2)
+  expect figures_of(world, 0).count(figure => figure.belly == 0) == 61
+  expect marks_of(world, 0, 62).is_empty()
 }

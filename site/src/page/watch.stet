@@ -1,6 +1,7 @@
 // Following one ant, with a card that says what she's doing and what she believes.
 import icons
 import shading { Vec2 }
+import ../life/growth { plenty }
 import ../portrait { Opinion, Portrait, ant_near }
 import ../world { World }
 import ./toolbar { IconButton }
@@ -43,6 +44,8 @@ pub view AntCard() {
     <p class="activity">{shown.activity.words}</p>
     if shown.opinion is some(opinion) {
       <HeadCount opinion={opinion}/>
+    } else if shown.activity == :asleep {
+      <p class="muted">"Her colony wakes its sleepers when it has {plenty} honey."</p>
     } else {
       <p class="muted">"She'll have no idea of the enemy until she's called to a border."</p>
     }
