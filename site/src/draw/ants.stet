@@ -8,7 +8,7 @@ import ./nectar
 const honey = srgb(0xf08c10)
 
 // `stilts` is how tall she stands, and `belly` is how far honey has swollen her. Both run from 0
-// to 1. `quirk` keeps ants from moving in step.
+// to 1, and so does `youth`, which makes her small. `quirk` keeps ants from moving in step.
 pub data Figure {
   at: Vec2,
   heading: Vec2,
@@ -17,6 +17,7 @@ pub data Figure {
   stride: F32 = 0,
   stilts: F32 = 0,
   belly: F32 = 0,
+  youth: F32 = 0,
   has_food: Bool = false,
 }
 
@@ -86,7 +87,7 @@ fn Figure.rod(self, from: Vec3, to: Vec3, radius: F32, color: Rgb) -> Limb {
 }
 
 // An ant on stilts is nearer to the viewer, so she looks larger.
-fn Figure.size(self) -> F32 { mix(0.85, 1.08, @stilts) }
+fn Figure.size(self) -> F32 { mix(0.85, 1.08, @stilts) * mix(1, 0.6, @youth) }
 
 fn Figure.in_field(self, point: Vec3) -> Vec3 {
   Vec3.of(@at + point.xy().rotate(@heading) * @size(), point.z * @size())

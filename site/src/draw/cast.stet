@@ -1,13 +1,16 @@
 // Turns a world into lists of things to draw. `blend` is how far the moment is from the last tick
 // to the next, which keeps the motion smooth on any screen.
-import shading { smoothstep, srgb, vec2, white }
+import shading { saturate, smoothstep, srgb, vec2, white }
 import ../ground/field
-import ../life/body { tick_seconds }
+import ../life/body { Body, tick_seconds }
 import ../life/contest
+import ../life/growth { ticks_per_turn }
 import ../rules/colony { Colony }
+import ../rules/roster { ticks_to_hatch }
 import ../rules/tally { even_wait }
 import ../world { World }
 import ./ants { Figure }
+import ./eggs
 import ./light { paint_of }
 import ./limbs { Limb }
 import ./marks { Mark }
@@ -34,11 +37,30 @@ pub fn figures_of(world: World, blend: F32) -> List<Figure> {
       quirk: F32(id),
       stride: body.stride,
       stilts: body.stilts,
+      youth: youth_of(body, world.tick, blend),
       has_food: ant.has_food,
     })
   }
 
   figures
+}
+
+// A hatchling is small for this long, and fills out in the last second of it.
+const childhood_seconds: F32 = 20
+
+fn youth_of(body: Body, tick: Size, blend: F32) -> F32 {
+  hatched_at = body.hatched_at else return 0
+  saturate(childhood_seconds - (F32(tick - hatched_at) + blend) * tick_seconds)
+}
+
+// An egg's place goes by the turn that it was laid at, so it stays put as the others hatch.
+pub fn eggs_of(world: World) -> List<Limb> {
+  world.roster.eggs.map(
+    egg => eggs.egg_at(
+      world.territory.nest(egg.colony),
+      egg.laid_at % ticks_to_hatch / ticks_per_turn,
+    )
+  )
 }
 
 pub fn drops_of(world: World, blend: F32) -> List<Limb> {

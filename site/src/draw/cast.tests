@@ -1,4 +1,4 @@
-import ../life/growth { put_below, teal_of }
+import ../life/growth { play_turn, put_below, teal_of }
 import ../life/tournament { showdown }
 import ../world { run_for }
 import ./light { Shot }
@@ -40,4 +40,39 @@ test "a sleeper isn't drawn, and has no ring though she's followed" {
   put_below(edit world, :teal, 2)
   expect figures_of(world, 0).count(figure => figure.belly == 0) == 61
   expect marks_of(world, 0, 62).is_empty()
+}
+
+test "each egg has a place of its own at her nest, and keeps it while others are laid and hatch" {
+  var world = teal_of(60, 0), before = List<Limb>()
+  for turn in 1..=25 {
+    play_turn(edit world, 400)
+    shown = eggs_of(world)
+    expect shown.size == min(turn, 10) and shown[..shown.size - 1] == before[before.size / 10..]
+    for egg in shown {
+      expect field.distance(egg.to.xy(), world.territory.nest(:teal)) < 6
+      expect shown.count(other => field.distance(other.from.xy(), egg.from.xy()) < 1) == 1
+    }
+
+    before = shown
+  }
+}
+
+fn gaster_of_last(world: World) -> F32 {
+  figure = figures_of(world, 0).last() else panic("there are no ants")
+  figure.limb(17, Shot { seconds: 0, pixel: 0.1 })?.radius else panic("she has no gaster")
+}
+
+test "a hatchling looks smaller for her first twenty seconds" {
+  grown = gaster_of_last(teal_of(60, 0))
+  var world = teal_of(60, 0)
+  play_turn(edit world, 300)
+  for _ in 0..10 { play_turn(edit world, 100) }
+  expect world.bodies.size == 61 and gaster_of_last(world) < grown * 0.7
+
+  world.tick += 19 * 30
+  expect gaster_of_last(world) < grown * 0.7
+  world.tick += 29
+  expect gaster_of_last(world) < grown
+  world.tick += 1
+  expect gaster_of_last(world).is_near(grown, 0.0001)
 }

@@ -18,7 +18,7 @@ pub type Scene {
   pub readonly shot: Shot,
   nests: gpu.Buffer<Nest>,
   marks: gpu.Buffer<Mark>,
-  drops: gpu.Buffer<Limb>,
+  drops_and_eggs: gpu.Buffer<Limb>,
   figures: gpu.Buffer<Figure>,
   stones: gpu.Buffer<Stone>,
 }
@@ -30,14 +30,14 @@ pub fn Scene.new(world: World, blend: F32, followed: Int?, pixel: F32) -> Scene 
     shot: Shot { seconds, pixel },
     nests: gpu.Buffer.of(cast.nests_of(world)),
     marks: gpu.Buffer.of(cast.marks_of(world, blend, followed)),
-    drops: gpu.Buffer.of(cast.drops_of(world, blend)),
+    drops_and_eggs: gpu.Buffer.of(cast.eggs_of(world) + cast.drops_of(world, blend)),
     figures: gpu.Buffer.of(cast.figures_of(world, blend)),
     stones: gpu.Buffer.of(world.stones.all),
   }
 }
 
 pub fn Scene.draw_shadows(self, edit pass: RenderPass) {
-  limbs.draw_shadows(edit pass, @drops.size, @shot, k => @drops.items().get(k))
+  limbs.draw_shadows(edit pass, @drops_and_eggs.size, @shot, k => @drops_and_eggs.items().get(k))
   limbs.draw_shadows(edit pass, @limb_count(), @shot, k => limb_of(@figures.items(), k, @shot))
   pass.draw_quads(
     @stones,
@@ -64,7 +64,7 @@ pub fn Scene.draw_flat_things(self, edit pass: RenderPass, shadows: Texture) {
 }
 
 pub fn Scene.draw_standing_things(self, edit pass: RenderPass) {
-  limbs.draw(edit pass, @drops.size, @shot, k => @drops.items().get(k))
+  limbs.draw(edit pass, @drops_and_eggs.size, @shot, k => @drops_and_eggs.items().get(k))
   limbs.draw(edit pass, @limb_count(), @shot, k => limb_of(@figures.items(), k, @shot))
   pass.draw_quads(
     @stones,

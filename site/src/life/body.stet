@@ -43,7 +43,8 @@ pub type Errand =
 
 // `before` is where she was a tick ago. `heading` is a unit vector, and `stride` is how far she has
 // walked, which sets the swing of her legs. `stilts` is how tall she stands, from 0 to 1. She
-// `is_hidden` while a stone stands between her and the middle of her tournament.
+// `is_hidden` while a stone stands between her and the middle of her tournament. `hatched_at` is a
+// tick, and a founder has none.
 pub data Body {
   at: Vec2,
   before: Vec2,
@@ -52,6 +53,7 @@ pub data Body {
   stilts: F32 = 0,
   errand: Errand = :roam,
   is_hidden: Bool = false,
+  hatched_at: Size? = none,
 }
 
 pub fn Body.tournament(self) -> Int? {

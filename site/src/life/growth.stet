@@ -77,6 +77,6 @@ pub fn turn_in(edit world: World, id: Int, pile: Int?) {
 pub fn hatch_eggs(edit world: World) {
   while world.roster.hatch(world.tick) is some(colony) {
     heading = direction(between(edit world.rng, 0, tau))
-    world.bodies.push(Body(world.territory.nest(colony), heading))
+    world.bodies.push(Body { ..Body(world.territory.nest(colony), heading), hatched_at: world.tick })
   }
 }

@@ -23,7 +23,7 @@ pub fn set_honey(edit world: World, colony: Colony, honey: Size) {
   }
 }
 
-// The new ants are bought and hatched at once, and the colony's honey ends as it was.
+// The new ants are bought, hatched and grown at once, and the colony's honey ends as it was.
 pub fn grow_to(edit world: World, colony: Colony, size: Size) {
   (honey, tick) = (world.roster.stores.honey(colony), world.tick)
   set_honey(edit world, colony, 2000)
@@ -31,6 +31,7 @@ pub fn grow_to(edit world: World, colony: Colony, size: Size) {
   world.tick += ticks_to_hatch
   hatch_eggs(edit world)
   world.tick = tick
+  for edit body in world.bodies { body.hatched_at = none }
   set_honey(edit world, colony, honey)
 }
 
