@@ -32,10 +32,14 @@ canvas:focus-visible + .sights, .sights.off-center { display: block; }
 .colony-teal { --paint: #45ccc0; }
 
 .masthead { position: relative; }
-.standings { display: flex; gap: 1rem; margin: 0 0 0 auto; padding: 0; list-style: none; line-height: 1.25; font-variant-numeric: tabular-nums; }
-.standings li { display: grid; width: 10.5rem; margin: 0; white-space: nowrap; }
+.standings { display: flex; gap: 0.5rem; margin: 0 0 3px auto; padding: 0; list-style: none; line-height: 1.15; font-variant-numeric: tabular-nums; }
+.standings li { display: grid; grid-template: "name name" auto "main main" auto "eggs asleep" 0.875rem / 3.5rem 1fr; width: 11rem; margin: 0; white-space: nowrap; }
+.standings strong { grid-area: name; }
+.standings .eggs { grid-area: eggs; }
+.standings .asleep { grid-area: asleep; }
+.standings .awake { display: none; }
 .standings strong, .scoreboard strong { color: var(--paint); }
-.standings small { font-size: 0.75rem; color: var(--muted-foreground); }
+.standings small { grid-area: main; font-size: 0.75rem; color: var(--muted-foreground); }
 .shares { position: absolute; inset: auto 0 0; display: flex; height: 3px; }
 .shares div { background: var(--paint); transition: flex-grow 1s; }
 
@@ -73,15 +77,18 @@ canvas:focus-visible + .sights, .sights.off-center { display: block; }
 
 @media (max-width: 60rem) {
   .masthead h1 { font-size: 1rem; }
-  .standings { gap: 0.5rem; }
-  .standings li { width: 10rem; }
+  .standings { gap: 0; }
 }
 
-@media (max-width: 54rem) {
-  .masthead { flex-direction: column; justify-content: center; gap: 0; }
-  .standings { margin: 0; gap: 1rem; font-size: 0.8rem; }
-  .standings li { width: auto; }
-  .standings small { display: none; }
+/* Each colony has a row, with a column for each figure. */
+@media (max-width: 56rem) {
+  .masthead { flex-direction: column; gap: 0.125rem; height: auto; padding: 0.25rem 0.5rem; }
+  .standings { flex-wrap: wrap; justify-content: center; gap: 0 1rem; margin-inline: 0; font-size: 0.8rem; line-height: 1.25; }
+  .standings li { grid-template: "name main eggs asleep" auto / 5.25rem 8.5rem 3.25rem 4.25rem; align-items: baseline; width: auto; }
+  .standings small { text-align: end; }
+  .standings .called { display: none; }
+  .standings .awake, .standings .honey { display: inline-block; width: 4rem; }
+  .standings .honey { width: 4.5rem; }
 }
 
 @media (max-width: 44rem) {

@@ -125,7 +125,7 @@ fn check_figures(tab: BrowserTab, world: World) {
   held = world.territory.cells_held()
   for colony in Colony.all {
     percent = (F64(held[Int(colony)]) * 100.0 / F64(field.cell_count)).to_fixed(0)
-    called = world.roster.ants.count(ant => ant.colony == colony and ant.duty != :foraging)
+    called = world.roster.ants.count(ant => ant.colony == colony and ant.is_called())
     honey = world.roster.stores.honey(colony)
     expect tab.texts(css(".standings .colony-{colony.name} > *"))
       == ["{colony.title} {percent}%", "{called} of {colony.founders} called, {honey} honey"]
@@ -404,7 +404,7 @@ test "the world runs once it's played, four times as fast if asked, and can be s
 }
 
 fn standing_in_words(standing: Standing) -> Text {
-  "{standing.called} of {standing.colony.founders} called, {standing.honey} honey"
+  "{standing.called} of {standing.awake} called, {standing.honey} honey"
 }
 
 const question = "Start a new desert?"

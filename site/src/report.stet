@@ -5,7 +5,15 @@ import ./life/tournament { SideNumber, Tournament }
 import ./rules/colony { Colony }
 import ./world { World }
 
-pub data Standing { key colony: Colony, called: Size, honey: Size, percent_of_sand: Int }
+pub data Standing {
+  key colony: Colony,
+  called: Size,
+  awake: Size,
+  asleep: Size,
+  eggs: Size,
+  honey: Size,
+  percent_of_sand: Int,
+}
 
 // How many of one colony are at a tournament, and how many the other side takes them for.
 pub data Score { key colony: Colony, present: Size, passes_for: Int, is_bluffing: Bool }
@@ -20,6 +28,9 @@ pub fn Report.of(world: World) -> Report {
   standings = Colony.all.map(colony => Standing {
     colony,
     called: world.roster.called_in(colony),
+    awake: world.roster.awake_in(colony),
+    asleep: world.roster.ants_in(colony) - world.roster.awake_in(colony),
+    eggs: world.roster.eggs_in(colony),
     honey: world.roster.stores.honey(colony),
     percent_of_sand: (held[Int(colony)] * 100 + field.cell_count / 2) / field.cell_count,
   })

@@ -1,3 +1,5 @@
+import ./life/growth { put_below, teal_of }
+import ./life/muster
 import ./life/tournament { Side, showdown }
 
 test "a scoreboard sets each side's true number beside the other side's guess" {
@@ -13,8 +15,31 @@ test "a scoreboard sets each side's true number beside the other side's guess" {
     Score { colony: :coral, present: 60, passes_for: 22, is_bluffing: false },
     Score { colony: :teal, present: 20, passes_for: 54, is_bluffing: true },
   ]
-  expect report.standings[0]
-    == Standing { colony: :coral, called: 3, honey: 200, percent_of_sand: 50 }
+  expect report.standings[0] == Standing {
+    colony: :coral,
+    called: 3,
+    awake: 3,
+    asleep: 0,
+    eggs: 0,
+    honey: 200,
+    percent_of_sand: 50,
+  }
+}
+
+test "a colony's standing counts its called, its awake, its sleepers and its eggs apart" {
+  var world = teal_of(75, 100)
+  put_below(edit world, :teal, 4)
+  expect muster.call(edit world, 0, 0) and world.roster.lay(:coral, 0)
+  expect world.roster.lay(:teal, 0) and world.roster.lay(:teal, 0)
+  expect Report.of(world).standings[3] == Standing {
+    colony: :teal,
+    called: 1,
+    awake: 71,
+    asleep: 4,
+    eggs: 2,
+    honey: 80,
+    percent_of_sand: 50,
+  }
 }
 
 test "in an opening scene, no board stands on another tournament" {

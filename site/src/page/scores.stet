@@ -17,13 +17,17 @@ pub view Standings() {
   </div>
 }
 
+// Each figure has a place of its own, so that nothing moves as eggs and sleepers come and go.
 view ColonyStanding(standing: Standing) {
   <li class="colony-{standing.colony.name}">
     <strong>"{standing.colony.title} {standing.percent_of_sand}%"</strong>
     <small>
-      "{standing.called} of {standing.colony.founders} called, "
-      <span class.danger={standing.honey == 0}>"{standing.honey} honey"</span>
+      <span class="called">"{standing.called} of {standing.awake} called, "</span>
+      <span class="awake">"{standing.awake} awake"</span>
+      <span class="honey" class.danger={standing.honey == 0}>"{standing.honey} honey"</span>
     </small>
+    if standing.eggs > 0 { <small class="eggs">{standing.eggs.with_noun("egg", "eggs")}</small> }
+    if standing.asleep > 0 { <small class="asleep">"{standing.asleep} asleep"</small> }
   </li>
 }
 

@@ -1,0 +1,181 @@
+// Colonies that grow and sleep, as the page shows them. The page plays slowly in a test, so the
+// food is dropped where it makes things happen soonest.
+import shading { Vec2, direction }
+import test_tabs { BrowserTab, becomes_true, css, wait }
+import ./draw/cast
+import ./ground/field
+import ./hand
+import ./looking { brightness, color_of, is_uncovered, let_pass, open_desert, tap }
+import ./page/stage { first_seed }
+import ./rules/colony { Colony }
+import ./world { World }
+
+with test_tabs
+
+// Whole numbers, so that a tap lands on just these places.
+fn places_around(center: Vec2, radius: F32, count: Size) -> List<Vec2> {
+  List.filled_by(count, k => (center + direction(F32(k)) * radius).map(x => x.round()))
+}
+
+// Gives Coral the same feast on the page and in a world of the test's own, and returns that.
+fn feed_coral(tab: BrowserTab) -> World {
+  var world = World.under_way(first_seed)
+  for place in places_around(world.territory.nest(:coral), 14, 7) {
+    tap(tab, place)
+    expect hand.apply(edit world, :drop_food(place)) is none
+  }
+
+  wait(200ms)
+  tab.set_frame_rate(4)
+  world
+}
+
+fn pause(tab: BrowserTab) {
+  tab.press("p")
+  let_pass(tab, 1s)
+}
+
+// What the top bar should say after each colony's name, on a wide screen.
+fn figures_of(world: World) -> List<Text> {
+  Colony.all.flat_map(colony => {
+    ants = world.roster.ants.filter(ant => ant.colony == colony)
+    asleep = ants.count(ant => ant.duty == :asleep)
+    called = ants.count(ant => ant.duty is :called | :displaying(_))
+    eggs = world.roster.eggs.count(egg => egg.colony == colony)
+    var figures: List<Text> = [
+      "{called} of {ants.size - asleep} called, {world.roster.stores.honey(colony)} honey",
+    ]
+    if eggs > 0 {
+      figures.push(if eggs == 1 { "1 egg" } else { "{eggs} eggs" })
+    }
+
+    if asleep > 0 { figures.push("{asleep} asleep") }
+    figures
+  })
+}
+
+// Steps a world until it has the figures that the page is showing.
+fn catch_up(edit world: World, tab: BrowserTab) {
+  shown = tab.texts(css(".standings small"))
+  while figures_of(world) != shown and world.tick < 9000 { world.step() }
+  expect figures_of(world) == shown
+}
+
+// The corners of the names, of the figures that are always there, and of the sand.
+fn fixed_places(tab: BrowserTab) -> List<(F64, F64)> {
+  tab.bounding_boxes(css(".standings strong, .standings small:first-of-type, canvas"))
+    .map(box => (box.x, box.y))
+}
+
+fn places_on_phone_and_desktop(tab: BrowserTab) -> List<(F64, F64)> {
+  tab.resize(390, 760)
+  on_phone = fixed_places(tab)
+  tab.resize(900, 604)
+  on_phone + fixed_places(tab)
+}
+
+// Every figure is whole, inside the bar, and clear of the others.
+fn check_top_bar(tab: BrowserTab, figures: Str) {
+  (bar, boxes) = (tab.bounding_box(css(".masthead")), tab.bounding_boxes(css("h1, {figures}")))
+  expect not tab.overflows_horizontally(css("html, .standings li, {figures}"))
+  for k, box in boxes {
+    expect 0.0 <= box.x and box.x + box.width <= bar.width
+    expect 0.0 <= box.y and box.y + box.height <= bar.height and box.height >= 13.0
+    expect not boxes[..k].any(other => other.overlaps(box))
+  }
+}
+
+fn check_on_phone(tab: BrowserTab, awake: [Size], honey: [Size]) {
+  tab.resize(390, 760)
+  expect tab.texts(css(".awake")) == awake.map(count => "{count} awake")
+  expect tab.texts(css(".honey")) == honey.map(drops => "{drops} honey")
+  expect tab.texts(css(".called")).is_empty()
+  check_top_bar(tab, ".standings strong, .awake, .honey, .eggs, .asleep")
+  tab.resize(900, 604)
+}
+
+fn check_bar_against(tab: BrowserTab, world: World) {
+  check_top_bar(tab, ".standings strong, .standings small")
+  awake = Colony.all.map(colony => world.roster.awake_in(colony))
+  check_on_phone(tab, awake, world.roster.stores.pots)
+}
+
+test "eggs show at the nest and in the top bar, wait while it's paused, and go with the desert" {
+  set_time_limit(20m)
+  tab = open_desert()
+  places = places_on_phone_and_desktop(tab)
+  var world = feed_coral(tab)
+  tab.press("p")
+  expect becomes_true(90s, () => tab.has_text(css(".standings .colony-coral"), "of 167 called"))
+  pause(tab)
+  catch_up(edit world, tab)
+
+  eggs = cast.eggs_of(world).map(egg => egg.from.mix(egg.to, 0.5).xy())
+  in_view = eggs.filter(place => is_uncovered(world, place))
+  expect not in_view.is_empty() and in_view.all(place => color_of(tab, place).b > 190)
+  expect places_on_phone_and_desktop(tab) == places
+  check_bar_against(tab, world)
+
+  wait(25s)
+  expect tab.texts(css(".standings small")) == figures_of(world)
+
+  tab.click("New desert")
+  wait(1s)
+  tab.resize(390, 760)
+  expect tab.texts(css(".awake")) == ["165 awake", "115 awake", "90 awake", "60 awake"]
+  expect tab.count(css(".asleep")) == 0
+}
+
+// While an ant is followed, she's in the middle of the picture, at four times the size.
+fn darks_around_middle(tab: BrowserTab, radius: F32) -> Int {
+  around = List.filled_by(12, k => field.size / 2 + direction(F32(k)) * (radius * 4))
+  around.count(place => brightness(color_of(tab, place)) < 50)
+}
+
+// Who is the first to go below, and in how many seconds.
+fn first_to_sleep(take world: World) -> (Int, Int) {
+  start = world.tick
+  while not world.bodies.any(body => body.is_below()) and world.tick < 9000 { world.step() }
+  id = world.bodies.find_where(body => body.is_below()) else panic("nobody sleeps")
+  (id, (world.tick - start) / 30)
+}
+
+test "the view waits at the nest of an ant who's asleep, and goes on with her when she wakes" {
+  set_time_limit(30m)
+  tab = open_desert()
+  places = places_on_phone_and_desktop(tab)
+  var world = feed_coral(tab)
+  (id, seconds) = first_to_sleep(world)
+  tab.click("Follow")
+  tap(tab, world.bodies[id].at)
+  wait(500ms)
+  tab.press("p")
+
+  // Her walk home may take less than one of the slow frames.
+  wait(1s * (seconds - 2))
+  tab.set_frame_rate(30)
+  expect becomes_true(4s, () => tab.is_visible("Going home to sleep"))
+  expect becomes_true(4s, () => tab.is_visible("Asleep in the nest"))
+  tab.set_frame_rate(4)
+  wait(2s)
+  pause(tab)
+  let_pass(tab, 3s)
+  catch_up(edit world, tab)
+  expect world.bodies[id].is_below() and tab.count(css(".colony-coral .asleep")) == 1
+  expect tab.is_visible("Her colony wakes its sleepers when it has 300 honey.")
+
+  // The dark of the entrance is in the middle, and there's no ring around it.
+  expect darks_around_middle(tab, 0.9) >= 10 and darks_around_middle(tab, 2.7) < 4
+  expect places_on_phone_and_desktop(tab) == places
+  check_bar_against(tab, world)
+
+  tab.click("Food")
+  for place in places_around(field.size / 2, 24, 12) { tap(tab, place) }
+  tab.press("p")
+  expect becomes_true(3m, () => not tab.is_visible("Asleep in the nest"))
+  wait(3s)
+  pause(tab)
+  let_pass(tab, 3s)
+  expect tab.is_visible("Coral worker")
+  expect darks_around_middle(tab, 0.9) < 10 and darks_around_middle(tab, 2.7) >= 4
+}
