@@ -6,6 +6,7 @@ import ./ground/campaigns
 import ./ground/territory { Territory }
 import ./life/contest
 import ./life/display
+import ./life/growth
 import ./life/muster
 import ./life/tournament
 import ./page/guide { Guide }
@@ -26,6 +27,12 @@ claim never uses Roster.call except [muster.call]
 claim never uses Roster.keep_waiting except [contest.count_waits]
 claim never uses Roster.pair except [display.begin]
 claim never uses Roster.part except [display.end_those_that_are_over]
+
+// Only a colony's turn lays an egg or wakes a sleeper, and nothing else hatches one or sleeps.
+claim never uses Roster.lay except [growth.take_turns]
+claim never uses Roster.wake except [growth.take_turns]
+claim never uses Roster.hatch except [growth.hatch_eggs]
+claim never uses Roster.put_to_sleep except [growth.turn_in]
 
 // Once a desert has its invented past, only a tournament's advance bends a border.
 claim never uses Territory.bend_border except [campaigns.invent, tournament.advance_all]

@@ -12,7 +12,8 @@ pub fn watch_for(edit world: World, ticks: Int) {
     screened = bodies.map(body => is_behind_a_stone(world, body))
     due = world.roster.eggs.filter(egg => egg.laid_at + 600 == world.tick + 1)
     world.step()
-    expect world.roster.ants[ants.size..] == due.map(egg => Ant { colony: egg.colony, tally: Tally() })
+    expect world.roster.ants[ants.size..]
+      == due.map(egg => Ant { colony: egg.colony, tally: Tally() })
     expect world.bodies.size == world.roster.ants.size
     for id, was in ants {
       check_ant(world, id, was)

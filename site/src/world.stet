@@ -10,7 +10,7 @@ import ./ground/layout { Layout }
 import ./ground/stones { Stones }
 import ./ground/territory { Territory }
 import ./life/body { Body, tick_seconds }
-import ./life/conduct { is_orderly, keeps_to_errands, suits, tally_after_wait }
+import ./life/conduct { is_orderly, is_turning_in, keeps_to_errands, suits, tally_after_wait }
 import ./life/contest
 import ./life/crowd
 import ./life/display
@@ -94,6 +94,9 @@ pub fn World.populate(edit self, colonies: [Colony]) {
   claim every body in @bodies[old @bodies.size..] { body.errand is :roam }
   claim @bodies.size == old @bodies.size + colonies.size
   claim @roster.ants == colonies.map(colony => Ant { colony, tally: Tally() })
+  claim every colony: Colony {
+    @roster.founding_size(colony) == colonies.count(other => other == colony)
+  }
 
   @roster = Roster(colonies, starting_honey)
   for colony in colonies {
@@ -130,6 +133,22 @@ pub fn World.step(edit self) {
 
   // She runs for help or retreats only on her own verdict, and runs for help only once in a call.
   claim keeps_to_errands(old self, self)
+
+  // Nothing happens to a sleeper, except that she may wake. An ant goes below only if she began the
+  // tick on her way home to sleep.
+  claim every id, was in old @roster.ants {
+    now = @roster.ants[id]
+    if was.duty == :asleep {
+      now == was or now == Ant { ..was, duty: :foraging }
+    } else {
+      now.duty != :asleep or is_turning_in(old self, id)
+    }
+  }
+
+  // So a called ant is never asleep by the end of the tick.
+  claim if (old self).is_in_order() {
+    every id, was in old @roster.ants { not (was.is_called() and @roster.ants[id].duty == :asleep) }
+  }
 
   // A tournament moves only by its two sides' estimates, from where it stood or has just opened.
   claim every id, now in @tournaments {

@@ -84,7 +84,33 @@ pub spec fn is_orderly(before: World, after: World) -> Bool {
     and after.bodies.size == before.bodies.size
     and keeps_to_errands(before, after)
     and moves_no_border(before, after)
+    and lets_sleepers_lie(before, after)
     and every id, was in before.roster.ants { only_meets(was, after.roster.ants[id]) }
+}
+
+pub spec fn is_turning_in(world: World, id: Int) -> Bool {
+  0 <= id < world.bodies.size and world.bodies[id].errand is :turn_in(_)
+}
+
+// Nothing happens to a sleeper, nobody is sent home, and only one who has been sent goes below.
+spec fn lets_sleepers_lie(before: World, after: World) -> Bool {
+  after.roster.ants.size == before.roster.ants.size and every id, was in before.roster.ants {
+    now = after.roster.ants[id]
+    if was.duty == :asleep { now == was } else { now.duty != :asleep or is_turning_in(before, id) }
+      and if is_turning_in(after, id) { is_turning_in(before, id) }
+  }
+}
+
+// What the colonies' turns may do to the ants: wake a sleeper, or send a forager home.
+pub spec fn only_wakes_or_sends(before: World, after: World) -> Bool {
+  carries_on(before.roster, after.roster)
+    and keeps_to_errands(before, after)
+    and after.roster.ants.size == before.roster.ants.size
+    and after.bodies.size == before.bodies.size
+    and every id, was in before.roster.ants {
+      now = after.roster.ants[id]
+      now == was or (was.duty == :asleep and now == Ant { ..was, duty: :foraging })
+    }
 }
 
 // A display that's under way goes on, and a tally changes only by a call or by a new display.

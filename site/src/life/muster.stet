@@ -105,6 +105,9 @@ pub fn retreat(edit world: World, id: Int) {
 // Posturing costs honey. An ant who finds none is released to forage, and so is one who tires.
 pub fn pass_a_second(edit world: World) {
   claim is_orderly(old world, world)
+  claim every id, was in old world.roster.ants {
+    (world.roster.ants[id].duty == :asleep) == (was.duty == :asleep)
+  }
 
   for id in 0..world.bodies.size {
     ant = world.roster.ants[id]

@@ -26,7 +26,9 @@ view ColonyStanding(standing: Standing) {
       <span class="awake">"{standing.awake} awake"</span>
       <span class="honey" class.danger={standing.honey == 0}>"{standing.honey} honey"</span>
     </small>
-    if standing.eggs > 0 { <small class="eggs">{standing.eggs.with_noun("egg", "eggs")}</small> }
+    if standing.eggs > 0 {
+      <small class="eggs">{standing.eggs.with_noun("egg", "eggs")}</small>
+    }
     if standing.asleep > 0 { <small class="asleep">"{standing.asleep} asleep"</small> }
   </li>
 }
