@@ -60,6 +60,7 @@ canvas:focus-visible + .sights, .sights.off-center { display: block; }
 .guide { width: min(36rem, 100vw - 2rem); }
 .guide header { display: flex; align-items: center; justify-content: space-between; }
 .guide h2, .guide p { margin: 0; }
+.guide > p { margin-bottom: 0.875rem; }
 .signs { display: grid; gap: 0.5rem; margin: 0 0 0.75rem; padding: 0; list-style: none; }
 .signs li { display: flex; align-items: center; gap: 0.75rem; margin: 0; }
 .signs i { flex: none; width: 2.25rem; height: 1.75rem; border-radius: 0.35rem; background: var(--sign), #ecd4ae; }
@@ -69,6 +70,7 @@ canvas:focus-visible + .sights, .sights.off-center { display: block; }
 .sign-flight { --sign: linear-gradient(90deg, transparent, white) center / 80% 5px no-repeat; }
 .sign-faded { --sign: radial-gradient(10px 4px, #d49a84 90%, transparent); }
 .sign-honeypot { --sign: radial-gradient(circle, #ffc83d, #e8860c 8px, transparent 9px); }
+.sign-egg { --sign: radial-gradient(5px 8px, #fffdf2 90%, transparent), linear-gradient(#1fa89e, #1fa89e); }
 .sign-bands { --sign: repeating-linear-gradient(115deg, #7468cf 0 4px, #e2defa 4px 9px, #7fa3e6 9px 11px, #e2defa 11px 14px); }
 
 @media (max-width: 73rem) {

@@ -498,6 +498,19 @@ test "keys choose tools, pause, and open the guide" {
   expect not tab.is_visible("How to count an army")
 }
 
+test "the Food hint and the guide explain growth, and the guide has space between its parts" {
+  tab = open_tab("/")
+  expect tab.is_visible("Tap to drop nectar. Honey grows a colony and its crowds.")
+  tab.click("Guide")
+  expect tab.screen().contains("With 300 honey, a colony wakes a sleeper or lays an egg")
+  wait(1s)
+  parts = tab.bounding_boxes(css(".guide > p, .signs"))
+  expect parts.size == 4
+  for k in 1..4 {
+    expect parts[k].y - (parts[k - 1].y + parts[k - 1].height) >= 10.0
+  }
+}
+
 test "the controls fit a phone" {
   tab = open_tab("/")
   tab.resize(360, 700)

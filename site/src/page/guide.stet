@@ -31,6 +31,7 @@ table Sign | title: Str         | meaning: Str {
   flight   | "A white streak"   | "She thinks it's hopeless, and is retreating."
   faded    | "A faded ant"      | "A stone hides her from the tournament, so nobody counts her."
   honeypot | "Amber globes"     | "The colony's honey. With none, its crowds melt away."
+  egg      | "White eggs"       | "Each costs 10 honey, and hatches in 20 seconds."
   bands    | "Bands"            | "Sand that has changed hands. Broad bands were won quickly."
 }
 
@@ -70,6 +71,12 @@ pub view Guide() {
     <p>
       "Try walling in a losing side, and leave one gap. It has to be narrow, about an ant and a half "
       "long. Most of the enemy will be stuck out of sight, and a few defenders may pass for an army."
+    </p>
+    <p>
+      "Feed an underdog, and it grows. With 300 honey, a colony wakes a sleeper or lays an egg every "
+      "two seconds, up to 200 ants, and more of its passers-by join a tournament. But the extra ants "
+      "eat. With less than 50 honey, it sends them home to sleep, until it's back to its founding "
+      "size. Nobody dies."
     </p>
     <ul class="signs">
       for sign in Sign.all {

@@ -8,7 +8,7 @@ import ./stage
 import ./watch
 
 pub table Tool | label: Str | hint: Str {
-  food         | "Food"     | "Tap to drop nectar. Honey keeps a crowd at the border."
+  food         | "Food"     | "Tap to drop nectar. Honey grows a colony and its crowds."
   stone        | "Stone"    | "Tap or drag to lay stones. Ants behind them go uncounted."
   lift         | "Lift"     | "Tap or drag over stones to take them away."
   follow       | "Follow"   | "Tap an ant at a border to see what she believes."
