@@ -25,7 +25,11 @@ pub data Ant {
   tally: Tally,
 }
 
-pub fn Ant.is_called(self) -> Bool { @duty is :called | :displaying(_) }
+pub fn Ant.is_called(self) -> Bool {
+  claim result == (@duty != :foraging and @duty != :asleep)
+
+  @duty is :called | :displaying(_)
+}
 
 // `laid_at` is a tick.
 pub data Egg { colony: Colony, laid_at: Size }
@@ -305,12 +309,13 @@ pub fn Roster.hatch(edit self, now: Size) -> Colony? {
 pub fn Roster.put_to_sleep(edit self, id: Int) -> Bool {
   require 0 <= id < @ants.size
   spec was = old @ants[id]
-  spec left_awake = (old self).awake_in(was.colony) - 1
+  spec left_awake = old @ants.count(ant => ant.colony == was.colony and ant.duty != :asleep) - 1
+  spec away = old @ants.count(ant => ant.colony == was.colony and ant.is_called())
   claim result
     == (was.duty == :foraging
       and not was.has_food
       and left_awake >= @founding_size(was.colony)
-      and (old self).called_in(was.colony) * 5 <= left_awake * 3)
+      and away * 5 <= left_awake * 3)
   claim if result { @ants[id] == Ant { ..was, duty: :asleep } } else { identical(self, old self) }
   claim only_changed(old @ants, @ants, id, id) and identical(@stores, old @stores)
 
