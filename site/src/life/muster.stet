@@ -71,6 +71,8 @@ pub fn run_for_help(edit world: World, id: Int, post: Post) {
   colony = world.roster.ants[id].colony
   world.last_alarms[Int(colony)] = world.tick
   for _ in 0..recruits_per_runner {
+    invariant is_orderly(old world, world)
+
     if nearest_forager(world, colony) is some(recruit) {
       _ = call(edit world, recruit, post.tournament)
     }
