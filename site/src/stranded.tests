@@ -21,6 +21,7 @@ fn loiterers(edit world: World) -> List<Int> {
   var trails = world.bodies.map(_ => List<Vec2>())
   for _ in 0..60 {
     run_for(edit world, 1)
+    trails.grow_by(world.bodies.size - trails.size, [])
     for id, body in world.bodies {
       if world.roster.ants[id].duty == :foraging { trails[id].push(body.at) }
     }
@@ -39,9 +40,14 @@ test "ants who are cut off don't pile up against the wall, and go home when it's
   set_time_limit(4m)
   var world = World.under_way(first_seed)
   drag_stones(edit world, vec2(40, 0), vec2(40, 100))
-  began_west = world.bodies.map(body => body.at.x < 40)
+  var began_west = world.bodies.map(body => body.at.x < 40)
   run_for(edit world, 120)
   expect loiterers(edit world).size < 5
+
+  // Those who have hatched since began at their nests.
+  began_west += world.roster.ants[began_west.size..].map(
+    ant => world.territory.nest(ant.colony).x < 40
+  )
   expect world.bodies.map(body => body.at.x < 40) == began_west
 
   var away = List.filled_by(world.bodies.size, id => id).filter(id => is_cut_off(world, id))
