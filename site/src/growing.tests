@@ -1,11 +1,11 @@
 // Colonies that grow and sleep, as the page shows them. The page plays slowly in a test, so the
 // food is dropped where it makes things happen soonest.
 import shading { Vec2, direction }
-import test_tabs { BrowserTab, becomes_true, css, wait }
+import test_tabs { BrowserTab, becomes_true, browser_only, css, wait }
 import ./draw/cast
 import ./ground/field
 import ./hand
-import ./looking { brightness, color_of, is_uncovered, let_pass, open_desert, tap }
+import ./looking { brightness, color_of, is_uncovered, let_pass, open_desert, point_at, tap }
 import ./page/stage { first_seed }
 import ./rules/colony { Colony }
 import ./world { World }
@@ -178,4 +178,56 @@ test "the view waits at the nest of an ant who's asleep, and goes on with her wh
   let_pass(tab, 3s)
   expect tab.is_visible("Coral worker")
   expect darks_around_middle(tab, 0.9) < 10 and darks_around_middle(tab, 2.7) >= 4
+}
+
+fn honey_shown(tab: BrowserTab) -> List<Size> {
+  tab.texts(css(".honey")).map(text => Size(text.cut(' ').0.to_int() else panic("it's no number")))
+}
+
+// Two handfuls for each colony, until the page says that there are too many piles.
+fn feed_the_poorest(tab: BrowserTab, world: World, round: Int) {
+  expect not tab.is_visible(hand.Refusal.too_much_food.message)
+  honey = honey_shown(tab)
+  for colony in Colony.all.sorted_by(colony => honey[Int(colony)]) {
+    for k in 0..2 {
+      if tab.is_visible(hand.Refusal.too_much_food.message) { return }
+      tap(tab, world.territory.nest(colony) + direction(F32(round * 2 + k)) * 5)
+      wait(500ms)
+    }
+  }
+}
+
+fn is_full_house(tab: BrowserTab) -> Bool {
+  tab.texts(css(".called")).all(text => text.contains("of 200"))
+    and honey_shown(tab).all(honey => honey > 1000)
+}
+
+// The colonies take about eight of the world's minutes to grow, so only slow/full_house.sh runs
+// this.
+test "with 200 ants and over 1,000 honey in every colony, the top bar can be read on a phone" {
+  browser_only()
+  set_time_limit(60m)
+  (tab, world) = (open_desert(), World.under_way(first_seed))
+  places = places_on_phone_and_desktop(tab)
+  tab.set_frame_rate(4)
+  for round in 0..80 {
+    feed_the_poorest(tab, world, round)
+
+    // A notice stays for as long as the pointer is on it.
+    point_at(tab, field.size / 2)
+    tab.press("p")
+    wait(12s)
+    tab.press("p")
+    wait(1s)
+    if is_full_house(tab) { break }
+  }
+
+  expect is_full_house(tab) and places_on_phone_and_desktop(tab) == places
+  check_top_bar(tab, ".standings strong, .standings small")
+  check_on_phone(tab, [200, 200, 200, 200], honey_shown(tab))
+
+  tab.resize(390, 760)
+  tab.set_gpu_drawing(true)
+  wait(500ms)
+  tab.screenshot("full-house")
 }
