@@ -11,9 +11,10 @@ The guesses can be badly wrong. An ant behind a stone goes uncounted, so at a na
 
 It's written in Stet, and needs a browser that has WebGPU.
 
-    stet run      # serves it at http://127.0.0.1:8080
-    stet prove    # proves the claims
-    stet test     # runs the tests, some of them in Chromium
+    stet run            # serves it at http://127.0.0.1:8080
+    stet prove          # proves the claims
+    stet test           # runs the tests, some of them in Chromium
+    slow/full_house.sh  # plays the page up to 800 ants, which is too slow for `stet test`
 
 ## The rules
 
@@ -31,21 +32,26 @@ Passing foragers join a tournament unfetched until their side has ten there, and
 The ants' duties, their tallies and the food are kept in whole numbers, in a `Roster` (site/src/rules). These hold for every tick of the world (`World.step`) and every touch of the viewer's (`hand.apply`):
 
 - **A display pairs exactly two ants, from different colonies.** Each is the other's only rival. A display starts only between two ants who are in the ranks of the same tournament, have no opponent and aren't marked as hidden.
-- **Nobody dies.** The same ants are there afterward, in the same colonies, and each has a body. The page's world has all 430 at the start of every frame.
+- **Nobody dies or changes colony.** Every ant is still there afterward, awake or asleep, and each has a body. The page's world has its first 430 at the start of every frame.
+- **Every ant beyond those hatched from one egg that her own colony paid for.** A colony's ants and eggs always come to its founding size plus the eggs that it has bought, at 10 honey each, and never to more than 200. No egg hatches before it's 20 seconds old, and a hatchling is a forager with empty jaws and an empty tally. All of the rules here cover her.
+- **With 300 honey at its turn, a colony wakes one sleeper for nothing,** or if it has none, lays one egg if there's room. With less it does neither. It sends a forager home only with less than 50, and with more awake than its founding size.
+- **A sleeper holds no food and takes no part in anything.** Until she wakes, her duty, her load and her tally stay as they are, and she's on no other errand. An ant goes below only if she began the tick on her way home to sleep, so a called ant never does before she's released.
+- **No colony has fewer awake than its founding size,** and nobody goes below if that would leave more than three in five of the awake called.
 - **An ant's estimate uses only her own encounters and waiting time.** She's called with an empty tally. Her wait grows by exactly one, up to a limit of 15 seconds, in each tick that she begins in the ranks with no opponent and not marked as hidden. It grows in no other tick. The only other thing that changes her tally is a display of her own, and her estimate is worked out from the tally alone. A longer wait never makes the enemy seem stronger.
 - **She runs for help or retreats only on her own verdict,** which is to stay whenever she thinks her side is at least as large. Until she's released, she runs for help at most once, and doesn't come back from a retreat.
 - **A called ant gathers nothing until she's released.** She can neither pick up a drop nor deliver one, and she's never on a forager's errand. She can't be released during a display, which ends only when her clock for it, or her rival's, has run down.
-- **A colony calls no more than three ants in five,** and none if it has no honey. It refuses a forager for no other reason. A runner calls at most three, and that ends her run.
+- **A colony calls no more than three in five of its awake ants,** and none if it has no honey. It refuses a forager for no other reason. A runner calls at most three, and that ends her run.
 - **In a whole tick, a tournament moves only by its two sides' estimates.** It ends the tick where it stood or opened, or on every third tick, where `pushed` puts it. That function is given the two estimates, the stones and the ways home, and no head count.
-- **No food is made or lost.** Every drop that has been supplied is in a pile, on an ant, in a colony's honey or eaten.
+- **No food is made or lost.** Every drop that has been supplied is in a pile, on an ant, in a colony's honey or eaten. Honey that's spent on eggs counts as eaten.
 - **A touch changes no ant's duty, errand, load or tally,** and brings no food but the handful that's dropped.
 - **A touch changes the holder of no sand,** even under a stone, and changes none of the surveys that borders and bands are drawn from.
 
 ### Where the proofs stop
 - They take the marks "in the ranks" and "hidden" as they find them. Setting those depends on positions, and is only tested. So is when an ant is called, released or challenged, and how a display's clock runs.
-- Apart from the counting of waits, they say what can't happen, and a world whose ants stood still would keep to them. That ants do forage, pair off and act on their verdicts is only tested.
+- When a colony's turn comes, that a ripe egg does hatch, that a starving colony does send one ant home, and what the extra ants eat are only tested. So is that a sleeper's body stays at the nest, unseen and untouched.
+- Apart from the counting of waits and a rich colony's turn, they say what can't happen, and a world whose ants stood still would keep to them. That ants do forage, pair off and act on their verdicts is only tested.
 - What `pushed` does, the averaging of the ants' estimates into their side's, and how far a border bends or creeps are only tested. The compiler checks that nothing in a tick bends a border but a tournament's advance. Between ticks, a stone that's laid on a tournament shoves it aside.
-- A world's fields are public. The compiler checks that the page gets a roster only by making a world, and calls an ant, counts a wait, or starts or ends a display only through the functions that have those claims. The tests set up their scenes without those limits.
+- A world's fields are public. The compiler checks that the page gets a roster only by making a world, and calls an ant, counts a wait, starts or ends a display, lays or hatches an egg, or puts an ant to sleep or wakes her only through the functions that have those claims. The tests set up their scenes without those limits.
 - They cover calls that return. An index or a sum that isn't proved safe is checked as it runs, and a failure would stop the world.
 
 ### Only tested
@@ -55,6 +61,9 @@ Some of these are matters of chance. Those are tested on averages over several r
 - An ant who's behind a stone isn't challenged, and her wait doesn't run. An ant in the ranks keeps her place, however the crowd grows or shrinks.
 - A pair close in, and circle head to tail for about four and a half seconds. They part even if a wall keeps them from meeting.
 - A called ant needs honey, and is released when she finds none, tires or is walled off, or when her tournament ends.
+- An ant who's sent to sleep delivers her drop first, and stays up if she's called or walled off. A starving colony comes down to exactly its founding size.
+- Passers-by join a tournament up to the number that the colony's size allows.
+- Fed a handful every ten seconds for ten minutes, Teal has at least 150 awake and holds at least 24% of the sand, on average, and the tournaments go on. It reaches 200 ants and about 25%. Left alone, it stays the smallest. Fed for five minutes and then left for ten, it's back to 80 awake or fewer.
 - Even sides are judged about even, on average. Against twice its number, a side loses ground on open sand. At a gap of three units, it's nearly always still holding after 40 seconds, and the test asks for 25 runs of 30.
 - The same beliefs move a tournament and its border just as far, in any tick, whatever the true numbers are. Even beliefs don't move a tournament.
 - The border stays where it is when a stone shoves a tournament aside, and a winning side loses no sand as its tournament goes around a new wall. A wall whose gap is some way off doesn't end a tournament at once.
@@ -64,16 +73,21 @@ Some of these are matters of chance. Those are tested on averages over several r
 - Windfalls keep coming for the ants, however much food is walled in. The viewer's food never counts against them, and feeding one colony for ten minutes doesn't end the tournaments.
 - Food rolls off a stone as it lands, with all its drops, even while the world is paused.
 - **New desert** asks only once a stone has been laid or lifted, and declining changes nothing.
+- The view waits at a sleeper's nest, and goes on with her when she wakes. A tap picks no sleeper. Nothing in the top bar moves as eggs and sleepers come and go, and its figures fit a phone.
 - The keys can aim a tool at any place, and the last finger of a pinch doesn't use one.
 - While a viewer drops food and moves stones at random, no ant is ever inside a stone or leaves the field, every pile in the stores is on the sand, and each colony keeps its nest.
-- The picture has the sand, bands, stones, shadows, nests, honeypots, nectar, ants, rings, dials and streaks in the right places, and the page's figures match the world. It's drawn again if the GPU is lost, with its recent bands. The height of the stilts and the nest's alarm are tested only as far as what's handed to the shaders, and the grass and pebbles aren't tested.
+- The picture has the sand, bands, stones, shadows, nests, honeypots, eggs, nectar, ants, rings, dials and streaks in the right places, and the page's figures match the world. It's drawn again if the GPU is lost, with its recent bands. The height of the stilts, the size of a hatchling, the absence of a sleeper and the nest's alarm are tested only as far as what's handed to the shaders, and the grass and pebbles aren't tested.
 
-The tests of the picture look at the first desert, and need it to have a bluff and a few uncrowded ants. A change to the simulation may call for another `first_seed`.
+The tests of the picture look at the first desert, and need it to have a bluff and a few uncrowded ants. A change to the simulation may call for another `first_seed`, or for another feast in growing.tests, after which Coral has to grow and then starve.
+
+### Speed
+**A tick takes about 2.6 times as long with 800 ants:** 1.85 ms, against 0.7 ms with the first 430, which is what it took before colonies could grow. Each is the mean over a minute's play in three deserts, built as JavaScript and run in Node 22, with the 800 all awake and being fed. So ticks take about 6% of one core at normal speed, and 22% at fast forward.
 
 It has been drawn only by Chromium's software GPU, so its frame rate on a real one hasn't been measured.
 
 ## Choices that the brief left open
-- A colony takes its turn before that second's meals. It sends home the forager who has the shortest walk, of those who have a way home and aren't going already. One who gets there and may not go below goes back to foraging. Sleepers are woken oldest ant first.
+- A colony takes its turn before that second's meals. It sends home the forager who has the shortest walk, of those who have a way home and aren't going already, so her walk is usually brief. One who gets there and may not go below goes back to foraging. Sleepers are woken oldest ant first.
+- A followed ant has no ring around her while she's asleep. A narrow window's top bar gives the awake ants in place of "31 of 140 called".
 - An ant is about two units long, and the field is 180 by 100.
 - Nectar falls by itself, where some colony can reach it, until nine wild piles are within reach, whatever the viewer has dropped. The viewer can drop food until 24 piles are out, wild ones included.
 - An ant is also released when she tires, or when her tournament ends or is walled off. One who's called with a drop in her jaws keeps it until then. She gets no rest after a retreat. She may be called again at once, even in the same tick, and then starts with an empty tally.
@@ -90,11 +104,11 @@ It's all in site/src.
 
 | | |
 |-|-|
-| rules/ | An ant's tally, the roster and the food stores |
+| rules/ | An ant's tally, the roster of ants and eggs, and the food stores |
 | ground/ | The field, its stones and their gaps, routes around them, and who holds which sand |
-| life/ | What ants do: foraging, quarrels, the muster, tournaments and displays. conduct.stet has the terms that a tick's claims use |
+| life/ | What ants do: foraging, quarrels, the muster, tournaments, displays, and growth and sleep. conduct.stet has the terms that a tick's claims use |
 | world.stet | Steps all of that, 30 times a second. hand.stet changes it for the viewer, and report.stet and portrait.stet read it |
 | draw/ | The shaders. There are no images or meshes |
 | page/, app.stet | The frame loop, the tools and the panels |
 
-The page uses Stet's look, icons, dialog, toasts, tooltips, shortcuts and extra/gestures. It leaves out extra/zoomable, which enlarges a finished picture and takes every drag, where this one is drawn afresh at each zoom and a drag may be laying stones. It leaves out extra/data_table too, since the standings are a legend of four items in the top bar and not a table.
+The page uses Stet's look, icons, dialog, toasts, tooltips, shortcuts and extra/gestures. It leaves out extra/zoomable, which enlarges a finished picture and takes every drag, where this one is drawn afresh at each zoom and a drag may be laying stones. It leaves out extra/data_table too, since the standings are a legend of four items in the top bar, with nothing to sort or filter.
