@@ -4,7 +4,7 @@ Four colonies of honeypot ants share a patch of desert, and settle their borders
 
 The guesses can be badly wrong. An ant behind a stone goes uncounted, so at a narrow gap a small crowd can hold off one that's twice its size. A board beside each tournament sets the true numbers against the guesses.
 
-- **Drop food.** A colony grows on honey, and falls back when it runs out. Posturing costs honey too, and a colony that has none loses its crowds.
+- **Drop food,** and the foragers nearby turn and rush in. A colony grows on honey, and falls back when it runs out. Posturing costs honey too, and a colony that has none loses its crowds.
 - **Lay and lift stones.** Drag to build a wall, and leave a gap for a losing side to hold.
 - **Follow an ant,** and see her waits, her guess and the truth.
 - Zoom, pause, fast forward, or start a new desert. The **?** button explains the marks and the keys.
@@ -18,11 +18,20 @@ It's written in Stet, and needs a browser that has WebGPU.
 
 ## The rules
 
+### Food as a lure
+When the viewer's handful lands, every forager with empty jaws who's within 15 units of it leaves what she's doing and goes for it, whatever her colony.
+
+- The distance is her walk around stones, to where the handful comes to rest. If she has no way to it, she isn't drawn.
+- She keeps to a pile that she's already going for if it's no farther, and she leaves alone one that's too deep in a rival's sand.
+- A called ant isn't drawn, since she gathers nothing until she's released. Nor is a sleeper. One who's on her way home to sleep is, and stays up.
+- A handful does this once, in the tick after it's dropped, so while the world is paused the ants turn as play resumes. From then on it's an ordinary pile.
+- Wild nectar and a refused handful turn nobody, and a desert in which no food is dropped plays out as it would without this rule.
+
 ### Growing and falling back
 Every desert begins with each colony at its **founding size**: Coral has 165 ants, Indigo 115, Saffron 90 and Teal 60. Every two seconds, each colony does at most one of these:
 
 - **With at least 300 honey, it wakes a sleeper,** at no cost. If none is asleep, it spends 10 honey on an egg, unless its ants and eggs already come to 200. The egg hatches 20 seconds later, whatever the honey is then. A hatchling or a woken ant comes out of her nest as a forager with empty jaws.
-- **With less than 50 honey, it sends a forager home to sleep,** if it has more awake than its founding size. She delivers any drop, and goes below. If she's called or cut off on the way, she stays up. So she does if going below would leave fewer awake than the founding size, or more than three in five of them called.
+- **With less than 50 honey, it sends a forager home to sleep,** if it has more awake than its founding size. She delivers any drop, and goes below. If she's called, cut off or lured on the way, she stays up. So she does if going below would leave fewer awake than the founding size, or more than three in five of them called.
 
 Each awake ant beyond the founding size eats a drop every 40 seconds, on average, and a colony that has no honey owes nothing. A sleeper isn't drawn, eats nothing, and can't be met, called or counted.
 
