@@ -1,5 +1,6 @@
 // Stones, which ants can neither walk through nor see past.
-import shading { Vec2 }
+import math { tau }
+import shading { Vec2, direction }
 import ./field { Cell, distance, toward }
 import ./gaps
 
@@ -7,6 +8,9 @@ pub const most_stones = 120
 
 // An ant's middle stays this far from a stone.
 const clearance: F32 = 0.5
+
+// A walk around a stone is measured along a ring with this many corners.
+const corners_per_stone = 24
 
 pub data Stone { at: Vec2, radius: F32 }
 
@@ -63,6 +67,10 @@ pub fn Stone.is_within(self, place: Vec2, margin: F32) -> Bool {
   (place - @at).length_squared() < (@radius + margin) * (@radius + margin)
 }
 
+fn Stone.is_across(self, from: Vec2, to: Vec2, margin: F32) -> Bool {
+  @is_within(field.nearest_on_line(@at, from, to), margin)
+}
+
 pub fn Stones.covers(self, cell: Cell) -> Bool { not @is_passable[cell] }
 
 pub fn Stones.nearest_open(self, cell: Cell) -> Cell {
@@ -89,7 +97,7 @@ pub fn Stones.leave_a_gap_at(self, place: Vec2) -> Bool {
 
 // Whether a stone stands between two places.
 pub fn Stones.hide(self, from: Vec2, to: Vec2) -> Bool {
-  @obstacles.any(stone => stone.is_within(field.nearest_on_line(stone.at, from, to), 0.3))
+  @obstacles.any(stone => stone.is_across(from, to, 0.3))
 }
 
 // Where a step ends. It slides along a stone that's in the way, and isn't taken if that would wedge
@@ -113,4 +121,53 @@ pub fn Stones.open_sand_near(self, place: Vec2) -> Vec2 {
   if not @block(place, clearance) { return place }
 
   field.center_of(@open[field.cell_at(place)])
+}
+
+// The length of the shortest walk between two places, if it's no more than `limit`. A Route's
+// lengths can be out by several units, which is too rough for a short walk.
+pub fn Stones.walk_within(self, limit: F32, from: Vec2, to: Vec2) -> F32? {
+  claim if result is some(length) { length <= limit and distance(from, to) <= limit }
+
+  if not (distance(from, to) <= limit) { return none }
+  near = @obstacles.filter(stone => stone.is_within(from.mix(to, 0.5), limit / 2 + clearance))
+
+  // Dijkstra's search, in straight lines from corner to corner. An ant can be squeezed to a tenth
+  // of a unit from a stone, so a line may pass that close.
+  var ahead = corners_around(near)
+    .filter(at => distance(from, at) + distance(at, to) <= limit)
+    .map(at => Stop { at })
+  ahead.push(Stop { at: to })
+  var here = Stop { at: from, walked: 0 }
+  while here.at != to {
+    var nearest = 0
+    for k in 0..ahead.size {
+      walked = here.walked + distance(here.at, ahead[k].at)
+      if walked < ahead[k].walked
+          and not near.any(stone => stone.is_across(here.at, ahead[k].at, 0.1)) {
+        ahead[k].walked = walked
+      }
+
+      if ahead[k].walked < ahead[nearest].walked { nearest = k }
+    }
+
+    here = ahead.swap_remove(nearest)
+    if not (here.walked <= limit) { return none }
+  }
+
+  here.walked
+}
+
+// A place on a walk, and the shortest way to it that has been found so far.
+data Stop { at: Vec2, walked: F32 = F32.max_value() }
+
+// The places where a walk may turn, as it skirts these stones.
+fn corners_around(stones: [Stone]) -> List<Vec2> {
+  stones
+    .flat_map(
+      stone => List.filled_by(
+        corners_per_stone,
+        k => stone.at + direction(tau * F32(k) / corners_per_stone) * (stone.radius + clearance),
+      )
+    )
+    .filter(at => field.keep_inside(at, 0) == at)
 }

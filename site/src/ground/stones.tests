@@ -1,4 +1,6 @@
+import random
 import shading { vec2 }
+import ./chance { between, scatter }
 
 // A wall from the top of the field to the bottom, with a gap of this width at y = 50.
 pub fn wall_at(x: F32, gap: F32) -> List<Stone> {
@@ -49,5 +51,84 @@ test "a stone covers just the cells that are too near it, or a plug between it a
   for cell in 0..field.cell_count {
     is_near = obstacles.any(near => near.is_within(field.center_of(cell), clearance + 0.1))
     expect stones.covers(cell) == is_near
+  }
+}
+
+test "on open sand a walk is a straight line, and it may be just as long as the limit" {
+  stones = Stones([])
+  expect stones.walk_within(15, vec2(50, 50), vec2(59, 62)) == 15.0
+  expect stones.walk_within(15, vec2(50, 50), vec2(59, 62.01)) is none
+  expect stones.walk_within(0, vec2(50, 50), vec2(50, 50)) == 0.0
+}
+
+// Two tangents of 4.87 units, and an arc of 4.36 that's half a unit out from the stone.
+test "a walk goes around a stone" {
+  stones = Stones([Stone { at: vec2(50, 50), radius: 3 }])
+  expect stones.walk_within(15, vec2(44, 50), vec2(56, 50))?.is_near(14.1, 0.15) == true
+  expect stones.walk_within(13.9, vec2(44, 50), vec2(56, 50)) is none
+}
+
+test "a walk goes through a gap that's a unit wide, but not through a crack or off the field" {
+  expect Stones(wall_at(90, 1)).walk_within(15, vec2(85, 47), vec2(95, 47)) is not none
+  expect Stones(wall_at(90, 0.9)).walk_within(15, vec2(85, 50), vec2(95, 50)) is none
+  expect Stones([Stone { at: vec2(90, 2), radius: 3 }]).walk_within(11, vec2(86, 1), vec2(94, 1))
+    is none
+  expect Stones([Stone { at: vec2(90, 2.5), radius: 2 }]).walk_within(9, vec2(86, 1), vec2(94, 1))
+    is none
+}
+
+// The shortest walk that keeps `margin` from every stone. It tries shortcuts between the points
+// that ring the stones, until none helps.
+pub fn plain_walk(from: Vec2, to: Vec2, stones: [Stone], margin: F32) -> F32 {
+  var points: List<Vec2> = [from, to]
+  for stone in stones {
+    for k in 0..32 {
+      points.push(stone.at + direction(tau * F32(k) / 32) * ((stone.radius + margin) * 1.006))
+    }
+  }
+
+  var lengths = List.filled(points.size, F32(1000)), improved = Deque<Int>()
+  lengths[0] = 0
+  improved.push_back(0)
+  while improved.pop_front() is some(a) {
+    for b, point in points {
+      length = lengths[a] + (point - points[a]).length()
+      if length >= min(lengths[b], lengths[1]) { continue }
+      if stones.any(
+        stone => (field.nearest_on_line(stone.at, points[a], point) - stone.at).length()
+          < stone.radius + margin
+      ) {
+        continue
+      }
+
+      lengths[b] = length
+      improved.push_back(b)
+    }
+  }
+
+  lengths[1]
+}
+
+// The walker is first pushed about, so she may start wedged between two stones.
+test "a walk is no shorter than one that grazes the stones, and no longer than one that gives them room" (
+  seed: u32,
+) {
+  var rng = random.new(seed)
+  stones = Stones(List.filled_by(rng.between(1, 6), _ => Stone {
+    at: vec2(90, 50) + scatter(edit rng, 10),
+    radius: between(edit rng, 1.6, 4.2),
+  }))
+
+  to = stones.open_sand_near(vec2(90, 50))
+  for _ in 0..10 {
+    start = stones.open_sand_near(to + scatter(edit rng, 14))
+    var from = start
+    for _ in 0..rng.below(20) { from = stones.walk(from, from + toward(from, to) * 0.2) }
+    roomy = distance(from, start) + plain_walk(start, to, stones.all, 0.5)
+    match stones.walk_within(15, from, to) {
+      some(length) =>
+        expect plain_walk(from, to, stones.all, 0) - 0.05 <= length <= min(roomy + 0.2, 15)
+      none => expect roomy > 14.8
+    }
   }
 }
