@@ -140,6 +140,21 @@ fn first_to_sleep(take world: World) -> (Int, Int) {
   (id, (world.tick - start) / 30)
 }
 
+// Other ants walk over Coral's entrance. This is how long it is from when the first goes below
+// until the middle of a second in which none is on it.
+fn time_until_entrance_is_clear(take world: World) -> Duration {
+  while not world.bodies.any(body => body.is_below()) { world.step() }
+  (start, nest) = (world.tick, world.territory.nest(:coral))
+  var clear_ticks = 0
+  while clear_ticks < 30 {
+    world.step()
+    is_clear = world.bodies.all(body => body.is_below() or field.distance(body.at, nest) > 2)
+    clear_ticks = if is_clear { clear_ticks + 1 } else { 0 }
+  }
+
+  1s * (world.tick - start - 15) / 30
+}
+
 test "the view waits at the nest of an ant who's asleep, and goes on with her when she wakes" {
   set_time_limit(30m)
   tab = open_desert()
@@ -157,7 +172,7 @@ test "the view waits at the nest of an ant who's asleep, and goes on with her wh
   expect becomes_true(4s, () => tab.is_visible("Going home to sleep"))
   expect becomes_true(4s, () => tab.is_visible("Asleep in the nest"))
   tab.set_frame_rate(4)
-  wait(2s)
+  wait(time_until_entrance_is_clear(world))
   pause(tab)
   let_pass(tab, 3s)
   catch_up(edit world, tab)
@@ -173,7 +188,9 @@ test "the view waits at the nest of an ant who's asleep, and goes on with her wh
   for place in places_around(field.size / 2, 24, 12) { tap(tab, place) }
   tab.press("p")
   expect becomes_true(3m, () => not tab.is_visible("Asleep in the nest"))
-  wait(3s)
+
+  // The heaps around the nest hide her ring until she has walked clear of them.
+  wait(6s)
   pause(tab)
   let_pass(tab, 3s)
   expect tab.is_visible("Coral worker")

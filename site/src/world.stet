@@ -17,6 +17,7 @@ import ./life/display
 import ./life/food { Pile }
 import ./life/foraging
 import ./life/growth
+import ./life/lure
 import ./life/muster
 import ./life/opening
 import ./life/quarrels
@@ -160,6 +161,7 @@ pub fn World.step(edit self) {
   food.refresh_a_route(edit self)
   contest.count_waits(edit self)
   display.end_those_that_are_over(edit self)
+  lure.turn_heads(edit self)
   @move_ants()
   if @tick % ticks_per_advance == 0 { tournament.advance_all(edit self, ticks_per_advance) }
   if @tick % growth.ticks_per_turn == 0 { growth.take_turns(edit self) }

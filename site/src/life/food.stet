@@ -39,6 +39,11 @@ pub fn Pile.make_way(edit self, stones: Stones) {
   @is_route_stale = true
 }
 
+pub fn Pile.reroute(edit self, stones: Stones) {
+  @route = Route(@at, stones)
+  @is_route_stale = false
+}
+
 // Returns false if there are too many piles already.
 pub fn drop(edit world: World, place: Vec2, drops: u16) -> Bool {
   if world.piles.size >= most_piles { return false }
@@ -70,8 +75,7 @@ pub fn drop_windfall(edit world: World) {
 pub fn refresh_a_route(edit world: World) {
   for _, edit pile in world.piles {
     if not pile.is_route_stale { continue }
-    pile.route = Route(pile.at, world.stones)
-    pile.is_route_stale = false
+    pile.reroute(world.stones)
     return
   }
 }

@@ -91,7 +91,7 @@ fn pile_to_fetch(edit world: World, id: Int) -> Int? {
   nearest
 }
 
-fn is_worth_fetching(world: World, colony: Colony, pile: Pile, from: Vec2) -> Bool {
+pub fn is_worth_fetching(world: World, colony: Colony, pile: Pile, from: Vec2) -> Bool {
   pile.route.is_open_from(from) and world.territory.trespass(colony, pile.at) < poach
 }
 
