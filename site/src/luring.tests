@@ -136,6 +136,34 @@ test "a handful that a ring of stones shuts in draws nobody" {
   expect errand_after_a_tick(edit world) == :scout(:coral)
 }
 
+fn expect_her_to_fetch(edit world: World, from: Vec2, handful: Vec2) {
+  put(edit world, 0, from, :roam)
+  _ = drop_at(edit world, handful)
+  while not world.roster.ants[0].has_food and world.tick < 600 {
+    expect errand_after_a_tick(edit world) is :fetch(0) | :carry_home(_)
+  }
+
+  expect world.roster.stores.left_in(0) == 69
+}
+
+test "an ant who's deep in a nook between stones is drawn, and gets there" {
+  var world = scout_among([
+    Stone { at: vec2(141.97, 65.51), radius: 2.91 },
+    Stone { at: vec2(149.92, 61.03), radius: 2.81 },
+    Stone { at: vec2(153.89, 66.73), radius: 3.37 },
+  ])
+  expect_her_to_fetch(edit world, vec2(150.625, 64.375), vec2(145.62, 60.87))
+}
+
+test "a handful that's deep in a nook draws her, and she gets there" {
+  var world = scout_among([
+    Stone { at: vec2(121.584, 34.275), radius: 3.388 },
+    Stone { at: vec2(116.249, 32.518), radius: 2.739 },
+    Stone { at: vec2(123.006, 29.763), radius: 3.057 },
+  ])
+  expect_her_to_fetch(edit world, vec2(110.1, 30.96), vec2(119.375, 30.625))
+}
+
 test "the walk is to where the handful comes to rest" {
   (stone_x, tap_x, is_drawn) = each((17.0, 15.5, true), (12.0, 14.5, false))
   var world = scout_among([Stone { at: spot + vec2(F32(stone_x), 0), radius: 3.5 }])

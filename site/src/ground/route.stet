@@ -11,6 +11,9 @@ pub const longest_walk: F32 = F32(field.cell_count) * cell_size
 const stone_cost: F32 = 2 * longest_walk
 const unknown: F32 = 1e9
 
+// A nook between stones may be too fine for the grid, up to this far in.
+const nook_depth: F32 = 2 * cell_size
+
 // `lengths` has the length of the walk from each cell.
 pub type Route { pub readonly goal: Vec2, lengths: List<F32> }
   where lengths.size == field.cell_count
@@ -27,15 +30,31 @@ pub fn Route.new(goal: Vec2, stones: Stones) -> Route {
     }
   }
 
+  route.settle(stones)
+  route
+}
+
+// A goal that's deep in a nook may be in a cell that meets open sand only at a corner, and then a
+// plain route is closed from everywhere. This one leads in.
+pub fn Route.into_any_nook(goal: Vec2, stones: Stones) -> Route {
+  var route = Route(goal, stones)
+  for cell in field.cells_around(goal, nook_depth) {
+    if stones.covers(cell) or route.lengths[cell] < longest_walk { continue }
+    route.lengths[cell] = stones.walk_within(nook_depth, field.center_of(cell), goal) else continue
+    route.settle(stones)
+  }
+
+  route
+}
+
+fn Route.settle(edit self, stones: Stones) {
   var has_changed = true
   while has_changed {
     has_changed = false
     for corner in 0..4 {
-      if route.sweep(stones, corner % 2 == 1, corner >= 2) { has_changed = true }
+      if @sweep(stones, corner % 2 == 1, corner >= 2) { has_changed = true }
     }
   }
-
-  route
 }
 
 // Passes over the field from one corner. Returns whether any walk got noticeably shorter.
@@ -81,6 +100,13 @@ pub fn Route.length_from(self, place: Vec2) -> F32 {
 }
 
 pub fn Route.is_open_from(self, place: Vec2) -> Bool { @length_from(place) < longest_walk }
+
+// Deep in a nook, her cell and those next door may all count as covered, so this looks farther.
+pub fn Route.is_open_near(self, place: Vec2, stones: Stones) -> Bool {
+  if @is_open_from(place) { return true }
+  exits = field.cells_around(place, nook_depth).filter(cell => @lengths[cell] < longest_walk)
+  exits.any(cell => stones.walk_within(nook_depth, place, field.center_of(cell)) is not none)
+}
 
 // Which way to walk, as a unit vector.
 pub fn Route.direction_from(self, place: Vec2) -> Vec2 {

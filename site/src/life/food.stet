@@ -40,8 +40,18 @@ pub fn Pile.make_way(edit self, stones: Stones) {
 }
 
 pub fn Pile.reroute(edit self, stones: Stones) {
-  @route = Route(@at, stones)
+  @route = route_to(@at, @is_wild, stones)
   @is_route_stale = false
+}
+
+// A handful turns heads only once, so it can't afford to miss an ant because either is in a nook.
+// Wild nectar goes by the grid alone, since an unfed desert has to play out as it always has.
+fn route_to(at: Vec2, is_wild: Bool, stones: Stones) -> Route {
+  if is_wild { Route(at, stones) } else { Route.into_any_nook(at, stones) }
+}
+
+pub fn Pile.is_open_from(self, place: Vec2, stones: Stones) -> Bool {
+  if @is_wild { @route.is_open_from(place) } else { @route.is_open_near(place, stones) }
 }
 
 // Returns false if there are too many piles already.
@@ -54,7 +64,7 @@ pub fn drop(edit world: World, place: Vec2, drops: u16) -> Bool {
 // Food that's dropped on a stone rolls off.
 fn add_pile(edit world: World, place: Vec2, drops: u16, is_wild: Bool = false) {
   at = world.stones.open_sand_near(field.keep_inside(place, 3))
-  route = Route(at, world.stones)
+  route = route_to(at, is_wild, world.stones)
   world.piles[world.roster.drop_food(drops)] = Pile { at, route, dropped_at: world.tick, is_wild }
 }
 

@@ -92,7 +92,7 @@ fn pile_to_fetch(edit world: World, id: Int) -> Int? {
 }
 
 pub fn is_worth_fetching(world: World, colony: Colony, pile: Pile, from: Vec2) -> Bool {
-  pile.route.is_open_from(from) and world.territory.trespass(colony, pile.at) < poach
+  pile.is_open_from(from, world.stones) and world.territory.trespass(colony, pile.at) < poach
 }
 
 pub fn fetch(edit world: World, id: Int, pile_id: Int) {
