@@ -325,6 +325,26 @@ test "following an ant brings her to the middle, and shows what she believes" {
   expect not tab.is_visible("Saffron worker")
 }
 
+test "a scout turns as play resumes, for a handful that was dropped beside her in a pause" {
+  set_time_limit(12m)
+  (tab, world) = (open_desert(), World.under_way(stage.first_seed))
+  scout = world.bodies.first_where(body => {
+    body.errand is :scout(_)
+      and is_bare(world, body.at - body.heading * 12)
+      and not world.stones.any_within(body.at, 12)
+  }) else panic("nobody is scouting in the open")
+
+  tap(tab, scout.at - scout.heading * 12)
+  tab.click("Follow")
+  tap(tab, scout.at)
+  wait(1s)
+  expect tab.is_visible("Scouting the border")
+
+  tab.click("Play")
+  wait(200ms)
+  expect tab.is_visible("Fetching nectar")
+}
+
 // Follows the ant who has the most room, of those who are doing something. She ends up in the
 // middle of the picture, at four times the size.
 fn close_in_on(tab: BrowserTab, world: World, activity: Activity) -> Int {
@@ -505,10 +525,17 @@ test "the Food hint and the guide explain growth, and the guide has space betwee
   expect tab.screen().contains("With 300 honey, a colony wakes a sleeper or lays an egg")
   wait(1s)
   parts = tab.bounding_boxes(css(".guide > p, .signs"))
-  expect parts.size == 4
-  for k in 1..4 {
+  expect parts.size == 5
+  for k in 1..5 {
     expect parts[k].y - (parts[k - 1].y + parts[k - 1].height) >= 10.0
   }
+}
+
+test "the guide says that food is a lure" {
+  tab = open_tab("/")
+  tab.click("Guide")
+  expect tab.screen()
+    .contains("foragers with empty jaws who are within 15 units' walk, about seven")
 }
 
 test "the controls fit a phone" {

@@ -73,6 +73,10 @@ pub view Guide() {
       "long. Most of the enemy will be stuck out of sight, and a few defenders may pass for an army."
     </p>
     <p>
+      "Food is a lure: as your handful lands, foragers with empty jaws who are within 15 units' walk, "
+      "about seven ants' lengths, turn and rush in, whatever their colony."
+    </p>
+    <p>
       "Feed an underdog, and it grows. With 300 honey, a colony wakes a sleeper or lays an egg every "
       "two seconds, up to 200 ants, and more of its passers-by join a tournament. But the extra ants "
       "eat. With less than 50 honey, it sends them home to sleep, until it's back to its founding "
