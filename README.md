@@ -52,6 +52,7 @@ The ants' duties, their tallies and the food are kept in whole numbers, in a `Ro
 - **A colony calls no more than three in five of its awake ants,** and none if it has no honey. It refuses a forager for no other reason. A runner calls at most three, and that ends her run.
 - **In a whole tick, a tournament moves only by its two sides' estimates.** It ends the tick where it stood or opened, or on every third tick, where `pushed` puts it. That function is given the two estimates, the stones and the ways home, and no head count.
 - **No food is made or lost.** Every drop that has been supplied is in a pile, on an ant, in a colony's honey or eaten. Honey that's spent on eggs counts as eaten.
+- **A handful's landing turns only foragers with empty jaws,** and only toward a handful that was dropped just before that tick. It's within 15 units of her, both in a straight line and by the walk that was measured. Measuring that walk around stones is only tested. In a tick with no new handful, the landing changes nothing and draws no random number.
 - **A touch changes no ant's duty, errand, load or tally,** and brings no food but the handful that's dropped.
 - **A touch changes the holder of no sand,** even under a stone, and changes none of the surveys that borders and bands are drawn from.
 
@@ -66,6 +67,8 @@ The ants' duties, their tallies and the food are kept in whole numbers, in a `Ro
 ### Only tested
 Some of these are matters of chance. Those are tested on averages over several runs, with limits that other seeds meet too.
 
+- Every forager in reach of a landing does turn, for the nearest handful, unless her own pile is no farther. That's compared with a plain model in busy deserts. A measured walk is no shorter than one that grazes the stones, and at most a fifth of a unit longer than one that keeps half a unit from them.
+- With no food dropped, two deserts are the same after a minute and a new wall as they were before food was a lure.
 - An ant acts on her verdict. A runner brings back three more, and isn't waiting until she's back in the ranks.
 - An ant who's behind a stone isn't challenged, and her wait doesn't run. An ant in the ranks keeps her place, however the crowd grows or shrinks.
 - A pair close in, and circle head to tail for about four and a half seconds. They part even if a wall keeps them from meeting.
@@ -87,15 +90,18 @@ Some of these are matters of chance. Those are tested on averages over several r
 - While a viewer drops food and moves stones at random, no ant is ever inside a stone or leaves the field, every pile in the stores is on the sand, and each colony keeps its nest.
 - The picture has the sand, bands, stones, shadows, nests, honeypots, eggs, nectar, ants, rings, dials and streaks in the right places, and the page's figures match the world. It's drawn again if the GPU is lost, with its recent bands. The height of the stilts, the size of a hatchling, the absence of a sleeper and the nest's alarm are tested only as far as what's handed to the shaders, and the grass and pebbles aren't tested.
 
-The tests of the picture look at the first desert, and need it to have a bluff and a few uncrowded ants. A change to the simulation may call for another `first_seed`, or for another feast in growing.tests, after which Coral has to grow and then starve.
+The tests of the picture look at the first desert, and need it to have a bluff and a few uncrowded ants. A change to the simulation may call for another `first_seed`, or for another feast in growing.tests, after which Coral has to grow and then starve. It will call for new fingerprints in luring.tests.
 
 ### Speed
 **A tick takes about 2.6 times as long with 800 ants:** 1.85 ms, against 0.7 ms with the first 430, which is what it took before colonies could grow. Each is the mean over a minute's play in three deserts, built as JavaScript and run in Node 22, with the 800 all awake and being fed. So ticks take about 6% of one core at normal speed, and 22% at fast forward.
+
+A landing adds to one tick. With all 800 ants crowded around it, one handful takes under 1 ms on open sand, and about 3 ms among stones. Eighteen at once among stones took up to 130 ms.
 
 It has been drawn only by Chromium's software GPU, so its frame rate on a real one hasn't been measured.
 
 ## Choices that the brief left open
 - A colony takes its turn before that second's meals. It sends home the forager who has the shortest walk, of those who have a way home and aren't going already, so her walk is usually brief. One who gets there and may not go below goes back to foraging. Sleepers are woken oldest ant first.
+- An ant doesn't keep to a nearer pile that has run out, or that she'd give up anyway. Stones that are laid or lifted in the same pause as a handful count toward her walk. A handful is fetched even if it or the ant is deep in a nook between stones, where wild nectar may be missed.
 - A followed ant has no ring around her while she's asleep. A narrow window's top bar gives the awake ants in place of "31 of 140 called".
 - An ant is about two units long, and the field is 180 by 100.
 - Nectar falls by itself, where some colony can reach it, until nine wild piles are within reach, whatever the viewer has dropped. The viewer can drop food until 24 piles are out, wild ones included.
@@ -115,7 +121,7 @@ It's all in site/src.
 |-|-|
 | rules/ | An ant's tally, the roster of ants and eggs, and the food stores |
 | ground/ | The field, its stones and their gaps, routes around them, and who holds which sand |
-| life/ | What ants do: foraging, quarrels, the muster, tournaments, displays, and growth and sleep. conduct.stet has the terms that a tick's claims use |
+| life/ | What ants do: foraging, the lure of a handful, quarrels, the muster, tournaments, displays, and growth and sleep. conduct.stet has the terms that a tick's claims use |
 | world.stet | Steps all of that, 30 times a second. hand.stet changes it for the viewer, and report.stet and portrait.stet read it |
 | draw/ | The shaders. There are no images or meshes |
 | page/, app.stet | The frame loop, the tools and the panels |
