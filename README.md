@@ -38,31 +38,34 @@ Each awake ant beyond the founding size eats a drop every 40 seconds, on average
 Passing foragers join a tournament unfetched until their side has ten there, and one more for every whole four awake ants beyond the founding size. Size wins sand only through the crowds that it sends, and what the ants make of them.
 
 ### Proved
-The ants' duties, their tallies and the food are kept in whole numbers, in a `Roster` (site/src/rules). These hold for every tick of the world (`World.step`) and every touch of the viewer's (`hand.apply`):
+These hold as the world runs and as the viewer touches it, within the limits that follow the list.
 
-- **A display pairs exactly two ants, from different colonies.** Each is the other's only rival. A display starts only between two ants who are in the ranks of the same tournament, have no opponent and aren't marked as hidden.
-- **Nobody dies or changes colony.** Every ant is still there afterward, awake or asleep, and each has a body. The page's world has its first 430 at the start of every frame.
-- **Every ant beyond those hatched from one egg that her own colony paid for.** A colony's ants and eggs always come to its founding size plus the eggs that it has bought, at 10 honey each, and never to more than 200. No egg hatches before it's 20 seconds old, and a hatchling is a forager with empty jaws and an empty tally. All of the rules here cover her.
-- **With 300 honey at its turn, a colony wakes one sleeper for nothing,** or if it has none, lays one egg if there's room. With less it does neither. It sends a forager home only with less than 50, and with more awake than its founding size.
-- **A sleeper holds no food and takes no part in anything.** Until she wakes, her duty, her load and her tally stay as they are, and she's on no other errand. An ant goes below only if she began the tick on her way home to sleep, so a called ant never does before she's released.
+- **A display pairs exactly two ants, from different colonies.** Each is the other's only rival. It starts only between two ants who are in the ranks of the same tournament, aren't hidden and have no opponent.
+- **Nobody dies or changes colony.** Every ant stays in the world, awake or asleep.
+- **Every ant beyond the first 430 hatched from one egg that her own colony paid for.** An egg costs 10 honey, and never hatches before it's 20 seconds old. No colony has more than 200 ants and eggs. A hatchling is a forager with empty jaws, and all of these rules cover her.
+- **With 300 honey at its turn, a colony wakes one sleeper for nothing,** or if it has none, lays one egg if there's room. With less, its turn does neither. Its turn sends a forager home only with less than 50 honey, and more awake than its founding size.
+- **A sleeper holds no food, and can't forage, be called or display.** Only an ant who's on her way home to sleep goes below, so a called ant never does before she's released.
 - **No colony has fewer awake than its founding size,** and nobody goes below if that would leave more than three in five of the awake called.
-- **An ant's estimate uses only her own encounters and waiting time.** She's called with an empty tally. Her wait grows by exactly one, up to a limit of 15 seconds, in each tick that she begins in the ranks with no opponent and not marked as hidden. It grows in no other tick. The only other thing that changes her tally is a display of her own, and her estimate is worked out from the tally alone. A longer wait never makes the enemy seem stronger.
-- **She runs for help or retreats only on her own verdict,** which is to stay whenever she thinks her side is at least as large. Until she's released, she runs for help at most once, and doesn't come back from a retreat.
-- **A called ant gathers nothing until she's released.** She can neither pick up a drop nor deliver one, and she's never on a forager's errand. She can't be released during a display, which ends only when her clock for it, or her rival's, has run down.
-- **A colony calls no more than three in five of its awake ants,** and none if it has no honey. It refuses a forager for no other reason. A runner calls at most three, and that ends her run.
-- **In a whole tick, a tournament moves only by its two sides' estimates.** It ends the tick where it stood or opened, or on every third tick, where `pushed` puts it. That function is given the two estimates, the stones and the ways home, and no head count.
-- **No food is made or lost.** Every drop that has been supplied is in a pile, on an ant, in a colony's honey or eaten. Honey that's spent on eggs counts as eaten.
-- **A handful's landing turns only foragers with empty jaws,** and only toward a handful that was dropped just before that tick. It's within 15 units of her, both in a straight line and by the walk that was measured. Measuring that walk around stones is only tested. In a tick with no new handful, the landing changes nothing and draws no random number.
-- **A touch changes no ant's duty, errand, load or tally,** and brings no food but the handful that's dropped.
-- **A touch changes the holder of no sand,** even under a stone, and changes none of the surveys that borders and bands are drawn from.
+- **An ant's estimate uses only her own encounters and waiting time.** She starts afresh each time that she's called. Her wait runs just while she's in the ranks, isn't hidden and has no opponent, up to a limit of 15 seconds. The only other thing that changes her estimate is a display of her own. A longer wait never makes the enemy seem stronger.
+- **She runs for help or retreats only on her own estimate,** and never while she thinks her side is at least as large. Until she's released, she runs for help at most once, and doesn't come back from a retreat.
+- **A called ant gathers nothing until she's released.** She can't go for food, pick up a drop or deliver one. She can't be released during a display, which ends only when her clock for it, or her rival's, has run down.
+- **A colony calls no more than three in five of its awake ants,** and none if it has no honey. Within those limits, any forager who's asked goes. A runner calls at most three, and that ends her run.
+- **A tournament moves only by its two sides' estimates,** and never by a head count. The one exception is a stone that's laid on it, which shoves it aside.
+- **No food is made or lost in the count.** Every drop that has fallen, or that a colony began with, is in a pile, on an ant, in a colony's honey or eaten. Honey that's spent on eggs counts as eaten.
+- **A handful's landing turns only foragers with empty jaws,** and only toward a new handful that's within 15 units of them in a straight line. With no new handful, it changes nothing. That the walk around stones is within 15 units too is only tested.
+- **A touch changes no ant's duty, errand, load or estimate,** and brings no food but the handful that's dropped. It may move her, if a stone lands on her.
+- **A touch hands no sand to another colony,** even under a stone, and moves no border or band.
 
 ### Where the proofs stop
-- They take the marks "in the ranks" and "hidden" as they find them. Setting those depends on positions, and is only tested. So is when an ant is called, released or challenged, and how a display's clock runs.
-- When a colony's turn comes, that a ripe egg does hatch, that a starving colony does send one ant home, and what the extra ants eat are only tested. So is that a sleeper's body stays at the nest, unseen and untouched.
-- Apart from the counting of waits and a rich colony's turn, they say what can't happen, and a world whose ants stood still would keep to them. That ants do forage, pair off and act on their verdicts is only tested.
-- What `pushed` does, the averaging of the ants' estimates into their side's, and how far a border bends or creeps are only tested. The compiler checks that nothing in a tick bends a border but a tournament's advance. Between ticks, a stone that's laid on a tournament shoves it aside.
-- A world's fields are public. The compiler checks that the page gets a roster only by making a world, and calls an ant, counts a wait, starts or ends a display, lays or hatches an egg, or puts an ant to sleep or wakes her only through the functions that have those claims. The tests set up their scenes without those limits.
-- They cover calls that return. An index or a sum that isn't proved safe is checked as it runs, and a failure would stop the world.
+- **They mostly say what can't happen.** Apart from the counting of waits and a rich colony's turn, a world whose ants stood still would keep to them. That ants do forage, turn for a handful, pair off and act on their estimates is only tested. So is that a ripe egg hatches, that a starving colony sends an ant home, and what the ants eat.
+- **Where ants and food are isn't proved.** That covers who's in the ranks or hidden, that walls hold ants back, where a stone moves an ant or a pile to, and that a sleeper stays at her nest, unseen. It also covers that every pile in the count is there on the sand.
+- **Timing is only tested:** when an ant is called, released or challenged, how a display's clock runs, and when a colony's turn comes.
+- **The rules on a landing and on a colony's turn are proved of those steps alone.** It's only tested that nothing else turns an ant or lays an egg, and that only the viewer's food counts as a new handful. So it's only tested that wild nectar lures nobody, and that an unfed desert plays out as it did.
+- **How a border moves is only tested.** That covers averaging the ants' estimates into their side's, which way and how fast that pushes a tournament, and how far a border bends or creeps. The compiler does check that only a tournament bends one.
+- **The page is held to the proved code by the compiler.** It can call ants, count waits, start and end displays, lay and hatch eggs, and put ants to sleep and wake them only through that code. The tests set up their scenes without those limits.
+- **They don't rule out a crash.** An index or a sum that isn't proved safe is checked as it runs, and a failure would stop the world.
+
+The claims are in site/src/rules and site/src/life, and on `World.step` and `hand.apply`.
 
 ### Only tested
 Some of these are matters of chance. Those are tested on averages over several runs, with limits that other seeds meet too.
