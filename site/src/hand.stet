@@ -26,11 +26,32 @@ pub fn places_along(from: Vec2, to: Vec2) -> List<Vec2> {
   List.filled_by(steps + 1, k => from.mix(to, F32(k) / F32(steps)))
 }
 
+// It hasn't moved, or it has gone at most ten units, to where it could have walked among these
+// stones in all but a straight line. So it has neither crossed a wall nor gone around one.
+spec fn keeps_its_side(from: Vec2, to: Vec2, stones: Stones) -> Bool {
+  span = field.distance(from, to)
+  identical(to, from) or (span <= 10 and stones.walk_within(span + 0.5, from, to) is not none)
+}
+
 // Returns why not, if it can't be done.
 pub fn apply(edit world: World, touch: Touch) -> Refusal? {
   // No touch removes an ant, or changes her duty, her errand, her load or her tally.
   claim world.roster.ants == old world.roster.ants and world.bodies.size == old world.bodies.size
   claim every id, body in old world.bodies { identical(world.bodies[id].errand, body.errand) }
+
+  // No stone puts an ant or a pile on the other side of a wall.
+  claim every id, was in old world.bodies {
+    keeps_its_side(was.at, world.bodies[id].at, old world.stones)
+  }
+
+  claim if touch is not :drop_food(_) {
+    every id, was in old world.piles {
+      world.piles.get(id) is some(now) and keeps_its_side(was.at, now.at, old world.stones)
+    }
+  }
+
+  // A touch that's refused has at most drawn a random number.
+  claim if result is not none { identical(world, World { ..old world, rng: world.rng }) }
 
   // No sand changes hands, and the surveys that borders and bands are drawn from stay as they are.
   claim every place: Vec2 {
