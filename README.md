@@ -18,6 +18,13 @@ It's written in Stet, and needs a browser that has WebGPU.
 
 ## The rules
 
+### Laying stones
+An ant or a pile that a stone lands on goes to the nearest open sand on its own side. That's sand within ten units that it could have walked to before, in a line that's straight but for the bumps along a wall.
+
+- If one of them would have no such sand, the stone is refused with a notice, and nothing moves. The rest of a drag is still laid.
+- A tournament is shoved aside in the same way, but never keeps a stone out. With no sand on its own side, it goes to the nearest.
+- Stones can still shut an ant in, even in a sliver of sand between two walls.
+
 ### Food as a lure
 When the viewer's handful lands, every forager with empty jaws who's within 15 units of it leaves what she's doing and goes for it, whatever her colony.
 

@@ -3,7 +3,7 @@ import shading { Vec2 }
 import ./ground/chance { between }
 import ./ground/field
 import ./ground/layout { nest_yard }
-import ./ground/stones { Stone, Stones, most_stones }
+import ./ground/stones { Stone, Stones, keeps_its_side, most_stones }
 import ./life/contest
 import ./life/food
 import ./rules/colony { Colony }
@@ -17,6 +17,7 @@ pub table Refusal | message: Str {
   too_much_food   | "There's enough nectar out already."
   too_many_stones | "You're out of stones. Lift some first."
   too_near_nest   | "A stone can't go that close to a nest."
+  no_room         | "A stone there would leave an ant or some nectar no room."
   outside         | "That's beyond the ants' range."
 }
 
@@ -24,13 +25,6 @@ pub table Refusal | message: Str {
 pub fn places_along(from: Vec2, to: Vec2) -> List<Vec2> {
   steps = field.distance(from, to).to_int_clamped(0, 200) + 1
   List.filled_by(steps + 1, k => from.mix(to, F32(k) / F32(steps)))
-}
-
-// It hasn't moved, or it has gone at most ten units, to where it could have walked among these
-// stones in all but a straight line. So it has neither crossed a wall nor gone around one.
-spec fn keeps_its_side(from: Vec2, to: Vec2, stones: Stones) -> Bool {
-  span = field.distance(from, to)
-  identical(to, from) or (span <= 10 and stones.walk_within(span + 0.5, from, to) is not none)
 }
 
 // Returns why not, if it can't be done.
@@ -79,13 +73,9 @@ pub fn apply(edit world: World, touch: Touch) -> Refusal? {
       Refusal.too_much_food
     }
     :place_stone(place) => place_stone(edit world, place)
-    :lift_stone(place) => {
-      if world.stones.any_within(place, 0.5) {
-        rearrange(edit world, world.stones.all.filter(stone => not stone.is_within(place, 0.5)))
-      }
-
-      none
-    }
+    :lift_stone(place) if world.stones.any_within(place, 0.5) =>
+      rearrange(edit world, world.stones.all.filter(stone => not stone.is_within(place, 0.5)))
+    :lift_stone(_) => none
   }
 }
 
@@ -101,20 +91,38 @@ fn place_stone(edit world: World, place: Vec2) -> Refusal? {
   }
 
   rearrange(edit world, world.stones.all + [stone])
-  none
 }
 
-// Whatever a stone lands on is moved aside, unharmed.
-fn rearrange(edit world: World, take stones: List<Stone>) {
-  world.stones = Stones(stones)
-  world.territory.reroute(world.stones)
-  for edit body in world.bodies {
-    if not world.stones.block(body.at, 0.1) { continue }
-    body.at = world.stones.open_sand_near(body.at)
+// Whatever a stone lands on is moved aside, unharmed. Nothing changes unless there's room for all.
+fn rearrange(edit world: World, take all: List<Stone>) -> Refusal? {
+  claim every id, was in old world.bodies {
+    keeps_its_side(was.at, world.bodies[id].at, old world.stones)
+  }
+
+  claim every id, was in old world.piles {
+    world.piles.get(id) is some(now) and keeps_its_side(was.at, now.at, old world.stones)
+  }
+
+  stones = Stones(all)
+  var bodies = world.bodies, piles = world.piles
+  for done, edit body in bodies {
+    invariant every id, was in world.bodies {
+      if id < done { keeps_its_side(was.at, bodies[id].at, world.stones) } else { identical(bodies[id], was) }
+    }
+
+    if not stones.block(body.at, 0.1) { continue }
+    body.at = stones.shove(body.at, world.stones) else return Refusal.no_room
     body.before = body.at
   }
 
-  for _, edit tournament in world.tournaments { tournament.make_way(world.stones, world.territory) }
-  for _, edit pile in world.piles { pile.make_way(world.stones) }
+  for _, edit pile in piles {
+    if not pile.make_way(stones, world.stones) { return Refusal.no_room }
+  }
+
+  (world.bodies, world.piles) = (bodies, piles)
+  former = replace(edit world.stones, stones)
+  world.territory.reroute(world.stones)
+  for _, edit held in world.tournaments { held.make_way(world.stones, former, world.territory) }
   contest.mark_the_hidden(edit world)
+  none
 }

@@ -9,6 +9,13 @@ pub const most_stones = 120
 // An ant's middle stays this far from a stone.
 const clearance: F32 = 0.5
 
+// Something that a stone lands on may have to cross all of it, and a cell more.
+const longest_shove: F32 = 10
+
+// A shove's path may be this much longer than a straight line. That gets it past the bumps along a
+// wall, but not around its end.
+const swerve: F32 = 0.5
+
 // A walk around a stone is measured along a ring with this many corners.
 const corners_per_stone = 24
 
@@ -116,11 +123,34 @@ pub fn Stones.walk(self, from: Vec2, to: Vec2) -> Vec2 {
   if @block(place, 0.1) and not @block(from, 0.1) { from } else { place }
 }
 
-// The nearest open sand, for something that a stone has been put on.
+// The nearest open sand, on either side of a wall, for something that comes down on a stone.
 pub fn Stones.open_sand_near(self, place: Vec2) -> Vec2 {
   if not @block(place, clearance) { return place }
 
   field.center_of(@open[field.cell_at(place)])
+}
+
+// It hasn't moved, or it has gone at most ten units, to where it could have walked among these
+// stones in all but a straight line. So it has neither crossed a wall nor gone around one.
+pub spec fn keeps_its_side(from: Vec2, to: Vec2, stones: Stones) -> Bool {
+  span = distance(from, to)
+  identical(to, from) or (span <= 10 and stones.walk_within(span + 0.5, from, to) is not none)
+}
+
+// Where something goes that stood among the `former` stones: the nearest open sand on its own side.
+pub fn Stones.shove(self, place: Vec2, former: Stones) -> Vec2? {
+  claim if result is some(sand) { keeps_its_side(place, sand, former) }
+
+  if not @block(place, clearance) { return place }
+
+  field.cells_around(place, longest_shove)
+    .filter(cell => @open[cell] == cell)
+    .map(field.center_of)
+    .sorted_by(sand => distance(place, sand))
+    .first_where(sand => {
+      span = distance(place, sand)
+      span <= longest_shove and former.walk_within(span + swerve, place, sand) is not none
+    })
 }
 
 // The length of the shortest walk between two places, if it's no more than `limit`. A Route's

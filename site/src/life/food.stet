@@ -4,7 +4,7 @@ import ../ground/chance { anywhere }
 import ../ground/field
 import ../ground/layout { nest_yard }
 import ../ground/route { Route }
-import ../ground/stones { Stones }
+import ../ground/stones { Stones, keeps_its_side }
 import ../rules/colony { Colony, colony_count }
 import ../world { World }
 
@@ -33,10 +33,14 @@ pub data Pile {
   is_route_stale: Bool = false,
 }
 
-// Call this when stones have moved. A pile rolls off one at once, but its route can wait.
-pub fn Pile.make_way(edit self, stones: Stones) {
-  @at = stones.open_sand_near(@at)
+// Call this when stones have moved. A pile rolls off one at once, but its route can wait. Returns
+// false if it has nowhere to go.
+pub fn Pile.make_way(edit self, stones: Stones, former: Stones) -> Bool {
+  claim keeps_its_side(old @at, @at, former)
+
+  @at = stones.shove(@at, former) else return false
   @is_route_stale = true
+  true
 }
 
 pub fn Pile.reroute(edit self, stones: Stones) {

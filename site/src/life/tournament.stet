@@ -104,9 +104,9 @@ fn can_be_held(world: World, a: Colony, b: Colony, at: Vec2, slack: F32) -> Bool
 }
 
 // Call this when stones have moved. A tournament steps out from under one, and leaves the border
-// where it was.
-pub fn Tournament.make_way(edit self, stones: Stones, territory: Territory) {
-  place = stones.open_sand_near(@at)
+// where it was. It's only a spot, so it can't keep a stone out, even with no sand on its own side.
+pub fn Tournament.make_way(edit self, stones: Stones, former: Stones, territory: Territory) {
+  place = stones.shove(@at, former) else stones.open_sand_near(@at)
   @lead += @lead_at(place, territory) - @lead_at(@at, territory)
   @at = place
   @route = Route(place, stones)
