@@ -1,11 +1,14 @@
 // Ants who are looking for food or scouting, and the corners that could hold them.
-import shading { Vec2, vec2 }
+import math { tau }
+import random
+import shading { Vec2, direction, vec2 }
+import ./ground/chance { anywhere, between, scatter }
 import ./ground/field
 import ./hand
 import ./page/stage { first_seed }
 import ./portrait { Portrait }
 import ./rules/tally { ticks_per_second }
-import ./world { World }
+import ./world { World, duel }
 
 // Stones that are refused are left out, as on the page.
 fn drag_wall(edit world: World, from: Vec2, to: Vec2) {
@@ -43,4 +46,45 @@ test "in ten minutes, nobody sticks where a wall meets the edge of the first des
   (from, to) = each(walls)
   drag_wall(edit world, from, to)
   expect_nobody_to_linger(edit world, 600)
+}
+
+// Two walls meet in a wedge or run off the field, and a stone may be lifted to leave a narrow gap.
+// The ants start by running into whatever is there, on their own sand or on a rival's.
+test "no corner of any shape holds an ant who's looking for food or scouting" (seed: u32) {
+  set_time_limit(4m)
+  var world = duel(12, 0, [], seed), rng = random.new(seed)
+  corner = field.keep_inside(anywhere(edit rng, -40), 2)
+  for edit body in world.bodies { body.at = corner + scatter(edit rng, 1) }
+  for _ in 0..2 {
+    (middle, way) = (corner + scatter(edit rng, 8), direction(between(edit rng, 0, tau)))
+    drag_wall(edit world, middle - way * 15, middle + way * 15)
+  }
+
+  if rng.chance(0.3) {
+    _ = hand.apply(edit world, :lift_stone(corner + scatter(edit rng, 8)))
+  }
+
+  for edit body in world.bodies {
+    body.heading = direction(between(edit rng, 0, tau))
+    for _ in 0..40 { body.shift(body.heading * 0.2, world.stones) }
+    if rng.chance(0.3) { body.errand = :scout(:teal) }
+  }
+
+  expect_nobody_to_linger(edit world, 45)
+}
+
+test "nor is one held in a busy desert, by walls or by the crowds at their gaps" {
+  set_time_limit(6m)
+  seed = each(10, 20, 23, 32)
+  var world = World.under_way(u32(seed)), rng = random.new(seed)
+  for _ in 0..rng.between(1, 6) {
+    drag_wall(edit world, anywhere(edit rng, 0), field.keep_inside(anywhere(edit rng, -30), 0))
+  }
+
+  for _ in 0..rng.below(3) {
+    stone = rng.choice(world.stones.all) else continue
+    _ = hand.apply(edit world, :lift_stone(stone.at))
+  }
+
+  expect_nobody_to_linger(edit world, 120)
 }
