@@ -25,6 +25,9 @@ An ant or a pile that a stone lands on goes to the nearest open sand on its own 
 - A tournament is shoved aside in the same way, but never keeps a stone out. With no sand on its own side, it goes to the nearest.
 - Stones can still shut an ant in, even in a sliver of sand between two walls.
 
+### Getting out of corners
+An ant who's looking for food or scouting is stuck if she hasn't got seven units from one place in eight seconds. She then takes the way home, and gives way to nobody, until she has. A stuck scout gives up scouting. So neither stays within three units of one spot for 30 seconds, unless she's cut off.
+
 ### Food as a lure
 When the viewer's handful lands, every forager with empty jaws who's within 15 units of it leaves what she's doing and goes for it, whatever her colony.
 
@@ -67,7 +70,7 @@ These hold as the world runs and as the viewer touches it, within the limits tha
 - **They mostly say what can't happen.** Apart from the counting of waits and a rich colony's turn, a world whose ants stood still would keep to them. That ants do forage, turn for a handful, pair off and act on their estimates is only tested. So is that a ripe egg hatches, that a starving colony sends an ant home, and what the ants eat.
 - **Where ants and food are isn't proved.** That covers who's in the ranks or hidden, that walls hold ants back, where a stone moves an ant or a pile to, and that a sleeper stays at her nest, unseen. It also covers that every pile in the count is there on the sand.
 - **Timing is only tested:** when an ant is called, released or challenged, how a display's clock runs, and when a colony's turn comes.
-- **The rules on a landing and on a colony's turn are proved of those steps alone.** It's only tested that nothing else turns an ant or lays an egg, and that only the viewer's food counts as a new handful. So it's only tested that wild nectar lures nobody, and that an unfed desert plays out as it did.
+- **The rules on a landing and on a colony's turn are proved of those steps alone.** It's only tested that nothing else turns an ant or lays an egg, and that only the viewer's food counts as a new handful. So it's only tested that wild nectar lures nobody, and that an unfed desert plays out as it's recorded.
 - **How a border moves is only tested.** That covers averaging the ants' estimates into their side's, which way and how fast that pushes a tournament, and how far a border bends or creeps. The compiler does check that only a tournament bends one.
 - **The page is held to the proved code by the compiler.** It can call ants, count waits, start and end displays, lay and hatch eggs, and put ants to sleep and wake them only through that code. The tests set up their scenes without those limits.
 - **They don't rule out a crash.** An index or a sum that isn't proved safe is checked as it runs, and a failure would stop the world.
@@ -78,7 +81,7 @@ The claims are in site/src/rules and site/src/life, and on `World.step` and `han
 Some of these are matters of chance. Those are tested on averages over several runs, with limits that other seeds meet too.
 
 - Every forager in reach of a landing does turn, for the nearest handful, unless her own pile is no farther. That's compared with a plain model in busy deserts. A measured walk is no shorter than one that grazes the stones, and at most a fifth of a unit longer than one that keeps half a unit from them.
-- With no food dropped, two deserts are the same after a minute and a new wall as they were before food was a lure.
+- With no food dropped, two deserts match their recorded fingerprints after a minute and a new wall.
 - An ant acts on her verdict. A runner brings back three more, and isn't waiting until she's back in the ranks.
 - An ant who's behind a stone isn't challenged, and her wait doesn't run. An ant in the ranks keeps her place, however the crowd grows or shrinks.
 - A pair close in, and circle head to tail for about four and a half seconds. They part even if a wall keeps them from meeting.

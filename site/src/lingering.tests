@@ -50,8 +50,7 @@ test "in ten minutes, nobody sticks where a wall meets the edge of the first des
 
 // Two walls meet in a wedge or run off the field, and a stone may be lifted to leave a narrow gap.
 // The ants start by running into whatever is there, on their own sand or on a rival's.
-test "no corner of any shape holds an ant who's looking for food or scouting" (seed: u32) {
-  set_time_limit(4m)
+fn check_a_corner(seed: u32) {
   var world = duel(12, 0, [], seed), rng = random.new(seed)
   corner = field.keep_inside(anywhere(edit rng, -40), 2)
   for edit body in world.bodies { body.at = corner + scatter(edit rng, 1) }
@@ -71,6 +70,16 @@ test "no corner of any shape holds an ant who's looking for food or scouting" (s
   }
 
   expect_nobody_to_linger(edit world, 45)
+}
+
+test "no corner of any shape holds an ant who's looking for food or scouting" (seed: u32) {
+  set_time_limit(4m)
+  check_a_corner(seed)
+}
+
+// In the first, a stone lands on ants at the very edge. In the rest, the way home snags on a stone.
+test "nor do the rare corners that a long search found" {
+  check_a_corner(each(9417, 14105, 16615, 18874, 21055))
 }
 
 test "nor is one held in a busy desert, by walls or by the crowds at their gaps" {

@@ -115,6 +115,7 @@ fn lay_and_check(edit world: World, place: Vec2) {
   for k, from in before {
     if after[k] == from { continue }
     expect world.stones.block(from, 0.5) and not world.stones.any_within(after[k], 0.5)
+    expect field.keep_inside(after[k], 1) == after[k]
     expect field.distance(from, after[k]) <= 10 and not is_wall_between(from, after[k], stones)
   }
 

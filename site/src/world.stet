@@ -235,8 +235,10 @@ fn World.jostle(edit self, a: Int, b: Int) {
   room = 1.6 + (@bodies[a].stilts + @bodies[b].stilts) * 0.9
   nudge = crowd.nudge(@bodies[a].at, @bodies[b].at, room)
   if nudge == Vec2.zero() { return }
-  @bodies[a].shift(nudge, @stones)
-  @bodies[b].shift(nudge * -1, @stones)
+
+  // One who's stuck gives way to nobody, or a crowd could keep her in.
+  if not foraging.is_stuck(self, a) { @bodies[a].shift(nudge, @stones) }
+  if not foraging.is_stuck(self, b) { @bodies[b].shift(nudge * -1, @stones) }
 }
 
 // Each ant looks around three times a second, and they take turns, to spread the work.

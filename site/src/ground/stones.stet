@@ -138,6 +138,7 @@ pub spec fn keeps_its_side(from: Vec2, to: Vec2, stones: Stones) -> Bool {
 }
 
 // Where something goes that stood among the `former` stones: the nearest open sand on its own side.
+// It keeps back from the field's edge, as a walker does, or her first step might wedge her.
 pub fn Stones.shove(self, place: Vec2, former: Stones) -> Vec2? {
   claim if result is some(sand) { keeps_its_side(place, sand, former) }
 
@@ -145,11 +146,11 @@ pub fn Stones.shove(self, place: Vec2, former: Stones) -> Vec2? {
 
   field.cells_around(place, longest_shove)
     .filter(cell => @open[cell] == cell)
-    .map(field.center_of)
+    .map(cell => field.keep_inside(field.center_of(cell), 1))
     .sorted_by(sand => distance(place, sand))
     .first_where(sand => {
       span = distance(place, sand)
-      span <= longest_shove and former.walk_within(span + swerve, place, sand) is not none
+      span <= longest_shove and not @block(sand, clearance) and former.walk_within(span + swerve, place, sand) is not none
     })
 }
 

@@ -44,7 +44,7 @@ pub type Errand =
 // `before` is where she was a tick ago. `heading` is a unit vector, and `stride` is how far she has
 // walked, which sets the swing of her legs. `stilts` is how tall she stands, from 0 to 1. She
 // `is_hidden` while a stone stands between her and the middle of her tournament. `hatched_at` is a
-// tick, and a founder has none.
+// tick, and a founder has none. She has roamed or scouted near her `haunt` for `ticks_at_haunt`.
 pub data Body {
   at: Vec2,
   before: Vec2,
@@ -54,6 +54,8 @@ pub data Body {
   errand: Errand = :roam,
   is_hidden: Bool = false,
   hatched_at: Size? = none,
+  haunt: Vec2,
+  ticks_at_haunt: Size = 0,
 }
 
 pub fn Body.tournament(self) -> Int? {
@@ -63,7 +65,7 @@ pub fn Body.tournament(self) -> Int? {
 // A sleeper's body waits at her nest, where nothing can see it or touch it.
 pub fn Body.is_below(self) -> Bool { @errand is :sleep }
 
-pub fn Body.new(at: Vec2, heading: Vec2) -> Body { Body { at, before: at, heading } }
+pub fn Body.new(at: Vec2, heading: Vec2) -> Body { Body { at, before: at, heading, haunt: at } }
 
 pub fn Body.place_at(self, blend: F32) -> Vec2 { @before.mix(@at, blend) }
 
