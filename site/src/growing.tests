@@ -86,11 +86,14 @@ fn check_top_bar(tab: BrowserTab, figures: Str) {
 }
 
 fn check_on_phone(tab: BrowserTab, awake: [Size], honey: [Size]) {
-  tab.resize(390, 760)
-  expect tab.texts(css(".awake")) == awake.map(count => "{count} awake")
-  expect tab.texts(css(".honey")) == honey.map(drops => "{drops} honey")
-  expect tab.texts(css(".called")).is_empty()
-  check_top_bar(tab, ".standings strong, .awake, .honey, .eggs, .asleep")
+  for width in [390, 320] {
+    tab.resize(width, 760)
+    expect tab.texts(css(".awake")) == awake.map(count => "{count} awake")
+    expect tab.texts(css(".honey")) == honey.map(drops => "{drops} honey")
+    expect tab.texts(css(".called")).is_empty()
+    check_top_bar(tab, ".standings strong, .awake, .honey, .eggs, .asleep")
+  }
+
   tab.resize(900, 604)
 }
 

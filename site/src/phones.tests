@@ -1,5 +1,8 @@
 // The page on a small touch screen, where buttons are larger than they are for a mouse.
 import test_tabs { BoundingBox, BrowserTab, css, open_blank_tab, wait }
+import ./looking { tap }
+import ./page/stage { first_seed }
+import ./world { World }
 
 with test_tabs
 
@@ -53,4 +56,33 @@ test "on a narrow phone, both bars show whole, and the guide opens and closes" {
   tab.tap("Close")
   wait(1s)
   expect not tab.is_visible("How to count an army")
+}
+
+// The styles change at multiples of eight pixels, so this looks at each side of every one. The
+// stone is on Coral's nest, and its notice stays up throughout.
+test "at every width from 320 up, each button and figure is whole, and no notice covers a button" {
+  set_time_limit(10m)
+  tab = open_on_phone(900, 604)
+  tab.tap("Stone")
+  tap(tab, World(first_seed).territory.nest(:coral))
+  wait(200ms)
+  for eighth in 40..=160 {
+    for width in [eighth * 8, eighth * 8 + 1] {
+      tab.resize(width, if width < 568 { 553 } else { 320 })
+      check_bars(tab)
+      expect check_shown(tab, ".toolbar button, .toasts > *").size > 8
+    }
+  }
+}
+
+test "on the smallest phone, either way up, the question about a new desert can be answered" {
+  set_time_limit(4m)
+  tab = open_on_phone(900, 604)
+  tab.tap("Lift")
+  tap(tab, World(first_seed).stones.all[0].at)
+  (width, height) = each((320, 553), (568, 320))
+  tab.resize(width, height)
+  tab.tap("New desert")
+  wait(1s)
+  expect check_shown(tab, "dialog button").size == 2
 }
