@@ -82,21 +82,34 @@ canvas:focus-visible + .sights, .sights.off-center { display: block; }
   .standings { gap: 0; }
 }
 
-/* Each colony has a row, with a column for each figure. */
+@media (pointer: coarse) {
+  .toolbar .segmented button { min-width: 2.75rem; min-height: 2.75rem; }
+}
+
+/* Each colony has a row, with a column for each figure. A row shrinks to fit the narrowest phones. */
 @media (max-width: 56rem) {
-  .masthead { flex-direction: column; gap: 0.125rem; height: auto; padding: 0.25rem 0.5rem; }
-  .standings { flex-wrap: wrap; justify-content: center; gap: 0 1rem; margin-inline: 0; font-size: 0.8rem; line-height: 1.25; }
-  .standings li { grid-template: "name main eggs asleep" auto / 5.25rem 8.5rem 3.25rem 4.25rem; align-items: baseline; width: auto; }
-  .standings small { text-align: end; }
+  .masthead { flex-direction: column; gap: 0.125rem; height: auto; padding: 0.25rem; }
+  .standings { flex-wrap: wrap; justify-content: center; gap: 0 1rem; margin-inline: 0; font-size: min(1rem, 4.58vw); line-height: 1.25; }
+  .standings li { grid-template: "name main eggs asleep" auto / 5.25em 8.5em 3.25em 4.25em; align-items: baseline; width: auto; }
+  .standings strong { font-size: 0.8em; }
+  .standings small { font-size: 0.75em; text-align: end; }
   .standings .called { display: none; }
-  .standings .awake, .standings .honey { display: inline-block; width: 4rem; }
-  .standings .honey { width: 4.5rem; }
+  .standings .awake, .standings .honey { display: inline-block; width: 47%; }
+  .standings .honey { width: 53%; }
 }
 
 @media (max-width: 44rem) {
-  .toolbar { gap: 0.25rem; padding: 0 0.5rem; }
+  .toolbar { position: relative; gap: 0; padding: 0 0.25rem; }
   .ant-card { bottom: 2.5rem; }
-  .toolbar .segmented button { padding-inline: 0.5rem; }
+  .toolbar .segmented { flex: 0 1 15rem; gap: 0; padding: 0; }
+  .toolbar .segmented button { flex: 1 1 0; padding-inline: 0; font-size: 0.8125rem; }
   .toolbar .segmented svg { display: none; }
-  .hint { position: absolute; inset: auto 0 3.25rem; padding: 0.25rem 0.5rem; font-size: 0.75rem; text-align: center; white-space: normal; background: var(--night); }
+  .hint { position: absolute; inset: auto 0 100%; padding: 0.25rem 0.5rem; font-size: 0.75rem; line-height: 1.25; text-align: center; white-space: normal; background: var(--night); }
+}
+
+/* Eight buttons of a finger's width don't fit in one row. */
+@media (width < 22.5rem) {
+  .toolbar { flex-wrap: wrap; align-content: center; height: 6rem; }
+  .toolbar .segmented, .playback { flex: 1 0 100%; justify-content: space-around; }
+  .toasts { --toasts-inset: auto 1rem 7rem auto; }
 }

@@ -38,7 +38,8 @@ fn check_shown(tab: BrowserTab, selector: Str) -> List<BoundingBox> {
 fn check_bars(tab: BrowserTab) {
   buttons = check_shown(tab, ".toolbar button")
   expect buttons.size >= 8 and buttons.all(box => box.width >= 44.0 and box.height >= 44.0)
-  expect check_shown(tab, ".standings strong, .called, .awake, .honey").size == 12
+  expect check_shown(tab, ".standings strong, .standings small").size == 8
+  expect check_shown(tab, ".called, .awake, .honey").size == 8
 }
 
 test "on a narrow phone, both bars show whole, and the guide opens and closes" {
