@@ -1,7 +1,10 @@
 // The page on a small touch screen, where buttons are larger than they are for a mouse.
+import shading { Vec2, direction, vec2 }
 import test_tabs { BoundingBox, BrowserTab, css, open_blank_tab, wait }
-import ./looking { tap }
+import ./looking { brightness, let_pass, tap }
+import ./page/lens { Lens }
 import ./page/stage { first_seed }
+import ./portrait { ant_near }
 import ./world { World }
 
 with test_tabs
@@ -86,4 +89,62 @@ test "on the smallest phone, either way up, the question about a new desert can 
   tab.tap("New desert")
   wait(1s)
   expect check_shown(tab, "dialog button").size == 2
+}
+
+fn lens_of(tab: BrowserTab) -> Lens {
+  sand = tab.bounding_box(css("canvas"))
+  var lens = Lens()
+  lens.resize(vec2(F32(sand.width.round()), F32(sand.height.round())))
+  lens
+}
+
+// The square of the window that reaches this many units each way from a place.
+fn square_around(tab: BrowserTab, lens: Lens, place: Vec2, reach: F32) -> BoundingBox {
+  (corner, side) = (lens.to_window(place - reach).to_f64(), F64(2 * reach * lens.scale()))
+  BoundingBox {
+    x: corner.x,
+    y: corner.y + tab.bounding_box(css("canvas")).y,
+    width: side,
+    height: side,
+  }
+}
+
+// A lens of the test's own says where she should be, and her ring in the picture bears it out.
+fn check_in_sight(tab: BrowserTab, world: World, id: Int) {
+  let_pass(tab, 3s)
+  at = world.bodies[id].at
+  rival = if world.roster.ants[id].duty is :displaying(other) { world.bodies[other].at } else { at }
+  var lens = lens_of(tab)
+  for _ in 0..50 { lens.glide_to(at, 0.1) }
+  ring = List.filled_by(12, k => lens.to_window(at + direction(F32(k)) * 2.7).to_f64())
+  expect ring.count(point => brightness(tab.color_at(css("canvas"), point.x, point.y)) < 80) >= 4
+
+  sand = tab.bounding_box(css("canvas"))
+  covers = tab.bounding_boxes(css(".ant-card, .hint, .scoreboard"))
+  for square in [square_around(tab, lens, at, 2.8), square_around(tab, lens, rival, 1.5)] {
+    expect is_inside(square, sand) and not covers.any(cover => cover.overlaps(square))
+  }
+
+  card = check_shown(tab, ".ant-card, .hint")[0]
+  parts = check_shown(tab, ".ant-card :is(h2, p, dt, dd)") + check_shown(tab, ".ant-card button")
+  expect is_inside(card, sand) and parts.all(part => is_inside(part, card))
+  expect tab.count(css(".ant-card dd")) == if world.roster.ants[id].is_called() { 5 } else { 0 }
+}
+
+test "on an upright phone, a displaying ant shows with her rival and her whole card" {
+  set_time_limit(10m)
+  (tab, world) = (open_on_phone(360, 640), World.under_way(first_seed))
+  point = vec2(190, 362 - F32(tab.bounding_box(css("canvas")).y))
+  id = ant_near(world, lens_of(tab).to_field(point), 4) else panic("nobody is there")
+  tab.tap("Follow")
+  tab.finger_down(css("canvas"), F64(point.x), F64(point.y))
+  tab.finger_up()
+  for (width, height) in [(360, 640), (390, 664), (375, 553), (320, 568)] {
+    tab.resize(width, height)
+    check_in_sight(tab, world, id)
+    expect tab.is_visible("Indigo worker") and tab.is_visible("Standing tall at a rival")
+  }
+
+  tab.tap("Stop following")
+  expect not tab.is_visible("Indigo worker")
 }
