@@ -1,10 +1,11 @@
 // The page on a small touch screen, where buttons are larger than they are for a mouse.
 import shading { Vec2, direction, vec2 }
 import test_tabs { BoundingBox, BrowserTab, css, open_blank_tab, wait }
+import ./ground/field
 import ./looking { brightness, let_pass, tap }
 import ./page/lens { Lens }
 import ./page/stage { first_seed }
-import ./portrait { ant_near }
+import ./portrait { Portrait, ant_near }
 import ./world { World }
 
 with test_tabs
@@ -109,11 +110,14 @@ fn square_around(tab: BrowserTab, lens: Lens, place: Vec2, reach: F32) -> Boundi
   }
 }
 
+fn rival_of(world: World, id: Int) -> Vec2 {
+  world.bodies[if world.roster.ants[id].duty is :displaying(other) { other } else { id }].at
+}
+
 // A lens of the test's own says where she should be, and her ring in the picture bears it out.
 fn check_in_sight(tab: BrowserTab, world: World, id: Int) {
   let_pass(tab, 3s)
-  at = world.bodies[id].at
-  rival = if world.roster.ants[id].duty is :displaying(other) { world.bodies[other].at } else { at }
+  (at, rival) = (world.bodies[id].at, rival_of(world, id))
   var lens = lens_of(tab)
   for _ in 0..50 { lens.glide_to(at, 0.1) }
   ring = List.filled_by(12, k => lens.to_window(at + direction(F32(k)) * 2.7).to_f64())
@@ -125,7 +129,8 @@ fn check_in_sight(tab: BrowserTab, world: World, id: Int) {
     expect is_inside(square, sand) and not covers.any(cover => cover.overlaps(square))
   }
 
-  card = check_shown(tab, ".ant-card, .hint")[0]
+  card = tab.bounding_box(css(".ant-card"))
+  expect not card.overlaps(tab.bounding_box(css(".hint")))
   parts = check_shown(tab, ".ant-card :is(h2, p, dt, dd)") + check_shown(tab, ".ant-card button")
   expect is_inside(card, sand) and parts.all(part => is_inside(part, card))
   expect tab.count(css(".ant-card dd")) == if world.roster.ants[id].is_called() { 5 } else { 0 }
@@ -147,4 +152,33 @@ test "on an upright phone, a displaying ant shows with her rival and her whole c
 
   tab.tap("Stop following")
   expect not tab.is_visible("Indigo worker")
+}
+
+// They're the ants nearest to each corner, the one whose rival is farthest off, and the called one
+// with the most words on her card.
+fn awkward_ants(world: World) -> List<Int> {
+  ids = List.filled_by(world.bodies.size, id => id)
+  corners: List<Vec2> = [vec2(0, 100), vec2(0, 0), vec2(180, 0), vec2(180, 100)]
+  corners.filter_map(corner => ant_near(world, corner, 50)) + [
+    ids.max_by(id => field.distance(world.bodies[id].at, rival_of(world, id))) else 0,
+    ids.max_by(id => Portrait.of(world, id).activity.words.size) else 0,
+  ]
+}
+
+test "whoever is followed is in sight with her rival and her card, in a window of any shape" {
+  set_time_limit(20m)
+  (tab, world) = (open_on_phone(900, 604), World.under_way(first_seed))
+  tab.tap("Follow")
+  for id in awkward_ants(world) {
+    tap(tab, world.bodies[id].at)
+    for (width, height) in [(900, 604), (320, 553), (568, 320)] {
+      tab.resize(width, height)
+      check_in_sight(tab, world, id)
+    }
+
+    tab.tap("Stop following")
+    tab.resize(900, 604)
+    tab.press("0")
+    wait(4s)
+  }
 }
