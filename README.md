@@ -37,6 +37,9 @@ When the viewer's handful lands, every forager with empty jaws who's within 15 u
 - A handful does this once, in the tick after it's dropped, so while the world is paused the ants turn as play resumes. From then on it's an ordinary pile.
 - Wild nectar and a refused handful turn nobody, and a desert in which no food is dropped plays out as it would without this rule.
 
+### Following an ant
+The view holds her in the middle, unless that would leave her or her rival behind her card or off the screen. Then it moves aside, even past the field's edge, and draws back if they wouldn't both fit. A board that would cover either of them, or lie under the card, is left out.
+
 ### Growing and falling back
 Every desert begins with each colony at its **founding size**: Coral has 165 ants, Indigo 115, Saffron 90 and Teal 60. Every two seconds, each colony does at most one of these:
 

@@ -107,7 +107,11 @@ fn rearrange(edit world: World, take all: List<Stone>) -> Refusal? {
   var bodies = world.bodies, piles = world.piles
   for done, edit body in bodies {
     invariant every id, was in world.bodies {
-      if id < done { keeps_its_side(was.at, bodies[id].at, world.stones) } else { identical(bodies[id], was) }
+      if id < done {
+        keeps_its_side(was.at, bodies[id].at, world.stones)
+      } else {
+        identical(bodies[id], was)
+      }
     }
 
     if not stones.block(body.at, 0.1) { continue }

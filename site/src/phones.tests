@@ -2,7 +2,9 @@
 import shading { Vec2, direction, vec2 }
 import test_tabs { BoundingBox, BrowserTab, css, open_blank_tab, wait }
 import ./ground/field
+import ./hand { Touch }
 import ./looking { brightness, let_pass, tap }
+import ./page/area { Area }
 import ./page/lens { Lens }
 import ./page/stage { first_seed }
 import ./portrait { Portrait, ant_near }
@@ -110,6 +112,14 @@ fn square_around(tab: BrowserTab, lens: Lens, place: Vec2, reach: F32) -> Boundi
   }
 }
 
+fn area_of(box: BoundingBox, sand: BoundingBox) -> Area {
+  top_left = vec2(F32(box.x), F32(box.y - sand.y)).map(x => x.round())
+  Area {
+    top_left,
+    bottom_right: top_left + vec2(F32(box.width), F32(box.height)).map(x => x.round()),
+  }
+}
+
 fn rival_of(world: World, id: Int) -> Vec2 {
   world.bodies[if world.roster.ants[id].duty is :displaying(other) { other } else { id }].at
 }
@@ -118,18 +128,17 @@ fn rival_of(world: World, id: Int) -> Vec2 {
 fn check_in_sight(tab: BrowserTab, world: World, id: Int) {
   let_pass(tab, 3s)
   (at, rival) = (world.bodies[id].at, rival_of(world, id))
+  (card, sand) = (tab.bounding_box(css(".ant-card")), tab.bounding_box(css("canvas")))
   var lens = lens_of(tab)
-  for _ in 0..50 { lens.glide_to(at, 0.1) }
+  for _ in 0..50 { lens.glide_to(at, rival, area_of(card, sand), 0.1) }
   ring = List.filled_by(12, k => lens.to_window(at + direction(F32(k)) * 2.7).to_f64())
   expect ring.count(point => brightness(tab.color_at(css("canvas"), point.x, point.y)) < 80) >= 4
 
-  sand = tab.bounding_box(css("canvas"))
   covers = tab.bounding_boxes(css(".ant-card, .hint, .scoreboard"))
   for square in [square_around(tab, lens, at, 2.8), square_around(tab, lens, rival, 1.5)] {
     expect is_inside(square, sand) and not covers.any(cover => cover.overlaps(square))
   }
 
-  card = tab.bounding_box(css(".ant-card"))
   expect not card.overlaps(tab.bounding_box(css(".hint")))
   parts = check_shown(tab, ".ant-card :is(h2, p, dt, dd)") + check_shown(tab, ".ant-card button")
   expect is_inside(card, sand) and parts.all(part => is_inside(part, card))
@@ -154,22 +163,40 @@ test "on an upright phone, a displaying ant shows with her rival and her whole c
   expect not tab.is_visible("Indigo worker")
 }
 
-// They're the ants nearest to each corner, the one whose rival is farthest off, and the called one
-// with the most words on her card.
-fn awkward_ants(world: World) -> List<Int> {
-  ids = List.filled_by(world.bodies.size, id => id)
-  corners: List<Vec2> = [vec2(0, 100), vec2(0, 0), vec2(180, 0), vec2(180, 100)]
-  corners.filter_map(corner => ant_near(world, corner, 50)) + [
-    ids.max_by(id => field.distance(world.bodies[id].at, rival_of(world, id))) else 0,
-    ids.max_by(id => Portrait.of(world, id).activity.words.size) else 0,
-  ]
+// No ant of the first desert is in a corner, so stones nudge one there, and are lifted again.
+fn herd_into_corner(tab: BrowserTab, edit world: World, corner: Vec2) -> Int {
+  id = ant_near(world, corner + vec2(35, 0), 30) else panic("nobody is near")
+  for _ in 0..30 {
+    at = world.bodies[id].at
+    if field.distance(at, corner) < 4 { break }
+    place = (at + field.toward(corner, at) * 1.5).map(x => x.round())
+    for (key, touch) in [("2", Touch.place_stone(place)), ("3", :lift_stone(place))] {
+      tab.press(key)
+      tap(tab, place)
+      expect hand.apply(edit world, touch) is none
+    }
+  }
+
+  expect field.distance(world.bodies[id].at, corner) < 4
+  id
 }
 
+// They're a forager in the bottom left corner, the ant nearest to the opposite one, the one whose
+// rival is farthest off, and the called one with the most words on her card.
 test "whoever is followed is in sight with her rival and her card, in a window of any shape" {
   set_time_limit(20m)
-  (tab, world) = (open_on_phone(900, 604), World.under_way(first_seed))
+  tab = open_on_phone(900, 604)
+  var world = World.under_way(first_seed)
+  cornered = herd_into_corner(tab, edit world, vec2(0, 100))
+  ids = List.filled_by(world.bodies.size, id => id)
+  others = [
+    ant_near(world, vec2(180, 0), 50),
+    ids.max_by(id => field.distance(world.bodies[id].at, rival_of(world, id))),
+    ids.max_by(id => Portrait.of(world, id).activity.words.size),
+  ]
+
   tab.tap("Follow")
-  for id in awkward_ants(world) {
+  for id in [cornered] + others.map(other => other else panic("there are ants")) {
     tap(tab, world.bodies[id].at)
     for (width, height) in [(900, 604), (320, 553), (568, 320)] {
       tab.resize(width, height)

@@ -150,7 +150,9 @@ pub fn Stones.shove(self, place: Vec2, former: Stones) -> Vec2? {
     .sorted_by(sand => distance(place, sand))
     .first_where(sand => {
       span = distance(place, sand)
-      span <= longest_shove and not @block(sand, clearance) and former.walk_within(span + swerve, place, sand) is not none
+      span <= longest_shove
+        and not @block(sand, clearance)
+        and former.walk_within(span + swerve, place, sand) is not none
     })
 }
 

@@ -49,7 +49,8 @@ pub fn Pile.reroute(edit self, stones: Stones) {
 }
 
 // A handful turns heads only once, so it can't afford to miss an ant because either is in a nook.
-// Wild nectar goes by the grid alone, since an unfed desert has to play out as if there were no lure.
+// Wild nectar goes by the grid alone, since an unfed desert has to play out as if there were no
+// lure.
 fn route_to(at: Vec2, is_wild: Bool, stones: Stones) -> Route {
   if is_wild { Route(at, stones) } else { Route.into_any_nook(at, stones) }
 }

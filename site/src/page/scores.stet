@@ -1,7 +1,10 @@
 // The standings in the top bar, and the scoreboard beside each tournament.
 import shading { Vec2, vec2 }
 import ../report { Scoreboard, Standing }
+import ./area { Area }
+import ./lens { ring }
 import ./stage
+import ./watch
 
 // Half of a scoreboard's size, in CSS pixels.
 const half_board: Vec2 = vec2(84, 27)
@@ -48,10 +51,20 @@ pub view Scoreboards() {
   }
 }
 
-// Where the middle of a board goes. It's kept inside the window for as long as its crowd is.
+// Where the middle of a board goes. It's kept inside the window for as long as its crowd is, but
+// it's left out where it would be in the way.
 fn point_for(board: Scoreboard) -> Vec2? {
   (crowd, window) = (stage.lens.to_window(board.crowd_at), stage.lens.window)
   if not (0 <= crowd.x <= window.x and 0 <= crowd.y <= window.y) { return none }
   wanted = stage.lens.to_window(board.at) + board.side * half_board
-  wanted.max(half_board).min(window - half_board)
+  point = wanted.max(half_board).min(window - half_board)
+  area = Area { top_left: point - half_board, bottom_right: point + half_board }
+  if is_in_the_way(area) { none } else { point }
+}
+
+// Whether a board would cover a followed ant or her rival, or be partly hidden by her card.
+fn is_in_the_way(board: Area) -> Bool {
+  (ant, rival) = watch.pair else return false
+  board.overlaps(stage.lens.to_window_area(Area.around(ant, rival, ring)))
+    or watch.card_area?.overlaps(board) == true
 }

@@ -144,17 +144,19 @@ fn play_on_this_gpu(edit world: World, canvas: HTMLCanvasElement) {
       report_due = now + report_interval
     }
 
-    watch.keep_up_with(world)
-    aim_lens(canvas, world, F32(ticks_due), F32(seconds))
+    watch.keep_up_with(world, F32(ticks_due))
+    aim_lens(canvas, F32(seconds))
     painter.draw(canvas, world, F32(ticks_due), watch.ant, @lens.camera())
   }
 }
 
-fn aim_lens(canvas: HTMLCanvasElement, world: World, blend: F32, seconds: F32) {
+fn aim_lens(canvas: HTMLCanvasElement, seconds: F32) {
   graphics.resize_to_display(canvas)
   @lens.resize(vec2(F32(canvas.client_width), F32(canvas.client_height)))
-  if watch.is_tracking and watch.ant is some(id) {
-    @lens.glide_to(world.bodies[id].place_at(blend), seconds)
+  if watch.is_tracking and watch.pair is some((ant, rival)) and watch.card_area is some(card) {
+    @lens.glide_to(ant, rival, card, seconds)
+  } else {
+    @lens.glide_back(seconds)
   }
 }
 
