@@ -106,3 +106,13 @@ test "the far end of a maze isn't taken to be walled off" {
 
   expect world.territory.home(:coral).is_open_from(vec2(175, 5))
 }
+
+test "however far the pointer goes in one move, it touches the sand at every unit" (
+  x: i16,
+  y: i16,
+) {
+  (from, to) = (vec2(90, 50), vec2(F32(x), F32(y)) / 32)
+  places = places_along(from, to)
+  expect places[0] == from and field.distance(places[places.size - 1], to) < 0.01
+  for k in 1..places.size { expect field.distance(places[k - 1], places[k]) < 1.01 }
+}
