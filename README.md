@@ -25,6 +25,8 @@ An ant or a pile that a stone lands on goes to the nearest open sand on its own 
 - A tournament is shoved aside in the same way, but never keeps a stone out. With no sand on its own side, it goes to the nearest.
 - Stones can still shut an ant in, even in a sliver of sand between two walls.
 
+A drag lays or lifts stones along the pointer's way over the sand. If the view has moved under a resting pointer, its next move goes straight on from the sand that it last touched. Each reason for refusing a stone gets a notice of its own.
+
 ### Getting out of corners
 An ant who's looking for food or scouting is stuck if she hasn't got seven units from one place in eight seconds. She then takes the way home, and gives way to nobody, until she has. A stuck scout gives up scouting. So neither stays within three units of one spot for 30 seconds, unless she's cut off.
 

@@ -12,10 +12,14 @@ with test_tabs
 
 fn move_to(tab: BrowserTab, point: Vec2) { tab.point_at(css("canvas"), F64(point.x), F64(point.y)) }
 
-// A drag's last stone may be a few units short of where it ends.
-fn has_wall(tab: BrowserTab, from: Vec2, to: Vec2) -> Bool {
+// No stone goes right beside another, so a wall may stop a unit short of a turn or of its end.
+fn wall_along(from: Vec2, to: Vec2) -> List<Vec2> {
   places = hand.places_along(from, to)
-  places[..places.size - 3].all(place => brightness(color_of(tab, place)) < 160)
+  places[2..places.size - 3]
+}
+
+fn has_wall(tab: BrowserTab, from: Vec2, to: Vec2) -> Bool {
+  wall_along(from, to).all(place => brightness(color_of(tab, place)) < 160)
 }
 
 test "a wall has no hole where the drag paused while the view followed an ant" {
@@ -105,10 +109,12 @@ test "however the view moves, a drag lays or lifts stones all along the pointer'
     path = drag_through(tab, first, second)
     expect has_wall(tab, path[0], path[1]) and has_wall(tab, path[1], path[2])
 
+    // Some bands of sand are as dark as a stone, so this looks for a change.
+    places = wall_along(path[0], path[1]) + wall_along(path[1], path[2])
+    walled = places.map(place => color_of(tab, place))
     tab.press("3")
     expect drag_through(tab, first, second) == path
-    places = hand.places_along(path[0], path[1]) + hand.places_along(path[1], path[2])
-    expect places.count(place => brightness(color_of(tab, place)) < 160) < 3
+    for n, color in walled { expect color_of(tab, places[n]) != color }
   }
 }
 

@@ -23,7 +23,7 @@ pub table Refusal | message: Str {
 
 // Where a drag touches the sand, less than a unit apart.
 pub fn places_along(from: Vec2, to: Vec2) -> List<Vec2> {
-  steps = field.distance(from, to).to_int_clamped(0, 200) + 1
+  steps = field.distance(from, to).to_int_clamped() + 1
   List.filled_by(steps + 1, k => from.mix(to, F32(k) / F32(steps)))
 }
 

@@ -35,6 +35,7 @@ var seed: u32 = first_seed
 var gpus_found = 0
 var touches: List<Touch> = []
 var has_moved_stones = false
+var on_notice = Set<Refusal>()
 
 pub fn show_on(canvas: HTMLCanvasElement) { @screen = canvas }
 
@@ -164,10 +165,12 @@ fn speed() -> F64 {
   if @is_paused { 0.0 } else if @is_fast { fast_forward } else { 1.0 }
 }
 
-// A drag can be refused many times over, and one notice is enough.
+// A drag can be refused many times over, and one notice for each reason is enough.
 action explain(refusal: Refusal) {
-  skip if running
+  overlap if running
 
+  if not @on_notice.add(refusal) { return }
   toasts.show(refusal.message, duration: 3s)
   await sleep(3s)
+  _ = @on_notice.swap_remove(refusal)
 }

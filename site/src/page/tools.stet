@@ -28,6 +28,10 @@ var pointers = gestures.Pointers.new()
 // Fingers leave one at a time, and it's still a pinch until the last has gone.
 var is_pinching = false
 
+// The sand that a drag last touched. The view may move on, so this isn't kept as a point of the
+// window.
+var last_touched: Vec2 = Vec2.zero()
+
 pub fn choose(chosen: Tool) { @tool = chosen }
 
 fn place_under(x: F64, y: F64) -> Vec2 { stage.lens.to_field(vec2(F32(x), F32(y))) }
@@ -44,14 +48,15 @@ fn use_at(place: Vec2) {
 fn press(event: PointerEvent) {
   @pointers.press(event)
   @is_pinching = @pointers.count() > 1
+  @last_touched = place_under(event.x, event.y)
 }
 
 // Two fingers always move the view, and so does one unless it's laying or lifting stones. A quick
 // drag covers a lot of ground between events, so the tool is used all along it.
 fn drag(motion: gestures.Motion) {
-  if @is_pinching or @tool is not :stone | :lift { return stage.move_view(motion) }
-  from = place_under(motion.x - motion.dx, motion.y - motion.dy)
   to = place_under(motion.x, motion.y)
+  from = replace(edit @last_touched, to)
+  if @is_pinching or @tool is not :stone | :lift { return stage.move_view(motion) }
   for place in hand.places_along(from, to) { use_at(place) }
 }
 
