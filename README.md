@@ -34,7 +34,7 @@ An ant who's looking for food or scouting is stuck if she hasn't got seven units
 When the viewer's handful lands, every forager with empty jaws who's within 15 units of it leaves what she's doing and goes for it, whatever her colony.
 
 - The distance is her walk around stones, to where the handful comes to rest. If she has no way to it, she isn't drawn.
-- She keeps to a pile that she's already going for if it's no farther, and she leaves alone one that's too deep in a rival's sand.
+- She keeps to a pile that she's already going for if it's no farther, and she leaves alone one that's too deep in a rival's sand, even if she's cut off there.
 - A called ant isn't drawn, since she gathers nothing until she's released. Nor is a sleeper. One who's on her way home to sleep is, and stays up.
 - A handful does this once, in the tick after it's dropped, so while the world is paused the ants turn as play resumes. From then on it's an ordinary pile.
 - Wild nectar and a refused handful turn nobody, and a desert in which no food is dropped plays out as it would without this rule.
@@ -100,7 +100,7 @@ Some of these are matters of chance. Those are tested on averages over several r
 - Around any walls, sand creeps gradually, only to a colony that can reach it, and ends with the nearest. Rivals meet again at a gap in a wall that has stood shut.
 - Ants are led through any gap that's a unit wide, or a unit and a half at the field's edge, and through a maze of any length. None gets through a narrower crack. A dragged wall has no holes, whatever stones it meets.
 - Ants who are cut off keep moving, on their own side of the wall, whatever they were doing. They go home once it's opened, and deliver their drops.
-- Windfalls keep coming for the ants, however much food is walled in. The viewer's food never counts against them, and feeding one colony for ten minutes doesn't end the tournaments.
+- Windfalls keep coming for the ants, however much food is shut in by a wall that has no gap. A narrow gap is another matter (see Known limits). The viewer's food never counts against them, and feeding one colony for ten minutes doesn't end the tournaments.
 - Food rolls off a stone as it lands, with all its drops, even while the world is paused.
 - **New desert** asks only once a stone has been laid or lifted, and declining changes nothing.
 - The view waits at a sleeper's nest, and goes on with her when she wakes. A tap picks no sleeper. Nothing in the top bar moves as eggs and sleepers come and go, and its figures fit a phone.
@@ -116,6 +116,10 @@ The tests of the picture look at the first desert, and need it to have a bluff a
 A landing adds to one tick. With all 800 ants crowded around it, one handful takes under 1 ms on open sand, and about 3 ms among stones. Eighteen at once among stones took up to 130 ms.
 
 It has been drawn only by Chromium's software GPU, so its frame rate on a real one hasn't been measured.
+
+### Known limits
+- **An ant who's deep in a nook between stones may briefly count as cut off,** though she can walk out. Her card says so meanwhile, and she roams. Routes go by a grid of cells that are a unit and a quarter wide, and a nook can be finer than that.
+- **A pen with a narrow gap can starve the desert.** Wild piles in it count as within reach, however few ants find the way in. They can come to be most or all of the nine, and then little nectar falls anywhere. Closing the gap or widening it mends that.
 
 ## Choices that the brief left open
 - A colony takes its turn before that second's meals. It sends home the forager who has the shortest walk, of those who have a way home and aren't going already, so her walk is usually brief. One who gets there and may not go below goes back to foraging. Sleepers are woken oldest ant first.

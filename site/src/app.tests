@@ -531,11 +531,13 @@ test "the Food hint and the guide explain growth, and the guide has space betwee
   }
 }
 
-test "the guide says that food is a lure" {
+test "the guide says that food is a lure, and who ignores it" {
   tab = open_tab("/")
   tab.click("Guide")
   expect tab.screen()
     .contains("foragers with empty jaws who are within 15 units' walk, about seven")
+  expect tab.screen().contains("Called ants ignore it, and any ant leaves one that's too deep")
+  expect tab.screen().contains("in a rival's sand, even if she's cut off there.")
 }
 
 test "the controls fit a phone" {

@@ -11,7 +11,7 @@ import ../world { World }
 // The viewer can drop food until this many piles are out, wild ones included.
 pub const most_piles = 24
 
-// Windfalls go on until this many of them are within reach, so food that's walled in starves
+// Windfalls go on until this many of them are within reach, so food that's shut in starves
 // nobody, and nor does food that the viewer drops.
 const most_wild_piles = 9
 const seconds_between_windfalls = 5.5

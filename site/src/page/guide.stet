@@ -74,7 +74,8 @@ pub view Guide() {
     </p>
     <p>
       "Food is a lure: as your handful lands, foragers with empty jaws who are within 15 units' walk, "
-      "about seven ants' lengths, turn and rush in, whatever their colony."
+      "about seven ants' lengths, turn and rush in, whatever their colony. Called ants ignore it, "
+      "and any ant leaves one that's too deep in a rival's sand, even if she's cut off there."
     </p>
     <p>
       "Feed an underdog, and it grows. With 300 honey, a colony wakes a sleeper or lays an egg every "
