@@ -68,19 +68,22 @@ These hold as the world runs and as the viewer touches it, within the limits tha
 - **A tournament moves only by its two sides' estimates,** and never by a head count. The one exception is a stone that's laid on it, which shoves it aside.
 - **No food is made or lost in the count.** Every drop that has fallen, or that a colony began with, is in a pile, on an ant, in a colony's honey or eaten. Honey that's spent on eggs counts as eaten.
 - **A handful's landing turns only foragers with empty jaws,** and only toward a new handful that's within 15 units of them in a straight line. With no new handful, it changes nothing. That the walk around stones is within 15 units too is only tested.
-- **A touch changes no ant's duty, errand, load or estimate,** and brings no food but the handful that's dropped. It may move her, if a stone lands on her.
+- **A touch changes no ant's duty, errand, load or estimate,** and brings no food but the handful that's dropped. It may move her.
+- **Laying or lifting a stone puts no ant or pile on the other side of a wall,** and takes no pile off the sand. Whatever moves goes at most ten units, to where it had a walk that was at most half a unit longer than a straight line. That a measured walk never passes through a wall is only tested.
+- **A touch that's refused changes nothing,** apart from drawing a random number.
 - **A touch hands no sand to another colony,** even under a stone, and moves no border or band.
 
 ### Where the proofs stop
 - **They mostly say what can't happen.** Apart from the counting of waits and a rich colony's turn, a world whose ants stood still would keep to them. That ants do forage, turn for a handful, pair off and act on their estimates is only tested. So is that a ripe egg hatches, that a starving colony sends an ant home, and what the ants eat.
-- **Where ants and food are isn't proved.** That covers who's in the ranks or hidden, that walls hold ants back, where a stone moves an ant or a pile to, and that a sleeper stays at her nest, unseen. It also covers that every pile in the count is there on the sand.
+- **Where ants and food are isn't proved.** That covers who's in the ranks or hidden, that walls hold ants back, that nobody stays stuck, and that a sleeper stays at her nest, unseen. It also covers that every pile in the count is there on the sand.
+- **The rule on a stone's side would hold if every stone were refused, or moved nothing.** It's only tested that a stone moves just what it lands on, to open sand, and is refused for lack of room only when there's no roomy sand in plain sight.
 - **Timing is only tested:** when an ant is called, released or challenged, how a display's clock runs, and when a colony's turn comes.
 - **The rules on a landing and on a colony's turn are proved of those steps alone.** It's only tested that nothing else turns an ant or lays an egg, and that only the viewer's food counts as a new handful. So it's only tested that wild nectar lures nobody, and that an unfed desert plays out as it's recorded.
 - **How a border moves is only tested.** That covers averaging the ants' estimates into their side's, which way and how fast that pushes a tournament, and how far a border bends or creeps. The compiler does check that only a tournament bends one.
 - **The page is held to the proved code by the compiler.** It can call ants, count waits, start and end displays, lay and hatch eggs, and put ants to sleep and wake them only through that code. The tests set up their scenes without those limits.
 - **They don't rule out a crash.** An index or a sum that isn't proved safe is checked as it runs, and a failure would stop the world.
 
-The claims are in site/src/rules and site/src/life, and on `World.step` and `hand.apply`.
+The claims are in site/src/rules and site/src/life, and on `World.step`, `hand.apply` and `Stones.shove`.
 
 ### Only tested
 Some of these are matters of chance. Those are tested on averages over several runs, with limits that other seeds meet too.
@@ -98,17 +101,20 @@ Some of these are matters of chance. Those are tested on averages over several r
 - The same beliefs move a tournament and its border just as far, in any tick, whatever the true numbers are. Even beliefs don't move a tournament.
 - The border stays where it is when a stone shoves a tournament aside, and a winning side loses no sand as its tournament goes around a new wall. A wall whose gap is some way off doesn't end a tournament at once.
 - Around any walls, sand creeps gradually, only to a colony that can reach it, and ends with the nearest. Rivals meet again at a gap in a wall that has stood shut.
-- Ants are led through any gap that's a unit wide, or a unit and a half at the field's edge, and through a maze of any length. None gets through a narrower crack. A dragged wall has no holes, whatever stones it meets.
+- Ants are led through any gap that's a unit wide, or a unit and a half at the field's edge, and through a maze of any length. None gets through a narrower crack. A dragged wall has no holes, whatever stones it meets and however the view moves, unless a notice says that a stone was refused.
+- Among random walls, nothing that a stone moves crosses the line between two stones that close a wall. Nor does a tournament that has sand on its own side.
+- No ant who's looking for food or scouting stays within three units of one spot for 30 seconds. That's tried in corners of random shapes, in busy deserts, and for ten minutes beside each of three walls that meet the field's edge.
 - Ants who are cut off keep moving, on their own side of the wall, whatever they were doing. They go home once it's opened, and deliver their drops.
 - Windfalls keep coming for the ants, however much food is shut in by a wall that has no gap. A narrow gap is another matter (see Known limits). The viewer's food never counts against them, and feeding one colony for ten minutes doesn't end the tournaments.
 - Food rolls off a stone as it lands, with all its drops, even while the world is paused.
 - **New desert** asks only once a stone has been laid or lifted, and declining changes nothing.
 - The view waits at a sleeper's nest, and goes on with her when she wakes. A tap picks no sleeper. Nothing in the top bar moves as eggs and sleepers come and go, and its figures fit a phone.
+- With a touch screen, at widths from 320 to 1,281, the bars' buttons and figures are whole, and each button is at least 44 pixels each way. A followed ant, her rival and her whole card show together, upright or sideways, and she stays in sight as she runs. That's in Chromium alone, and not on a real phone.
 - The keys can aim a tool at any place, and the last finger of a pinch doesn't use one.
 - While a viewer drops food and moves stones at random, no ant is ever inside a stone or leaves the field, every pile in the stores is on the sand, and each colony keeps its nest.
 - The picture has the sand, bands, stones, shadows, nests, honeypots, eggs, nectar, ants, rings, dials and streaks in the right places, and the page's figures match the world. It's drawn again if the GPU is lost, with its recent bands. The height of the stilts, the size of a hatchling, the absence of a sleeper and the nest's alarm are tested only as far as what's handed to the shaders, and the grass and pebbles aren't tested.
 
-The tests of the picture look at the first desert, and need it to have a bluff and a few uncrowded ants. A change to the simulation may call for another `first_seed`, or for another feast in growing.tests, after which Coral has to grow and then starve. It will call for new fingerprints in luring.tests.
+The tests of the picture look at the first desert, and need it to have a bluff and a few uncrowded ants. A change to the simulation may call for another `first_seed`, or for another feast in growing.tests, after which Coral has to grow and then starve. It will call for new fingerprints in luring.tests, and for other ants in shoving.tests and dragging.tests if it changes the first 24 seconds.
 
 ### Speed
 **A tick takes about 2.6 times as long with 800 ants:** 1.85 ms, against 0.7 ms with the first 430, which is what it took before colonies could grow. Each is the mean over a minute's play in three deserts, built as JavaScript and run in Node 22, with the 800 all awake and being fed. So ticks take about 6% of one core at normal speed, and 22% at fast forward.
@@ -119,7 +125,7 @@ It has been drawn only by Chromium's software GPU, so its frame rate on a real o
 
 ### Known limits
 - **An ant who's deep in a nook between stones may briefly count as cut off,** though she can walk out. Her card says so meanwhile, and she roams. Routes go by a grid of cells that are a unit and a quarter wide, and a nook can be finer than that.
-- **A pen with a narrow gap can starve the desert.** Wild piles in it count as within reach, however few ants find the way in. They can come to be most or all of the nine, and then little nectar falls anywhere. Closing the gap or widening it mends that.
+- **A pen with a narrow gap can starve the desert.** Wild piles in it count as within reach, however few ants find the way in. They can come to be most or all of the nine, and then little nectar falls anywhere. Closing the gap mends that.
 
 ## Choices that the brief left open
 - A colony takes its turn before that second's meals. It sends home the forager who has the shortest walk, of those who have a way home and aren't going already, so her walk is usually brief. One who gets there and may not go below goes back to foraging. Sleepers are woken oldest ant first.
