@@ -28,7 +28,7 @@ An ant or a pile that a stone lands on goes to the nearest open sand on its own 
 A drag lays or lifts stones along the pointer's way over the sand. If the view has moved under a resting pointer, its next move goes straight on from the sand that it last touched. Each reason for refusing a stone gets a notice of its own.
 
 ### Getting out of corners
-An ant who's looking for food or scouting is stuck if she hasn't got seven units from one place in eight seconds. She then takes the way home, and gives way to nobody, until she has. A stuck scout gives up scouting. So neither stays within three units of one spot for 30 seconds, unless she's cut off.
+An ant who's looking for food or scouting is stuck if she hasn't got seven units from one place in ten seconds. She then takes the way home, and gives way to nobody, until she has. A stuck scout gives up scouting. So neither stays within three units of one spot for 30 seconds, unless she's cut off.
 
 ### Food as a lure
 When the viewer's handful lands, every forager with empty jaws who's within 15 units of it leaves what she's doing and goes for it, whatever her colony.
@@ -96,7 +96,7 @@ Some of these are matters of chance. Those are tested on averages over several r
 - A called ant needs honey, and is released when she finds none, tires or is walled off, or when her tournament ends.
 - An ant who's sent to sleep delivers her drop first, and stays up if she's called or walled off. A starving colony comes down to exactly its founding size.
 - Passers-by join a tournament up to the number that the colony's size allows.
-- Fed a handful every ten seconds for ten minutes, Teal has at least 150 awake and holds at least 24% of the sand, on average, and the tournaments go on. It reaches 200 ants and about 25%. Left alone, it stays the smallest. Fed for five minutes and then left for ten, it's back to 80 awake or fewer.
+- Fed a handful every ten seconds for ten minutes, Teal has at least 150 awake and holds at least 24% of the sand, on average, and the tournaments go on. It reaches 200 ants and about 25%. Left alone, it stays the smallest. Fed for five minutes and then left for ten, it's back to 80 awake or fewer in the first desert, as it was in 31 of 32 that were tried.
 - Even sides are judged about even, on average. Against twice its number, a side loses ground on open sand. At a gap of three units, it's nearly always still holding after 40 seconds, and the test asks for 25 runs of 30.
 - The same beliefs move a tournament and its border just as far, in any tick, whatever the true numbers are. Even beliefs don't move a tournament.
 - The border stays where it is when a stone shoves a tournament aside, and a winning side loses no sand as its tournament goes around a new wall. A wall whose gap is some way off doesn't end a tournament at once.

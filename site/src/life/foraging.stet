@@ -24,7 +24,7 @@ const sip_chance = 0.02
 const curiosity = 0.006
 
 // She's stuck if it takes her this many ticks to get this far from one place.
-const patience = 8 * ticks_per_second
+const patience = 10 * ticks_per_second
 const breakaway: F32 = 7
 
 pub fn roam(edit world: World, id: Int) {
