@@ -193,7 +193,7 @@ test "the view waits at the nest of an ant who's asleep, and goes on with her wh
   expect becomes_true(3m, () => not tab.is_visible("Asleep in the nest"))
 
   // The heaps around the nest hide her ring until she has walked clear of them.
-  wait(6s)
+  wait(8s)
   pause(tab)
   let_pass(tab, 3s)
   expect tab.is_visible("Coral worker")
