@@ -10,7 +10,8 @@ import ./looking {
 import ./portrait { Activity, Portrait }
 import ./report { Report, Standing }
 import ./rules/colony { Colony }
-import ./world { World }
+import ./testing/scenes { ant_ids, first_desert }
+import ./testing/walls { ring_around }
 
 with test_tabs
 
@@ -142,7 +143,7 @@ fn check_figures(tab: BrowserTab, world: World) {
 
 test "the first picture has each kind of thing in its place" {
   set_time_limit(12m)
-  (tab, world) = (open_desert(), World.under_way(stage.first_seed))
+  (tab, world) = (open_desert(), first_desert())
   check_sand_and_stones(tab, world)
   check_ants(tab, world)
   check_nests_and_nectar(tab, world)
@@ -168,7 +169,7 @@ fn bare_strip(world: World) -> Vec2 {
 
 test "the tools drop nectar, lay a wall and lift a stone, where the pointer is" {
   set_time_limit(12m)
-  (tab, world) = (open_desert(), World.under_way(stage.first_seed))
+  (tab, world) = (open_desert(), first_desert())
   start = bare_strip(world)
   tap(tab, start)
   tab.click("Stone")
@@ -192,7 +193,7 @@ test "the tools drop nectar, lay a wall and lift a stone, where the pointer is" 
 test "food rolls off a stone as it lands, though the world is paused" {
   set_time_limit(12m)
   tab = open_desert()
-  place = bare_strip(World.under_way(stage.first_seed)) + vec2(10, 0)
+  place = bare_strip(first_desert()) + vec2(10, 0)
   tap(tab, place)
   tab.click("Stone")
   tap(tab, place)
@@ -205,9 +206,9 @@ test "food rolls off a stone as it lands, though the world is paused" {
 
 test "a ring around a nest leaves the sand's colors and the standings as they were" {
   set_time_limit(12m)
-  (tab, world) = (open_desert(), World.under_way(stage.first_seed))
+  (tab, world) = (open_desert(), first_desert())
   nest = world.territory.nest(:saffron)
-  ring = List.filled_by(25, k => field.keep_inside(nest + direction(F32(k) * 0.262) * 14, 0.5))
+  ring = ring_around(nest, 14, 24).map(place => field.keep_inside(place, 0.5))
 
   // Saffron's sand, from its far corner to its border, and well clear of the ring's shadow.
   places = List.filled_by(field.cell_count / 37, k => field.center_of(k * 37)).filter(place => {
@@ -248,7 +249,7 @@ fn pinch(tab: BrowserTab, place: Vec2, fingers: Int, staying: Int) {
 test "no pinch lays or lifts a stone, whichever finger leaves last, and one finger alone does" {
   set_time_limit(12m)
   tab = open_desert()
-  place = bare_strip(World.under_way(stage.first_seed)) + vec2(5, 0)
+  place = bare_strip(first_desert()) + vec2(5, 0)
   for (tool, was_bare) in [("Stone", true), ("Lift", false)] {
     tab.click(tool)
     for (fingers, staying) in [(2, 1), (2, 2), (3, 1), (3, 2), (3, 3)] {
@@ -290,7 +291,7 @@ test "the keys alone can lay a stone in the very corner" {
 
 test "zooming in doubles everything about the middle" {
   set_time_limit(12m)
-  (tab, world) = (open_desert(), World.under_way(stage.first_seed))
+  (tab, world) = (open_desert(), first_desert())
   middle = field.size / 2
   tab.click("Zoom in")
   let_pass(tab, 100ms)
@@ -301,7 +302,7 @@ test "zooming in doubles everything about the middle" {
 
 test "following an ant brings her to the middle, and shows what she believes" {
   set_time_limit(12m)
-  (tab, world) = (open_desert(), World.under_way(stage.first_seed))
+  (tab, world) = (open_desert(), first_desert())
   id = world.roster.ants.find_where(ant => ant.duty is :displaying(_) and ant.colony == :saffron)
     else panic("Saffron isn't displaying")
   tab.click("Follow")
@@ -327,7 +328,7 @@ test "following an ant brings her to the middle, and shows what she believes" {
 
 test "a scout turns as play resumes, for a handful that was dropped beside her in a pause" {
   set_time_limit(12m)
-  (tab, world) = (open_desert(), World.under_way(stage.first_seed))
+  (tab, world) = (open_desert(), first_desert())
   scout = world.bodies.first_where(body => {
     body.errand is :scout(_)
       and is_bare(world, body.at - body.heading * 12)
@@ -348,7 +349,7 @@ test "a scout turns as play resumes, for a handful that was dropped beside her i
 // Follows the ant who has the most room, of those who are doing something. She ends up in the
 // middle of the picture, at four times the size.
 fn close_in_on(tab: BrowserTab, world: World, activity: Activity) -> Int {
-  ids = List.filled_by(world.bodies.size, id => id).filter(id => {
+  ids = ant_ids(world).filter(id => {
     at = world.bodies[id].at
     has_waited = activity != :waiting or world.roster.ants[id].tally.waiting >= 60
     Portrait.of(world, id).activity == activity
@@ -374,7 +375,7 @@ fn close_up_color(tab: BrowserTab, offset: Vec2) -> TestColor {
 
 test "up close, a waiting ant has a dial, a runner has a streak, and a hidden ant is faded" {
   set_time_limit(12m)
-  (tab, world) = (open_desert(), World.under_way(stage.first_seed))
+  (tab, world) = (open_desert(), first_desert())
   tab.click("Follow")
 
   // After two seconds, the dial has filled a fifth of the way around from the top.
@@ -398,7 +399,7 @@ test "up close, a waiting ant has a dial, a runner has a streak, and a hidden an
 test "the world runs once it's played, four times as fast if asked, and can be started afresh" {
   set_time_limit(12m)
   tab = open_desert()
-  var world = World.under_way(stage.first_seed)
+  var world = first_desert()
   tab.click("Fast forward")
   tab.set_frame_rate(20)
   tab.click("Play")
@@ -447,7 +448,7 @@ fn lay_some_stones(tab: BrowserTab) {
 
 test "New desert doesn't ask after food, a stone that's refused, or a lift of nothing" {
   set_time_limit(12m)
-  (tab, world) = (open_desert(), World.under_way(stage.first_seed))
+  (tab, world) = (open_desert(), first_desert())
   tap(tab, bare_strip(world))
   tab.click("Stone")
   tap(tab, world.territory.nest(:teal))
@@ -465,7 +466,7 @@ test "New desert doesn't ask after food, a stone that's refused, or a lift of no
 
 test "New desert asks once a stone is laid or lifted, and declining changes nothing" {
   set_time_limit(12m)
-  (tab, world) = (open_desert(), World.under_way(stage.first_seed))
+  (tab, world) = (open_desert(), first_desert())
   is_laying = each(true, false)
   place = if is_laying { bare_strip(world) } else { world.stones.all[1].at }
   tab.click(if is_laying { "Stone" } else { "Lift" })
@@ -494,7 +495,7 @@ test "New desert asks once a stone is laid or lifted, and declining changes noth
 
 test "the same world is drawn again after the GPU is lost" {
   set_time_limit(12m)
-  (tab, world) = (open_desert(), World.under_way(stage.first_seed))
+  (tab, world) = (open_desert(), first_desert())
   start = bare_strip(world)
   tap(tab, start)
   wait(100ms)

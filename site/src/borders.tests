@@ -1,16 +1,17 @@
 // What a viewer's stones may do to the borders, at once and in time.
 import math { tau }
 import random { Rng }
-import shading { Vec2, direction, vec2 }
+import shading { direction, vec2 }
 import ./ground/chance { anywhere, between, scatter }
 import ./ground/field
 import ./ground/territory { Territory }
 import ./hand
-import ./life/tournament { showdown }
-import ./page/stage { first_seed }
+import ./life/tournament
 import ./rules/colony { Colony }
-import ./walls { drag_stones }
-import ./world { World, duel, run_for }
+import ./testing/play { run_for }
+import ./testing/scenes { duel, first_desert, showdown }
+import ./testing/walls { drag_wall, lift_along, ring_around, try_wall }
+import ./world { World }
 
 fn holders(world: World) -> List<Colony> {
   List.filled_by(field.cell_count, cell => world.territory.holder_at(field.center_of(cell)))
@@ -30,25 +31,18 @@ fn percent_held(world: World, colony: Colony) -> Int {
   world.territory.cells_held()[Int(colony)] * 100 / field.cell_count
 }
 
-fn ring_around(world: World, colony: Colony) -> List<Vec2> {
-  List.filled_by(91, k => world.territory.nest(colony) + direction(tau * F32(k) / 90) * 14)
-}
-
 fn shut_in(edit world: World, colony: Colony) {
-  for place in ring_around(world, colony) {
-    expect hand.apply(edit world, :place_stone(place)) is none
-  }
-
+  drag_wall(edit world, ring_around(world.territory.nest(colony), 14, 90))
   expect not world.territory.home(colony).is_open_from(world.territory.nest(:coral))
 }
 
 fn let_out(edit world: World, colony: Colony) {
-  for place in ring_around(world, colony) { _ = hand.apply(edit world, :lift_stone(place)) }
+  lift_along(edit world, ring_around(world.territory.nest(colony), 14, 90))
   expect world.territory.home(colony).is_open_from(world.territory.nest(:coral))
 }
 
 test "laying a ring around a nest, and lifting it, changes no sand's holder" {
-  var world = World.under_way(first_seed)
+  var world = first_desert()
   before = holders(world)
   shut_in(edit world, :saffron)
   expect changed_since(world, before) == 0
@@ -59,7 +53,7 @@ test "laying a ring around a nest, and lifting it, changes no sand's holder" {
 
 test "a colony that's shut in loses its sand over minutes, and keeps its nest" {
   set_time_limit(6m)
-  var world = World.under_way(first_seed)
+  var world = first_desert()
   shut_in(edit world, :saffron)
   for second in 1..=600 {
     run_for(edit world, 1)
@@ -73,8 +67,8 @@ test "a colony that's shut in loses its sand over minutes, and keeps its nest" {
 
 // From the top of the field to the bottom at x = 90, with a gap of about three units at y = 34.
 fn drag_wall_with_far_gap(edit world: World) {
-  drag_stones(edit world, vec2(90, 29.5), vec2(90, 0))
-  drag_stones(edit world, vec2(90, 38.5), vec2(90, 100))
+  drag_wall(edit world, [vec2(90, 29.5), vec2(90, 0)])
+  drag_wall(edit world, [vec2(90, 38.5), vec2(90, 100)])
 }
 
 test "a wall doesn't end a tournament, though its gap is some way off" {
@@ -87,9 +81,9 @@ test "a wall doesn't end a tournament, though its gap is some way off" {
 
 test "rivals meet again at a gap in a wall that has stood shut for a while" {
   var world = duel(80, 80, [], each(1, 2))
-  drag_stones(edit world, vec2(90, 0), vec2(90, 100))
+  drag_wall(edit world, [vec2(90, 0), vec2(90, 100)])
   for _ in 0..each(30, 300) { world.territory.forget(1) }
-  for y in 45..55 { _ = hand.apply(edit world, :lift_stone(vec2(90, F32(y)))) }
+  lift_along(edit world, [vec2(90, 45), vec2(90, 54)])
   run_for(edit world, 60)
   expect world.tournaments_held > 0
 }
@@ -120,7 +114,7 @@ test "a side that's winning loses no sand as its tournament goes around a new wa
   (depth, is_coral_first) = (F32(each(0, 15, 30)), each(true, false))
   if edit world.tournaments.get(0) is some(held) and not is_coral_first { held.sides.reverse() }
   for y in [25, 75] {
-    drag_stones(edit world, vec2(96, 50), vec2(96 - depth, F32(y)))
+    drag_wall(edit world, [vec2(96, 50), vec2(96 - depth, F32(y))])
   }
 
   before = world.territory.cells_held()[Int(Colony.coral)]
@@ -137,13 +131,14 @@ fn build_at_random(edit world: World, edit rng: Rng) {
   for _ in 0..rng.between(1, 3) {
     (middle, way) = (anywhere(edit rng, 10), direction(between(edit rng, 0, tau)))
     radius = between(edit rng, 8, 30)
-    places = if rng.chance(0.5) {
-      hand.places_along(middle, middle + way * 190) + hand.places_along(middle, middle - way * 190)
+    if rng.chance(0.5) {
+      for end in [middle + way * 190, middle - way * 190] {
+        _ = try_wall(edit world, [middle, end])
+      }
     } else {
-      List.filled_by(200, k => middle + direction(tau * F32(k) / 199) * radius)
+      _ = try_wall(edit world, ring_around(middle, radius, 199))
     }
 
-    for place in places { _ = hand.apply(edit world, :place_stone(place)) }
     if rng.chance(0.4) and rng.choice(world.stones.all) is some(stone) {
       _ = hand.apply(edit world, :lift_stone(stone.at))
     }

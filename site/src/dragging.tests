@@ -5,7 +5,8 @@ import ./hand { Refusal }
 import ./looking { brightness, color_of, drag, let_pass, open_desert, tap }
 import ./page/lens { Lens }
 import ./page/stage { first_seed }
-import ./portrait { ant_near }
+import ./testing/scenes { ant_at, first_desert }
+import ./testing/walls { try_wall }
 import ./world { World }
 
 with test_tabs
@@ -25,8 +26,8 @@ fn has_wall(tab: BrowserTab, from: Vec2, to: Vec2) -> Bool {
 test "a wall has no hole where the drag paused while the view followed an ant" {
   set_time_limit(12m)
   tab = open_desert()
-  var world = World.under_way(first_seed)
-  scout = ant_near(world, vec2(55.3, 35.9), 0.1) else panic("she has moved")
+  var world = first_desert()
+  scout = ant_at(world, vec2(55.3, 35.9))
   start = world.bodies[scout].at
   tab.click("Follow")
   tap(tab, start)
@@ -45,10 +46,7 @@ test "a wall has no hole where the drag paused while the view followed an ant" {
 
   // The view has 20 pixels to a unit, and trails her by a third of a second.
   (pressed, paused) = (start + vec2(12.5, -10.5), start + vec2(2.5, -10.5))
-  for place in hand.places_along(pressed, paused) {
-    _ = hand.apply(edit world, :place_stone(place))
-  }
-
+  _ = try_wall(edit world, [pressed, paused])
   for _ in 0..112 { world.step() }
   expect has_wall(tab, pressed, paused)
   expect has_wall(tab, paused, world.bodies[scout].at + vec2(-7.5, -10.5))

@@ -6,8 +6,8 @@ import ./draw/cast
 import ./ground/field
 import ./hand
 import ./looking { brightness, color_of, is_uncovered, let_pass, open_desert, point_at, tap }
-import ./page/stage { first_seed }
 import ./rules/colony { Colony }
+import ./testing/scenes { first_desert }
 import ./world { World }
 
 with test_tabs
@@ -19,7 +19,7 @@ fn places_around(center: Vec2, radius: F32, count: Size) -> List<Vec2> {
 
 // Gives Coral the same feast on the page and in a world of the test's own, and returns that.
 fn feed_coral(tab: BrowserTab) -> World {
-  var world = World.under_way(first_seed)
+  var world = first_desert()
   for place in places_around(world.territory.nest(:coral), 14, 7) {
     tap(tab, place)
     expect hand.apply(edit world, :drop_food(place)) is none
@@ -227,7 +227,7 @@ fn is_full_house(tab: BrowserTab) -> Bool {
 test "with 200 ants and over 1,000 honey in every colony, the top bar can be read on a phone" {
   browser_only()
   set_time_limit(60m)
-  (tab, world) = (open_desert(), World.under_way(first_seed))
+  (tab, world) = (open_desert(), first_desert())
   places = places_on_phone_and_desktop(tab)
   tab.set_frame_rate(4)
   for round in 0..80 {

@@ -1,10 +1,9 @@
 import random
 import shading { vec2 }
 import ./ground/chance { scatter }
-import ./ground/stones { wall_at }
-import ./life/tournament { showdown }
-import ./walls { drag_stones }
-import ./world { duel, run_for }
+import ./testing/play { run_for }
+import ./testing/scenes { duel, showdown }
+import ./testing/walls { drag_wall, lift_along, wall_at }
 
 test "food lands where it's dropped, until there's too much" {
   var world = duel(1, 1, [])
@@ -67,15 +66,12 @@ test "a stone can't be put by a nest, or outside the field" {
 
 test "a drag lays a wall that shuts the colonies apart, and lifting a stone opens it" {
   var world = duel(40, 40, [])
-  for y in 0..=100 {
-    expect apply(edit world, :place_stone(vec2(90, F32(y)))) is none
-  }
-
+  drag_wall(edit world, [vec2(90, 0), vec2(90, 100)])
   expect not world.territory.home(:coral).is_open_from(world.territory.nest(:teal))
   run_for(edit world, 30)
   expect world.tournaments_held == 0
 
-  for y in 47..53 { _ = apply(edit world, :lift_stone(vec2(90, F32(y)))) }
+  lift_along(edit world, [vec2(90, 47), vec2(90, 52)])
   expect world.territory.home(:coral).is_open_from(world.territory.nest(:teal))
 }
 
@@ -87,7 +83,7 @@ test "the stones run out" {
 
 test "a wall that's dragged over a boulder has no hole beside it" {
   var world = duel(1, 1, [Stone { at: vec2(70, 40), radius: 3 }])
-  for y in 0..=100 { _ = apply(edit world, :place_stone(vec2(70, F32(y)))) }
+  drag_wall(edit world, [vec2(70, 0), vec2(70, 100)])
   expect not world.territory.home(:coral).is_open_from(vec2(100, 50))
 }
 
@@ -101,7 +97,7 @@ test "the far end of a maze isn't taken to be walled off" {
   var world = duel(1, 1, [])
   for k in 0..5 {
     (x, from, to) = (58 + F32(k) * 14, F32(k % 2) * 100, 92 - F32(k % 2) * 84)
-    drag_stones(edit world, vec2(x, from), vec2(x, to))
+    drag_wall(edit world, [vec2(x, from), vec2(x, to)])
   }
 
   expect world.territory.home(:coral).is_open_from(vec2(175, 5))

@@ -5,15 +5,11 @@ import shading { Vec2, direction, vec2 }
 import ./ground/chance { anywhere, between, scatter }
 import ./ground/field
 import ./hand
-import ./page/stage { first_seed }
 import ./portrait { Portrait }
 import ./rules/tally { ticks_per_second }
-import ./world { World, duel }
-
-// Stones that are refused are left out, as on the page.
-fn drag_wall(edit world: World, from: Vec2, to: Vec2) {
-  for place in hand.places_along(from, to) { _ = hand.apply(edit world, :place_stone(place)) }
-}
+import ./testing/scenes { duel, first_desert }
+import ./testing/walls { try_wall }
+import ./world { World }
 
 // An ant's trail has her latest places, twice a second, back to when she was doing something else
 // or two of them were over six units apart. No longer trail is within three units of one spot.
@@ -37,14 +33,14 @@ fn expect_nobody_to_linger(edit world: World, seconds: Int) {
 
 test "in ten minutes, nobody sticks where a wall meets the edge of the first desert" {
   set_time_limit(12m)
-  var world = World.under_way(first_seed)
+  var world = first_desert()
   walls: List<(Vec2, Vec2)> = [
     (vec2(160, 2), vec2(160, 98)),
     (vec2(100, 98), vec2(178, 60)),
     (vec2(140, 70), vec2(170, 99)),
   ]
   (from, to) = each(walls)
-  drag_wall(edit world, from, to)
+  _ = try_wall(edit world, [from, to])
   expect_nobody_to_linger(edit world, 600)
 }
 
@@ -56,7 +52,7 @@ fn check_a_corner(seed: u32) {
   for edit body in world.bodies { body.at = corner + scatter(edit rng, 1) }
   for _ in 0..2 {
     (middle, way) = (corner + scatter(edit rng, 8), direction(between(edit rng, 0, tau)))
-    drag_wall(edit world, middle - way * 15, middle + way * 15)
+    _ = try_wall(edit world, [middle - way * 15, middle + way * 15])
   }
 
   if rng.chance(0.3) {
@@ -87,7 +83,7 @@ test "nor is one held in a busy desert, by walls or by the crowds at their gaps"
   seed = each(10, 20, 23, 32)
   var world = World.under_way(u32(seed)), rng = random.new(seed)
   for _ in 0..rng.between(1, 6) {
-    drag_wall(edit world, anywhere(edit rng, 0), field.keep_inside(anywhere(edit rng, -30), 0))
+    _ = try_wall(edit world, [anywhere(edit rng, 0), field.keep_inside(anywhere(edit rng, -30), 0)])
   }
 
   for _ in 0..rng.below(3) {

@@ -5,20 +5,14 @@ import ./ground/stones { Stone }
 import ./hand { Refusal }
 import ./life/body { Body, Errand }
 import ./life/food
-import ./life/growth { put_below, teal_of }
-import ./life/tournament { showdown }
 import ./portrait { Portrait }
-import ./walls { drag_stones }
-import ./world { World, duel, run_for }
+import ./testing/play { drop_at, run_for }
+import ./testing/scenes { ant_ids, duel, put_below, showdown, teal_of }
+import ./testing/walls { drag_wall, ring_around }
+import ./world { World }
 
 // This is on Teal's sand, with room all around it.
 const spot: Vec2 = vec2(130, 25)
-
-// Returns the new pile's id.
-fn drop_at(edit world: World, place: Vec2) -> Int {
-  expect hand.apply(edit world, :drop_food(place)) is none
-  world.piles.key_at(world.piles.size - 1)
-}
 
 fn put(edit world: World, id: Int, at: Vec2, errand: Errand) {
   world.bodies[id] = Body { ..Body(at, vec2(-1, 0)), errand }
@@ -103,7 +97,7 @@ test "she doesn't keep to a nearer pile that has run out, or that's a longer wal
   if each(true, false) {
     for _ in 0..70 { expect world.roster.gather(0, 0) and world.roster.deliver(0) }
   } else {
-    drag_stones(edit world, spot + vec2(-8, -5), spot + vec2(8, -5))
+    drag_wall(edit world, [spot + vec2(-8, -5), spot + vec2(8, -5)])
   }
 
   _ = drop_at(edit world, spot + vec2(12, 0))
@@ -118,8 +112,8 @@ fn wall_of(count: Size) -> List<Stone> {
   })
 }
 
-fn ring_around(center: Vec2) -> List<Stone> {
-  List.filled_by(12, k => Stone { at: center + direction(F32(k) * 0.524) * 5, radius: 2 })
+fn pen_around(center: Vec2) -> List<Stone> {
+  ring_around(center, 5, 12)[..12].map(at => Stone { at, radius: 2 })
 }
 
 // The walks are about 11, 13, 16 and 30 units.
@@ -131,7 +125,7 @@ test "a handful that's ten units off behind stones draws her only if the walk is
 }
 
 test "a handful that a ring of stones shuts in draws nobody" {
-  var world = scout_among(ring_around(spot + vec2(10, 0)))
+  var world = scout_among(pen_around(spot + vec2(10, 0)))
   _ = drop_at(edit world, spot + vec2(10, 0))
   expect errand_after_a_tick(edit world) == :scout(:coral)
 }
@@ -174,11 +168,11 @@ test "the walk is to where the handful comes to rest" {
 // Older piles are ahead of the handful in the queue for new routes.
 test "stones that are laid or lifted later in the same pause count" {
   is_laying = each(true, false)
-  var world = scout_among(if is_laying { [] } else { ring_around(spot + vec2(10, 0)) })
+  var world = scout_among(if is_laying { [] } else { pen_around(spot + vec2(10, 0)) })
   for _ in 0..3 { _ = drop_at(edit world, vec2(20, 80)) }
   handful = drop_at(edit world, spot + vec2(10, 0))
   if is_laying {
-    drag_stones(edit world, spot + vec2(5, -12), spot + vec2(5, 12))
+    drag_wall(edit world, [spot + vec2(5, -12), spot + vec2(5, 12)])
   } else {
     expect hand.apply(edit world, :lift_stone(spot + vec2(5, 0))) is none
     expect hand.apply(edit world, :lift_stone(spot + vec2(5.7, 2.5))) is none
@@ -243,7 +237,7 @@ test "ants who have been called stay at their tournament" {
   run_for(edit world, 15)
   var unfed = copy world
   _ = drop_at(edit world, vec2(90, 50))
-  called = List.filled_by(10, id => id).filter(id => world.roster.ants[id].is_called())
+  called = ant_ids(world).filter(id => world.roster.ants[id].is_called())
   expect called.count(id => field.distance(world.bodies[id].at, vec2(90, 50)) < 15) > 4
 
   world.step()
@@ -282,7 +276,7 @@ test "a desert in which no food is dropped plays out as it's recorded" {
   (seed, expected) = each((8, 83209414), (1, 634325531))
   var world = World.under_way(u32(seed))
   run_for(edit world, 30)
-  drag_stones(edit world, vec2(40, 0), vec2(40, 100))
+  drag_wall(edit world, [vec2(40, 0), vec2(40, 100)])
   run_for(edit world, 30)
   expect fingerprint(world) == expected
 }

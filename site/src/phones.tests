@@ -8,6 +8,7 @@ import ./page/area { Area }
 import ./page/lens { Lens }
 import ./page/stage { first_seed }
 import ./portrait { Portrait, ant_near }
+import ./testing/scenes { ant_ids, first_desert }
 import ./world { World }
 
 with test_tabs
@@ -147,7 +148,7 @@ fn check_in_sight(tab: BrowserTab, world: World, id: Int) {
 
 test "on an upright phone, a displaying ant shows with her rival and her whole card" {
   set_time_limit(10m)
-  (tab, world) = (open_on_phone(360, 640), World.under_way(first_seed))
+  (tab, world) = (open_on_phone(360, 640), first_desert())
   point = vec2(190, 362 - F32(tab.bounding_box(css("canvas")).y))
   id = ant_near(world, lens_of(tab).to_field(point), 4) else panic("nobody is there")
   tab.tap("Follow")
@@ -186,9 +187,9 @@ fn herd_into_corner(tab: BrowserTab, edit world: World, corner: Vec2) -> Int {
 test "whoever is followed is in sight with her rival and her card, in a window of any shape" {
   set_time_limit(20m)
   tab = open_on_phone(900, 604)
-  var world = World.under_way(first_seed)
+  var world = first_desert()
   cornered = herd_into_corner(tab, edit world, vec2(0, 100))
-  ids = List.filled_by(world.bodies.size, id => id)
+  ids = ant_ids(world)
   others = [
     ant_near(world, vec2(180, 0), 50),
     ids.max_by(id => field.distance(world.bodies[id].at, rival_of(world, id))),

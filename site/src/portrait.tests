@@ -1,8 +1,7 @@
 import shading { vec2 }
-import ./life/growth { put_below, teal_of }
-import ./life/tournament { Side, showdown }
-import ./walls { drag_stones }
-import ./world { duel }
+import ./life/tournament { Side }
+import ./testing/scenes { duel, put_below, showdown, teal_of }
+import ./testing/walls { drag_wall }
 
 test "a portrait has her own estimate, and the truth from her side's point of view" {
   var world = showdown(1, 1, [], 1)
@@ -51,6 +50,6 @@ test "a forager's portrait says that she's cut off, with a drop or without, from
   world.bodies[0].errand = :carry_home(none)
   expect Portrait.of(world, 0).activity.words == "Carrying nectar home"
 
-  drag_stones(edit world, vec2(70, 0), vec2(70, 100))
+  drag_wall(edit world, [vec2(70, 0), vec2(70, 100)])
   expect [0, 1].all(id => Portrait.of(world, id).activity.words == "Cut off from her nest")
 }

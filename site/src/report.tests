@@ -1,6 +1,6 @@
-import ./life/growth { put_below, teal_of }
 import ./life/muster
-import ./life/tournament { Side, showdown }
+import ./life/tournament { Side }
+import ./testing/scenes { put_below, showdown, teal_of }
 
 test "a scoreboard sets each side's true number beside the other side's guess" {
   var world = showdown(3, 2, [], 1)

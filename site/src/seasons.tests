@@ -3,11 +3,11 @@ import random
 import shading { vec2 }
 import ./ground/field
 import ./hand
-import ./life/growth { grow_to, set_honey }
-import ./page/stage { first_seed }
 import ./rules/colony { Colony }
-import ./watching { watch_for }
-import ./world { World, meddle, run_for }
+import ./testing/play { meddle, run_for }
+import ./testing/referee { run_refereed }
+import ./testing/scenes { ant_ids, first_desert, grow_to, set_honey }
+import ./world { World }
 
 // Drops a handful seven units from Teal's nest, and plays for ten seconds.
 fn feed_teal(edit world: World) {
@@ -54,7 +54,7 @@ test "left alone for ten minutes, Teal is still the smallest colony" {
 
 test "ten minutes after its feeding stops, Teal has fallen back, and has lost nobody" {
   set_time_limit(12m)
-  var world = World.under_way(first_seed)
+  var world = first_desert()
   for _ in 0..30 { feed_teal(edit world) }
   expect world.roster.awake_in(:teal) > 120
 
@@ -76,8 +76,8 @@ test "the rules hold at every tick, as colonies swing between feast and famine" 
     }
 
     if rng.chance(0.4) { meddle(edit world, edit rng) }
-    sleepers = List.filled_by(world.bodies.size, id => id).filter(id => world.bodies[id].is_below())
-    watch_for(edit world, 60)
+    sleepers = ant_ids(world).filter(id => world.bodies[id].is_below())
+    run_refereed(edit world, 60)
     most_asleep = max(most_asleep, sleepers.size)
     times_woken += sleepers.count(id => not world.bodies[id].is_below())
     for colony in Colony.all {

@@ -4,13 +4,13 @@ import shading { Vec2, direction, vec2 }
 import ./ground/chance { between, scatter }
 import ./ground/field
 import ./ground/stones { Stone }
-import ./hand
 import ./life/body { Errand, Post }
 import ./life/food
-import ./page/stage { first_seed }
 import ./rules/tally { ticks_per_second }
-import ./walls { drag_stones }
-import ./world { World, duel, run_for }
+import ./testing/play { run_for }
+import ./testing/scenes { ant_ids, duel, first_desert }
+import ./testing/walls { drag_wall, lift_along }
+import ./world { World }
 
 fn is_cut_off(world: World, id: Int) -> Bool {
   not world.territory.home(world.roster.ants[id].colony).is_open_from(world.bodies[id].at)
@@ -27,7 +27,7 @@ fn loiterers(edit world: World) -> List<Int> {
     }
   }
 
-  List.filled_by(trails.size, id => id).filter(id => trails[id].size == 60 and is_short(trails[id]))
+  ant_ids(world).filter(id => trails[id].size == 60 and is_short(trails[id]))
 }
 
 fn is_short(trail: [Vec2]) -> Bool {
@@ -38,8 +38,8 @@ fn is_short(trail: [Vec2]) -> Bool {
 
 test "ants who are cut off don't pile up against the wall, and go home when it's opened" {
   set_time_limit(4m)
-  var world = World.under_way(first_seed)
-  drag_stones(edit world, vec2(40, 0), vec2(40, 100))
+  var world = first_desert()
+  drag_wall(edit world, [vec2(40, 0), vec2(40, 100)])
   var began_west = world.bodies.map(body => body.at.x < 40)
   run_for(edit world, 120)
   expect loiterers(edit world).size < 5
@@ -50,11 +50,11 @@ test "ants who are cut off don't pile up against the wall, and go home when it's
   )
   expect world.bodies.map(body => body.at.x < 40) == began_west
 
-  var away = List.filled_by(world.bodies.size, id => id).filter(id => is_cut_off(world, id))
+  var away = ant_ids(world).filter(id => is_cut_off(world, id))
   var laden = away.filter(id => world.roster.ants[id].has_food)
   expect away.size > 20 and not laden.is_empty()
 
-  for y in 30..70 { _ = hand.apply(edit world, :lift_stone(vec2(40, F32(y)))) }
+  lift_along(edit world, [vec2(40, 30), vec2(40, 69)])
   ants = copy world.roster.ants
   for _ in 0..90 {
     run_for(edit world, 1)
@@ -75,7 +75,7 @@ test "whatever she was doing, an ant who's cut off roams, keeps her drop, and ta
   var world = duel(7, 0, [], seed), rng = random.new(seed)
   (middle, beyond) = (vec2(between(edit rng, 70, 110), 50), direction(between(edit rng, -0.4, 0.4)))
   reach = beyond.perpendicular() * (50 / beyond.x)
-  drag_stones(edit world, middle - reach, middle + reach)
+  drag_wall(edit world, [middle - reach, middle + reach])
 
   expect world.roster.gather(0, world.roster.drop_food(1))
   expect food.drop(edit world, middle + beyond * 8, 2)
@@ -99,10 +99,7 @@ test "whatever she was doing, an ant who's cut off roams, keeps her drop, and ta
   expect world.bodies.all(body => (body.at - middle).dot(beyond) > 0)
   expect world.roster.ants[0].has_food
 
-  for place in hand.places_along(middle - reach / 3, middle + reach / 3) {
-    _ = hand.apply(edit world, :lift_stone(place))
-  }
-
+  lift_along(edit world, [middle - reach / 3, middle + reach / 3])
   while world.roster.ants[0].has_food and world.tick < 120 * ticks_per_second { world.step() }
   expect not world.roster.ants[0].has_food
 }

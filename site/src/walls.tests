@@ -7,7 +7,8 @@ import ./ground/field
 import ./ground/stones { Stone }
 import ./hand
 import ./rules/tally { ticks_per_second }
-import ./world { World, duel }
+import ./testing/scenes { duel }
+import ./testing/walls { drag_wall, ring_around }
 
 // Overlapping stones, from a point until they're well off the field.
 fn arm(start: Vec2, way: Vec2, edit rng: Rng) -> List<Stone> {
@@ -72,12 +73,6 @@ test "at the field's edge, they need a unit and a half" (seed: u32) {
   }
 }
 
-pub fn drag_stones(edit world: World, from: Vec2, to: Vec2) {
-  for place in hand.places_along(from, to) {
-    expect hand.apply(edit world, :place_stone(place)) is none
-  }
-}
-
 // A drag comes as a few long moves if it's quick, and as many short ones if it's slow.
 test "a loop that's dragged around a nest shuts it in, whatever stones it meets" (seed: u32) {
   set_time_limit(2m)
@@ -90,9 +85,7 @@ test "a loop that's dragged around a nest shuts it in, whatever stones it meets"
 
   var world = duel(1, 1, boulders, seed)
   moves = rng.choice([5, 20, 400]) else panic("there are three")
-  points =
-    List.filled_by(moves + 1, k => nest + direction(start + tau * F32(k) / F32(moves)) * reach)
-  for k in 0..moves { drag_stones(edit world, points[k], points[k + 1]) }
+  drag_wall(edit world, ring_around(nest, reach, moves, start: start))
   expect not world.territory.home(:coral).is_open_from(vec2(135, 50))
 
   // Nor does it waste stones.

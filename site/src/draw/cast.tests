@@ -1,6 +1,5 @@
-import ../life/growth { play_turn, put_below, teal_of }
-import ../life/tournament { showdown }
-import ../world { run_for }
+import ../testing/play { play_turn, run_for }
+import ../testing/scenes { put_below, showdown, teal_of }
 import ./light { Shot }
 
 fn height_of(figure: Figure) -> F32 {

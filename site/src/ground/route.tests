@@ -1,4 +1,5 @@
-import ./stones { Stone, wall_at }
+import ../testing/walls { wall_at }
+import ./stones { Stone }
 
 test "on open sand, a walk is nearly as short as a straight line" (column: u8, row: u8) {
   cell = Int(row) % rows * columns + Int(column) % columns

@@ -1,18 +1,8 @@
 import random
 import shading { vec2 }
+import ../testing/plain_walk { plain_walk }
+import ../testing/walls { wall_at }
 import ./chance { between, scatter }
-
-// A wall from the top of the field to the bottom, with a gap of this width at y = 50.
-pub fn wall_at(x: F32, gap: F32) -> List<Stone> {
-  var wall = List<Stone>()
-  for k in 0..11 {
-    offset = gap / 2 + 3 + F32(k) * 4.5
-    wall.push(Stone { at: vec2(x, 50 - offset), radius: 3 })
-    wall.push(Stone { at: vec2(x, 50 + offset), radius: 3 })
-  }
-
-  wall
-}
 
 test "a stone hides what's behind it, and nothing else" {
   stones = Stones([Stone { at: vec2(50, 50), radius: 3 }])
@@ -75,38 +65,6 @@ test "a walk goes through a gap that's a unit wide, but not through a crack or o
     is none
   expect Stones([Stone { at: vec2(90, 2.5), radius: 2 }]).walk_within(9, vec2(86, 1), vec2(94, 1))
     is none
-}
-
-// The shortest walk that keeps `margin` from every stone. It tries shortcuts between the points
-// that ring the stones, until none helps.
-pub fn plain_walk(from: Vec2, to: Vec2, stones: [Stone], margin: F32) -> F32 {
-  var points: List<Vec2> = [from, to]
-  for stone in stones {
-    for k in 0..32 {
-      points.push(stone.at + direction(tau * F32(k) / 32) * ((stone.radius + margin) * 1.006))
-    }
-  }
-
-  var lengths = List.filled(points.size, F32(1000)), improved = Deque<Int>()
-  lengths[0] = 0
-  improved.push_back(0)
-  while improved.pop_front() is some(a) {
-    for b, point in points {
-      length = lengths[a] + (point - points[a]).length()
-      if length >= min(lengths[b], lengths[1]) { continue }
-      if stones.any(
-        stone => (field.nearest_on_line(stone.at, points[a], point) - stone.at).length()
-          < stone.radius + margin
-      ) {
-        continue
-      }
-
-      lengths[b] = length
-      improved.push_back(b)
-    }
-  }
-
-  lengths[1]
 }
 
 // The walker is first pushed about, so she may start wedged between two stones.

@@ -1,5 +1,5 @@
 import shading { vec2 }
-import ./stones { wall_at }
+import ../testing/walls { wall_at }
 
 // Coral is on the left and Teal is on the right. The other two are out of the way, in the corners.
 const nests: [Vec2; 4] = [vec2(50, 50), vec2(3, 3), vec2(177, 97), vec2(130, 50)]

@@ -1,8 +1,8 @@
 import shading { vec2 }
-import ../ground/stones { wall_at }
 import ../rules/tally { ticks_per_second }
-import ../world { run_for }
-import ./tournament { showdown }
+import ../testing/play { run_for }
+import ../testing/scenes { showdown }
+import ../testing/walls { wall_at }
 
 // Ant 0 has just challenged the rival, from this far away. The third ant is far off.
 fn challenge(rival: Int, apart: F32, seed: Int) -> World {

@@ -1,13 +1,13 @@
 import random
 import shading { vec2 }
-import ../ground/chance { anywhere }
 import ../hand
-import ../walls { drag_stones }
-import ../world { duel, run_for }
+import ../testing/play { run_for }
+import ../testing/scenes { duel }
+import ../testing/walls { drag_wall }
 
 test "nectar goes on falling while a heap of it is walled in" {
   var world = duel(1, 1, [])
-  drag_stones(edit world, vec2(160, 0), vec2(180, 20))
+  drag_wall(edit world, [vec2(160, 0), vec2(180, 20)])
   for _ in 0..9 {
     expect hand.apply(edit world, :drop_food(vec2(175, 5))) is none
   }
@@ -27,8 +27,8 @@ test "whatever is walled off, windfalls keep nine piles where the ants can get t
   set_time_limit(2m)
   var world = duel(1, 1, [], seed)
   y = 12 + F32(depth) / 11
-  drag_stones(edit world, vec2(40, 0), vec2(40, y))
-  drag_stones(edit world, vec2(40, y), vec2(180, y))
+  drag_wall(edit world, [vec2(40, 0), vec2(40, y)])
+  drag_wall(edit world, [vec2(40, y), vec2(180, y)])
   for k in 0..handfuls {
     expect hand.apply(edit world, :drop_food(vec2(50 + F32(k) * 5, 4))) is none
   }

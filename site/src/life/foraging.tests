@@ -1,7 +1,7 @@
 import shading { vec2 }
-import ../ground/stones { wall_at }
-import ../world { duel, run_for }
-import ./food
+import ../testing/play { run_for }
+import ../testing/scenes { duel }
+import ../testing/walls { wall_at }
 
 test "foragers find a pile and carry it home" {
   var world = duel(60, 0, [])

@@ -1,70 +1,10 @@
 import shading { vec2 }
-import ../rules/roster { Ant, ticks_to_hatch }
-import ../rules/tally { Tally }
-import ../walls { drag_stones }
-import ../watching { watch_for }
-import ../world { duel, run_for }
+import ../testing/play { play_turn, run_for }
+import ../testing/referee { run_refereed }
+import ../testing/scenes { ant_ids, open_tournament, put_below, set_honey, teal_of }
+import ../testing/walls { drag_wall }
 import ./food
 import ./muster
-import ./tournament
-
-// A forager carries in whatever is lacking, so the books still balance.
-pub fn set_honey(edit world: World, colony: Colony, honey: Size) {
-  while world.roster.stores.honey(colony) > honey { _ = world.roster.feed(colony) }
-  lacking = honey - world.roster.stores.honey(colony)
-  if lacking == 0 { return }
-
-  id = world.roster.ants.find_where(
-    ant => ant.colony == colony and ant.duty == :foraging and not ant.has_food
-  ) else panic("nobody is free to carry it")
-  pile = world.roster.drop_food(u16(lacking))
-  for _ in 0..lacking {
-    expect world.roster.gather(id, pile) and world.roster.deliver(id)
-  }
-}
-
-// The new ants are bought, hatched and grown at once, and the colony's honey ends as it was.
-pub fn grow_to(edit world: World, colony: Colony, size: Size) {
-  (honey, tick) = (world.roster.stores.honey(colony), world.tick)
-  set_honey(edit world, colony, 2000)
-  for _ in world.roster.ants_in(colony)..size { expect world.roster.lay(colony, tick) }
-  world.tick += ticks_to_hatch
-  hatch_eggs(edit world)
-  world.tick = tick
-  for edit body in world.bodies { body.hatched_at = none }
-  set_honey(edit world, colony, honey)
-}
-
-// Teal is alone on the sand, and was founded with 60 ants.
-pub fn teal_of(size: Size, honey: Size, seed: Int = 1) -> World {
-  var world = duel(0, 60, [], seed)
-  grow_to(edit world, :teal, size)
-  set_honey(edit world, :teal, honey)
-  world
-}
-
-// The colony's last ants go below at once.
-pub fn put_below(edit world: World, colony: Colony, count: Size) {
-  ids = List
-    .filled_by(world.bodies.size, id => id)
-    .filter(id => world.roster.ants[id].colony == colony)
-  for id in ids[ids.size - count..] {
-    world.bodies[id].at = world.territory.nest(colony)
-    world.bodies[id].errand = :turn_in(none)
-    turn_in(edit world, id, none)
-    expect world.roster.ants[id].duty == :asleep
-  }
-}
-
-// Plays through Teal's next turn, at which it has just this much honey. Nobody finds any food.
-pub fn play_turn(edit world: World, honey: Size) {
-  loop {
-    world.piles.clear()
-    set_honey(edit world, :teal, honey)
-    world.step()
-    if world.tick % 60 == 0 { return }
-  }
-}
 
 test "a colony lays nothing with 299 honey, and with 300 it pays ten for one egg" {
   var world = teal_of(60, 299)
@@ -112,7 +52,7 @@ test "with 198 ants and an egg, a colony lays one more and no other" {
 }
 
 // What Teal eats in an hour, if it's kept at 250 honey. That alone costs a drop a second.
-pub fn eaten_in_an_hour(edit world: World) -> Int {
+fn eaten_in_an_hour(edit world: World) -> Int {
   var eaten = 0
   for _ in 0..3600 {
     set_honey(edit world, :teal, 250)
@@ -158,7 +98,7 @@ test "a rich colony wakes its sleepers one at a turn, for nothing, before it lay
 }
 
 fn turning_in(world: World) -> List<Int> {
-  List.filled_by(world.bodies.size, id => id).filter(id => world.bodies[id].errand is :turn_in(_))
+  ant_ids(world).filter(id => world.bodies[id].errand is :turn_in(_))
 }
 
 test "a turn sends one home with less than 50 honey, and wakes one with 300, and else does neither" {
@@ -228,16 +168,16 @@ fn with_one_sent_home() -> World {
 
 test "an ant who's sent home with a drop adds it to the honey, and then goes below" {
   var world = with_one_sent_home()
-  while world.roster.ants[0].duty == :foraging and world.tick < 300 { watch_for(edit world, 1) }
+  while world.roster.ants[0].duty == :foraging and world.tick < 300 { run_refereed(edit world, 1) }
   expect world.roster.ants[0].duty == :asleep and world.roster.stores.carried == 0
   expect world.piles.values()[0].known_to[Int(Colony.teal)]
 }
 
 test "an ant who's called on her way home goes to the border, and stays up" {
   var world = with_one_sent_home()
-  id = tournament.open(edit world, :coral, :teal, vec2(90, 50)) else panic("that's their border")
+  id = open_tournament(edit world)
   expect muster.call(edit world, 0, id)
-  watch_for(edit world, 4 * ticks_per_second)
+  run_refereed(edit world, 4 * ticks_per_second)
   expect world.bodies[0].tournament() == id and world.bodies[0].at.x < 105
 
   muster.release(edit world, 0)
@@ -247,8 +187,8 @@ test "an ant who's called on her way home goes to the border, and stays up" {
 // She's nearer to the nest than anyone else, but for the wall.
 test "an ant who's walled off on her way home stays up, and another goes in her place" {
   var world = with_one_sent_home()
-  drag_stones(edit world, vec2(123, 0), vec2(123, 100))
-  watch_for(edit world, 20 * ticks_per_second)
+  drag_wall(edit world, [vec2(123, 0), vec2(123, 100)])
+  run_refereed(edit world, 20 * ticks_per_second)
   expect world.roster.ants[0].duty == :foraging and world.roster.ants[0].has_food
   expect world.bodies[0].errand is :carry_home(_) and world.roster.awake_in(:teal) == 60
 }
@@ -256,7 +196,7 @@ test "an ant who's walled off on her way home stays up, and another goes in her 
 test "nobody is sent home while every forager is cut off" {
   var world = teal_of(61, 20)
   for edit body in world.bodies { body.at = vec2(100, 50) }
-  drag_stones(edit world, vec2(115, 0), vec2(115, 100))
+  drag_wall(edit world, [vec2(115, 0), vec2(115, 100)])
   take_turns(edit world)
   expect turning_in(world).is_empty()
 }

@@ -1,8 +1,8 @@
 import random
 import ../ground/chance { anywhere, scatter }
-import ../ground/stones { plain_walk }
 import ../hand
-import ../world { run_for }
+import ../testing/plain_walk { plain_walk }
+import ../testing/play { run_for }
 
 // The shortest that her walk could be said to be, and the longest.
 fn walk_between(world: World, from: Vec2, to: Vec2) -> (F32, F32) {

@@ -1,8 +1,7 @@
 import shading { vec2 }
-import ../hand
 import ../rules/tally { ticks_per_second }
-import ../world { duel, run_for }
-import ./tournament
+import ../testing/scenes { duel, open_tournament }
+import ../testing/walls { drag_wall }
 
 // Ants tire by chance, at the last tick of each second. This skips those ticks.
 fn step_tirelessly(edit world: World) {
@@ -13,7 +12,7 @@ fn step_tirelessly(edit world: World) {
 // Ant 0 is Coral's only contestant, and has found an opponent after this wait three times over.
 fn after_waits_of(ticks: Int) -> World {
   var world = duel(30, 2, [])
-  id = tournament.open(edit world, :coral, :teal, vec2(90, 50)) else panic("that's their border")
+  id = open_tournament(edit world)
   for edit body in world.bodies[..30] { body.at = vec2(40, 45) }
   world.bodies[0].at = vec2(87, 50)
   expect call(edit world, 0, id) and call(edit world, 30, id)
@@ -89,14 +88,14 @@ test "an ant who's walled off is released, whatever she was doing" {
 
   // One who stays is cut off from the tournament, and one who's leaving is cut off from her nest.
   world.bodies[0].at = vec2(if world.bodies[0].errand is :contend(_) { 60 } else { 80 }, 50)
-  for y in 0..=100 { _ = hand.apply(edit world, :place_stone(vec2(70, F32(y)))) }
+  drag_wall(edit world, [vec2(70, 0), vec2(70, 100)])
   world.step()
   expect world.roster.ants[0].duty == :foraging and world.bodies[0].errand == :roam
 }
 
 test "an ant who's called with a drop keeps it, even at her nest, and delivers it once released" {
   var world = duel(2, 0, [])
-  id = tournament.open(edit world, :coral, :teal, vec2(90, 50)) else panic("that's their border")
+  id = open_tournament(edit world)
   expect world.roster.gather(0, world.roster.drop_food(1)) and call(edit world, 0, id)
   world.bodies[0].at = world.territory.nest(:coral)
   world.step()

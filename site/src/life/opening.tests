@@ -1,4 +1,4 @@
-import ../world { run_for }
+import ../testing/play { run_for }
 
 test "every desert opens with Teal facing Coral in the gap" {
   var world = World(u32(each(1..9)))

@@ -1,9 +1,9 @@
 import shading { vec2 }
-import ./growth { put_below, teal_of }
+import ../testing/scenes { open_tournament, put_below, teal_of }
 
 // Ant 0 is passing a tournament where Teal has this many, and has a hundred chances to join it.
 fn joins(take world: World, present: Size) -> Bool {
-  id = tournament.open(edit world, :coral, :teal, vec2(90, 50)) else panic("that's their border")
+  id = open_tournament(edit world)
   if edit world.tournaments.get(id) is some(held) { held.sides[1].present = present }
   world.bodies[0].at = vec2(100, 50)
   for _ in 0..100 { join_if_near(edit world, 0) }

@@ -1,28 +1,17 @@
 import shading { vec2 }
-import ../ground/stones { Stone, wall_at }
 import ../hand
-import ../watching { watch_for }
-import ../world { duel, run_for }
+import ../testing/play { run_for }
+import ../testing/referee { run_refereed }
+import ../testing/scenes { duel, showdown }
+import ../testing/walls { wall_at }
 import ./body { Post }
 import ./contest
 
-// Every ant of both colonies is called to one tournament, halfway between their nests.
-pub fn showdown(corals: Size, teals: Size, stones: [Stone], seed: Int) -> World {
-  var world = duel(corals, teals, stones, seed)
-  id = open(edit world, :coral, :teal, vec2(90, 50)) else panic("that's their border")
-  for ant in 0..world.bodies.size {
-    _ = world.roster.call(ant)
-    world.bodies[ant].errand = :contend(Post { tournament: id, spot: contest.any_spot(edit world) })
-  }
-
-  world
-}
-
-pub fn held_in(world: World) -> read Tournament { world.tournaments.get(0) else panic("it's over") }
+fn held_in(world: World) -> read Tournament { world.tournaments.get(0) else panic("it's over") }
 
 // Ants come and go, so the sides are seldom just as they began. This averages each side's estimate
 // over twenty seconds, once the crowd has had twenty to gather and make up its mind.
-pub fn usual_odds(edit world: World) -> [Int; 2] {
+fn usual_odds(edit world: World) -> [Int; 2] {
   run_for(edit world, 20)
   var totals = [0, 0]
   for _ in 0..20 {
@@ -248,5 +237,5 @@ test "a stone hides an ant from the moment that it's laid, even if she's beyond 
 test "the rules hold at every tick of a tournament at a narrow gap" {
   (gap, seed) = each((3.0, 1), (3.0, 2), (3.0, 3), (1.1, 1), (2.0, 2))
   var world = showdown(50, 25, wall_at(90, F32(gap)), seed)
-  watch_for(edit world, 40 * ticks_per_second)
+  run_refereed(edit world, 40 * ticks_per_second)
 }

@@ -1,12 +1,12 @@
 // Steps a world, and checks the rules against what's seen to happen in each tick.
-import ./ground/field
-import ./life/body { Body }
-import ./rules/colony { Colony }
-import ./rules/roster { Ant }
-import ./rules/tally { Tally }
-import ./world { World }
+import ../ground/field
+import ../life/body { Body }
+import ../rules/colony { Colony }
+import ../rules/roster { Ant }
+import ../rules/tally { Tally }
+import ../world { World }
 
-pub fn watch_for(edit world: World, ticks: Int) {
+pub fn run_refereed(edit world: World, ticks: Int) {
   for _ in 0..ticks {
     (ants, bodies) = (copy world.roster.ants, copy world.bodies)
     screened = bodies.map(body => is_behind_a_stone(world, body))
