@@ -1,16 +1,17 @@
 // These tests look at the picture. A seed always plays out the same way, so they learn where things
 // should be from a world of their own.
 import shading { Vec2, direction, vec2 }
-import test_tabs { BrowserTab, TestColor, css, open_tab, wait }
+import test_tabs { BrowserTab, css, open_tab, wait }
 import ./ground/field
-import ./looking {
-  brightness, color_of, drag, finger_down, finger_move, hue_of, is_bare, is_nectar, is_uncovered,
-  is_white, let_pass, loner_of, open_desert, tap,
-}
 import ./portrait { Activity, Portrait }
 import ./report { Report, Standing }
 import ./rules/colony { Colony }
+import ./testing/picture {
+  bare_strip, brightness, close_up_color, color_of, darks_around_middle, hue_of, is_bare, is_nectar,
+  is_uncovered, is_white,
+}
 import ./testing/scenes { ant_ids, first_desert }
+import ./testing/tabs { drag, finger_down, finger_move, let_pass, open_desert, tap }
 import ./testing/walls { ring_around }
 
 with test_tabs
@@ -24,6 +25,16 @@ fn check_sand_and_stones(tab: BrowserTab, world: World) {
 
   in_view = world.stones.all.filter(stone => field.keep_inside(stone.at, 1) == stone.at)
   for stone in in_view { expect brightness(color_of(tab, stone.at)) < 160 }
+}
+
+// An ant with nobody near enough to cover her.
+fn loner_of(world: World, colony: Colony) -> Int {
+  for id, body in world.bodies {
+    is_alone = world.bodies.count(other => field.distance(other.at, body.at) < 4) == 1
+    if is_alone and world.roster.ants[id].colony == colony { return id }
+  }
+
+  panic("every ant is in a crowd")
 }
 
 fn check_ants(tab: BrowserTab, world: World) {
@@ -153,18 +164,6 @@ test "the first picture has each kind of thing in its place" {
   check_bands(tab, world)
   check_display_rings(tab, world)
   check_figures(tab, world)
-}
-
-// The left end of a strip of bare sand that's twenty units long, and far from the nests.
-fn bare_strip(world: World) -> Vec2 {
-  starts = List.filled_by(field.cell_count, cell => field.keep_inside(field.center_of(cell), 10))
-  found = starts.first_where(start => {
-    start.x < 150
-      and [0, 5, 10, 15, 20].all(x => is_bare(world, start + vec2(F32(x), 0)))
-      and Colony.all.all(colony => field.distance(world.territory.nest(colony), start) > 35)
-  })
-
-  found else panic("the desert is full")
 }
 
 test "the tools drop nectar, lay a wall and lift a stone, where the pointer is" {
@@ -318,8 +317,7 @@ test "following an ant brings her to the middle, and shows what she believes" {
   ]
 
   // The view is four times closer now, and a dark ring goes around her.
-  ring = List.filled_by(12, k => color_of(tab, field.size / 2 + direction(F32(k)) * 2.7 * 4))
-  expect ring.count(color => brightness(color) < 50) >= 4
+  expect darks_around_middle(tab, 2.7) >= 4
   expect brightness(color_of(tab, field.size / 2)) < 130
 
   tab.click("Stop following")
@@ -367,10 +365,6 @@ fn close_in_on(tab: BrowserTab, world: World, activity: Activity) -> Int {
   let_pass(tab, 3s)
   expect tab.is_visible(activity.words)
   id
-}
-
-fn close_up_color(tab: BrowserTab, offset: Vec2) -> TestColor {
-  color_of(tab, field.size / 2 + offset * 4)
 }
 
 test "up close, a waiting ant has a dial, a runner has a streak, and a hidden ant is faded" {

@@ -2,16 +2,15 @@
 import shading { Vec2, vec2 }
 import test_tabs { BrowserTab, css, wait }
 import ./hand { Refusal }
-import ./looking { brightness, color_of, drag, let_pass, open_desert, tap }
 import ./page/lens { Lens }
 import ./page/stage { first_seed }
+import ./testing/picture { brightness, color_of }
 import ./testing/scenes { ant_at, first_desert }
+import ./testing/tabs { drag, let_pass, open_desert, point_at_pixel, press_plus, tap }
 import ./testing/walls { try_wall }
 import ./world { World }
 
 with test_tabs
-
-fn move_to(tab: BrowserTab, point: Vec2) { tab.point_at(css("canvas"), F64(point.x), F64(point.y)) }
 
 // No stone goes right beside another, so a wall may stop a unit short of a turn or of its end.
 fn wall_along(from: Vec2, to: Vec2) -> List<Vec2> {
@@ -34,11 +33,11 @@ test "a wall has no hole where the drag paused while the view followed an ant" {
   wait(3s)
   tab.click("Stone")
   tab.click("Play")
-  move_to(tab, vec2(700, 40))
+  point_at_pixel(tab, vec2(700, 40))
   tab.pointer_down()
-  move_to(tab, vec2(500, 40))
+  point_at_pixel(tab, vec2(500, 40))
   wait(4s)
-  move_to(tab, vec2(300, 40))
+  point_at_pixel(tab, vec2(300, 40))
   tab.pointer_up()
   tab.press("p")
   tab.press("0")
@@ -62,9 +61,7 @@ fn upset(tab: BrowserTab, edit lens: Lens, how: Upset) {
       lens.move_aim(vec2(0, 80))
     }
     :zoom_key => {
-      // `press` takes a plus sign for part of a chord.
-      tab.key_down("+")
-      tab.key_up("+")
+      press_plus(tab)
       lens.zoom(2)
     }
     :new_size => {
@@ -82,12 +79,12 @@ fn drag_through(tab: BrowserTab, first: Upset, second: Upset) -> List<Vec2> {
   var lens = Lens()
   lens.resize(vec2(900, 500))
   upset(tab, edit lens, :zoom_key)
-  move_to(tab, vec2(200, 320))
+  point_at_pixel(tab, vec2(200, 320))
   tab.pointer_down()
   var path: List<Vec2> = [lens.to_field(vec2(200, 320))]
   for (how, x) in [(first, 220), (second, 240)] {
     upset(tab, edit lens, how)
-    move_to(tab, vec2(F32(x), 320))
+    point_at_pixel(tab, vec2(F32(x), 320))
     path.push(lens.to_field(vec2(F32(x), 320)))
   }
 

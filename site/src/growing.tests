@@ -5,9 +5,11 @@ import test_tabs { BrowserTab, becomes_true, browser_only, css, wait }
 import ./draw/cast
 import ./ground/field
 import ./hand
-import ./looking { brightness, color_of, is_uncovered, let_pass, open_desert, point_at, tap }
 import ./rules/colony { Colony }
+import ./testing/layout { check_top_bar }
+import ./testing/picture { color_of, darks_around_middle, is_uncovered }
 import ./testing/scenes { first_desert }
+import ./testing/tabs { let_pass, open_desert, point_at, tap }
 import ./world { World }
 
 with test_tabs
@@ -74,33 +76,24 @@ fn places_on_phone_and_desktop(tab: BrowserTab) -> List<(F64, F64)> {
   on_phone + fixed_places(tab)
 }
 
-// Every figure is whole, inside the bar, and clear of the others.
-fn check_top_bar(tab: BrowserTab, figures: Str) {
-  (bar, boxes) = (tab.bounding_box(css(".masthead")), tab.bounding_boxes(css("h1, {figures}")))
-  expect not tab.overflows_horizontally(css("html, .standings li, {figures}"))
-  for k, box in boxes {
-    expect 0.0 <= box.x and box.x + box.width <= bar.width
-    expect 0.0 <= box.y and box.y + box.height <= bar.height and box.height >= 13.0
-    expect not boxes[..k].any(other => other.overlaps(box))
-  }
-}
-
-fn check_on_phone(tab: BrowserTab, awake: [Size], honey: [Size]) {
+// The top bar can be read in this window and on two phones, where it gives these figures.
+fn check_standings(tab: BrowserTab, awake: [Size], honey: [Size]) {
+  extra_figures = tab.count(css(".eggs, .asleep"))
+  check_top_bar(tab, extra_figures: extra_figures)
   for width in [390, 320] {
     tab.resize(width, 760)
     expect tab.texts(css(".awake")) == awake.map(count => "{count} awake")
     expect tab.texts(css(".honey")) == honey.map(drops => "{drops} honey")
     expect tab.texts(css(".called")).is_empty()
-    check_top_bar(tab, ".standings strong, .awake, .honey, .eggs, .asleep")
+    check_top_bar(tab, extra_figures: extra_figures)
   }
 
   tab.resize(900, 604)
 }
 
-fn check_bar_against(tab: BrowserTab, world: World) {
-  check_top_bar(tab, ".standings strong, .standings small")
+fn check_standings_against(tab: BrowserTab, world: World) {
   awake = Colony.all.map(colony => world.roster.awake_in(colony))
-  check_on_phone(tab, awake, world.roster.stores.pots)
+  check_standings(tab, awake, world.roster.stores.pots)
 }
 
 test "eggs show at the nest and in the top bar, wait while it's paused, and go with the desert" {
@@ -117,7 +110,7 @@ test "eggs show at the nest and in the top bar, wait while it's paused, and go w
   in_view = eggs.filter(place => is_uncovered(world, place))
   expect not in_view.is_empty() and in_view.all(place => color_of(tab, place).b > 190)
   expect places_on_phone_and_desktop(tab) == places
-  check_bar_against(tab, world)
+  check_standings_against(tab, world)
 
   wait(25s)
   expect tab.texts(css(".standings small")) == figures_of(world)
@@ -127,12 +120,6 @@ test "eggs show at the nest and in the top bar, wait while it's paused, and go w
   tab.resize(390, 760)
   expect tab.texts(css(".awake")) == ["165 awake", "115 awake", "90 awake", "60 awake"]
   expect tab.count(css(".asleep")) == 0
-}
-
-// While an ant is followed, she's in the middle of the picture, at four times the size.
-fn darks_around_middle(tab: BrowserTab, radius: F32) -> Int {
-  around = List.filled_by(12, k => field.size / 2 + direction(F32(k)) * (radius * 4))
-  around.count(place => brightness(color_of(tab, place)) < 50)
 }
 
 // Who is the first to go below, and in how many seconds.
@@ -185,7 +172,7 @@ test "the view waits at the nest of an ant who's asleep, and goes on with her wh
   // The dark of the entrance is in the middle, and there's no ring around it.
   expect darks_around_middle(tab, 0.9) >= 10 and darks_around_middle(tab, 2.7) < 4
   expect places_on_phone_and_desktop(tab) == places
-  check_bar_against(tab, world)
+  check_standings_against(tab, world)
 
   tab.click("Food")
   for place in places_around(field.size / 2, 24, 12) { tap(tab, place) }
@@ -243,8 +230,7 @@ test "with 200 ants and over 1,000 honey in every colony, the top bar can be rea
   }
 
   expect is_full_house(tab) and places_on_phone_and_desktop(tab) == places
-  check_top_bar(tab, ".standings strong, .standings small")
-  check_on_phone(tab, [200, 200, 200, 200], honey_shown(tab))
+  check_standings(tab, [200, 200, 200, 200], honey_shown(tab))
 
   tab.resize(390, 760)
   tab.set_gpu_drawing(true)

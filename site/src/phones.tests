@@ -1,59 +1,31 @@
 // The page on a small touch screen, where buttons are larger than they are for a mouse.
 import shading { Vec2, direction, vec2 }
-import test_tabs { BoundingBox, BrowserTab, css, open_blank_tab, wait }
+import test_tabs { BoundingBox, BrowserTab, css, wait }
 import ./ground/field
 import ./hand { Touch }
-import ./looking { brightness, let_pass, tap }
 import ./page/area { Area }
 import ./page/lens { Lens }
 import ./page/stage { first_seed }
 import ./portrait { Portrait, ant_near }
+import ./testing/layout { check_shown, check_top_bar, is_inside }
+import ./testing/picture { brightness }
 import ./testing/scenes { ant_ids, first_desert }
+import ./testing/tabs { let_pass, open_on_phone, tap }
 import ./world { World }
 
 with test_tabs
 
-fn open_on_phone(width: Int, height: Int) -> BrowserTab {
-  tab = open_blank_tab()
-  tab.add_gpu()
-  tab.add_touch_screen()
-  tab.resize(width, height)
-  tab.set_frame_rate(10)
-  tab.set_reduced_motion(true)
-  tab.set_gpu_drawing(false)
-  tab.visit("/")
-  wait(500ms)
-  tab
-}
-
-fn is_inside(box: BoundingBox, frame: BoundingBox) -> Bool {
-  frame.x <= box.x <= frame.x + frame.width - box.width
-    and frame.y <= box.y <= frame.y + frame.height - box.height
-}
-
-// Each is wholly on the screen, clear of the others, and wide enough for its words.
-fn check_shown(tab: BrowserTab, selector: Str) -> List<BoundingBox> {
-  (screen, boxes) = (tab.bounding_box(css("html")), tab.bounding_boxes(css(selector)))
-  expect not tab.overflows_horizontally(css(selector))
-  for k, box in boxes {
-    expect is_inside(box, screen) and not boxes[..k].any(other => other.overlaps(box))
-  }
-
-  boxes
-}
-
-fn check_bars(tab: BrowserTab) {
+fn check_toolbar(tab: BrowserTab) {
   buttons = check_shown(tab, ".toolbar button")
   expect buttons.size >= 8 and buttons.all(box => box.width >= 44.0 and box.height >= 44.0)
-  expect check_shown(tab, ".standings strong, .standings small").size == 8
-  expect check_shown(tab, ".called, .awake, .honey").size == 8
 }
 
 test "on a narrow phone, both bars show whole, and the guide opens and closes" {
   set_time_limit(4m)
   (width, height) = each((320, 568), (360, 700), (375, 553), (390, 664))
   tab = open_on_phone(width, height)
-  check_bars(tab)
+  check_top_bar(tab)
+  check_toolbar(tab)
   expect tab.texts(css(".standings strong"))
     == ["Coral 27%", "Indigo 26%", "Saffron 26%", "Teal 21%"]
 
@@ -77,7 +49,8 @@ test "at every width from 320 up, each button and figure is whole, and no notice
   for eighth in 40..=160 {
     for width in [eighth * 8, eighth * 8 + 1] {
       tab.resize(width, if width < 568 { 553 } else { 320 })
-      check_bars(tab)
+      check_top_bar(tab)
+      check_toolbar(tab)
       expect check_shown(tab, ".toolbar button, .toasts > *").size > 8
     }
   }
