@@ -1,9 +1,10 @@
+import math { tau }
 import random
-import shading { vec2 }
+import shading { direction, vec2 }
 import ./ground/chance { scatter }
 import ./testing/play { run_for }
 import ./testing/scenes { duel, showdown }
-import ./testing/walls { drag_wall, lift_along, wall_at }
+import ./testing/walls { drag_wall, lift_along, ring_around, wall_at }
 
 test "food lands where it's dropped, until there's too much" {
   var world = duel(1, 1, [])
@@ -111,4 +112,23 @@ test "however far the pointer goes in one move, it touches the sand at every uni
   places = places_along(from, to)
   expect places[0] == from and field.distance(places[places.size - 1], to) < 0.01
   for k in 1..places.size { expect field.distance(places[k - 1], places[k]) < 1.01 }
+}
+
+// A drag comes as a few long moves if it's quick, and as many short ones if it's slow.
+test "a loop that's dragged around a nest shuts it in, whatever stones it meets" (seed: u32) {
+  set_time_limit(2m)
+  var rng = random.new(seed)
+  (nest, reach, start) = (vec2(45, 50), between(edit rng, 18, 24), between(edit rng, 0, tau))
+  boulders = List.filled_by(rng.between(0, 5), _ => Stone {
+    at: nest + direction(between(edit rng, 0, tau)) * (reach + between(edit rng, -4, 4)),
+    radius: between(edit rng, 1.6, 4.2),
+  })
+
+  var world = duel(1, 1, boulders, seed)
+  moves = rng.choice([5, 20, 400]) else panic("there are three")
+  drag_wall(edit world, ring_around(nest, reach, moves, start: start))
+  expect not world.territory.home(:coral).is_open_from(vec2(135, 50))
+
+  // Nor does it waste stones.
+  expect F32(world.stones.all.size - boulders.size) < reach * tau / 3.6 + 6
 }

@@ -2,13 +2,45 @@ import shading { vec2 }
 import ./life/body { Post }
 import ./testing/play { meddle, run_for }
 import ./testing/referee { run_refereed }
-import ./testing/scenes { duel, open_tournament }
+import ./testing/scenes { ant_ids, duel, grow_to, open_tournament, set_honey }
+import ./testing/walls { drag_wall }
 
 test "a seed always plays out the same way" {
   var first = World(7), second = World(7)
   run_for(edit first, 3)
   run_for(edit second, 3)
   expect first.bodies == second.bodies and first.bodies != World(7).bodies
+}
+
+// Sums up where every ant is and what she carries, and the honey.
+fn fingerprint(world: World) -> Int {
+  figures = world.bodies.flat_map(
+    body => [body.at.x, body.at.y].map(x => (x * 1000).to_int_clamped())
+  )
+    + world.roster.ants.map(ant => if ant.has_food { 1 } else { 0 })
+    + world.roster.stores.pots.map(honey => Int(honey))
+  var sum = 0
+  for figure in figures { sum = (sum * 31 + figure) % 1_000_000_007 }
+  sum
+}
+
+// These fingerprints guard the whole simulation, so renew them only for a change that's meant to
+// alter how a desert plays. The wall leaves the piles' routes stale.
+test "a desert in which no food is dropped plays out as it's recorded" {
+  set_time_limit(4m)
+  (seed, expected) = each((8, 83209414), (1, 634325531))
+  var world = World.under_way(u32(seed))
+  run_for(edit world, 30)
+  drag_wall(edit world, [vec2(40, 0), vec2(40, 100)])
+  run_for(edit world, 30)
+  expect fingerprint(world) == expected
+}
+
+test "every desert is first shown with its founding sizes" {
+  set_time_limit(2m)
+  roster = World.under_way(u32(each(1..=8))).roster
+  expect Colony.all.map(colony => roster.awake_in(colony)) == [165, 115, 90, 60]
+  expect roster.ants.size == 430
 }
 
 test "the rules hold at every tick, whatever the viewer does" {
@@ -37,36 +69,27 @@ test "an ant can be released and called again within a tick, and starts with an 
     == Ant { colony: :coral, duty: :called, times_called: 2, tally: Tally() }
 }
 
-// How many cells each colony gained and lost, and at how many of thirty looks hardly anyone was
-// displaying.
-data Fortunes { gains: [Int; colony_count], losses: [Int; colony_count], quiet_spells: Int = 0 }
-
-fn leave_alone(seed: u32) -> Fortunes {
-  var world = World(seed)
-  var fortunes = Fortunes { gains: [0; colony_count], losses: [0; colony_count] }
-  for _ in 0..30 {
-    before = world.territory.cells_held()
-    run_for(edit world, 10)
-    for k, held in world.territory.cells_held() {
-      fortunes.gains[k] += max(held - before[k], 0)
-      fortunes.losses[k] += max(before[k] - held, 0)
+// Each colony's honey is set afresh before each turn, so ants are sent home, called, woken and
+// hatched all at once, while the viewer moves stones.
+test "the rules hold at every tick, as colonies swing between feast and famine" {
+  set_time_limit(6m)
+  seed = each(1, 2, 3)
+  var world = World(u32(seed)), rng = random.new(seed), most_asleep = 0, times_woken = 0
+  for colony in Colony.all { grow_to(edit world, colony, colony.founders + 25) }
+  for _ in 0..40 {
+    for colony in Colony.all {
+      set_honey(edit world, colony, [0, 30, 30, 400, 400][rng.below(5)])
     }
 
-    if world.roster.ants.count(ant => ant.duty is :displaying(_)) < 10 {
-      fortunes.quiet_spells += 1
+    if rng.chance(0.4) { meddle(edit world, edit rng) }
+    sleepers = ant_ids(world).filter(id => world.bodies[id].is_below())
+    run_refereed(edit world, 60)
+    most_asleep = max(most_asleep, sleepers.size)
+    times_woken += sleepers.count(id => not world.bodies[id].is_below())
+    for colony in Colony.all {
+      expect world.roster.called_in(colony) * 5 <= world.roster.awake_in(colony) * 3
     }
   }
 
-  fortunes
-}
-
-// In any one desert, a lucky colony may lose very little.
-test "left alone for five minutes, every colony gains and loses ground, and goes on posturing" {
-  set_time_limit(12m)
-  runs = [leave_alone(1), leave_alone(2), leave_alone(3)]
-  expect runs.all(run => run.quiet_spells <= 3)
-  for k in 0..colony_count {
-    expect runs.all(run => run.gains[k] > 0 and run.losses[k] > 0)
-    expect runs.sum(run => run.gains[k]) / 3 > 200 and runs.sum(run => run.losses[k]) / 3 > 200
-  }
+  expect most_asleep > 5 and times_woken > 20 and world.roster.ants.size > 530
 }

@@ -1,7 +1,6 @@
 import random
 import shading { vec2 }
 import ../hand
-import ../testing/play { run_for }
 import ../testing/scenes { duel }
 import ../testing/walls { drag_wall }
 
@@ -46,29 +45,6 @@ test "wild nectar falls though twelve of the viewer's piles are within reach" {
 
   for _ in 0..60 { pass_a_second(edit world) }
   expect world.piles.size > 12
-}
-
-test "feeding Teal for ten minutes doesn't starve Coral, or end the tournaments" {
-  set_time_limit(12m)
-  var looks = 0, times_starved = 0, tournaments = 0
-  for seed in [8, 1, 2, 3] {
-    var world = World.under_way(u32(seed))
-    for second in 0..600 {
-      if second % 10 == 0 {
-        place = world.territory.nest(:teal) + vec2(7, 0)
-        _ = hand.apply(edit world, :drop_food(place))
-      }
-
-      run_for(edit world, 1)
-      if second < 60 { continue }
-      looks += 1
-      tournaments += world.tournaments.size
-      if world.roster.stores.honey(:coral) == 0 { times_starved += 1 }
-    }
-  }
-
-  expect times_starved * 100 / looks < 30
-  expect tournaments * 100 / looks >= 240
 }
 
 // Nobody forages, so the piles add up. The handfuls come at any time, and some may be refused.

@@ -2,15 +2,15 @@
 import math { tau }
 import random { Rng }
 import shading { Vec2, direction, vec2 }
-import ./ground/chance { between, scatter }
-import ./ground/field
-import ./ground/stones { Stone, Stones }
-import ./hand
-import ./portrait { Portrait }
-import ./testing/play { drop_at, run_for }
-import ./testing/scenes { ant_at, duel, first_desert, showdown }
-import ./testing/walls { drag_wall, ring_around }
-import ./world { World }
+import ../hand
+import ../portrait { Portrait }
+import ../testing/play { drop_at, run_for }
+import ../testing/scenes { ant_at, duel, first_desert, showdown }
+import ../testing/walls { drag_wall, ring_around }
+import ../world { World }
+import ./chance { between, scatter }
+import ./field
+import ./stones { Stone, Stones }
 
 // An Indigo ant stands here in the first desert.
 const spot: Vec2 = vec2(97.6, 73.7)

@@ -1,14 +1,10 @@
-// Walls of every kind that a viewer could build, and whether ants get past them.
-import math { tau }
+// Gaps of every width in a wall, and whether ants get through them.
 import random { Rng }
-import shading { Vec2, direction, vec2 }
-import ./ground/chance { between, scatter }
-import ./ground/field
-import ./ground/stones { Stone }
-import ./hand
-import ./rules/tally { ticks_per_second }
-import ./testing/scenes { duel }
-import ./testing/walls { drag_wall, ring_around }
+import shading { direction }
+import ../hand
+import ../rules/tally { ticks_per_second }
+import ../testing/scenes { duel }
+import ./chance { between, scatter }
 
 // Overlapping stones, from a point until they're well off the field.
 fn arm(start: Vec2, way: Vec2, edit rng: Rng) -> List<Stone> {
@@ -71,25 +67,6 @@ test "at the field's edge, they need a unit and a half" (seed: u32) {
     wall = arm(edge + inward * width, inward, edit rng)
     check_gap(wall, edge + inward * (width / 2), vec2(1, 0), width >= 1.5, edit rng)
   }
-}
-
-// A drag comes as a few long moves if it's quick, and as many short ones if it's slow.
-test "a loop that's dragged around a nest shuts it in, whatever stones it meets" (seed: u32) {
-  set_time_limit(2m)
-  var rng = random.new(seed)
-  (nest, reach, start) = (vec2(45, 50), between(edit rng, 18, 24), between(edit rng, 0, tau))
-  boulders = List.filled_by(rng.between(0, 5), _ => Stone {
-    at: nest + direction(between(edit rng, 0, tau)) * (reach + between(edit rng, -4, 4)),
-    radius: between(edit rng, 1.6, 4.2),
-  })
-
-  var world = duel(1, 1, boulders, seed)
-  moves = rng.choice([5, 20, 400]) else panic("there are three")
-  drag_wall(edit world, ring_around(nest, reach, moves, start: start))
-  expect not world.territory.home(:coral).is_open_from(vec2(135, 50))
-
-  // Nor does it waste stones.
-  expect F32(world.stones.all.size - boulders.size) < reach * tau / 3.6 + 6
 }
 
 test "a tap in the middle of a gap shuts it, between two stones or at the field's edge" {

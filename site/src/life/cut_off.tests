@@ -1,16 +1,16 @@
 // Foragers whom a wall has cut off from their nests.
 import random
 import shading { Vec2, direction, vec2 }
-import ./ground/chance { between, scatter }
-import ./ground/field
-import ./ground/stones { Stone }
-import ./life/body { Errand, Post }
-import ./life/food
-import ./rules/tally { ticks_per_second }
-import ./testing/play { run_for }
-import ./testing/scenes { ant_ids, duel, first_desert }
-import ./testing/walls { drag_wall, lift_along }
-import ./world { World }
+import ../ground/chance { between, scatter }
+import ../ground/field
+import ../ground/stones { Stone }
+import ../rules/tally { ticks_per_second }
+import ../testing/play { run_for }
+import ../testing/scenes { ant_ids, duel, first_desert }
+import ../testing/walls { drag_wall, lift_along }
+import ../world { World }
+import ./body { Errand, Post }
+import ./food
 
 fn is_cut_off(world: World, id: Int) -> Bool {
   not world.territory.home(world.roster.ants[id].colony).is_open_from(world.bodies[id].at)
