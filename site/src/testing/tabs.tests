@@ -59,7 +59,7 @@ pub fn tap(tab: BrowserTab, place: Vec2) {
   tab.pointer_up()
 }
 
-pub fn drag(tab: BrowserTab, from: Vec2, to: Vec2) {
+pub fn drag_pointer(tab: BrowserTab, from: Vec2, to: Vec2) {
   point_at(tab, from)
   tab.pointer_down()
   point_at(tab, to)
@@ -80,4 +80,10 @@ pub fn finger_move(tab: BrowserTab, finger: Int, place: Vec2) {
 pub fn press_plus(tab: BrowserTab) {
   tab.key_down("+")
   tab.key_up("+")
+}
+
+// Pauses a page that's playing, and draws it.
+pub fn pause(tab: BrowserTab) {
+  tab.press("p")
+  let_pass(tab, 1s)
 }
