@@ -2,9 +2,9 @@ import math { tau }
 import random
 import shading { direction, vec2 }
 import ./ground/chance { scatter }
-import ./testing/play { run_for }
-import ./testing/scenes { duel, showdown }
-import ./testing/walls { drag_wall, lift_along, ring_around, wall_at }
+import ./testing/play { drop_at, run_for }
+import ./testing/scenes { duel, first_desert, showdown }
+import ./testing/walls { drag_wall, lift_along, ring_around, try_wall, wall_at }
 
 test "food lands where it's dropped, until there's too much" {
   var world = duel(1, 1, [])
@@ -14,6 +14,16 @@ test "food lands where it's dropped, until there's too much" {
 
   expect world.piles.get(1)?.at == vec2(16, 20) and world.roster.stores.left_in(1) == 70
   expect apply(edit world, :drop_food(vec2(90, 80))) == Refusal.too_much_food
+}
+
+test "a handful that's just off the field comes to rest on it, and one farther off is refused" {
+  var world = first_desert()
+  pile = drop_at(edit world, vec2(-2, 30))
+  expect world.piles[pile].at == vec2(3, 30) and world.roster.stores.left_in(pile) == 70
+
+  piles = world.piles.keys()
+  expect apply(edit world, :drop_food(vec2(-3, 30)))?.message == "That's beyond the ants' range."
+  expect world.piles.keys() == piles
 }
 
 test "wild piles count toward the viewer's limit of 24" {
@@ -63,6 +73,18 @@ test "a stone can't be put by a nest, or outside the field" {
   expect apply(edit world, :place_stone(vec2(50, 50))) == Refusal.too_near_nest
   expect apply(edit world, :place_stone(vec2(-20, 50))) == Refusal.outside
   expect world.stones.all == before
+}
+
+test "a drag across a nest is refused near it, and the rest is still laid" {
+  var world = first_desert()
+  before = world.stones.all.size
+  refusals = try_wall(edit world, [vec2(128, 60), vec2(128, 99)])
+  expect not refusals.is_empty()
+    and refusals.all(refusal => refusal.message == "A stone can't go that close to a nest.")
+
+  laid = world.stones.all[before..].map(stone => stone.at)
+  expect laid.size == 4 and laid[..3].all(at => at.x == 128 and 60 <= at.y <= 70)
+  expect field.distance(laid[3], vec2(128, 96.1)) < 0.05
 }
 
 test "a drag lays a wall that shuts the colonies apart, and lifting a stone opens it" {

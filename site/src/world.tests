@@ -1,8 +1,9 @@
 import shading { vec2 }
 import ./life/body { Post }
-import ./testing/play { meddle, run_for }
+import ./report { Report }
+import ./testing/play { drop_at, meddle, run_for }
 import ./testing/referee { run_refereed }
-import ./testing/scenes { ant_ids, duel, grow_to, open_tournament, set_honey }
+import ./testing/scenes { ant_ids, duel, first_desert, grow_to, open_tournament, set_honey }
 import ./testing/walls { drag_wall }
 
 test "a seed always plays out the same way" {
@@ -34,6 +35,30 @@ test "a desert in which no food is dropped plays out as it's recorded" {
   drag_wall(edit world, [vec2(40, 0), vec2(40, 100)])
   run_for(edit world, 30)
   expect fingerprint(world) == expected
+}
+
+fn standings_in_words(world: World) -> List<Text> {
+  Report.of(world).standings.map(
+    of => "{of.colony.title} {of.percent_of_sand}%, {of.called} of {of.awake} called, "
+      + "{of.honey} honey, {of.eggs} eggs, {of.asleep} asleep"
+  )
+}
+
+test "the first desert plays out as it's recorded after a feast for Teal and a wall" {
+  set_time_limit(4m)
+  var world = first_desert()
+  for _ in 0..8 { _ = drop_at(edit world, vec2(161, 26)) }
+  drag_wall(edit world, [vec2(60, 60), vec2(60, 99)])
+  run_for(edit world, 120)
+  expect standings_in_words(world)[3] == "Teal 20%, 19 of 71 called, 337 honey, 10 eggs, 0 asleep"
+
+  run_for(edit world, 240)
+  expect standings_in_words(world) == [
+    "Coral 34%, 66 of 165 called, 143 honey, 0 eggs, 0 asleep",
+    "Indigo 18%, 40 of 115 called, 0 honey, 0 eggs, 6 asleep",
+    "Saffron 21%, 27 of 90 called, 86 honey, 0 eggs, 0 asleep",
+    "Teal 26%, 0 of 98 called, 138 honey, 0 eggs, 0 asleep",
+  ]
 }
 
 test "every desert is first shown with its founding sizes" {

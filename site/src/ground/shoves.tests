@@ -70,6 +70,18 @@ test "a stone that would leave a penned ant no sand is refused, and she walks ou
   expect has_left
 }
 
+test "so is one that would leave a penned pile no sand, though no ant is in the pen" {
+  var world = first_desert()
+  middle = vec2(60, 85)
+  pile = drop_at(edit world, middle)
+  drag_wall(edit world, ring_around(middle, 5, 24))
+  expect world.bodies.all(body => field.distance(body.at, middle) > 5)
+
+  expect hand.apply(edit world, :place_stone(middle))?.message
+    == "A stone there would leave an ant or some nectar no room."
+  expect world.piles[pile].at == middle and world.roster.stores.left_in(pile) == 70
+}
+
 // Which side of the line from `start` to `end` a place is on.
 fn is_left_of(place: Vec2, start: Vec2, end: Vec2) -> Bool {
   (end - start).cross(place - start) < 0

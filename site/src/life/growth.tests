@@ -1,7 +1,7 @@
 import shading { vec2 }
 import ../testing/play { play_turn, run_for }
 import ../testing/referee { run_refereed }
-import ../testing/scenes { ant_ids, open_tournament, put_below, set_honey, teal_of }
+import ../testing/scenes { ant_ids, open_tournament, put_below, put_one_below, set_honey, teal_of }
 import ../testing/walls { drag_wall }
 import ./food
 import ./muster
@@ -95,6 +95,15 @@ test "a rich colony wakes its sleepers one at a turn, for nothing, before it lay
   expect world.roster.ants[awake..].all(ant => ant.duty == :foraging and not ant.has_food)
   take_turns(edit world)
   expect world.roster.eggs.size == eggs_at_sixth_turn
+}
+
+test "sleepers are woken in the order that they hatched, whoever has slept longest" {
+  var world = teal_of(63, 2000)
+  for id in [62, 60, 61] { put_one_below(edit world, id) }
+  for woken in 60..=62 {
+    take_turns(edit world)
+    expect [60, 61, 62].all(id => world.bodies[id].is_below() == (id > woken))
+  }
 }
 
 fn turning_in(world: World) -> List<Int> {

@@ -7,7 +7,7 @@ import ../hand { Refusal }
 import ../portrait { Portrait }
 import ../testing/plain_walk { plain_walk }
 import ../testing/play { drop_at, run_for }
-import ../testing/scenes { ant_ids, duel, put_below, showdown, teal_of }
+import ../testing/scenes { ant_at, ant_ids, duel, first_desert, put_below, showdown, teal_of }
 import ../testing/walls { drag_wall, ring_around }
 import ./body { Errand }
 
@@ -197,6 +197,23 @@ test "she leaves alone a handful that's too deep in a rival's sand" {
   world.bodies[0].at = vec2(91, 50)
   _ = drop_at(edit world, vec2(F32(x), 50))
   expect errand_after_a_tick(edit world) == :fetch(chosen)
+}
+
+test "an ant who's cut off goes for a handful at her feet, unless it's too deep in a rival's sand" {
+  set_time_limit(2m)
+  var world = first_desert()
+  drag_wall(edit world, [vec2(40, 0), vec2(40, 100)])
+  run_for(edit world, 60)
+  for (place, is_drawn) in [(vec2(25.2, 32.4), false), (vec2(23.1, 2.7), true)] {
+    id = ant_at(world, place)
+    expect card_of(world, id) == "Cut off from her nest"
+    expect world.roster.ants[id].colony == :coral and not world.roster.ants[id].has_food
+
+    var fed = copy world
+    handful = drop_at(edit fed, place)
+    fed.step()
+    expect (fed.bodies[id].errand == :fetch(handful)) == is_drawn
+  }
 }
 
 test "of two handfuls that are dropped in a pause, she goes for the nearer as play resumes" {

@@ -132,13 +132,14 @@ test "no pinch lays or lifts a stone, whichever finger leaves last, and one fing
   }
 }
 
-test "the keys alone can lay a stone in the very corner" {
+test "the keys alone can lay a stone in the very corner, zoomed in or not" {
   set_time_limit(12m)
+  is_zooming = each(false, true)
   tab = open_desert()
   tab.focus(css("canvas"))
   tab.press("2")
   for _ in 0..4 {
-    tab.press("+")
+    if is_zooming { press_plus(tab) }
     for _ in 0..8 {
       tab.press("left")
       tab.press("up")
@@ -148,7 +149,11 @@ test "the keys alone can lay a stone in the very corner" {
   (sights, sand) = (tab.bounding_box(css(".sights")), tab.bounding_box(css("canvas")))
   expect (sights.x + 7 - sand.x).abs() < 1 and (sights.y + 7 - sand.y).abs() < 1
 
+  // Up close, the stone fills far more of the window.
   tab.press("enter")
+  let_pass(tab, 100ms)
+  expect (brightness(color_of(tab, vec2(12, 12))) < 160) == is_zooming
+
   tab.press("0")
   let_pass(tab, 100ms)
   expect brightness(color_of(tab, vec2(1.2, 1.2))) < 160

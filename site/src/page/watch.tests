@@ -7,9 +7,9 @@ import ../testing/feasts {
   catch_up, check_standings_against, feed_coral, places_around, places_on_phone_and_desktop,
 }
 import ../testing/layout { check_shown, is_inside }
-import ../testing/picture { brightness, color_of, darks_around_middle }
+import ../testing/picture { brightness, color_of, darks_around }
 import ../testing/scenes { ant_ids, first_desert }
-import ../testing/tabs { let_pass, open_desert, open_on_phone, pause, tap }
+import ../testing/tabs { let_pass, open_desert, open_on_phone, pause, point_at_pixel, tap }
 import ./lens { Lens }
 
 with test_tabs
@@ -32,11 +32,35 @@ test "following an ant brings her to the middle, and shows what she believes" {
   ]
 
   // The view is four times closer now, and a dark ring goes around her.
-  expect darks_around_middle(tab, 2.7) >= 4
+  expect darks_around(tab, 2.7) >= 4
   expect brightness(color_of(tab, field.size / 2)) < 130
 
   tab.click("Stop following")
   expect not tab.is_visible("Saffron worker")
+}
+
+// A close-up has 20 pixels to a unit, so the drag leaves her ten units left of the middle.
+test "the view stays where it's dragged, and her card stays until a tap picks nobody" {
+  set_time_limit(12m)
+  tab = open_desert()
+  tab.click("Follow")
+  tap(tab, vec2(55.3, 35.9))
+  wait(3s)
+  point_at_pixel(tab, vec2(700, 100))
+  tab.pointer_down()
+  point_at_pixel(tab, vec2(500, 100))
+  tab.pointer_up()
+  let_pass(tab, 3s)
+  expect darks_around(tab, 2.7, offset: vec2(-10, 0)) >= 4 and darks_around(tab, 2.7) < 4
+  expect tab.is_visible("Scouting the border")
+
+  tab.press("0")
+  wait(500ms)
+  expect tab.is_visible("Scouting the border")
+
+  tap(tab, vec2(60, 85))
+  wait(500ms)
+  expect tab.count(css(".ant-card")) == 0
 }
 
 // Who is the first to go below, and in how many seconds.
@@ -87,7 +111,7 @@ test "the view waits at the nest of an ant who's asleep, and goes on with her wh
   expect tab.is_visible("Her colony wakes its sleepers when it has 300 honey.")
 
   // The dark of the entrance is in the middle, and there's no ring around it.
-  expect darks_around_middle(tab, 0.9) >= 10 and darks_around_middle(tab, 2.7) < 4
+  expect darks_around(tab, 0.9) >= 10 and darks_around(tab, 2.7) < 4
   expect places_on_phone_and_desktop(tab) == places
   check_standings_against(tab, world)
 
@@ -101,7 +125,7 @@ test "the view waits at the nest of an ant who's asleep, and goes on with her wh
   pause(tab)
   let_pass(tab, 3s)
   expect tab.is_visible("Coral worker")
-  expect darks_around_middle(tab, 0.9) < 10 and darks_around_middle(tab, 2.7) >= 4
+  expect darks_around(tab, 0.9) < 10 and darks_around(tab, 2.7) >= 4
 }
 
 // ## In a window of any shape

@@ -17,9 +17,10 @@ pub fn close_up_color(tab: BrowserTab, offset: Vec2) -> TestColor {
   color_of(tab, field.size / 2 + offset * 4)
 }
 
-// How many of twelve places around a followed ant are as dark as her ring, or as a nest's entrance.
-pub fn darks_around_middle(tab: BrowserTab, radius: F32) -> Int {
-  around = List.filled_by(12, k => close_up_color(tab, direction(F32(k)) * radius))
+// How many of twelve places around the middle of a close-up, or around an `offset` from there, are
+// as dark as a followed ant's ring or a nest's entrance.
+pub fn darks_around(tab: BrowserTab, radius: F32, offset: Vec2 = Vec2.zero()) -> Int {
+  around = List.filled_by(12, k => close_up_color(tab, offset + direction(F32(k)) * radius))
   around.count(color => brightness(color) < 50)
 }
 

@@ -88,10 +88,12 @@ pub fn grow_to(edit world: World, colony: Colony, size: Size) {
 // The colony's last ants go below at once.
 pub fn put_below(edit world: World, colony: Colony, count: Size) {
   ids = ant_ids(world).filter(id => world.roster.ants[id].colony == colony)
-  for id in ids[ids.size - count..] {
-    world.bodies[id].at = world.territory.nest(colony)
-    world.bodies[id].errand = :turn_in(none)
-    growth.turn_in(edit world, id, none)
-    expect world.roster.ants[id].duty == :asleep
-  }
+  for id in ids[ids.size - count..] { put_one_below(edit world, id) }
+}
+
+pub fn put_one_below(edit world: World, id: Int) {
+  world.bodies[id].at = world.territory.nest(world.roster.ants[id].colony)
+  world.bodies[id].errand = :turn_in(none)
+  growth.turn_in(edit world, id, none)
+  expect world.roster.ants[id].duty == :asleep
 }
