@@ -160,7 +160,7 @@ fn watch_the_creep(edit world: World) {
     world.territory.forget(3)
     var changed = 0
     for cell, holder in holders(world) {
-      if holder == before[cell] or world.stones.covers(cell) { continue }
+      if holder == before[cell] or world.stones.is_cell_closed(cell) { continue }
       expect world.territory.home(holder).is_open_from(field.center_of(cell))
       changed += 1
     }
@@ -193,7 +193,8 @@ test "around any walls, sand passes gradually, to those who can reach it, and en
 
   world.territory.forget(3600)
   for cell, holder in holders(world) {
-    if not world.stones.covers(cell) and plainly_nearest(world.territory, cell) is some(nearest) {
+    if not world.stones.is_cell_closed(cell)
+        and plainly_nearest(world.territory, cell) is some(nearest) {
       expect holder == nearest
     }
   }

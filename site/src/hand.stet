@@ -2,14 +2,29 @@
 import shading { Vec2 }
 import ./ground/chance { between }
 import ./ground/field
+import ./ground/gaps
 import ./ground/layout { nest_yard }
-import ./ground/stones { Stone, Stones, keeps_its_side, most_stones }
+import ./ground/margins
+import ./ground/stones { Stone, Stones, keeps_its_side, least_radius, most_radius, most_stones }
 import ./life/contest
 import ./life/food
 import ./rules/colony { Colony }
 import ./world { World }
 
 const drops_in_a_handful = 70
+
+// A touch may be this far off the field, and this far from the stone that it lifts.
+const overhang: F32 = 2
+const lifting_reach: F32 = 0.5
+
+// A drag touches the sand at least this often.
+const drag_step: F32 = 1
+
+// No stone is laid this near another. So a drag lays the next within `wall_reach` of the last one's
+// rim, and even the smallest stone overlaps it from there.
+const stone_spacing: F32 = 1
+const wall_reach: F32 = stone_spacing + drag_step
+expect wall_reach < least_radius
 
 pub type Touch = drop_food(Vec2) | place_stone(Vec2) | lift_stone(Vec2)
 
@@ -21,9 +36,9 @@ pub table Refusal | message: Str {
   outside         | "That's beyond the ants' range."
 }
 
-// Where a drag touches the sand, less than a unit apart.
+// Where a drag touches the sand, less than a step apart.
 pub fn places_along(from: Vec2, to: Vec2) -> List<Vec2> {
-  steps = field.distance(from, to).to_int_clamped() + 1
+  steps = (field.distance(from, to) / drag_step).to_int_clamped() + 1
   List.filled_by(steps + 1, k => from.mix(to, F32(k) / F32(steps)))
 }
 
@@ -65,7 +80,7 @@ pub fn apply(edit world: World, touch: Touch) -> Refusal? {
   }
 
   match touch {
-    :drop_food(place) | :place_stone(place) if field.keep_inside(place, -2) != place =>
+    :drop_food(place) | :place_stone(place) if field.keep_inside(place, -overhang) != place =>
       Refusal.outside
     :drop_food(place) => if food.drop(edit world, place, drops_in_a_handful) {
       none
@@ -73,8 +88,10 @@ pub fn apply(edit world: World, touch: Touch) -> Refusal? {
       Refusal.too_much_food
     }
     :place_stone(place) => place_stone(edit world, place)
-    :lift_stone(place) if world.stones.any_within(place, 0.5) =>
-      rearrange(edit world, world.stones.all.filter(stone => not stone.is_within(place, 0.5)))
+    :lift_stone(place) if world.stones.any_stone_within(place, lifting_reach) => rearrange(
+      edit world,
+      world.stones.all.filter(stone => not stone.is_within(place, lifting_reach)),
+    )
     :lift_stone(_) => none
   }
 }
@@ -82,10 +99,11 @@ pub fn apply(edit world: World, touch: Touch) -> Refusal? {
 // Nothing is put on or right beside another stone, so a drag lays a wall of stones that just
 // overlap. But a gap is always filled, so that the wall joins whatever it meets.
 fn place_stone(edit world: World, place: Vec2) -> Refusal? {
-  if world.stones.any_within(place, 1) and not world.stones.leave_a_gap_at(place) { return none }
+  is_beside_a_stone = world.stones.any_stone_within(place, stone_spacing)
+  if is_beside_a_stone and not gaps.is_in_a_gap(place, world.stones.all, wall_reach) { return none }
   if world.stones.all.size >= most_stones { return Refusal.too_many_stones }
 
-  stone = Stone { at: place, radius: between(edit world.rng, 2.6, 3.5) }
+  stone = Stone { at: place, radius: between(edit world.rng, least_radius, most_radius) }
   if Colony.all.any(colony => stone.is_within(world.territory.nest(colony), nest_yard)) {
     return Refusal.too_near_nest
   }
@@ -114,7 +132,7 @@ fn rearrange(edit world: World, take all: List<Stone>) -> Refusal? {
       }
     }
 
-    if not stones.block(body.at, 0.1) { continue }
+    if not stones.any_obstacle_within(body.at, margins.squeeze) { continue }
     body.at = stones.shove(body.at, world.stones) else return Refusal.no_room
     body.before = body.at
   }

@@ -38,8 +38,8 @@ test "a stone pushes aside the ants and the food that it lands on" {
   for edit body in world.bodies { body.at = vec2(70, 30) }
   _ = apply(edit world, :drop_food(vec2(70, 30)))
   expect apply(edit world, :place_stone(vec2(70, 30))) is none
-  expect world.bodies.all(body => not world.stones.any_within(body.at, 0))
-  expect world.piles.all((_, pile) => not world.stones.any_within(pile.at, 0))
+  expect world.bodies.all(body => not world.stones.any_stone_within(body.at, 0))
+  expect world.piles.all((_, pile) => not world.stones.any_stone_within(pile.at, 0))
   expect world.roster.stores.left_in(0) == 70
 }
 
@@ -57,7 +57,7 @@ test "no touch leaves food, an ant or a tournament under a stone, or anything fo
     places = world.piles.map((_, pile) => pile.at)
       + world.bodies.map(body => body.at)
       + world.tournaments.map((_, held) => held.at)
-    expect places.all(at => not world.stones.any_within(at, 0))
+    expect places.all(at => not world.stones.any_stone_within(at, 0))
     expect world.piles.all((id, _) => world.roster.stores.left_in(id) == 70)
   }
 

@@ -102,7 +102,7 @@ pub fn World.populate(edit self, colonies: [Colony]) {
   @roster = Roster(colonies, starting_honey)
   for colony in colonies {
     var place = anywhere(edit @rng, 4)
-    while @territory.holder_at(place) != colony or @stones.any_within(place, 1) {
+    while @territory.holder_at(place) != colony or @stones.any_stone_within(place, 1) {
       place = anywhere(edit @rng, 4)
     }
 

@@ -115,7 +115,7 @@ fn check_display_rings(tab: BrowserTab, world: World) {
     :displaying(rival) = ant.duty else continue
     middle = world.bodies[id].at.mix(world.bodies[rival].at, 0.5)
     is_roomy = world.bodies.count(body => field.distance(body.at, middle) < 2.3) == 2
-    if not is_roomy or not is_near(world, id, middle) or world.stones.any_within(middle, 4) {
+    if not is_roomy or not is_near(world, id, middle) or world.stones.any_stone_within(middle, 4) {
       continue
     }
 
@@ -172,7 +172,7 @@ fn close_in_on(tab: BrowserTab, world: World, activity: Activity) -> Int {
     Portrait.of(world, id).activity == activity
       and has_waited
       and field.keep_inside(at, 24) == at
-      and not world.stones.any_within(at, 1.5)
+      and not world.stones.any_stone_within(at, 1.5)
   })
 
   id = ids.min_by(

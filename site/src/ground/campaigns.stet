@@ -54,7 +54,7 @@ fn plan(territory: Territory, stones: Stones, edit rng: Rng) -> List<Campaign> {
     forward = field.toward(territory.nest(winner), territory.nest(loser))
     campaign = Campaign { winner, loser, start: place - forward * 12, end: place + forward * 6 }
     is_apart = campaigns.all(other => field.distance(other.end, campaign.end) > 38)
-    if is_apart and not stones.any_within(place, 12) { campaigns.push(campaign) }
+    if is_apart and not stones.any_stone_within(place, 12) { campaigns.push(campaign) }
     if campaigns.size == most_campaigns { break }
   }
 

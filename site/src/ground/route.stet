@@ -25,7 +25,7 @@ pub fn Route.new(goal: Vec2, stones: Stones) -> Route {
   start = stones.nearest_open(field.cell_at(goal))
   route.lengths[start] = 0
   for cell in neighbors(start) {
-    if not stones.covers(cell) {
+    if not stones.is_cell_closed(cell) {
       route.lengths[cell] = field.distance(field.center_of(cell), goal)
     }
   }
@@ -39,7 +39,7 @@ pub fn Route.new(goal: Vec2, stones: Stones) -> Route {
 pub fn Route.into_any_nook(goal: Vec2, stones: Stones) -> Route {
   var route = Route(goal, stones)
   for cell in field.cells_around(goal, nook_depth) {
-    if stones.covers(cell) or route.lengths[cell] < longest_walk { continue }
+    if stones.is_cell_closed(cell) or route.lengths[cell] < longest_walk { continue }
     route.lengths[cell] = stones.walk_within(nook_depth, field.center_of(cell), goal) else continue
     route.settle(stones)
   }
@@ -67,7 +67,8 @@ fn Route.sweep(edit self, stones: Stones, is_leftward: Bool, is_upward: Bool) ->
       cell = row * columns + column
       across = min(@length_in(column - 1, row), @length_in(column + 1, row))
       down = min(@length_in(column, row - 1), @length_in(column, row + 1))
-      length = arrival(across, down, if stones.covers(cell) { stone_cost } else { cell_size })
+      length =
+        arrival(across, down, if stones.is_cell_closed(cell) { stone_cost } else { cell_size })
       if length < @lengths[cell] {
         if length < @lengths[cell] - 0.25 { has_changed = true }
         @lengths[cell] = length

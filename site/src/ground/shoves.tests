@@ -22,7 +22,7 @@ test "an ant whom a stone lands on stays on her side of a wall, even if there's 
   expect hand.apply(edit world, :place_stone(vec2(95, 72))) is none
 
   at = world.bodies[id].at
-  expect at.x < 100 and field.distance(at, spot) < 7 and not world.stones.any_within(at, 0.5)
+  expect at.x < 100 and field.distance(at, spot) < 7 and not world.stones.any_stone_within(at, 0.5)
   expect (Portrait.of(world, id).activity.words == "Cut off from her nest") == (end == 99)
 }
 
@@ -35,7 +35,7 @@ test "a wall that's dragged beside another throws no ant across it" {
   drag_wall(edit world, [vec2(F32(second), 1), vec2(F32(second), 99)])
   for id, body in world.bodies {
     expect (body.at.x < F32(first)) == (before[id].at.x < F32(first))
-    expect not world.stones.any_within(body.at, 0)
+    expect not world.stones.any_stone_within(body.at, 0)
   }
 }
 
@@ -47,7 +47,7 @@ test "nor does it throw a pile across" {
   drag_wall(edit world, [vec2(103, 24), vec2(103, 40)])
 
   pile = world.piles.get(id) else panic("the pile is gone")
-  expect pile.at.x > 98 and not world.stones.any_within(pile.at, 0.5)
+  expect pile.at.x > 98 and not world.stones.any_stone_within(pile.at, 0.5)
   expect world.roster.stores.left_in(id) == 70
 }
 
@@ -106,7 +106,7 @@ fn can_step_clear(world: World, from: Vec2, stone_at: Vec2) -> Bool {
   places.any(place => {
     field.keep_inside(place, 2) == place
       and field.distance(place, stone_at) > 5.5
-      and not world.stones.any_within(place, 2)
+      and not world.stones.any_stone_within(place, 2)
       and not world.stones.hide(from, place)
   })
 }
@@ -118,12 +118,13 @@ fn lay_and_check(edit world: World, place: Vec2) {
   expect after.size == before.size
   for k, from in before {
     if after[k] == from { continue }
-    expect world.stones.block(from, 0.5) and not world.stones.any_within(after[k], 0.5)
+    expect world.stones.any_obstacle_within(from, 0.5)
+      and not world.stones.any_stone_within(after[k], 0.5)
     expect field.keep_inside(after[k], 1) == after[k]
     expect field.distance(from, after[k]) <= 10 and not is_wall_between(from, after[k], stones)
   }
 
-  expect after.all(at => not world.stones.any_within(at, 0))
+  expect after.all(at => not world.stones.any_stone_within(at, 0))
   if refusal is none or refusal == hand.Refusal.outside { return }
   expect after == before and world.stones.all == stones
   expect before.any(at => field.distance(at, place) < 5.5 and not can_step_clear(world, at, place))
@@ -177,5 +178,5 @@ test "a tournament that a stone lands on stays on its side of a wall too" {
   expect hand.apply(edit world, :place_stone(from - way * 1.5)) is none
 
   to = world.tournaments.value_at(0).at
-  expect not world.stones.any_within(to, 0) and not is_wall_between(from, to, wall)
+  expect not world.stones.any_stone_within(to, 0) and not is_wall_between(from, to, wall)
 }

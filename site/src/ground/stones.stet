@@ -3,14 +3,17 @@ import math { tau }
 import shading { Vec2, direction }
 import ./field { Cell, distance, toward }
 import ./gaps
+import ./margins
 
 pub const most_stones = 120
 
-// An ant's middle stays this far from a stone.
-const clearance: F32 = 0.5
+// A stone that the viewer lays has a radius between these.
+pub const least_radius: F32 = 2.6
+pub const most_radius: F32 = 3.5
 
 // Something that a stone lands on may have to cross all of it, and a cell more.
 const longest_shove: F32 = 10
+expect longest_shove >= 2 * (most_radius + margins.open_cell) + field.cell_size
 
 // A shove's path may be this much longer than a straight line. That gets it past the bumps along a
 // wall, but not around its end.
@@ -33,14 +36,15 @@ pub type Stones {
 
 pub fn Stones.new(take all: List<Stone>) -> Stones {
   tight = gaps.tight_between(all)
-  cracks = tight.filter(gap => gap.width < gaps.narrowest).map(gap => gap.middle)
+  cracks = tight.filter(gap => gap.width < margins.narrowest_gap).map(gap => gap.middle)
     + all.flat_map(gaps.cracks_at_edges)
-  obstacles = all + cracks.map(at => Stone { at, radius: gaps.narrowest })
+  obstacles = all + cracks.map(at => Stone { at, radius: margins.narrowest_gap })
   open = nearest_open_cells(obstacles)
 
   var is_passable = List.filled_by(field.cell_count, cell => open[cell] == cell)
   for gap in tight {
-    cells = gap.cells(place => obstacles.any(stone => stone.is_within(place, clearance - 0.1)))
+    cells =
+      gap.cells(place => obstacles.any(stone => stone.is_within(place, margins.way_through_gap)))
     for cell in cells { is_passable[cell] = true }
   }
 
@@ -50,8 +54,8 @@ pub fn Stones.new(take all: List<Stone>) -> Stones {
 fn nearest_open_cells(obstacles: [Stone]) -> List<Cell> {
   var open: List<Cell?> = List.filled_by(field.cell_count, cell => Cell.of(cell))
   for stone in obstacles {
-    for cell in field.cells_around(stone.at, stone.radius + 2 * clearance) {
-      if stone.is_within(field.center_of(cell), clearance + 0.1) { open[cell] = none }
+    for cell in field.cells_around(stone.at, stone.radius + margins.open_cell) {
+      if stone.is_within(field.center_of(cell), margins.open_cell) { open[cell] = none }
     }
   }
 
@@ -78,54 +82,52 @@ fn Stone.is_across(self, from: Vec2, to: Vec2, margin: F32) -> Bool {
   @is_within(field.nearest_on_line(@at, from, to), margin)
 }
 
-pub fn Stones.covers(self, cell: Cell) -> Bool { not @is_passable[cell] }
+// Whether routes have to go around a cell. This goes by the grid, and the next two are exact.
+pub fn Stones.is_cell_closed(self, cell: Cell) -> Bool { not @is_passable[cell] }
 
-pub fn Stones.nearest_open(self, cell: Cell) -> Cell {
-  if @covers(cell) { @open[cell] } else { cell }
-}
-
-pub fn Stones.any_within(self, place: Vec2, margin: F32) -> Bool {
+// This counts just the stones that the viewer sees.
+pub fn Stones.any_stone_within(self, place: Vec2, margin: F32) -> Bool {
   @all.any(stone => stone.is_within(place, margin))
 }
 
-// This is like `any_within`, but counts the plugs too.
-pub fn Stones.block(self, place: Vec2, margin: F32) -> Bool {
+// This counts all that an ant walks around, which is the plugs too.
+pub fn Stones.any_obstacle_within(self, place: Vec2, margin: F32) -> Bool {
   @obstacles.any(stone => stone.is_within(place, margin))
 }
 
-// Whether a place is in a narrow gap that an ant could pass through, between two stones or between
-// a stone and the field's edge.
-pub fn Stones.leave_a_gap_at(self, place: Vec2) -> Bool {
-  if @any_within(place, 0) { return false }
-  near = @all.filter(stone => stone.is_within(place, 2))
-  near.any(a => near.any(b => gaps.width_between(a, b) >= gaps.narrowest))
-    or (field.keep_inside(place, 2) != place and near.any(gaps.is_clear_of_edges))
+pub fn Stones.nearest_open(self, cell: Cell) -> Cell {
+  if @is_cell_closed(cell) { @open[cell] } else { cell }
 }
 
 // Whether a stone stands between two places.
 pub fn Stones.hide(self, from: Vec2, to: Vec2) -> Bool {
-  @obstacles.any(stone => stone.is_across(from, to, 0.3))
+  @obstacles.any(stone => stone.is_across(from, to, margins.sight))
 }
 
 // Where a step ends. It slides along a stone that's in the way, and isn't taken if that would wedge
 // the walker into another. A walker who is under a stone already may always move, so as to get out.
 pub fn Stones.walk(self, from: Vec2, to: Vec2) -> Vec2 {
-  var place = field.keep_inside(to, 1)
-  if not @block(place, clearance) { return place }
+  var place = field.keep_inside(to, margins.edge)
+  if not @any_obstacle_within(place, margins.clearance) { return place }
 
   for stone in @obstacles {
-    if stone.is_within(place, clearance) {
-      place = stone.at + toward(stone.at, place) * (stone.radius + clearance)
+    if stone.is_within(place, margins.clearance) {
+      place = stone.at + toward(stone.at, place) * (stone.radius + margins.clearance)
     }
   }
 
-  place = field.keep_inside(place, 1)
-  if @block(place, 0.1) and not @block(from, 0.1) { from } else { place }
+  place = field.keep_inside(place, margins.edge)
+  if @any_obstacle_within(place, margins.squeeze)
+      and not @any_obstacle_within(from, margins.squeeze) {
+    from
+  } else {
+    place
+  }
 }
 
 // The nearest open sand, on either side of a wall, for something that comes down on a stone.
 pub fn Stones.open_sand_near(self, place: Vec2) -> Vec2 {
-  if not @block(place, clearance) { return place }
+  if not @any_obstacle_within(place, margins.clearance) { return place }
 
   field.center_of(@open[field.cell_at(place)])
 }
@@ -138,20 +140,19 @@ pub spec fn keeps_its_side(from: Vec2, to: Vec2, stones: Stones) -> Bool {
 }
 
 // Where something goes that stood among the `former` stones: the nearest open sand on its own side.
-// It keeps back from the field's edge, as a walker does, or her first step might wedge her.
 pub fn Stones.shove(self, place: Vec2, former: Stones) -> Vec2? {
   claim if result is some(sand) { keeps_its_side(place, sand, former) }
 
-  if not @block(place, clearance) { return place }
+  if not @any_obstacle_within(place, margins.clearance) { return place }
 
   field.cells_around(place, longest_shove)
     .filter(cell => @open[cell] == cell)
-    .map(cell => field.keep_inside(field.center_of(cell), 1))
+    .map(cell => field.keep_inside(field.center_of(cell), margins.edge))
     .sorted_by(sand => distance(place, sand))
     .first_where(sand => {
       span = distance(place, sand)
       span <= longest_shove
-        and not @block(sand, clearance)
+        and not @any_obstacle_within(sand, margins.clearance)
         and former.walk_within(span + swerve, place, sand) is not none
     })
 }
@@ -162,10 +163,10 @@ pub fn Stones.walk_within(self, limit: F32, from: Vec2, to: Vec2) -> F32? {
   claim if result is some(length) { length <= limit and distance(from, to) <= limit }
 
   if not (distance(from, to) <= limit) { return none }
-  near = @obstacles.filter(stone => stone.is_within(from.mix(to, 0.5), limit / 2 + clearance))
+  near =
+    @obstacles.filter(stone => stone.is_within(from.mix(to, 0.5), limit / 2 + margins.clearance))
 
-  // Dijkstra's search, in straight lines from corner to corner. An ant can be squeezed to a tenth
-  // of a unit from a stone, so a line may pass that close.
+  // Dijkstra's search, in straight lines from corner to corner.
   var ahead = corners_around(near)
     .filter(at => distance(from, at) + distance(at, to) <= limit)
     .map(at => Stop { at })
@@ -176,7 +177,7 @@ pub fn Stones.walk_within(self, limit: F32, from: Vec2, to: Vec2) -> F32? {
     for k in 0..ahead.size {
       walked = here.walked + distance(here.at, ahead[k].at)
       if walked < ahead[k].walked
-          and not near.any(stone => stone.is_across(here.at, ahead[k].at, 0.1)) {
+          and not near.any(stone => stone.is_across(here.at, ahead[k].at, margins.squeeze)) {
         ahead[k].walked = walked
       }
 
@@ -199,7 +200,8 @@ fn corners_around(stones: [Stone]) -> List<Vec2> {
     .flat_map(
       stone => List.filled_by(
         corners_per_stone,
-        k => stone.at + direction(tau * F32(k) / corners_per_stone) * (stone.radius + clearance),
+        k => stone.at
+          + direction(tau * F32(k) / corners_per_stone) * (stone.radius + margins.clearance),
       )
     )
     .filter(at => field.keep_inside(at, 0) == at)

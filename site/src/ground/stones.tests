@@ -16,7 +16,7 @@ test "nobody squeezes through a wall" (start: u8, slant: i8) {
   var place = vec2(84, 2 + F32(start) * 0.37)
   for _ in 0..100 {
     place = stones.walk(place, place + vec2(0.4, F32(slant) / 400))
-    expect not stones.any_within(place, 0)
+    expect not stones.any_stone_within(place, 0)
   }
 
   expect place.x < 90
@@ -25,7 +25,7 @@ test "nobody squeezes through a wall" (start: u8, slant: i8) {
 test "there's open sand beside a wall" {
   stones = Stones(wall_at(90, -1))
   place = stones.open_sand_near(vec2(90, 30))
-  expect not stones.any_within(place, 0.4) and distance(place, vec2(90, 30)) < 5
+  expect not stones.any_stone_within(place, 0.4) and distance(place, vec2(90, 30)) < 5
 }
 
 test "a stone covers just the cells that are too near it, or a plug between it and an edge" (
@@ -39,8 +39,8 @@ test "a stone covers just the cells that are too near it, or a plug between it a
 
   obstacles = plugs + [stone]
   for cell in 0..field.cell_count {
-    is_near = obstacles.any(near => near.is_within(field.center_of(cell), clearance + 0.1))
-    expect stones.covers(cell) == is_near
+    is_near = obstacles.any(near => near.is_within(field.center_of(cell), 0.6))
+    expect stones.is_cell_closed(cell) == is_near
   }
 }
 

@@ -73,7 +73,7 @@ fn wander(edit world: World, id: Int) {
   (colony, body) = (world.roster.ants[id].colony, world.bodies[id])
   var way = body.heading.rotate(direction(between(edit world.rng, -0.17, 0.17)))
   ahead = body.at + body.heading * 2
-  var is_blocked = world.stones.covers(field.cell_at(ahead))
+  var is_blocked = world.stones.is_cell_closed(field.cell_at(ahead))
   if is_cut_off(world, id) {
     // With no way home, any sand will do. She takes the field's edge for one more stone, since
     // veering one way from each could hold her in the corner between them.

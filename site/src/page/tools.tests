@@ -55,7 +55,7 @@ test "a scout turns as play resumes, for a handful that was dropped beside her i
   scout = world.bodies.first_where(body => {
     body.errand is :scout(_)
       and is_bare(world, body.at - body.heading * 12)
-      and not world.stones.any_within(body.at, 12)
+      and not world.stones.any_stone_within(body.at, 12)
   }) else panic("nobody is scouting in the open")
 
   tap(tab, scout.at - scout.heading * 12)

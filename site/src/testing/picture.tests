@@ -40,7 +40,7 @@ pub fn hue_of(color: TestColor) -> Colony {
 pub fn is_bare(world: World, place: Vec2) -> Bool {
   world.bodies.all(body => field.distance(body.at, place) > 3)
     and world.piles.all((_, pile) => field.distance(pile.at, place) > 6)
-    and not world.stones.any_within(place, 4)
+    and not world.stones.any_stone_within(place, 4)
 }
 
 pub fn is_uncovered(world: World, place: Vec2) -> Bool {

@@ -32,7 +32,7 @@ pub fn run_refereed(edit world: World, ticks: Int) {
 fn check_ant(world: World, id: Int, was: Ant) {
   (ant, body) = (world.roster.ants[id], world.bodies[id])
   expect ant.colony == was.colony
-  expect field.keep_inside(body.at, 0) == body.at and not world.stones.any_within(body.at, 0)
+  expect field.keep_inside(body.at, 0) == body.at and not world.stones.any_stone_within(body.at, 0)
 
   is_foraging = body.errand is :roam | :scout(_) | :fetch(_) | :carry_home(_) | :turn_in(_)
   expect is_foraging == (ant.duty == :foraging) and body.is_below() == (ant.duty == :asleep)
