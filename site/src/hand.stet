@@ -5,7 +5,8 @@ import ./ground/field
 import ./ground/gaps
 import ./ground/layout { nest_yard }
 import ./ground/margins
-import ./ground/stones { Stone, Stones, keeps_its_side, least_radius, most_radius, most_stones }
+import ./ground/shoves { keeps_its_side, shove }
+import ./ground/stones { Stone, Stones, least_radius, most_radius, most_stones }
 import ./life/contest
 import ./life/food
 import ./rules/colony { Colony }
@@ -133,7 +134,7 @@ fn rearrange(edit world: World, take all: List<Stone>) -> Refusal? {
     }
 
     if not stones.any_obstacle_within(body.at, margins.squeeze) { continue }
-    body.at = stones.shove(body.at, world.stones) else return Refusal.no_room
+    body.at = shove(body.at, stones, world.stones) else return Refusal.no_room
     body.before = body.at
   }
 

@@ -7,6 +7,7 @@ import ./chance { anywhere, between }
 import ./field
 import ./history { History }
 import ./route { Route }
+import ./shoves { open_sand_near }
 import ./stones { Stones }
 import ./territory { Territory }
 
@@ -32,7 +33,7 @@ pub fn invent(edit territory: Territory, stones: Stones, edit rng: Rng) -> Histo
 
 fn push_to(edit territory: Territory, stones: Stones, campaigns: [Campaign], progress: F32) {
   for campaign in campaigns {
-    route = Route(stones.open_sand_near(campaign.start.mix(campaign.end, progress)), stones)
+    route = Route(open_sand_near(campaign.start.mix(campaign.end, progress), stones), stones)
     for _ in 0..7 {
       territory.bend_border(campaign.winner, campaign.loser, route)
     }

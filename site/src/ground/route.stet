@@ -2,6 +2,7 @@
 import shading { Vec2, sqrt, vec2 }
 import ./field { Cell, cell_size, columns, neighbors, rows }
 import ./stones { Stones }
+import ./walks { walk_within }
 
 // No walk over open sand is longer than one that visits every cell.
 pub const longest_walk: F32 = F32(field.cell_count) * cell_size
@@ -40,7 +41,7 @@ pub fn Route.into_any_nook(goal: Vec2, stones: Stones) -> Route {
   var route = Route(goal, stones)
   for cell in field.cells_around(goal, nook_depth) {
     if stones.is_cell_closed(cell) or route.lengths[cell] < longest_walk { continue }
-    route.lengths[cell] = stones.walk_within(nook_depth, field.center_of(cell), goal) else continue
+    route.lengths[cell] = walk_within(nook_depth, field.center_of(cell), goal, stones) else continue
     route.settle(stones)
   }
 
@@ -106,7 +107,7 @@ pub fn Route.is_open_from(self, place: Vec2) -> Bool { @length_from(place) < lon
 pub fn Route.is_open_near(self, place: Vec2, stones: Stones) -> Bool {
   if @is_open_from(place) { return true }
   exits = field.cells_around(place, nook_depth).filter(cell => @lengths[cell] < longest_walk)
-  exits.any(cell => stones.walk_within(nook_depth, place, field.center_of(cell)) is not none)
+  exits.any(cell => walk_within(nook_depth, place, field.center_of(cell), stones) is not none)
 }
 
 // Which way to walk, as a unit vector.

@@ -1,4 +1,5 @@
 import ../testing/walls { wall_at }
+import ./steps { end_of_step }
 import ./stones { Stone }
 
 test "on open sand, a walk is nearly as short as a straight line" (column: u8, row: u8) {
@@ -14,7 +15,7 @@ test "following a route leads through the gap in a wall" {
   expect route.is_open_from(place) and route.length_from(place).is_near(102, 4)
 
   for _ in 0..400 {
-    place = stones.walk(place, place + route.direction_from(place) * 0.3)
+    place = end_of_step(place, place + route.direction_from(place) * 0.3, stones)
   }
 
   expect field.distance(place, route.goal) < 1
@@ -28,7 +29,7 @@ test "a wall with no gap closes the route" {
 test "a goal that's tucked between two stones can be reached" {
   stones = Stones(wall_at(90, -1))
   for tenths in 200..300 {
-    goal = stones.walk(vec2(85, F32(tenths) / 10), vec2(87.5, F32(tenths) / 10))
+    goal = end_of_step(vec2(85, F32(tenths) / 10), vec2(87.5, F32(tenths) / 10), stones)
     expect Route(goal, stones).is_open_from(vec2(60, 10))
   }
 }
@@ -42,7 +43,7 @@ test "nobody slips through a crack that closes the route" {
   expect not Route(vec2(120, 10), stones).is_open_from(vec2(60, 10))
 
   var place = vec2(84, 50)
-  for _ in 0..100 { place = stones.walk(place, place + vec2(0.2, 0)) }
+  for _ in 0..100 { place = end_of_step(place, place + vec2(0.2, 0), stones) }
   expect place.x < 90
 }
 
@@ -66,7 +67,7 @@ test "a route is open through a maze of any length, until its last gap is shut" 
 
   var place = from
   for _ in 0..4000 {
-    place = stones.walk(place, place + route.direction_from(place) * 0.3)
+    place = end_of_step(place, place + route.direction_from(place) * 0.3, stones)
   }
 
   expect field.distance(place, route.goal) < 1

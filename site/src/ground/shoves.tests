@@ -1,16 +1,15 @@
 // Where the ants and the food go that a stone lands on.
 import math { tau }
 import random { Rng }
-import shading { Vec2, direction, vec2 }
+import shading { direction, vec2 }
 import ../hand
 import ../portrait { Portrait }
 import ../testing/play { drop_at, run_for }
 import ../testing/scenes { ant_at, duel, first_desert, showdown }
-import ../testing/walls { drag_wall, ring_around }
+import ../testing/walls { drag_wall, ring_around, wall_at }
 import ../world { World }
 import ./chance { between, scatter }
-import ./field
-import ./stones { Stone, Stones }
+import ./stones { Stone }
 
 // An Indigo ant stands here in the first desert.
 const spot: Vec2 = vec2(97.6, 73.7)
@@ -179,4 +178,10 @@ test "a tournament that a stone lands on stays on its side of a wall too" {
 
   to = world.tournaments.value_at(0).at
   expect not world.stones.any_stone_within(to, 0) and not is_wall_between(from, to, wall)
+}
+
+test "there's open sand beside a wall" {
+  stones = Stones(wall_at(90, -1))
+  place = open_sand_near(vec2(90, 30), stones)
+  expect not stones.any_stone_within(place, 0.4) and distance(place, vec2(90, 30)) < 5
 }

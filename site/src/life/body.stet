@@ -2,6 +2,7 @@
 // about it.
 import shading { Vec2, clamp, direction }
 import ../ground/field
+import ../ground/steps { end_of_step }
 import ../ground/stones { Stones }
 import ../rules/colony { Colony }
 import ../rules/tally { ticks_per_second }
@@ -83,7 +84,7 @@ pub fn Body.turn_toward(edit self, way: Vec2) {
 }
 
 pub fn Body.shift(edit self, step: Vec2, stones: Stones) {
-  place = stones.walk(@at, @at + step)
+  place = end_of_step(@at, @at + step, stones)
 
   // The stride starts over now and then, so that an F32 can always tell one step from the next.
   @stride = (@stride + field.distance(@at, place)).floor_mod(1000)

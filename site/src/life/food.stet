@@ -4,7 +4,8 @@ import ../ground/chance { anywhere }
 import ../ground/field
 import ../ground/layout { nest_yard }
 import ../ground/route { Route }
-import ../ground/stones { Stones, keeps_its_side }
+import ../ground/shoves { keeps_its_side, open_sand_near, shove }
+import ../ground/stones { Stones }
 import ../rules/colony { Colony, colony_count }
 import ../world { World }
 
@@ -38,7 +39,7 @@ pub data Pile {
 pub fn Pile.make_way(edit self, stones: Stones, former: Stones) -> Bool {
   claim keeps_its_side(old @at, @at, former)
 
-  @at = stones.shove(@at, former) else return false
+  @at = shove(@at, stones, former) else return false
   @is_route_stale = true
   true
 }
@@ -68,7 +69,7 @@ pub fn drop(edit world: World, place: Vec2, drops: u16) -> Bool {
 
 // Food that's dropped on a stone rolls off.
 fn add_pile(edit world: World, place: Vec2, drops: u16, is_wild: Bool = false) {
-  at = world.stones.open_sand_near(field.keep_inside(place, 3))
+  at = open_sand_near(field.keep_inside(place, 3), world.stones)
   route = route_to(at, is_wild, world.stones)
   world.piles[world.roster.drop_food(drops)] = Pile { at, route, dropped_at: world.tick, is_wild }
 }
@@ -82,7 +83,7 @@ pub fn drop_windfall(edit world: World) {
   place = anywhere(edit world.rng, 10)
   is_in_a_yard =
     Colony.all.any(colony => field.distance(world.territory.nest(colony), place) < 2 * nest_yard)
-  if is_in_a_yard or not is_within_reach(world, world.stones.open_sand_near(place)) { return }
+  if is_in_a_yard or not is_within_reach(world, open_sand_near(place, world.stones)) { return }
   add_pile(edit world, place, u16(world.rng.between(50, 90)), is_wild: true)
 }
 

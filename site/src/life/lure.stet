@@ -1,6 +1,7 @@
 // A handful that the viewer drops turns the heads of the foragers around it, once, as it lands.
 import shading { Vec2 }
 import ../ground/field
+import ../ground/walks { walk_within }
 import ../world { World }
 import ./body { Body }
 import ./conduct { is_orderly }
@@ -19,7 +20,7 @@ spec fn lands_near(world: World, handful: Int, at: Vec2) -> Bool {
   world.piles.get(handful) is some(pile)
     and not pile.is_wild
     and pile.dropped_at + 1 == world.tick
-    and world.stones.walk_within(15, at, pile.at) is not none
+    and walk_within(15, at, pile.at, world.stones) is not none
     and field.distance(at, pile.at) <= 15
 }
 
@@ -87,5 +88,5 @@ fn handful_for(world: World, id: Int) -> Int? {
 fn walk_to(world: World, id: Int, pile: Pile, limit: F32) -> F32? {
   (colony, at) = (world.roster.ants[id].colony, world.bodies[id].at)
   if not is_worth_fetching(world, colony, pile, at) { return none }
-  world.stones.walk_within(limit, at, pile.at)
+  walk_within(limit, at, pile.at, world.stones)
 }

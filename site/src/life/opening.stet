@@ -1,6 +1,7 @@
 // Each desert opens with its quarrels already under way. Coral has the most ants, but has taken on
 // all three rivals at once. In about one desert in seven, there's no place for Indigo's tournament.
 import shading { Vec2 }
+import ../ground/steps { end_of_step }
 import ../rules/colony { Colony }
 import ../world { World }
 import ./conduct { is_orderly }
@@ -29,8 +30,8 @@ fn meeting_place(world: World, rival: Colony) -> Vec2 {
   var place = world.territory.nest(:coral)
   for _ in 0..400 {
     if world.territory.holder_at(place) != :coral { break }
-    place =
-      world.stones.walk(place, place + world.territory.home(rival).direction_from(place) * 0.5)
+    way = world.territory.home(rival).direction_from(place)
+    place = end_of_step(place, place + way * 0.5, world.stones)
   }
 
   place

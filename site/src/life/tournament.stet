@@ -3,6 +3,8 @@
 import shading { Vec2, clamp, ln, sqrt }
 import ../ground/field
 import ../ground/route { Route }
+import ../ground/shoves { open_sand_near, shove }
+import ../ground/steps { end_of_step }
 import ../ground/stones { Stones }
 import ../ground/territory { Territory, sanctuary }
 import ../rules/colony { Colony }
@@ -106,7 +108,7 @@ fn can_be_held(world: World, a: Colony, b: Colony, at: Vec2, slack: F32) -> Bool
 // Call this when stones have moved. A tournament steps out from under one, and leaves the border
 // where it was. It's only a spot, so it can't keep a stone out, even with no sand on its own side.
 pub fn Tournament.make_way(edit self, stones: Stones, former: Stones, territory: Territory) {
-  place = stones.shove(@at, former) else stones.open_sand_near(@at)
+  place = shove(@at, stones, former) else open_sand_near(@at, stones)
   @lead += @lead_at(place, territory) - @lead_at(@at, territory)
   @at = place
   @route = Route(place, stones)
@@ -204,7 +206,7 @@ fn pushed(
   [(first, first_odds), (second, second_odds)] = beliefs
   speed = pressure(first_odds, second_odds)
   way = homes[Int(if speed > 0 { second } else { first })].direction_from(at)
-  stones.walk(at, at + way * (speed.abs() * seconds))
+  end_of_step(at, at + way * (speed.abs() * seconds), stones)
 }
 
 // How fast the first side gains ground.
