@@ -11,6 +11,9 @@ import ./light { Shot }
 // - `spotlight` turns around the ant that the viewer is following.
 pub type Kind = display | waiting | streak | alarm | spotlight
 
+// The ring around a followed ant is this far from her. The page leaves room for it by this too.
+pub const spotlight_radius: F32 = 2.7
+
 // `facing` is a unit vector. `amount` runs from 0 to 1, and is how far along the thing is.
 pub data Mark {
   kind: Kind,
@@ -26,7 +29,7 @@ table radius_of(kind: Kind) -> F32 {
   :waiting   => 1.7
   :streak    => 6.5
   :alarm     => 17
-  :spotlight => 3.2
+  :spotlight => spotlight_radius + 0.5
 }
 
 pub fn Mark.quad(self) -> Quad { Quad.square(@at, radius_of(@kind)) }
@@ -71,5 +74,5 @@ fn Mark.ripple(self, offset: Vec2, shot: Shot) -> Rgba {
 
 fn Mark.spotlight(self, offset: Vec2, shot: Shot) -> Rgba {
   dash = smoothstep(-0.6, -0.4, (offset.x.atan2(offset.y) * 4 + shot.seconds * 3).sin())
-  @color.with_alpha(shot.coverage((offset.length() - 2.7).abs() - 0.11) * dash)
+  @color.with_alpha(shot.coverage((offset.length() - spotlight_radius).abs() - 0.11) * dash)
 }

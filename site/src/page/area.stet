@@ -3,9 +3,17 @@ import shading { Vec2 }
 
 pub data Area { top_left: Vec2, bottom_right: Vec2 }
 
-// It has both places in it, and reaches `margin` beyond them.
-pub fn Area.around(a: Vec2, b: Vec2, margin: F32) -> Area {
-  Area { top_left: a.min(b) - margin, bottom_right: a.max(b) + margin }
+// The square that reaches this far each way from a place.
+pub fn Area.around(place: Vec2, reach: F32) -> Area {
+  Area { top_left: place - reach, bottom_right: place + reach }
+}
+
+// The smallest that has both in it.
+pub fn Area.joined_with(self, other: Area) -> Area {
+  Area {
+    top_left: @top_left.min(other.top_left),
+    bottom_right: @bottom_right.max(other.bottom_right),
+  }
 }
 
 pub fn Area.size(self) -> Vec2 { @bottom_right - @top_left }

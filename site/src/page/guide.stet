@@ -5,7 +5,14 @@ import widgets/shortcuts { Command }
 import ./stage
 import ./tools { Tool }
 
-type Action = choose(Tool) | pause | fast_forward | zoom(F64) | pan(F32, F32) | explain
+type Action =
+  | choose(Tool)
+  | pause
+  | fast_forward
+  | zoom(F64)
+  | show_whole_desert
+  | pan(F32, F32)
+  | explain
 
 const commands: List<Command<Action>> = [
   Command { id: :choose(:food), label: "Food", keys: "1" },
@@ -16,7 +23,7 @@ const commands: List<Command<Action>> = [
   Command { id: :fast_forward, label: "Fast forward", keys: "f" },
   Command { id: :zoom(2.0), label: "Zoom in", keys: "plus" },
   Command { id: :zoom(0.5), label: "Zoom out", keys: "-" },
-  Command { id: :zoom(0.0), label: "Show the whole desert", keys: "0" },
+  Command { id: :show_whole_desert, label: "Show the whole desert", keys: "0" },
   Command { id: :pan(-80.0, 0.0), label: "Look left", keys: "left" },
   Command { id: :pan(80.0, 0.0), label: "Look right", keys: "right" },
   Command { id: :pan(0.0, -80.0), label: "Look up", keys: "up" },
@@ -50,6 +57,7 @@ fn run(action: Action) {
     :pause => stage.toggle_pause()
     :fast_forward => stage.toggle_speed()
     :zoom(growth) => stage.zoom(F32(growth))
+    :show_whole_desert => stage.show_whole_desert()
     :pan(dx, dy) => stage.move_aim(vec2(dx, dy))
     :explain => open()
   }

@@ -2,7 +2,7 @@
 import shading { Vec2, vec2 }
 import ../report { Scoreboard, Standing }
 import ./area { Area }
-import ./lens { ring }
+import ./framing { ring_room }
 import ./stage
 import ./watch
 
@@ -64,7 +64,7 @@ fn point_for(board: Scoreboard) -> Vec2? {
 
 // Whether a board would cover a followed ant or her rival, or be partly hidden by her card.
 fn is_in_the_way(board: Area) -> Bool {
-  (ant, rival) = watch.pair else return false
-  board.overlaps(stage.lens.to_window_area(Area.around(ant, rival, ring)))
-    or watch.card_area?.overlaps(board) == true
+  ant = watch.followed else return false
+  board.overlaps(stage.lens.to_window_area(ant.subject.area(ring_room)))
+    or ant.card_area?.overlaps(board) == true
 }

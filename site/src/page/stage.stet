@@ -11,6 +11,8 @@ import ../hand { Refusal, Touch }
 import ../report { Report }
 import ../rules/tally { ticks_per_second }
 import ../world { World }
+import ./aim { Aim }
+import ./framing
 import ./lens { Lens }
 import ./watch
 
@@ -28,6 +30,7 @@ pub var is_ready = false
 pub var is_paused = Window.matches_media("(prefers-reduced-motion: reduce)")
 pub var is_fast = false
 pub var lens = Lens()
+pub var aim = Aim.centered()
 pub var report = Report {}
 
 var screen: HTMLCanvasElement? = none
@@ -59,23 +62,30 @@ pub action start_new_desert() {
   }
 
   watch.stop()
-  (@seed, @lens, @touches) = (u32(Random.below(1 << 32)), Lens(), [])
+  (@seed, @lens, @aim, @touches) = (u32(Random.below(1 << 32)), Lens(), Aim.centered(), [])
 }
 
 pub fn move_view(motion: gestures.Motion) {
   watch.stop_tracking()
   to = vec2(F32(motion.x), F32(motion.y))
   @lens.drag(to - vec2(F32(motion.dx), F32(motion.dy)), to, F32(motion.scale))
+  @aim = Aim.centered()
 }
 
 pub fn move_aim(step: Vec2) {
   watch.stop_tracking()
-  @lens.move_aim(step)
+  @aim.move(edit @lens, step)
 }
 
 pub fn zoom(growth: F32) {
   if growth < 1 { watch.stop_tracking() }
-  @lens.zoom(growth)
+  @aim.zoom(edit @lens, growth)
+}
+
+pub fn show_whole_desert() {
+  watch.stop_tracking()
+  @lens.show_whole_field()
+  @aim = Aim.centered()
 }
 
 pub fn touch(touch: Touch) {
@@ -146,16 +156,17 @@ fn play_on_this_gpu(edit world: World, canvas: HTMLCanvasElement) {
     }
 
     watch.keep_up_with(world, F32(ticks_due))
-    aim_lens(canvas, F32(seconds))
-    painter.draw(canvas, world, F32(ticks_due), watch.ant, @lens.camera())
+    move_lens(canvas, F32(seconds))
+    painter.draw(canvas, world, F32(ticks_due), watch.followed?.id, @lens.camera())
   }
 }
 
-fn aim_lens(canvas: HTMLCanvasElement, seconds: F32) {
+fn move_lens(canvas: HTMLCanvasElement, seconds: F32) {
   graphics.resize_to_display(canvas)
   @lens.resize(vec2(F32(canvas.client_width), F32(canvas.client_height)))
-  if watch.is_tracking and watch.pair is some((ant, rival)) and watch.card_area is some(card) {
-    @lens.glide_to(ant, rival, card, seconds)
+  if watch.followed is some(ant) and ant.is_tracked and ant.card_area is some(card) {
+    framing.keep_in_sight(edit @lens, ant.subject, card, seconds)
+    @aim = Aim.centered()
   } else {
     @lens.glide_back(seconds)
   }

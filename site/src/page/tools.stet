@@ -66,7 +66,7 @@ pub view Sand() {
     role="img"
     aria-label="A desert where four colonies of ants posture at their borders"
     tabindex="0"
-    on.keydown.enter={use_at(stage.lens.aim())}
+    on.keydown.enter={use_at(stage.aim.place(stage.lens))}
     on.mount={stage.show_on(element)}
     on.pointerdown={if event.button == 0 { press(event) }}
     on.pointermove={if @pointers.move(event) is some(motion) { drag(motion) }}
@@ -79,11 +79,11 @@ pub view Sand() {
 
 // They show where Enter will use the tool.
 view Sights() {
-  point = stage.lens.to_window(stage.lens.aim())
+  point = stage.lens.to_window(stage.aim.place(stage.lens))
 
   <div
     class="sights"
-    class.off-center={stage.lens.overshoot != Vec2.zero()}
+    class.off-center={not stage.aim.is_centered()}
     style.left="{point.x}px"
     style.top="{point.y}px"
   ></div>

@@ -2,12 +2,14 @@
 import shading { direction }
 import test_tabs { BrowserTab, css, wait }
 import ../ground/field
+import ../testing/layout { lens_for }
 import ../testing/picture { bare_strip, brightness, color_of, is_bare, is_nectar }
 import ../testing/scenes { ant_at, first_desert }
 import ../testing/tabs {
   drag_pointer, finger_down, finger_move, let_pass, open_desert, point_at_pixel, press_plus, tap,
 }
 import ../testing/walls { ring_around, try_wall }
+import ./aim { Aim }
 import ./lens { Lens }
 
 with test_tabs
@@ -202,16 +204,16 @@ test "a wall has no hole where the drag paused while the view followed an ant" {
 
 type Upset = arrow_key | zoom_key | new_size
 
-// Moves the view, and a lens of the test's own with it.
-fn upset(tab: BrowserTab, edit lens: Lens, how: Upset) {
+// Moves the view, and a lens and an aim of the test's own with it.
+fn upset(tab: BrowserTab, edit lens: Lens, edit aim: Aim, how: Upset) {
   match how {
     :arrow_key => for _ in 0..2 {
       tab.press("down")
-      lens.move_aim(vec2(0, 80))
+      aim.move(edit lens, vec2(0, 80))
     }
     :zoom_key => {
       press_plus(tab)
-      lens.zoom(2)
+      aim.zoom(edit lens, 2)
     }
     :new_size => {
       tab.resize(1200, 604)
@@ -225,14 +227,13 @@ fn upset(tab: BrowserTab, edit lens: Lens, how: Upset) {
 // The view moves once before the pointer does, and again partway. Returns the sand that was under
 // the pointer as it was pressed, and after each of its moves.
 fn drag_through(tab: BrowserTab, first: Upset, second: Upset) -> List<Vec2> {
-  var lens = Lens()
-  lens.resize(vec2(900, 500))
-  upset(tab, edit lens, :zoom_key)
+  var lens = lens_for(900, 500), aim = Aim.centered()
+  upset(tab, edit lens, edit aim, :zoom_key)
   point_at_pixel(tab, vec2(200, 320))
   tab.pointer_down()
   var path: List<Vec2> = [lens.to_field(vec2(200, 320))]
   for (how, x) in [(first, 220), (second, 240)] {
-    upset(tab, edit lens, how)
+    upset(tab, edit lens, edit aim, how)
     point_at_pixel(tab, vec2(F32(x), 320))
     path.push(lens.to_field(vec2(F32(x), 320)))
   }

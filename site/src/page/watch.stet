@@ -6,48 +6,55 @@ import ../life/growth { plenty }
 import ../portrait { Opinion, Portrait, ant_near }
 import ../world { World }
 import ./area { Area }
+import ./framing { Subject }
 import ./toolbar { IconButton }
 
 // A tap picks an ant from this far away, in the field's units.
 const reach: F32 = 4
 
-pub var ant: Int? = none
+// The view goes with her while she `is_tracked`, which is until the viewer moves it elsewhere.
+// `card_area` is where her card is in the window, once that has been drawn.
+pub data Followed {
+  id: Int,
+  is_tracked: Bool,
+  portrait: Portrait,
+  subject: Subject,
+  card_area: Area?,
+}
 
-// The view goes with her until the viewer drags it somewhere else.
-pub var is_tracking = false
+pub var followed: Followed? = none
 
-// Where she's drawn, and where her rival is. While she has none, that's her own place too.
-pub var pair: (Vec2, Vec2)? = none
+// A tap waits for the next frame, since only the stage has the world.
+var waiting_tap: Vec2? = none
 
-// Where her card is in the window. That goes by its words and the window's size, so it's measured.
-pub var card_area: Area? = none
-
-var tapped: Vec2? = none
-var portrait: Portrait? = none
+// The card's size goes by its words and by the window's, so it's measured.
 var card: HTMLElement? = none
 
-pub fn pick_at(place: Vec2) { @tapped = place }
+pub fn pick_at(place: Vec2) { @waiting_tap = place }
 
-pub fn stop_tracking() { @is_tracking = false }
-
-pub fn stop() {
-  (@ant, @pair, @portrait, @is_tracking) = (none, none, none, false)
+pub fn stop_tracking() {
+  if edit @followed is some(ant) { ant.is_tracked = false }
 }
+
+pub fn stop() { @followed = none }
 
 // The stage calls this on each frame.
 pub fn keep_up_with(world: World, blend: F32) {
-  if @tapped.take() is some(place) {
-    @ant = ant_near(world, place, reach)
-    @is_tracking = true
+  if @waiting_tap.take() is some(place) {
+    @followed = ant_near(world, place, reach).map(id => look_up(world, id, blend))
+  } else if @followed is some(ant) {
+    @followed = look_up(world, ant.id, blend, is_tracked: ant.is_tracked)
+  }
+}
+
+fn look_up(world: World, id: Int, blend: F32, is_tracked: Bool = true) -> Followed {
+  var subject = Subject { at: world.bodies[id].place_at(blend) }
+  if world.roster.ants[id].duty is :displaying(rival) {
+    subject.rival_at = world.bodies[rival].place_at(blend)
   }
 
-  @portrait = @ant.map(id => Portrait.of(world, id))
-  @pair = @ant.map(id => {
-    rival = if world.roster.ants[id].duty is :displaying(other) { other } else { id }
-    (world.bodies[id].place_at(blend), world.bodies[rival].place_at(blend))
-  })
-
-  @card_area = if @card is some(card) and card.is_connected { area_of(card) } else { none }
+  card_area = if @card is some(card) and card.is_connected { area_of(card) } else { none }
+  Followed { id, is_tracked, portrait: Portrait.of(world, id), subject, card_area }
 }
 
 fn area_of(element: HTMLElement) -> Area {
@@ -57,6 +64,8 @@ fn area_of(element: HTMLElement) -> Area {
 }
 
 pub view AntCard() {
+  // The card is drawn again when its words change, and not whenever she moves.
+  live portrait = @followed?.portrait
   shown = @portrait else return
 
   <aside

@@ -6,7 +6,7 @@ import ../hand { Touch }
 import ../testing/feasts {
   catch_up, check_standings_against, feed_coral, places_around, places_on_phone_and_desktop,
 }
-import ../testing/layout { check_shown, is_inside }
+import ../testing/layout { check_shown, is_inside, lens_for }
 import ../testing/picture { brightness, color_of, darks_around }
 import ../testing/scenes { ant_ids, first_desert }
 import ../testing/tabs { let_pass, open_desert, open_on_phone, pause, point_at_pixel, tap }
@@ -132,9 +132,7 @@ test "the view waits at the nest of an ant who's asleep, and goes on with her wh
 
 fn lens_of(tab: BrowserTab) -> Lens {
   sand = tab.bounding_box(css("canvas"))
-  var lens = Lens()
-  lens.resize(vec2(F32(sand.width.round()), F32(sand.height.round())))
-  lens
+  lens_for(F32(sand.width.round()), F32(sand.height.round()))
 }
 
 // The square of the window that reaches this many units each way from a place.
@@ -166,7 +164,15 @@ fn check_in_sight(tab: BrowserTab, world: World, id: Int) {
   (at, rival) = (world.bodies[id].at, rival_of(world, id))
   (card_box, sand) = (tab.bounding_box(css(".ant-card")), tab.bounding_box(css("canvas")))
   var lens = lens_of(tab)
-  for _ in 0..50 { lens.glide_to(at, rival, area_on_sand(card_box, sand), 0.1) }
+  for _ in 0..50 {
+    framing.keep_in_sight(
+      edit lens,
+      Subject { at, rival_at: rival },
+      area_on_sand(card_box, sand),
+      0.1,
+    )
+  }
+
   ring = List.filled_by(12, k => lens.to_window(at + direction(F32(k)) * 2.7).to_f64())
   expect ring.count(point => brightness(tab.color_at(css("canvas"), point.x, point.y)) < 80) >= 4
 

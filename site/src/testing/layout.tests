@@ -1,5 +1,7 @@
 // Checks that the parts of the page can be read, in a window of any size.
+import shading { vec2 }
 import test_tabs { BoundingBox, BrowserTab, css }
+import ../page/lens { Lens }
 
 pub fn is_inside(box: BoundingBox, frame: BoundingBox) -> Bool {
   frame.x <= box.x <= frame.x + frame.width - box.width
@@ -32,4 +34,11 @@ pub fn check_top_bar(tab: BrowserTab, extra_figures: Int = 0) {
   if tab.texts(css(".called")).is_empty() {
     _ = check_shown(tab, "h1, .standings strong, .awake, .honey, .eggs, .asleep")
   }
+}
+
+// A lens of the test's own, for a canvas of this size.
+pub fn lens_for(width: F32, height: F32) -> Lens {
+  var lens = Lens()
+  lens.resize(vec2(width, height))
+  lens
 }
