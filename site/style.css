@@ -47,7 +47,8 @@ canvas:focus-visible + .sights, .sights.off-center { display: block; }
 .scoreboard p { margin: 0; }
 .scoreboard mark { font: italic 600 1em var(--font-heading); color: white; background: none; }
 
-.ant-card { --lift: 0.75rem; position: absolute; inset: auto auto var(--lift) 0.75rem; width: 17.5rem; max-height: calc(100% - var(--lift)); overflow-y: auto; padding: 0.4rem 0.4rem 0.75rem 0.9rem; border-radius: 0.6rem; color: var(--sand); background: var(--night); }
+/* A followed ant's card. It stands above the hint, wherever that lies over the sand. */
+.ant-card { --lift: var(--hint-room, 0.75rem); position: absolute; inset: auto auto var(--lift) 0.75rem; width: 17.5rem; max-height: calc(100% - var(--lift)); overflow-y: auto; padding: 0.4rem 0.4rem 0.75rem 0.9rem; border-radius: 0.6rem; color: var(--sand); background: var(--night); }
 .ant-card header { display: flex; align-items: center; justify-content: space-between; }
 .ant-card h2 { margin: 0; font-size: 1.1rem; color: var(--paint); }
 .ant-card p { margin: 0 0.5rem 0.4rem 0; }
@@ -56,6 +57,16 @@ canvas:focus-visible + .sights, .sights.off-center { display: block; }
 .ant-card dt { font-weight: normal; color: var(--muted-foreground); }
 .ant-card dd { margin: 0; text-align: end; }
 .ant-card strong { color: var(--paint); }
+
+/* In a small window the card is smaller, to leave room for the ant. */
+@media (max-width: 44rem), (max-height: 30rem) {
+  .ant-card { padding: 0.4rem 0.25rem 0.4rem 0.75rem; line-height: 1.25; }
+  .ant-card header button { position: absolute; inset: 0 0 auto auto; }
+  .ant-card h2 { font-size: 1rem; line-height: inherit; }
+  .ant-card .activity { margin: 0 2.5rem 0.25rem 0; font-size: 0.875rem; }
+  .ant-card :is(.muted, dt, dd) { margin-bottom: 0; font-size: 0.8125rem; }
+  .ant-card dl { row-gap: 0; }
+}
 
 .guide { width: min(36rem, 100vw - 2rem); }
 .guide header { display: flex; align-items: center; justify-content: space-between; }
@@ -100,26 +111,18 @@ canvas:focus-visible + .sights, .sights.off-center { display: block; }
 
 @media (max-width: 44rem) {
   .toolbar { position: relative; gap: 0; padding: 0 0.25rem; }
-  .ant-card { --lift: 2.5rem; }
   .toolbar .segmented { flex: 0 1 15rem; gap: 0; padding: 0; }
   .toolbar .segmented button { flex: 1 1 0; padding-inline: 0; font-size: 0.8125rem; }
   .toolbar .segmented svg { display: none; }
-  .hint { position: absolute; inset: auto 0 100%; padding: 0.25rem 0.5rem; font-size: 0.75rem; line-height: 1.25; text-align: center; white-space: normal; background: var(--night); }
-}
 
-/* The card is smaller, to leave room for the ant. */
-@media (max-width: 44rem), (max-height: 30rem) {
-  .ant-card { padding: 0.4rem 0.25rem 0.4rem 0.75rem; line-height: 1.25; }
-  .ant-card header button { position: absolute; inset: 0 0 auto auto; }
-  .ant-card h2 { font-size: 1rem; line-height: inherit; }
-  .ant-card .activity { margin: 0 2.5rem 0.25rem 0; font-size: 0.875rem; }
-  .ant-card :is(.muted, dt, dd) { margin-bottom: 0; font-size: 0.8125rem; }
-  .ant-card dl { row-gap: 0; }
+  /* The hint moves up over the bottom of the sand, and needs room there for two lines. */
+  main { --hint-room: 2.5rem; }
+  .hint { position: absolute; inset: auto 0 100%; padding: 0.25rem 0.5rem; font-size: 0.75rem; line-height: 1.25; text-align: center; white-space: normal; background: var(--night); }
 }
 
 /* On a phone that's held sideways, the hint has only one line. */
 @media (30rem < width <= 44rem) {
-  .ant-card { --lift: 1.75rem; }
+  main { --hint-room: 1.75rem; }
 }
 
 /* Eight buttons of a finger's width don't fit in one row. */
