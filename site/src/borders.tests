@@ -33,12 +33,12 @@ fn percent_held(world: World, colony: Colony) -> Int {
 
 fn shut_in(edit world: World, colony: Colony) {
   drag_wall(edit world, ring_around(world.territory.nest(colony), 14, 90))
-  expect not world.territory.home(colony).is_open_from(world.territory.nest(:coral))
+  expect not world.territory.can_reach(colony, world.territory.nest(:coral))
 }
 
 fn let_out(edit world: World, colony: Colony) {
   lift_along(edit world, ring_around(world.territory.nest(colony), 14, 90))
-  expect world.territory.home(colony).is_open_from(world.territory.nest(:coral))
+  expect world.territory.can_reach(colony, world.territory.nest(:coral))
 }
 
 test "laying a ring around a nest, and lifting it, changes no sand's holder" {
@@ -150,7 +150,7 @@ fn plainly_nearest(territory: Territory, cell: field.Cell) -> Colony? {
   homes = Colony.all.sorted_by(colony => territory.home(colony).length_at(cell))
   (first, second) = (territory.home(homes[0]), territory.home(homes[1]))
   is_plain = first.length_at(cell) + 2 < second.length_at(cell)
-  if is_plain and first.is_open_from(field.center_of(cell)) { homes[0] } else { none }
+  if is_plain and territory.can_reach(homes[0], field.center_of(cell)) { homes[0] } else { none }
 }
 
 // The ants stand still, so this is all creep.
@@ -161,7 +161,7 @@ fn watch_the_creep(edit world: World) {
     var changed = 0
     for cell, holder in holders(world) {
       if holder == before[cell] or world.stones.is_cell_closed(cell) { continue }
-      expect world.territory.home(holder).is_open_from(field.center_of(cell))
+      expect world.territory.can_reach(holder, field.center_of(cell))
       changed += 1
     }
 

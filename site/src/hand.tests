@@ -90,12 +90,12 @@ test "a drag across a nest is refused near it, and the rest is still laid" {
 test "a drag lays a wall that shuts the colonies apart, and lifting a stone opens it" {
   var world = duel(40, 40, [])
   drag_wall(edit world, [vec2(90, 0), vec2(90, 100)])
-  expect not world.territory.home(:coral).is_open_from(world.territory.nest(:teal))
+  expect not world.territory.can_reach(:coral, world.territory.nest(:teal))
   run_for(edit world, 30)
   expect world.tournaments_held == 0
 
   lift_along(edit world, [vec2(90, 47), vec2(90, 52)])
-  expect world.territory.home(:coral).is_open_from(world.territory.nest(:teal))
+  expect world.territory.can_reach(:coral, world.territory.nest(:teal))
 }
 
 test "the stones run out" {
@@ -107,13 +107,13 @@ test "the stones run out" {
 test "a wall that's dragged over a boulder has no hole beside it" {
   var world = duel(1, 1, [Stone { at: vec2(70, 40), radius: 3 }])
   drag_wall(edit world, [vec2(70, 0), vec2(70, 100)])
-  expect not world.territory.home(:coral).is_open_from(vec2(100, 50))
+  expect not world.territory.can_reach(:coral, vec2(100, 50))
 }
 
 test "a tap in a narrow gap shuts it" {
   var world = duel(1, 1, wall_at(90, 1.8))
   expect apply(edit world, :place_stone(vec2(90, 50))) is none
-  expect not world.territory.home(:coral).is_open_from(vec2(100, 50))
+  expect not world.territory.can_reach(:coral, vec2(100, 50))
 }
 
 test "the far end of a maze isn't taken to be walled off" {
@@ -123,7 +123,7 @@ test "the far end of a maze isn't taken to be walled off" {
     drag_wall(edit world, [vec2(x, from), vec2(x, to)])
   }
 
-  expect world.territory.home(:coral).is_open_from(vec2(175, 5))
+  expect world.territory.can_reach(:coral, vec2(175, 5))
 }
 
 test "however far the pointer goes in one move, it touches the sand at every unit" (
@@ -149,7 +149,7 @@ test "a loop that's dragged around a nest shuts it in, whatever stones it meets"
   var world = duel(1, 1, boulders, seed)
   moves = rng.choice([5, 20, 400]) else panic("there are three")
   drag_wall(edit world, ring_around(nest, reach, moves, start: start))
-  expect not world.territory.home(:coral).is_open_from(vec2(135, 50))
+  expect not world.territory.can_reach(:coral, vec2(135, 50))
 
   // Nor does it waste stones.
   expect F32(world.stones.all.size - boulders.size) < reach * tau / 3.6 + 6

@@ -30,7 +30,7 @@ fn check_gap(wall: [Stone], gap: Vec2, outward: Vec2, is_wide_enough: Bool, edit
 
     expect world.roster.gather(id, world.roster.drop_food(1))
     body.errand = :carry_home(none)
-    expect world.territory.home(:coral).is_open_from(body.at) == is_wide_enough
+    expect world.territory.can_reach(:coral, body.at) == is_wide_enough
   }
 
   var have_delivered = [false; 6]
@@ -78,5 +78,5 @@ test "a tap in the middle of a gap shuts it, between two stones or at the field'
 
   var world = duel(1, 1, wall)
   expect hand.apply(edit world, :place_stone(vec2(70, top + width / 2))) is none
-  expect not world.territory.home(:coral).is_open_from(vec2(135, 50))
+  expect not world.territory.can_reach(:coral, vec2(135, 50))
 }

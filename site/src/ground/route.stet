@@ -15,14 +15,19 @@ const unknown: F32 = 1e9
 // A nook between stones may be too fine for the grid, up to this far in.
 const nook_depth: F32 = 2 * cell_size
 
+// How closely a route looks at the stones. By the `grid` alone, a place that's deep in a nook may
+// seem to be shut in, whether it's the goal or the start. A route that enters `nooks` measures the
+// last few steps at each end.
+pub type Detail = grid | nooks
+
 // `lengths` has the length of the walk from each cell.
-pub type Route { pub readonly goal: Vec2, lengths: List<F32> }
+pub type Route { pub readonly goal: Vec2, pub readonly detail: Detail, lengths: List<F32> }
   where lengths.size == field.cell_count
 
 // This solves the eikonal equation by fast sweeping, so that distances come out round. A search
 // from cell to cell would make them octagons, and the borders would show it.
-pub fn Route.new(goal: Vec2, stones: Stones) -> Route {
-  var route = Route { goal, lengths: List.filled(field.cell_count, unknown) }
+pub fn Route.new(goal: Vec2, stones: Stones, detail: Detail = :grid) -> Route {
+  var route = Route { goal, detail, lengths: List.filled(field.cell_count, unknown) }
   start = stones.nearest_open(field.cell_at(goal))
   route.lengths[start] = 0
   for cell in neighbors(start) {
@@ -32,20 +37,17 @@ pub fn Route.new(goal: Vec2, stones: Stones) -> Route {
   }
 
   route.settle(stones)
+  if detail == :nooks { route.lead_into_nook(stones) }
   route
 }
 
-// A goal that's deep in a nook may be in a cell that meets open sand only at a corner, and then a
-// plain route is closed from everywhere. This one leads in.
-pub fn Route.into_any_nook(goal: Vec2, stones: Stones) -> Route {
-  var route = Route(goal, stones)
-  for cell in field.cells_around(goal, nook_depth) {
-    if stones.is_cell_closed(cell) or route.lengths[cell] < longest_walk { continue }
-    route.lengths[cell] = walk_within(nook_depth, field.center_of(cell), goal, stones) else continue
-    route.settle(stones)
+// The goal's cell may meet open sand only at a corner, which closes the route from everywhere.
+fn Route.lead_into_nook(edit self, stones: Stones) {
+  for cell in field.cells_around(@goal, nook_depth) {
+    if stones.is_cell_closed(cell) or @lengths[cell] < longest_walk { continue }
+    @lengths[cell] = walk_within(nook_depth, field.center_of(cell), @goal, stones) else continue
+    @settle(stones)
   }
-
-  route
 }
 
 fn Route.settle(edit self, stones: Stones) {
@@ -93,7 +95,7 @@ pub fn arrival(across: F32, down: F32, cost: F32) -> F32 {
 
 pub fn Route.length_at(self, cell: Cell) -> F32 { @lengths[cell] }
 
-// An ant beside a stone may be standing in a cell that counts as covered, so this looks next door.
+// An ant beside a stone may be standing in a cell that counts as closed, so this looks next door.
 pub fn Route.length_from(self, place: Vec2) -> F32 {
   cell = field.cell_at(place)
   var length = @lengths[cell]
@@ -101,11 +103,12 @@ pub fn Route.length_from(self, place: Vec2) -> F32 {
   length
 }
 
-pub fn Route.is_open_from(self, place: Vec2) -> Bool { @length_from(place) < longest_walk }
+pub fn Route.is_open_from(self, place: Vec2, stones: Stones) -> Bool {
+  @length_from(place) < longest_walk or (@detail == :nooks and @leads_out_of_nook(place, stones))
+}
 
-// Deep in a nook, her cell and those next door may all count as covered, so this looks farther.
-pub fn Route.is_open_near(self, place: Vec2, stones: Stones) -> Bool {
-  if @is_open_from(place) { return true }
+// Her cell and those next door may all be closed, so this looks farther.
+fn Route.leads_out_of_nook(self, place: Vec2, stones: Stones) -> Bool {
   exits = field.cells_around(place, nook_depth).filter(cell => @lengths[cell] < longest_walk)
   exits.any(cell => walk_within(nook_depth, place, field.center_of(cell), stones) is not none)
 }

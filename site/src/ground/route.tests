@@ -12,7 +12,7 @@ test "following a route leads through the gap in a wall" {
   stones = Stones(wall_at(90, 3))
   route = Route(vec2(120, 10), stones)
   var place = vec2(60, 10)
-  expect route.is_open_from(place) and route.length_from(place).is_near(102, 4)
+  expect route.is_open_from(place, stones) and route.length_from(place).is_near(102, 4)
 
   for _ in 0..400 {
     place = end_of_step(place, place + route.direction_from(place) * 0.3, stones)
@@ -22,25 +22,27 @@ test "following a route leads through the gap in a wall" {
 }
 
 test "a wall with no gap closes the route" {
-  route = Route(vec2(120, 10), Stones(wall_at(90, -1)))
-  expect not route.is_open_from(vec2(60, 10)) and route.is_open_from(vec2(100, 90))
+  stones = Stones(wall_at(90, -1))
+  route = Route(vec2(120, 10), stones)
+  expect not route.is_open_from(vec2(60, 10), stones) and route.is_open_from(vec2(100, 90), stones)
 }
 
 test "a goal that's tucked between two stones can be reached" {
   stones = Stones(wall_at(90, -1))
   for tenths in 200..300 {
     goal = end_of_step(vec2(85, F32(tenths) / 10), vec2(87.5, F32(tenths) / 10), stones)
-    expect Route(goal, stones).is_open_from(vec2(60, 10))
+    expect Route(goal, stones).is_open_from(vec2(60, 10), stones)
   }
 }
 
 test "a gap that's as wide as an ant is long opens the route" {
-  expect Route(vec2(120, 10), Stones(wall_at(90, 2))).is_open_from(vec2(60, 10))
+  stones = Stones(wall_at(90, 2))
+  expect Route(vec2(120, 10), stones).is_open_from(vec2(60, 10), stones)
 }
 
 test "nobody slips through a crack that closes the route" {
   stones = Stones(wall_at(90, 0.8))
-  expect not Route(vec2(120, 10), stones).is_open_from(vec2(60, 10))
+  expect not Route(vec2(120, 10), stones).is_open_from(vec2(60, 10), stones)
 
   var place = vec2(84, 50)
   for _ in 0..100 { place = end_of_step(place, place + vec2(0.2, 0), stones) }
@@ -63,7 +65,7 @@ test "a route is open through a maze of any length, until its last gap is shut" 
 
   (from, stones) = (vec2(5, 5), Stones(maze))
   route = Route(vec2(175, 50), stones)
-  expect route.is_open_from(from)
+  expect route.is_open_from(from, stones)
 
   var place = from
   for _ in 0..4000 {
@@ -73,5 +75,5 @@ test "a route is open through a maze of any length, until its last gap is shut" 
   expect field.distance(place, route.goal) < 1
 
   shut = Stones(maze + [Stone { at: last_gap, radius: 3.5 }])
-  expect not Route(route.goal, shut).is_open_from(from)
+  expect not Route(route.goal, shut).is_open_from(from, shut)
 }

@@ -65,6 +65,11 @@ pub fn Territory.home(self, colony: Colony) -> read Route { @homes[Int(colony)] 
 
 pub fn Territory.nest(self, colony: Colony) -> Vec2 { @homes[Int(colony)].goal }
 
+// Whether there's a way between a place and a colony's nest, around today's stones.
+pub fn Territory.can_reach(self, colony: Colony, place: Vec2) -> Bool {
+  @home(colony).is_open_from(place, @stones)
+}
+
 pub fn Territory.reroute(edit self, stones: Stones) {
   @stones = stones
   @homes = @homes.map(home => Route(home.goal, stones))

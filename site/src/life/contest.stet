@@ -49,7 +49,7 @@ pub fn step(edit world: World, id: Int, post: Post) {
 
   tournament = world.tournaments.get(post.tournament) else return muster.release(edit world, id)
   at = world.bodies[id].at
-  if not tournament.route.is_open_from(at) { return muster.release(edit world, id) }
+  if not tournament.route.is_open_from(at, world.stones) { return muster.release(edit world, id) }
   if not tournament.is_attended_from(at) {
     return world.follow(id, tournament.route.direction_from(at), dash)
   }

@@ -13,7 +13,7 @@ import ./body { Errand, Post }
 import ./food
 
 fn is_cut_off(world: World, id: Int) -> Bool {
-  not world.territory.home(world.roster.ants[id].colony).is_open_from(world.bodies[id].at)
+  not world.territory.can_reach(world.roster.ants[id].colony, world.bodies[id].at)
 }
 
 // Plays for a minute, and returns the ants who foraged throughout within nine units of one spot.

@@ -24,7 +24,7 @@ const appetite = 0.004
 const seconds_between_meals = 40.0
 
 // A pile's drops are counted in the stores, under the same id. A colony knows of a pile once one of
-// its ants has brought some home.
+// its ants has brought some home. It `is_wild` unless the viewer dropped it.
 pub data Pile {
   at: Vec2,
   route: Route,
@@ -45,19 +45,8 @@ pub fn Pile.make_way(edit self, stones: Stones, former: Stones) -> Bool {
 }
 
 pub fn Pile.reroute(edit self, stones: Stones) {
-  @route = route_to(@at, @is_wild, stones)
+  @route = Route(@at, stones, detail: @route.detail)
   @is_route_stale = false
-}
-
-// A handful turns heads only once, so it can't afford to miss an ant because either is in a nook.
-// Wild nectar goes by the grid alone, since an unfed desert has to play out as if there were no
-// lure.
-fn route_to(at: Vec2, is_wild: Bool, stones: Stones) -> Route {
-  if is_wild { Route(at, stones) } else { Route.into_any_nook(at, stones) }
-}
-
-pub fn Pile.is_open_from(self, place: Vec2, stones: Stones) -> Bool {
-  if @is_wild { @route.is_open_from(place) } else { @route.is_open_near(place, stones) }
 }
 
 // Returns false if there are too many piles already.
@@ -70,12 +59,15 @@ pub fn drop(edit world: World, place: Vec2, drops: u16) -> Bool {
 // Food that's dropped on a stone rolls off.
 fn add_pile(edit world: World, place: Vec2, drops: u16, is_wild: Bool = false) {
   at = open_sand_near(field.keep_inside(place, 3), world.stones)
-  route = route_to(at, is_wild, world.stones)
+
+  // A handful turns heads only once, so it can't afford to miss an ant because either is in a nook.
+  // Wild nectar can wait for the next ant to come by.
+  route = Route(at, world.stones, detail: if is_wild { :grid } else { :nooks })
   world.piles[world.roster.drop_food(drops)] = Pile { at, route, dropped_at: world.tick, is_wild }
 }
 
 fn is_within_reach(world: World, place: Vec2) -> Bool {
-  Colony.all.any(colony => world.territory.home(colony).is_open_from(place))
+  Colony.all.any(colony => world.territory.can_reach(colony, place))
 }
 
 // Nectar falls from the desert's own plants too.

@@ -1,5 +1,6 @@
 import random
 import shading { vec2 }
+import ../ground/stones { Stone }
 import ../hand
 import ../testing/scenes { duel }
 import ../testing/walls { drag_wall }
@@ -72,3 +73,20 @@ test "the same wild nectar falls, whatever the viewer drops and whenever" (
 }
 
 fn places_of_piles(world: World) -> List<Vec2> { world.piles.map((_, pile) => pile.at) }
+
+test "from deep in a nook there's a way to a handful but not to wild nectar, even once stones move" {
+  var world = duel(0, 1, [
+    Stone { at: vec2(141.97, 65.51), radius: 2.91 },
+    Stone { at: vec2(149.92, 61.03), radius: 2.81 },
+    Stone { at: vec2(153.89, 66.73), radius: 3.37 },
+  ])
+
+  (nook, place) = (vec2(150.625, 64.375), vec2(145.62, 60.87))
+  for is_wild in [false, true] { add_pile(edit world, place, 70, is_wild: is_wild) }
+  expect world.piles.map((_, pile) => pile.route.is_open_from(nook, world.stones)) == [true, false]
+
+  expect hand.apply(edit world, :place_stone(vec2(90, 10))) is none
+  for _ in 0..2 { refresh_a_route(edit world) }
+  expect world.piles.all((_, pile) => not pile.is_route_stale)
+  expect world.piles.map((_, pile) => pile.route.is_open_from(nook, world.stones)) == [true, false]
+}

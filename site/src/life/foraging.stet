@@ -104,12 +104,13 @@ pub fn scout(edit world: World, id: Int, rival: Colony) {
   if is_stuck(world, id) { return give_up(edit world, id) }
 
   (colony, at) = (world.roster.ants[id].colony, world.bodies[id].at)
-  route = world.territory.home(rival)
-  if rival == colony or not route.is_open_from(at) or world.territory.trespass(colony, at) > 1 {
+  if rival == colony
+      or not world.territory.can_reach(rival, at)
+      or world.territory.trespass(colony, at) > 1 {
     return give_up(edit world, id)
   }
 
-  world.follow(id, route.direction_from(at), stroll)
+  world.follow(id, world.territory.home(rival).direction_from(at), stroll)
 }
 
 // A pile that she can smell, or now and then one that her colony has laid a trail to.
@@ -129,7 +130,7 @@ fn pile_to_fetch(edit world: World, id: Int) -> Int? {
 }
 
 pub fn is_worth_fetching(world: World, colony: Colony, pile: Pile, from: Vec2) -> Bool {
-  pile.is_open_from(from, world.stones) and world.territory.trespass(colony, pile.at) < poach
+  pile.route.is_open_from(from, world.stones) and world.territory.trespass(colony, pile.at) < poach
 }
 
 pub fn fetch(edit world: World, id: Int, pile_id: Int) {
@@ -177,7 +178,7 @@ pub fn is_home(world: World, id: Int, within: F32) -> Bool {
 }
 
 pub fn is_cut_off(world: World, id: Int) -> Bool {
-  not world.territory.home(world.roster.ants[id].colony).is_open_from(world.bodies[id].at)
+  not world.territory.can_reach(world.roster.ants[id].colony, world.bodies[id].at)
 }
 
 pub fn head_home(edit world: World, id: Int, speed: F32) {

@@ -99,7 +99,7 @@ pub fn open(edit world: World, a: Colony, b: Colony, at: Vec2) -> Int? {
 fn can_be_held(world: World, a: Colony, b: Colony, at: Vec2, slack: F32) -> Bool {
   [a, b].all(colony => {
     home = world.territory.home(colony)
-    home.is_open_from(at)
+    home.is_open_from(at, world.stones)
       and home.length_from(at) > nearest_to_nest - slack
       and world.territory.trespass(colony, at) < slack
   })
