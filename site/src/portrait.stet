@@ -3,7 +3,7 @@ import shading { Vec2 }
 import ./ground/field
 import ./life/body { tick_seconds }
 import ./life/contest
-import ./life/foraging
+import ./life/homing
 import ./rules/colony { Colony }
 import ./world { World }
 
@@ -57,7 +57,7 @@ pub fn ant_near(world: World, place: Vec2, reach: F32) -> Int? {
 }
 
 fn activity_of(world: World, id: Int) -> Activity {
-  if world.roster.ants[id].duty == :foraging and foraging.is_cut_off(world, id) { return :cut_off }
+  if world.roster.ants[id].duty == :foraging and homing.is_cut_off(world, id) { return :cut_off }
 
   body = world.bodies[id]
   match body.errand {

@@ -8,10 +8,10 @@ import ../world { World }
 import ./body { march, stroll, trot }
 import ./conduct { is_orderly }
 import ./food { Pile }
+import ./homing { doorstep, head_home, is_cut_off, is_home }
 
-// She smells a pile from this far away, and tells it to those this near the nest.
+// She smells a pile from this far away.
 const scent: F32 = 10
-pub const doorstep: F32 = 3
 
 // She strays a little over a border when roaming, and further for food.
 const stray: F32 = 3
@@ -154,6 +154,15 @@ pub fn fetch(edit world: World, id: Int, pile_id: Int) {
 
 fn give_up(edit world: World, id: Int) { world.bodies[id].errand = :roam }
 
+// She goes back to foraging from something else, and first takes home any drop that she has.
+pub fn resume(edit world: World, id: Int, pile_id: Int?) {
+  world.bodies[id].errand = if world.roster.ants[id].has_food {
+    :carry_home(pile_id)
+  } else {
+    :roam
+  }
+}
+
 pub fn carry_home(edit world: World, id: Int, pile_id: Int?) {
   proved require 0 <= id < world.bodies.size and world.bodies[id].errand is :carry_home(_)
   claim is_orderly(old world, world)
@@ -171,17 +180,4 @@ pub fn unload(edit world: World, id: Int, pile_id: Int?) {
     pile.known_to[Int(world.roster.ants[id].colony)] = true
     world.bodies[id].errand = :fetch(source)
   }
-}
-
-pub fn is_home(world: World, id: Int, within: F32) -> Bool {
-  field.distance(world.bodies[id].at, world.territory.nest(world.roster.ants[id].colony)) < within
-}
-
-pub fn is_cut_off(world: World, id: Int) -> Bool {
-  not world.territory.can_reach(world.roster.ants[id].colony, world.bodies[id].at)
-}
-
-pub fn head_home(edit world: World, id: Int, speed: F32) {
-  way = world.territory.home(world.roster.ants[id].colony).direction_from(world.bodies[id].at)
-  world.follow(id, way, speed)
 }

@@ -3,13 +3,15 @@
 import math { tau }
 import shading { direction }
 import ../ground/chance { between }
+import ../ground/route { longest_walk }
 import ../rules/colony { Colony }
 import ../rules/roster { Ant, Egg, Roster }
 import ../rules/tally { Tally, ticks_per_second }
 import ../world { World }
 import ./body { Body, trot }
 import ./conduct { is_orderly, is_turning_in, only_wakes_or_sends }
-import ./foraging { is_cut_off }
+import ./foraging
+import ./homing { head_home, is_cut_off, is_home, nearest_forager }
 
 pub const ticks_per_turn = 2 * ticks_per_second
 
@@ -64,24 +66,12 @@ fn take_turn(edit world: World, colony: Colony) {
   }
 }
 
+// It sends the forager who's nearest to home, of those who can get there and aren't going already.
 fn send_one_home(edit world: World, colony: Colony) {
-  id = next_to_turn_in(world, colony) else return
+  id = nearest_forager(world, colony, longest_walk, body => body.errand is not :turn_in(_))
+    else return
   source = if world.bodies[id].errand is :carry_home(pile) { pile } else { none }
   world.bodies[id].errand = :turn_in(source)
-}
-
-// The forager who's nearest to home, of those who can get there and aren't going already.
-fn next_to_turn_in(world: World, colony: Colony) -> Int? {
-  home = world.territory.home(colony)
-  var nearest: Int? = none, least = F32.max_value()
-  for id, ant in world.roster.ants {
-    if ant.colony != colony or ant.duty != :foraging { continue }
-    if world.bodies[id].errand is :turn_in(_) or is_cut_off(world, id) { continue }
-    length = home.length_from(world.bodies[id].at)
-    if length < least { (nearest, least) = (id, length) }
-  }
-
-  nearest
 }
 
 // She goes back to foraging if she's cut off, or if her colony needs her by the time she's home.
@@ -89,12 +79,8 @@ pub fn turn_in(edit world: World, id: Int, pile: Int?) {
   proved require 0 <= id < world.bodies.size and world.bodies[id].errand is :turn_in(_)
   claim is_orderly(old world, world)
 
-  if is_cut_off(world, id) {
-    world.bodies[id].errand = if world.roster.ants[id].has_food { :carry_home(pile) } else { :roam }
-    return
-  }
-
-  if not foraging.is_home(world, id, entrance) { return foraging.head_home(edit world, id, trot) }
+  if is_cut_off(world, id) { return foraging.resume(edit world, id, pile) }
+  if not is_home(world, id, entrance) { return head_home(edit world, id, trot) }
 
   foraging.unload(edit world, id, pile)
   if not world.roster.put_to_sleep(id) { return }

@@ -5,7 +5,8 @@ import ../world { World }
 import ./body { Post, dash }
 import ./conduct { is_orderly }
 import ./contest
-import ./foraging { doorstep, is_cut_off }
+import ./foraging
+import ./homing { doorstep, head_home, is_cut_off, is_home, nearest_forager }
 
 // A runner who reaches the nest calls this many of the foragers who are within earshot.
 const recruits_per_runner = 3
@@ -48,8 +49,7 @@ pub fn can_spare_one(world: World, colony: Colony) -> Bool {
 pub fn release(edit world: World, id: Int) {
   claim is_orderly(old world, world)
 
-  if not world.roster.release(id) { return }
-  world.bodies[id].errand = if world.roster.ants[id].has_food { :carry_home(none) } else { :roam }
+  if world.roster.release(id) { foraging.resume(edit world, id, none) }
 }
 
 // She runs to the nest, raises the alarm, and goes back with whoever answers. Like them, she then
@@ -66,14 +66,14 @@ pub fn run_for_help(edit world: World, id: Int, post: Post) {
     return release(edit world, id)
   }
 
-  if not foraging.is_home(world, id, doorstep) { return foraging.head_home(edit world, id, dash) }
+  if not is_home(world, id, doorstep) { return head_home(edit world, id, dash) }
 
   colony = world.roster.ants[id].colony
   world.last_alarms[Int(colony)] = world.tick
   for _ in 0..recruits_per_runner {
     invariant is_orderly(old world, world)
 
-    if nearest_forager(world, colony) is some(recruit) {
+    if nearest_forager(world, colony, earshot, _ => true) is some(recruit) {
       _ = call(edit world, recruit, post.tournament)
     }
   }
@@ -81,27 +81,13 @@ pub fn run_for_help(edit world: World, id: Int, post: Post) {
   world.bodies[id].errand = :contend(Post { ..post, is_ready: false, has_run_for_help: true })
 }
 
-fn nearest_forager(world: World, colony: Colony) -> Int? {
-  home = world.territory.home(colony)
-  var nearest: Int? = none, least = earshot
-  for id, ant in world.roster.ants {
-    if ant.colony != colony or ant.duty != :foraging { continue }
-    length = home.length_from(world.bodies[id].at)
-    if length < least { (nearest, least) = (id, length) }
-  }
-
-  nearest
-}
-
 // She isn't released until she's home.
 pub fn retreat(edit world: World, id: Int) {
   claim is_orderly(old world, world)
 
-  if foraging.is_home(world, id, 2 * doorstep) or is_cut_off(world, id) {
-    return release(edit world, id)
-  }
+  if is_home(world, id, 2 * doorstep) or is_cut_off(world, id) { return release(edit world, id) }
 
-  foraging.head_home(edit world, id, dash)
+  head_home(edit world, id, dash)
 }
 
 // Posturing costs honey. An ant who finds none is released to forage, and so is one who tires.

@@ -39,7 +39,7 @@ test "an ant who has had short waits runs home, and three more come back with he
     if world.bodies[0].errand is :contend(_) { expect world.roster.called_in(:coral) == before + 3 }
   }
 
-  expect world.bodies[0].tournament() == 0 and foraging.is_home(world, 0, 4)
+  expect world.bodies[0].tournament() == 0 and is_home(world, 0, 4)
 }
 
 test "a runner goes for help only once, though she's as worried as ever when she gets back" {
@@ -58,7 +58,7 @@ test "an ant who hasn't had to wait retreats, and is released at the nest" {
   var world = after_waits_of(0)
   expect world.bodies[0].errand is :retreat(_)
   while world.roster.ants[0].duty == :called and world.tick < 300 { step_tirelessly(edit world) }
-  expect world.roster.ants[0].duty == :foraging and foraging.is_home(world, 0, 7)
+  expect world.roster.ants[0].duty == :foraging and is_home(world, 0, 7)
 }
 
 test "a colony keeps two ants in five foraging" {
