@@ -12,6 +12,7 @@ import ./ground/territory { Territory }
 import ./life/body { Body, tick_seconds }
 import ./life/conduct { is_orderly, is_turning_in, keeps_to_errands, suits, tally_after_wait }
 import ./life/contest
+import ./life/corners
 import ./life/crowd
 import ./life/display
 import ./life/food { Pile }
@@ -236,9 +237,8 @@ fn World.jostle(edit self, a: Int, b: Int) {
   nudge = crowd.nudge(@bodies[a].at, @bodies[b].at, room)
   if nudge == Vec2.zero() { return }
 
-  // One who's stuck gives way to nobody, or a crowd could keep her in.
-  if not foraging.is_stuck(self, a) { @bodies[a].shift(nudge, @stones) }
-  if not foraging.is_stuck(self, b) { @bodies[b].shift(nudge * -1, @stones) }
+  if corners.gives_way(self, a) { @bodies[a].shift(nudge, @stones) }
+  if corners.gives_way(self, b) { @bodies[b].shift(nudge * -1, @stones) }
 }
 
 // Each ant looks around three times a second, and they take turns, to spread the work.

@@ -6,6 +6,7 @@ import ../ground/steps { end_of_step }
 import ../ground/stones { Stones }
 import ../rules/colony { Colony }
 import ../rules/tally { ticks_per_second }
+import ./corners { Haunt }
 
 pub const tick_seconds: F32 = 1.0 / F32(ticks_per_second)
 
@@ -45,7 +46,7 @@ pub type Errand =
 // `before` is where she was a tick ago. `heading` is a unit vector, and `stride` is how far she has
 // walked, which sets the swing of her legs. `stilts` is how tall she stands, from 0 to 1. She
 // `is_hidden` while a stone stands between her and the middle of her tournament. `hatched_at` is a
-// tick, and a founder has none. She has roamed or scouted near her `haunt` for `ticks_at_haunt`.
+// tick, and a founder has none. Her `haunt` tells whether she's stuck.
 pub data Body {
   at: Vec2,
   before: Vec2,
@@ -55,8 +56,7 @@ pub data Body {
   errand: Errand = :roam,
   is_hidden: Bool = false,
   hatched_at: Size? = none,
-  haunt: Vec2,
-  ticks_at_haunt: Size = 0,
+  haunt: Haunt,
 }
 
 pub fn Body.tournament(self) -> Int? {
@@ -66,7 +66,9 @@ pub fn Body.tournament(self) -> Int? {
 // A sleeper's body waits at her nest, where nothing can see it or touch it.
 pub fn Body.is_below(self) -> Bool { @errand is :sleep }
 
-pub fn Body.new(at: Vec2, heading: Vec2) -> Body { Body { at, before: at, heading, haunt: at } }
+pub fn Body.new(at: Vec2, heading: Vec2) -> Body {
+  Body { at, before: at, heading, haunt: Haunt(at) }
+}
 
 pub fn Body.place_at(self, blend: F32) -> Vec2 { @before.mix(@at, blend) }
 

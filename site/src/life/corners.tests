@@ -1,15 +1,12 @@
 // Ants who are looking for food or scouting, and the corners that could hold them.
 import math { tau }
 import random
-import shading { Vec2, direction, vec2 }
+import shading { direction, vec2 }
 import ../ground/chance { anywhere, between, scatter }
-import ../ground/field
 import ../hand
 import ../portrait { Portrait }
-import ../rules/tally { ticks_per_second }
 import ../testing/scenes { duel, first_desert }
 import ../testing/walls { try_wall }
-import ../world { World }
 
 // An ant's trail has her latest places, twice a second, back to when she was doing something else
 // or two of them were over six units apart. No longer trail is within three units of one spot.

@@ -3,10 +3,10 @@ import shading { Vec2, direction }
 import ../ground/chance { between }
 import ../ground/field
 import ../rules/colony { Colony }
-import ../rules/tally { ticks_per_second }
 import ../world { World }
 import ./body { march, stroll, trot }
 import ./conduct { is_orderly }
+import ./corners
 import ./food { Pile }
 import ./homing { doorstep, head_home, is_cut_off, is_home }
 
@@ -23,50 +23,23 @@ const sip_chance = 0.02
 // The chance, each time a roaming ant looks around, that she sets off to scout.
 const curiosity = 0.006
 
-// She's stuck if it takes her this many ticks to get this far from one place.
-const patience = 10 * ticks_per_second
-const breakaway: F32 = 7
-
 pub fn roam(edit world: World, id: Int) {
   proved require 0 <= id < world.bodies.size and world.bodies[id].errand is :roam
   claim is_orderly(old world, world)
 
-  note_progress(edit world, id)
-  if is_stuck(world, id) { break_away(edit world, id) } else { wander(edit world, id) }
+  corners.note_progress(edit world, id)
+  if corners.way_out(world, id) is some(way) {
+    world.follow(id, way, stroll)
+  } else {
+    wander(edit world, id)
+  }
+
   if not world.is_turn_of(id) { return }
   if pile_to_fetch(edit world, id) is some(pile) {
     world.bodies[id].errand = :fetch(pile)
   } else if world.rng.chance(curiosity) and world.rng.choice(Colony.all) is some(rival) {
     world.bodies[id].errand = :scout(rival)
   }
-}
-
-// Nothing holds an ant near her nest, since no stone can go there.
-fn note_progress(edit world: World, id: Int) {
-  is_in_the_open = is_home(world, id, doorstep)
-  edit body = world.bodies[id]
-  if is_in_the_open or field.distance(body.at, body.haunt) > breakaway {
-    (body.haunt, body.ticks_at_haunt) = (body.at, 0)
-  } else {
-    body.ticks_at_haunt += 1
-  }
-}
-
-pub fn is_stuck(world: World, id: Int) -> Bool {
-  body = world.bodies[id]
-  body.ticks_at_haunt > patience and body.errand is :roam | :scout(_) and not is_cut_off(world, id)
-}
-
-// Wandering looks only a step ahead, so a corner can hold her, and the way home leads out. A route
-// can snag on a stone where it zigzags from cell to cell, so she heeds the next cell too, and in
-// case that isn't enough, she wanders for one second in five.
-fn break_away(edit world: World, id: Int) {
-  (home, body) = (world.territory.home(world.roster.ants[id].colony), world.bodies[id])
-  seconds = (body.ticks_at_haunt - patience) / ticks_per_second
-  if seconds % 5 == 4 { return wander(edit world, id) }
-
-  way = home.direction_from(body.at)
-  world.follow(id, way + home.direction_from(body.at + way * field.cell_size), stroll)
 }
 
 fn wander(edit world: World, id: Int) {
@@ -100,8 +73,8 @@ pub fn scout(edit world: World, id: Int, rival: Colony) {
   proved require 0 <= id < world.bodies.size and world.bodies[id].errand is :scout(_)
   claim is_orderly(old world, world)
 
-  note_progress(edit world, id)
-  if is_stuck(world, id) { return give_up(edit world, id) }
+  corners.note_progress(edit world, id)
+  if corners.is_stuck(world, id) { return give_up(edit world, id) }
 
   (colony, at) = (world.roster.ants[id].colony, world.bodies[id].at)
   if rival == colony
