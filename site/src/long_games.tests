@@ -3,7 +3,7 @@ import shading { vec2 }
 import ./ground/field
 import ./hand
 import ./rules/colony { Colony, colony_count }
-import ./testing/play { run_for }
+import ./testing/play { drop_at, run_for }
 import ./testing/scenes { first_desert }
 import ./world { World }
 
@@ -100,4 +100,23 @@ test "left alone for five minutes, every colony gains and loses ground, and goes
     expect runs.all(run => run.gains[k] > 0 and run.losses[k] > 0)
     expect runs.sum(run => run.gains[k]) / 3 > 200 and runs.sum(run => run.losses[k]) / 3 > 200
   }
+}
+
+// This is README.md's example. A viewer may take a while to begin, and may tap on any side.
+test "eight handfuls beside Teal's nest bring it eggs within two minutes, and then more ants" {
+  set_time_limit(6m)
+  var world = first_desert()
+  (seconds, offset) = each((0, vec2(7, 0)), (5, vec2(0, -5)), (20, vec2(-4, 4)))
+  run_for(edit world, seconds)
+  for _ in 0..8 {
+    _ = drop_at(edit world, world.territory.nest(:teal) + offset)
+  }
+
+  for _ in 0..120 {
+    if world.roster.eggs_in(:teal) == 0 { run_for(edit world, 1) }
+  }
+
+  expect world.roster.eggs_in(:teal) > 0 and world.roster.awake_in(:teal) == 60
+  run_for(edit world, 20)
+  expect world.roster.awake_in(:teal) > 60
 }
